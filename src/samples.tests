@@ -1,0 +1,35 @@
+// Clients, parcels and services that the tests share.
+import ./parcels { Client, Count, Grams, Id, Parcel }
+import ./tariffs { Band, Service }
+
+pub fn ana() -> Client {
+  Client { id: "ana", name: "Ana Lima", country: "BR", address: "Rua 1" }
+}
+
+pub fn day(number: Int) -> Moment { Moment.epoch() + 24h * number }
+
+pub fn parcel(take id: Id, grams: Grams, batteries: Count = 0) -> Parcel {
+  var goods = Map<Text, Count>()
+  if batteries > 0 { goods["battery"] = batteries }
+  Parcel { id, client: "ana", description: "toys", grams, cm: [10, 10, 5], goods, arrived: day(0) }
+}
+
+// ¥50 a box and ¥60 a kilogram, up to 10 kg, with no restricted goods.
+pub fn air() -> Service {
+  Service {
+    id: "air",
+    countries: ["BR"],
+    max_grams: 10_000,
+    bands: [Band { up_to_grams: 10_000, base: 50, per_kg: 60 }],
+  }
+}
+
+// Twice as much a kilogram, but it takes two batteries in a box.
+pub fn special() -> Service {
+  Service {
+    ..air(),
+    id: "special",
+    allows: Map.of_pairs([("battery", 2)]),
+    bands: [Band { up_to_grams: 10_000, base: 50, per_kg: 120 }],
+  }
+}

@@ -1,0 +1,70 @@
+// The carriers' tables: what each service takes, and what it charges.
+import json { Json }
+import ./parcels { Centimeters, Count, Country, Goods, Grams, Id, Parcel, Price, Yuan }
+
+// A box that's charged for at most `up_to_grams` costs `base`, and `per_kg` for all of that weight.
+pub data Band { up_to_grams: Grams, base: Price, per_kg: Price }
+
+pub type Bands = List<Band> where are_rising(it), "must be one or more bands, lightest first"
+pub type Divisor = Int where 1 <= it <= 1_000_000
+pub type Percent = Int where 0 <= it <= 1000
+
+pub data Service {
+  id: Id,
+  countries: List<Country>,
+  max_grams: Grams,                  // on the scale, with the carton
+  max_side_cm: Centimeters? = none,  // of any one parcel
+  allows: Goods = Map(),             // in one box. A kind that isn't listed is forbidden.
+  carton_grams: Count = 0,
+  padding_percent: Percent = 0,      // how much bulkier a box is than its parcels
+  cubic_cm_per_kg: Divisor? = none,  // none if the service charges by weight alone
+  step_grams: Grams = 1,             // the charged weight is rounded up to this
+  bands: Bands,
+}
+
+pub Service is Json
+
+pub fn are_rising(bands: [Band]) -> Bool {
+  bands.size > 0 and every i in 1..bands.size { bands[i - 1].up_to_grams < bands[i].up_to_grams }
+}
+
+pub fn Service.allowance(self, kind: Str) -> Count { @allows.get(kind) else 0 }
+
+// Whether this parcel may be one of `box_size` in a box, leaving aside what the others hold.
+pub fn Service.admits(self, parcel: Parcel, box_size: Int) -> Bool {
+  if @max_side_cm is some(side) and parcel.longest_side() > side { return false }
+  not (parcel.box_limits.get(@id) is some(limit) and box_size > limit)
+}
+
+pub fn Service.carries(self, country: Str, contents: [Parcel]) -> Bool {
+  @countries.any(served => served == country)
+    and contents.sum(parcel => parcel.grams) + @carton_grams <= @max_grams
+    and contents.all(parcel => {
+      @admits(parcel, contents.size) and every kind, _ in parcel.goods {
+        contents.sum(other => other.units_of(kind)) <= @allowance(kind)
+      }
+    })
+}
+
+// The weight that's paid for when parcels of this total weight and bulk share a box.
+pub fn Service.charged_grams(self, grams: Int, cubic_cm: Int) -> Int {
+  by_weight = grams + @carton_grams
+  divisor = @cubic_cm_per_kg else return by_weight.round_up(@step_grams)
+
+  // The 10 is 1,000 grams to the kilogram, over 100 percent.
+  by_bulk = (cubic_cm * (100 + @padding_percent) * 10).ceil_div(divisor)
+  max(by_weight, by_bulk).round_up(@step_grams)
+}
+
+// Returns none for a weight that's beyond the table. Part of a fen is rounded up.
+pub fn Service.price(self, charged_grams: Int) -> Yuan? {
+  band = try @bands.first_where(band => charged_grams <= band.up_to_grams)
+  band.base + Yuan.units((band.per_kg.units * charged_grams).ceil_div(1000))
+}
+
+// The charge for one box of these parcels, or none if the service doesn't take it.
+pub fn Service.quote(self, country: Str, contents: [Parcel]) -> Yuan? {
+  if not @carries(country, contents) { return none }
+  grams = contents.sum(parcel => parcel.grams)
+  @price(@charged_grams(grams, contents.sum(parcel => parcel.cubic_cm())))
+}
