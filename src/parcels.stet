@@ -40,4 +40,9 @@ pub data Parcel {
 
 pub fn Parcel.cubic_cm(self) -> Int { @cm[0] * @cm[1] * @cm[2] }
 pub fn Parcel.longest_side(self) -> Int { max(@cm[0], max(@cm[1], @cm[2])) }
-pub fn Parcel.units_of(self, kind: Str) -> Count { @goods.get(kind) else 0 }
+
+pub fn Parcel.units_of(self, kind: Str) -> Count {
+  claim if @goods.has(kind) { result == @goods[kind] } else { result == 0 }
+
+  @goods.get(kind) else 0
+}

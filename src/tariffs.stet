@@ -39,11 +39,16 @@ pub fn Service.admits(self, parcel: Parcel, box_size: Int) -> Bool {
 pub fn Service.carries(self, country: Str, contents: [Parcel]) -> Bool {
   @countries.any(served => served == country)
     and contents.sum(parcel => parcel.grams) + @carton_grams <= @max_grams
-    and contents.all(parcel => {
-      @admits(parcel, contents.size) and every kind, _ in parcel.goods {
-        contents.sum(other => other.units_of(kind)) <= @allowance(kind)
-      }
-    })
+    and contents.all(parcel => @admits(parcel, contents.size))
+    and contents.all(parcel => @allows_goods_of(parcel, contents))
+}
+
+fn Service.allows_goods_of(self, parcel: Parcel, contents: [Parcel]) -> Bool {
+  for kind, _ in parcel.goods {
+    if contents.sum(other => other.units_of(kind)) > @allowance(kind) { return false }
+  }
+
+  true
 }
 
 // The weight that's paid for when parcels of this total weight and bulk share a box.

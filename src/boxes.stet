@@ -1,0 +1,96 @@
+// A box that may be shipped. Only `PackedBox.of` makes one, so whatever proposes a grouping, the
+// rules below hold for everything that's booked. They're tested again when one is read from disk.
+import json { Json }
+import ./parcels { Client, Parcel, Yuan }
+import ./tariffs { Service }
+
+pub type PackedBox {
+  pub readonly client: Client,
+  pub readonly service: Service,
+  pub readonly contents: List<Parcel>,
+  pub readonly alone: List<Yuan>,  // each parcel's cheapest quote in a box of its own
+  pub readonly freight: Yuan,
+}
+  claim @contents.size > 0 and @alone.size == @contents.size
+
+  // It holds only one client's goods.
+  claim every parcel in @contents { parcel.client == @client.id }
+
+  // It's within its carrier's limits on weight and content.
+  claim @contents.sum(parcel => parcel.grams) + @service.carton_grams <= @service.max_grams
+  // allow(slow-guard): the inner sum runs only for restricted goods, of which a box holds few.
+  claim every parcel in @contents {
+    every kind, _ in parcel.goods {
+      @contents.sum(other => other.units_of(kind)) <= (@service.allows.get(kind) else 0)
+    }
+  }
+
+  // It costs no more than sending its parcels separately.
+  claim @freight <= @alone.sum()
+
+pub PackedBox is Json
+
+pub data Offer { service: Size, freight: Yuan }
+
+// The lowest quote for one box of these parcels, and which of the services makes it.
+pub fn best_offer(services: [Service], country: Str, contents: [Parcel]) -> Offer? {
+  claim if result is some(offer) {
+    offer.service < services.size
+      and services[offer.service].quote(country, contents) == offer.freight
+  }
+
+  claim every service in services {
+    if service.quote(country, contents) is some(quote) {
+      result is some(offer) and offer.freight <= quote
+    }
+  }
+
+  var best: Offer? = none
+  for at, service in services {
+    freight = service.quote(country, contents) else continue
+    if best is some(so_far) and so_far.freight <= freight { continue }
+    best = Offer { service: at, freight }
+  }
+
+  best
+}
+
+// Boxes these parcels for the cheapest service that takes them. Returns none if a rule forbids it.
+pub fn PackedBox.of(client: Client, contents: [Parcel], services: [Service]) -> PackedBox? {
+  claim if result is some(packed) {
+    packed.client == client
+      and identical(packed.contents, contents)
+      and packed.service.quote(client.country, contents) == packed.freight
+  }
+
+  // The separate prices that it's compared with aren't inflated: no service quotes less.
+  claim if result is some(packed) {
+    every i in 0..contents.size {
+      every service in services {
+        if service.quote(client.country, contents[i..i + 1]) is some(quote) {
+          packed.alone[i] <= quote
+        }
+      }
+    }
+  }
+
+  if contents.is_empty() or contents.any(parcel => parcel.client != client.id) { return none }
+  together = try best_offer(services, client.country, contents)
+  var alone = List<Yuan>()
+  for i in 0..contents.size {
+    alone.push((try best_offer(services, client.country, contents[i..i + 1])).freight)
+  }
+
+  if together.freight > alone.sum() { return none }
+  service = services[together.service]
+  PackedBox { client, service, contents, alone, freight: together.freight }
+}
+
+pub fn PackedBox.grams(self) -> Int {
+  @contents.sum(parcel => parcel.grams) + @service.carton_grams
+}
+
+pub fn PackedBox.charged_grams(self) -> Int {
+  grams = @contents.sum(parcel => parcel.grams)
+  @service.charged_grams(grams, @contents.sum(parcel => parcel.cubic_cm()))
+}
