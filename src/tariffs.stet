@@ -30,16 +30,18 @@ pub fn are_rising(bands: [Band]) -> Bool {
 
 pub fn Service.allowance(self, kind: Str) -> Count { @allows.get(kind) else 0 }
 
-// Whether this parcel may be one of `box_size` in a box, leaving aside what the others hold.
-pub fn Service.admits(self, parcel: Parcel, box_size: Int) -> Bool {
-  if @max_side_cm is some(side) and parcel.longest_side() > side { return false }
-  not (parcel.box_limits.get(@id) is some(limit) and box_size > limit)
+// The most parcels that may be in a box with this one in it, leaving aside what they hold.
+pub fn Service.box_limit(self, parcel: Parcel) -> Int {
+  if @max_side_cm is some(side) and parcel.longest_side() > side { return 0 }
+  parcel.box_limits.get(@id) else Int.max_value()
 }
 
+pub fn Service.serves(self, country: Str) -> Bool { @countries.any(served => served == country) }
+
 pub fn Service.carries(self, country: Str, contents: [Parcel]) -> Bool {
-  @countries.any(served => served == country)
+  @serves(country)
     and contents.sum(parcel => parcel.grams) + @carton_grams <= @max_grams
-    and contents.all(parcel => @admits(parcel, contents.size))
+    and contents.all(parcel => contents.size <= @box_limit(parcel))
     and contents.all(parcel => @allows_goods_of(parcel, contents))
 }
 
