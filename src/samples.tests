@@ -1,6 +1,7 @@
 // Clients, parcels and services that the tests share.
 import ./parcels { Client, Count, Grams, Id, Parcel }
 import ./tariffs { Band, Service }
+import ./terms { Terms }
 
 pub fn ana() -> Client {
   Client { id: "ana", name: "Ana Lima", country: "BR", address: "Rua 1" }
@@ -32,4 +33,8 @@ pub fn special() -> Service {
     allows: Map.of_pairs([("battery", 2)]),
     bands: [Band { up_to_grams: 10_000, base: 50, per_kg: 120 }],
   }
+}
+
+pub fn usual_terms() -> Terms {
+  Terms { objection_hours: 24, free_storage_days: 0, storage_fee: 5, services: [air(), special()] }
 }

@@ -1,0 +1,27 @@
+// The agent's terms and the carriers' tables, as the operator supplies them.
+import json { Json }
+import ./parcels { Count, Parcel, Price, Yuan }
+import ./tariffs { Service }
+
+pub type Services = List<Service> where have_distinct_ids(it), "must each have a different id"
+
+pub data Terms {
+  objection_hours: Count,
+  free_storage_days: Count,
+  storage_fee: Price,  // for each parcel, for each whole day after the free ones
+  services: Services,
+}
+
+pub Terms is Json
+
+pub fn have_distinct_ids(services: [Service]) -> Bool {
+  Set.of(services.map(service => service.id)).size == services.size
+}
+
+pub fn Terms.objection_time(self) -> Duration { 1h * @objection_hours }
+
+// The fee for having stored a parcel from its arrival until then.
+pub fn Terms.storage_until(self, parcel: Parcel, end: Moment) -> Yuan {
+  whole_days = (end - parcel.arrived).seconds() / 86_400
+  @storage_fee * max(whole_days - @free_storage_days, 0)
+}
