@@ -1,0 +1,67 @@
+// What the benches, the clients and the agent tell the worker.
+import json { Json }
+import time
+import ./parcels { Centimeters, Client, Goods, Grams, Id, Parcel }
+
+pub type Message =
+  | client(Client)
+  | announce(Announcement)
+  | weigh(Weighing)
+  | approve(About)
+  | object(Objection)
+  | settle(About)  // the dispute is over, and the parcel may go
+  | remove(About)  // it was sent back, or isn't coming after all
+
+pub Message is Json { tag = :member("type") }
+
+pub data About { parcel: Id }
+pub data Objection { parcel: Id, reason: Text = "no reason given" }
+
+// The supplier's own figures. They decide whether to wait, and never what's booked.
+pub data Announcement {
+  parcel: Id,
+  client: Id,
+  due: time.Date,
+  grams: Grams,
+  cm: [Centimeters; 3],
+  goods: Goods,
+}
+
+// `goods` has no default, so that a bench can't pass batteries off as plain goods by omission.
+pub data Weighing {
+  parcel: Id,
+  client: Id,
+  bench: Id,
+  photo: Text,
+  description: Text,
+  grams: Grams,
+  cm: [Centimeters; 3],
+  goods: Goods,
+}
+
+const shenzhen_utc_offset = 8h
+
+// The parcel that's expected, which is taken to arrive as its day ends in Shenzhen.
+pub fn Announcement.to_parcel(self) -> Parcel {
+  Parcel {
+    id: @parcel,
+    client: @client,
+    description: "",
+    grams: @grams,
+    cm: @cm,
+    goods: @goods,
+    arrived: @due.start_of_day() + 24h - shenzhen_utc_offset,
+  }
+}
+
+pub fn Weighing.to_parcel(self, arrived: Moment) -> Parcel {
+  Parcel {
+    id: @parcel,
+    client: @client,
+    description: @description,
+    grams: @grams,
+    cm: @cm,
+    goods: @goods,
+    arrived,
+  }
+}
