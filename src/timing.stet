@@ -57,7 +57,8 @@ fn plan_until(ready: [PackedBox], shelf: Shelf, agreed: Terms, now: Moment, unti
   var later_freight = total_freight(pack(shelf.client, later, agreed.services))
   var decided = Plan {}
   for packed in ready {
-    joint_freight = total_freight(pack(shelf.client, later + packed.contents, agreed.services))
+    later.extend(packed.contents)
+    joint_freight = total_freight(pack(shelf.client, later, agreed.services))
     saving = packed.freight + later_freight - joint_freight
     storage = packed.contents.sum(parcel => {
       agreed.storage_until(parcel, until) - agreed.storage_until(parcel, now)
@@ -65,10 +66,10 @@ fn plan_until(ready: [PackedBox], shelf: Shelf, agreed: Terms, now: Moment, unti
 
     if saving > storage {
       decided.waits.push(Wait { held: packed, until, saving, storage })
-      later.extend(packed.contents)
       later_freight = joint_freight
     } else {
       decided.send.push(packed)
+      later.truncate(later.size - packed.contents.size)
     }
   }
 

@@ -1,0 +1,98 @@
+// Takes the messages in the inbox, oldest first. A file is removed only once all of its work is
+// done, so after a crash it's simply taken again.
+import io
+import json
+import printf { replace_control_chars }
+import system
+import tasks
+import ./documents
+import ./folders { Folders }
+import ./ledger { Ledger }
+import ./messages { Message }
+import ./terms { Terms }
+
+const poll_interval = 1s
+
+// A file that can't be parsed is given this long, in case it's still being written.
+const writing_time = 5s
+
+data Letter { name: Text, written: Moment }
+data Rejection { reason: Text }
+data StillBeingWritten {}
+
+pub fn watch(layout: Folders, agreed: Terms) {
+  loop {
+    take_all(layout, agreed) catch StillBeingWritten(_) {}
+    if tasks.sleep(poll_interval) is not :woke { return }
+  }
+}
+
+fn take_all(layout: Folders, agreed: Terms) {
+  for letter in letters(layout) {
+    deliver(letter, layout, agreed) catch Rejection(rejection) {
+      reject(letter, rejection.reason, layout)
+    }
+  }
+}
+
+fn letters(layout: Folders) -> List<Letter> {
+  io.list(layout.of(:inbox))
+    .filter(entry => entry.stat.kind == :file and not is_temporary(entry.name))
+    .map(entry => Letter { name: entry.name, written: entry.stat.modified.moment() })
+    .sorted_by(letter => letter.written)
+}
+
+fn is_temporary(name: Str) -> Bool { name.starts_with(".") or name.ends_with("~") }
+
+fn deliver(letter: Letter, layout: Folders, agreed: Terms) {
+  file = layout.file(:inbox, letter.name)
+  contents = io.read(file) catch e {
+    if e.reason is :missing { return }
+    if e.reason is :denied { fail Rejection { reason: "the worker may not read it" } }
+    fail e
+  }
+
+  now = Clock.now()
+  message = json.decode<Message>(contents) catch e {
+    if now - writing_time < letter.written < now + writing_time { fail StillBeingWritten {} }
+    fail Rejection { reason: "{e}" }
+  }
+
+  if message is :weigh(weighing) and not has_photo(weighing.photo, layout) {
+    fail Rejection { reason: "its photo isn't in photos/" }
+  }
+
+  // A message counts from when it was written, so a stopped worker can't make an objection late.
+  if Ledger.record(:received(min(letter.written, now), message)) is some(problem) {
+    fail Rejection { reason: problem.message }
+  }
+
+  if message is :weigh(weighing) { notify(weighing.parcel, layout, agreed) }
+  io.remove(file)
+}
+
+fn has_photo(name: Str, layout: Folders) -> Bool {
+  found = io.stat(layout.file(:photos, name)) catch e {
+    if e.reason is :invalid | :denied { return false }
+    fail e
+  }
+
+  found is some(photo) and photo.kind == :file and photo.size > 0
+}
+
+// The time to object starts only once the notice is on disk.
+fn notify(id: Str, layout: Folders, agreed: Terms) {
+  held = Ledger.stored(id) else panic("only this task removes parcels")
+  if held.object_by is not none { return }
+  object_by = Clock.now() + agreed.objection_time()
+  name = "{held.parcel.client}.{id}.txt"
+  io.save(layout.file(:notices, name), documents.notice(held, object_by))
+  if Ledger.record(:notified(id, object_by)) is some(problem) { panic("{problem.message}") }
+}
+
+fn reject(letter: Letter, reason: Str, layout: Folders) {
+  line = replace_control_chars("{letter.name}: {reason}")
+  io.append_lines(layout.rejection_log(), "{documents.minute(Clock.now())} {line}\n")
+  io.rename(layout.file(:inbox, letter.name), layout.file(:rejected, letter.name))
+  Log.line("rejected {system.unquoted_line(line)}")
+}
