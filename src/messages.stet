@@ -10,6 +10,7 @@ pub type Message =
   | approve(About)
   | object(Objection)
   | settle(About)  // the dispute is over, and the parcel may go
+  | retry(About)   // forget the carriers' refusals of this parcel
   | remove(About)  // it was sent back, or isn't coming after all
 
 pub Message is Json { tag = :member("type") }

@@ -1,8 +1,9 @@
 // All that the worker knows, and the events that change it. It uses no ports, so the same code
 // takes a live event and replays the journal.
 import json { Json }
+import ./boxes { PackedBox }
 import ./messages { Message, Weighing }
-import ./parcels { Client, Parcel }
+import ./parcels { Client, Parcel, Yuan }
 import ./timing { Expected, Shelf }
 
 // A parcel that has arrived.
@@ -12,15 +13,45 @@ pub data Stored {
   object_by: Moment? = none,  // none until the client's notice is written
   is_approved: Bool = false,
   dispute: Text? = none,
+  box: Int? = none,
+  last_refusal: Text? = none,
 }
+
+pub data Shipment {
+  packed: PackedBox,
+  packed_at: Moment,
+  storage: List<Yuan>,     // each parcel's fee, up to packed_at
+  key: Text,               // the same for every attempt to book it
+  tracking: Text? = none,  // none until it's booked
+}
+
+// `parcels` are the ones that the carrier blames, if it says.
+pub data Refusal { reason: Text, parcels: List<Text> = [] }
+pub Refusal is Json
 
 pub type Warehouse {
   pub readonly clients: Map<Text, Client> = Map(),
   pub readonly announced: Map<Text, Parcel> = Map(),
   pub readonly stored: Map<Text, Stored> = Map(),
+  pub readonly shipments: Map<Int, Shipment> = Map(),  // by box number, leaving out refused ones
+  pub readonly last_box: Int = 0,
 }
+  // No parcel is in two boxes, and none that's in a box is disputed.
+  claim every number, shipment in @shipments {
+    every parcel in shipment.packed.contents {
+      @stored.get(parcel.id) is some(held) and held.box == number and held.dispute is none
+    }
+  }
 
-pub type Event = received(at: Moment, message: Message) | notified(parcel: Text, object_by: Moment)
+  // A box's number is never used again.
+  claim every number, _ in @shipments { number <= @last_box }
+
+pub type Event =
+  | received(at: Moment, message: Message)
+  | notified(parcel: Text, object_by: Moment)
+  | packed(Shipment)
+  | booked(box: Int, tracking: Text)
+  | refused(box: Int, refusal: Refusal)
 
 pub Event is Json { is_saved = true }
 
@@ -30,6 +61,9 @@ pub table Problem | message: Str {
   other_client    | "that parcel is another client's"
   already_arrived | "that parcel has already arrived"
   too_late        | "the time to object has run out"
+  already_boxed   | "that parcel is already in a box"
+  out_of_date     | "the box's parcels or client have changed"
+  not_pending     | "that box isn't waiting to be booked"
 }
 
 pub fn Warehouse.new() -> Warehouse { Warehouse {} }
@@ -37,7 +71,7 @@ pub fn Warehouse.new() -> Warehouse { Warehouse {} }
 fn Stored.is_window_closed(self, now: Moment) -> Bool { @object_by is some(end) and end <= now }
 
 pub fn Stored.is_free_to_go(self, now: Moment) -> Bool {
-  @dispute is none and (@is_approved or @is_window_closed(now))
+  @box is none and @dispute is none and (@is_approved or @is_window_closed(now))
 }
 
 // Why this event can't happen now, or none if it can. A message may come twice after a crash, so
@@ -46,6 +80,15 @@ pub fn Warehouse.problem(self, event: Event) -> Problem? {
   match event {
     :received(at, message) => @message_problem(message, at)
     :notified(id, _) => @missing_parcel(id)
+    :packed(shipment) => if @can_pack(shipment.packed, shipment.packed_at) {
+      none
+    } else {
+      :out_of_date
+    }
+    :booked(number, _) | :refused(number, _) => {
+      is_pending = @shipments.get(number) is some(shipment) and shipment.tracking is none
+      if is_pending { none } else { :not_pending }
+    }
   }
 }
 
@@ -56,18 +99,34 @@ fn Warehouse.message_problem(self, message: Message, at: Moment) -> Problem? {
       if @stored.has(coming.parcel) { return :already_arrived }
       @owner_problem(coming.parcel, coming.client)
     }
-    :weigh(weighing) => @owner_problem(weighing.parcel, weighing.client)
+    :weigh(weighing) => {
+      if @stored.get(weighing.parcel)?.weighing == weighing { return none }
+      @boxed_parcel(weighing.parcel) else @owner_problem(weighing.parcel, weighing.client)
+    }
     :object(objection) => {
       held = @stored.get(objection.parcel) else return :unknown_parcel
-      if held.is_window_closed(at) { :too_late } else { none }
+      if held.is_window_closed(at) { :too_late } else { @boxed_parcel(objection.parcel) }
     }
     :approve(about) | :settle(about) => @missing_parcel(about.parcel)
-    :remove(about) => if @announced.has(about.parcel) {
-      none
-    } else {
-      @missing_parcel(about.parcel)
+    :retry(about) => @boxed_parcel(about.parcel) else @missing_parcel(about.parcel)
+    :remove(about) => {
+      is_known = @announced.has(about.parcel) or @stored.has(about.parcel)
+      if is_known { @boxed_parcel(about.parcel) } else { :unknown_parcel }
     }
   }
+}
+
+// A box is planned while other tasks run, so what it was planned from may have changed since.
+fn Warehouse.can_pack(self, packed: PackedBox, now: Moment) -> Bool {
+  @clients.get(packed.client.id) == packed.client
+    and Set.of(packed.contents.map(parcel => parcel.id)).size == packed.contents.size
+    and packed.contents.all(parcel => {
+      @stored.get(parcel.id) is some(held) and held.parcel == parcel and held.is_free_to_go(now)
+    })
+}
+
+fn Warehouse.boxed_parcel(self, id: Str) -> Problem? {
+  if @stored.get(id) is some(held) and held.box is not none { :already_boxed } else { none }
 }
 
 fn Warehouse.missing_parcel(self, id: Str) -> Problem? {
@@ -86,6 +145,9 @@ pub fn Warehouse.apply(edit self, event: Event) {
   match event {
     :received(at, message) => @receive(message, at)
     :notified(id, object_by) => @stored[id].object_by = object_by
+    :packed(shipment) => @pack(shipment)
+    :booked(number, tracking) => @shipments[number].tracking = tracking
+    :refused(number, refusal) => @unpack(number, refusal)
   }
 }
 
@@ -100,6 +162,10 @@ fn Warehouse.receive(edit self, message: Message, at: Moment) {
       @stored[objection.parcel].is_approved = false
     }
     :settle(about) => @stored[about.parcel].dispute = none
+    :retry(about) => {
+      @stored[about.parcel].parcel.box_limits.clear()
+      @stored[about.parcel].last_refusal = none
+    }
     :remove(about) => {
       @announced.swap_remove(about.parcel)
       @stored.swap_remove(about.parcel)
@@ -120,13 +186,39 @@ fn Warehouse.weigh(edit self, weighing: Weighing, at: Moment) {
   @stored[weighing.parcel] = fresh
 }
 
+fn Warehouse.pack(edit self, shipment: Shipment) {
+  @last_box += 1
+  for parcel in shipment.packed.contents { @stored[parcel.id].box = @last_box }
+  @shipments[@last_box] = shipment
+}
+
+// Puts a refused box's parcels back on the shelf, where they're grouped afresh.
+fn Warehouse.unpack(edit self, number: Int, refusal: Refusal) {
+  packed = (@shipments.swap_remove(number) else panic("the box is pending")).packed
+  for parcel in packed.contents {
+    edit held = @stored[parcel.id]
+    held.box = none
+    if refusal.box_limit(parcel, packed.contents) is some(limit) {
+      held.parcel.box_limits[packed.service.id] = limit
+      held.last_refusal = "{packed.service.id}: {refusal.reason}"
+    }
+  }
+}
+
+// A blamed parcel is barred from that service. If none is blamed, the service is next offered boxes
+// of half the size, so a few refusals find the culprit, and the same box is never offered again.
+fn Refusal.box_limit(self, parcel: Parcel, contents: [Parcel]) -> Size? {
+  if contents.size == 1 or @parcels.has(parcel.id) { return 0 }
+  if contents.any(other => @parcels.has(other.id)) { none } else { contents.size.ceil_div(2) }
+}
+
 // A shelf for each client who has something that's free to go. Nobody waits for a disputed parcel,
 // or for one that's overdue.
 pub fn Warehouse.shelves(self, now: Moment, objection_time: Duration) -> List<Shelf> {
   var by_client = Map<Text, Shelf>()
   for id, client in @clients { by_client[id] = Shelf { client } }
   for _, held in @stored {
-    if held.dispute is not none { continue }
+    if held.box is not none or held.dispute is not none { continue }
     edit shelf = by_client[held.parcel.client]
     if held.is_free_to_go(now) {
       shelf.approved.push(held.parcel)

@@ -1,7 +1,7 @@
 import time
 import ./messages { About, Announcement, Objection }
 import ./parcels { Grams, Id }
-import ./samples { ana, day }
+import ./samples { air, ana, day }
 
 fn weighing(take parcel: Id, grams: Grams = 100, take client: Id = "ana") -> Message {
   :weigh(Weighing {
@@ -89,4 +89,62 @@ test "an announced parcel is expected until its day ends in Shenzhen, or it's re
   expect state.shelves(day(3) + 16h, 24h)[0].expected.is_empty()
   for parcel in ["a", "d"] { state.tell(:remove(About { parcel })) }
   expect state.shelves(day(2), 24h)[0].expected.is_empty() and state.free_at(day(2)) == "bc"
+}
+
+fn Warehouse.packing(self, ids: [Str], now: Moment = day(1)) -> Event? {
+  packed = try PackedBox.of(ana(), ids.map(id => @stored[id].parcel), [air()])
+  :packed(Shipment { packed, packed_at: now, storage: ids.map(_ => Yuan.units(0)), key: "k" })
+}
+
+fn Warehouse.box_up(edit self, ids: [Str], now: Moment = day(1)) {
+  @apply(@packing(ids, now) else panic("they fit in a box"))
+}
+
+test "a box that was planned before something changed isn't packed" {
+  var state = stocked()
+  planned = state.packing(["a", "b"]) else panic("they fit in a box")
+  changes = [
+    objection("a"),
+    weighing("a", 5000),
+    :remove(About { parcel: "a" }),
+    :client(Client { ..ana(), country: "DE" }),
+  ]
+  state.tell(changes[each(0..4)])
+  expect state.apply(planned) fails :out_of_date
+}
+
+test "a parcel isn't packed early or twice, and can't change once it's in a box" {
+  var state = stocked()
+  expect state.box_up(["a"], day(1) - 1ms) fails :out_of_date
+  expect state.box_up(["a", "a"]) fails :out_of_date
+  state.box_up(["a", "b"])
+  expect state.free_at(day(1)) == "c"
+  expect state.box_up(["b", "c"]) fails :out_of_date
+  for message in [objection("a"), weighing("a", 5), :remove(About { parcel: "a" })] {
+    expect state.tell(message) fails :already_boxed
+  }
+
+  state.apply(:booked(1, "T1"))
+  expect state.apply(:refused(1, Refusal { reason: "no" })) fails :not_pending
+}
+
+test "a blamed parcel is barred from that service until it's retried" {
+  var state = stocked()
+  state.box_up(["a", "b", "c"])
+  state.apply(:refused(1, Refusal { reason: "magnet", parcels: ["b"] }))
+  expect state.free_at(day(1)) == "abc" and state.packing(["b"]) is none
+  state.box_up(["a", "c"])
+  state.tell(:retry(About { parcel: "b" }))
+  state.box_up(["b"])
+  expect state.shipments.keys() == [2, 3]
+}
+
+test "a refusal that blames nothing in the box halves it" {
+  var state = stocked()
+  ids: [Str] = ["a", "b", "c"]
+  for size in [3, 2, 1] {
+    state.box_up(ids[..size])
+    state.apply(:refused(state.last_box, Refusal { reason: "no", parcels: ["elsewhere"] }))
+    expect state.packing(ids[..size]) is none
+  }
 }
