@@ -28,11 +28,14 @@ pub fn watch(layout: Folders, agreed: Terms) {
 }
 
 fn take_all(layout: Folders, agreed: Terms) {
+  listed_at = Clock.now()
   for letter in letters(layout) {
     deliver(letter, layout, agreed) catch Rejection(rejection) {
       reject(letter, rejection.reason, layout)
     }
   }
+
+  Ledger.mark_inbox_read(listed_at)
 }
 
 fn letters(layout: Folders) -> List<Letter> {

@@ -2,14 +2,27 @@
 // with no other task running in between, so no task acts on something that a crash could undo.
 import error
 import json
+import tasks
 import server/wal
+import ./timing { Shelf }
 import ./warehouse { Event, Problem, Stored, Warehouse }
 
 const journal_name = "events"
 
-pub shared port Ledger = OpenLedger { record, stored }
+pub const changed = tasks.Notify.new()
+pub const inbox_read = tasks.Notify.new()
 
-pub type OpenLedger { state: Warehouse, journal: wal.BlockingLog }
+pub shared port Ledger = OpenLedger { record, stored, version, mark_inbox_read, survey }
+
+pub type OpenLedger {
+  state: Warehouse,
+  journal: wal.BlockingLog,
+  events_recorded: Int = 0,
+  inbox_read_at: Moment? = none,  // none while a batch of messages is partly taken
+}
+
+// The shelves as of a time before which every message in the inbox has been taken.
+pub data Survey { as_of: Moment, version: Int, shelves: List<Shelf> }
 
 // Fails with :busy if another worker has this journal.
 pub fn open(folder: Path) -> OpenLedger {
@@ -32,7 +45,23 @@ pub fn OpenLedger.record(edit self, event: Event) -> Problem? fails error.Error 
   if @state.problem(event) is some(problem) { return problem }
   @journal.append(json.encode(event))
   @state.apply(event) catch _ { panic("the event was just checked") }
+  if event is :received(_, _) { @inbox_read_at = none }
+  @events_recorded += 1
+  changed.wake_all()
   none
 }
 
 pub fn OpenLedger.stored(self, id: Str) -> Stored? { @state.stored.get(id) }
+pub fn OpenLedger.version(self) -> Int { @events_recorded }
+
+pub fn OpenLedger.mark_inbox_read(edit self, listed_at: Moment) {
+  @inbox_read_at = listed_at
+  inbox_read.wake_all()
+}
+
+// Planning goes by the inbox's time and not the clock's. Otherwise a window could close while an
+// objection was still waiting to be read.
+pub fn OpenLedger.survey(self, objection_time: Duration) -> Survey? {
+  as_of = try @inbox_read_at
+  Survey { as_of, version: @events_recorded, shelves: @state.shelves(as_of, objection_time) }
+}

@@ -7,6 +7,7 @@ import tasks
 import ./folders { Folders }
 import ./inbox
 import ./ledger { Ledger }
+import ./planner
 import ./terms { Terms }
 
 // Holds suppliers' parcels for overseas clients, and ships them in combined boxes.
@@ -21,7 +22,9 @@ const time_to_stop = 5s
 
 fn work(layout: Folders, agreed: Terms) {
   layout.create()
-  with Ledger = ledger.open(layout.of(:journal)) { inbox.watch(layout, agreed) }
+  with Ledger = ledger.open(layout.of(:journal)) {
+    _ = tasks.all(() => inbox.watch(layout, agreed), () => planner.run(agreed))
+  }
 }
 
 // Every step is safe to cut short, so a signal just cancels the tasks.

@@ -1,5 +1,6 @@
 // These tests run the real main on a simulated machine.
 import json
+import time
 import server/scenarios { HostProcess, read_file, run_command, start_command, wait, write_file }
 import ./samples { usual_terms }
 
@@ -92,5 +93,55 @@ test "the worker won't start beside another, or with bad terms" with scenarios {
     write_file("w/terms.json", json.encode(usual_terms()).replace("allows", "alows"))
     refused = run_command("run w")
     expect refused.exit_code == 2 and refused.stderr.contains("alows")
+  })
+}
+
+fn boxes_packed(worker: HostProcess) -> Int { worker.stderr().count("packed ") }
+
+test "each client's parcels are packed together when the time to object runs out" with scenarios {
+  with_warehouse(() => {
+    for id in ["a", "b"] { weigh(id) }
+    weigh("c", client: "bo")
+    worker = start_worker()
+    wait(23h)
+    expect boxes_packed(worker) == 0
+    wait(2h)
+    expect boxes_packed(worker) == 2
+    expect worker.stderr().contains("packed 2 parcels for ana, by air at 170.00")
+  })
+}
+
+test "an objection counts if it was written in time, though the worker was down" with scenarios {
+  with_warehouse(() => {
+    weigh("a")
+    weigh("late", client: "bo")
+    stop(start_worker())
+    wait(23h)
+    say("object", "a")
+    wait(2h)
+    say("object", "late")
+    worker = start_worker()
+    wait(72h)
+    expect boxes_packed(worker) == 1 and worker.stderr().contains("packed 1 parcel for bo")
+    expect file_has("rejected.log", "2-object-late: the time to object has run out")
+    say("settle", "a")
+    wait(5s)
+    expect boxes_packed(worker) == 2
+  })
+}
+
+test "a parcel waits for an announced one, until that comes or is overdue" with scenarios {
+  comes = each(true, false)
+  with_warehouse(() => {
+    weigh("a")
+    say("approve", "a")
+    due = time.date(Clock.now() + 72h)
+    post("3-b", weighing("b").replace(`"weigh"`, "\"announce\",\"due\":\"{due}\""))
+    worker = start_worker()
+    wait(48h)
+    expect boxes_packed(worker) == 0
+    if comes { weigh("b") }
+    wait(48h)
+    expect boxes_packed(worker) == 1 and worker.stderr().contains("packed 2 parcels") == comes
   })
 }
