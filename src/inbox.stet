@@ -90,7 +90,7 @@ fn notify(id: Str, layout: Folders, agreed: Terms) {
   object_by = Clock.now() + agreed.objection_time()
   name = "{held.parcel.client}.{id}.txt"
   io.save(layout.file(:notices, name), documents.notice(held, object_by))
-  if Ledger.record(:notified(id, object_by)) is some(problem) { panic("{problem.message}") }
+  ledger.record_own(:notified(id, object_by))
 }
 
 fn reject(letter: Letter, reason: Str, layout: Folders) {

@@ -5,14 +5,21 @@ import json
 import tasks
 import server/wal
 import ./timing { Shelf }
-import ./warehouse { Event, Problem, Stored, Warehouse }
+import ./warehouse { Event, Problem, Shipment, Stored, Warehouse }
 
 const journal_name = "events"
 
 pub const changed = tasks.Notify.new()
 pub const inbox_read = tasks.Notify.new()
 
-pub shared port Ledger = OpenLedger { record, stored, version, mark_inbox_read, survey }
+pub shared port Ledger = OpenLedger {
+  record,
+  stored,
+  version,
+  mark_inbox_read,
+  survey,
+  pending_after,
+}
 
 pub type OpenLedger {
   state: Warehouse,
@@ -51,6 +58,11 @@ pub fn OpenLedger.record(edit self, event: Event) -> Problem? fails error.Error 
   none
 }
 
+// Records an event that no other task could have made impossible.
+pub fn record_own(event: Event) {
+  if Ledger.record(event) is some(problem) { panic("{problem.message}") }
+}
+
 pub fn OpenLedger.stored(self, id: Str) -> Stored? { @state.stored.get(id) }
 pub fn OpenLedger.version(self) -> Int { @events_recorded }
 
@@ -64,4 +76,14 @@ pub fn OpenLedger.mark_inbox_read(edit self, listed_at: Moment) {
 pub fn OpenLedger.survey(self, objection_time: Duration) -> Survey? {
   as_of = try @inbox_read_at
   Survey { as_of, version: @events_recorded, shelves: @state.shelves(as_of, objection_time) }
+}
+
+// The next box after this one that isn't booked yet.
+pub fn OpenLedger.pending_after(self, previous: Int) -> (Int, Shipment)? {
+  for number in previous + 1..=@state.last_box {
+    shipment = @state.shipments.get(number) else continue
+    if shipment.tracking is none { return (number, shipment) }
+  }
+
+  none
 }

@@ -4,7 +4,9 @@ import io
 import settings
 import sockets
 import tasks
+import ./booking
 import ./folders { Folders }
+import ./gateway { Gateway }
 import ./inbox
 import ./ledger { Ledger }
 import ./planner
@@ -20,17 +22,21 @@ Options is cli.Cli { command as "COMMAND" }
 
 const time_to_stop = 5s
 
-fn work(layout: Folders, agreed: Terms) {
+fn work(layout: Folders, agreed: Terms, carriers: Gateway) {
   layout.create()
   with Ledger = ledger.open(layout.of(:journal)) {
-    _ = tasks.all(() => inbox.watch(layout, agreed), () => planner.run(agreed))
+    _ = tasks.all(
+      () => inbox.watch(layout, agreed),
+      () => planner.run(agreed),
+      () => booking.run(carriers),
+    )
   }
 }
 
 // Every step is safe to cut short, so a signal just cancels the tasks.
-fn work_until_signal(layout: Folders, agreed: Terms) {
+fn work_until_signal(layout: Folders, agreed: Terms, carriers: Gateway) {
   _ = sockets.until_signal([:int, :term, :hup], time_to_stop, () => {
-    work(layout, agreed) catch e {
+    work(layout, agreed, carriers) catch e {
       if not tasks.is_canceled() { fail e }
     }
   })
@@ -46,6 +52,7 @@ fn main() -> u8 {
     return io.report(2, "consolidate: {e}")
   }
 
-  work_until_signal(layout, agreed) catch e { return io.report(1, "consolidate: {e}") }
+  carriers = gateway.from_env() catch e { return io.report(2, "consolidate: {e}") }
+  work_until_signal(layout, agreed, carriers) catch e { return io.report(1, "consolidate: {e}") }
   0
 }

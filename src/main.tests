@@ -1,21 +1,81 @@
 // These tests run the real main on a simulated machine.
 import json
 import time
-import server/scenarios { HostProcess, read_file, run_command, start_command, wait, write_file }
+import server/scenarios {
+  FakeResponse, HostProcess, PeerRequest, Peers, peer_address, set_peer, read_file, run_command,
+  start_command, wait, write_file,
+}
 import ./samples { usual_terms }
 
-fn with_warehouse(story: fn()) {
-  scenarios.run(main, autostart: false, files: [("w/photos/p.jpg", "jpeg")], () => {
-    write_file("w/terms.json", json.encode(usual_terms()))
-    for id in ["ana", "bo"] {
-      post(
-        "0-{id}",
-        `{"type":"client","name":"N","country":"BR","address":"Rua 1","id":"` + id + `"}`,
-      )
+// The carriers refuse a box with the parcel "magnet" and say so, and one with "mystery" without
+// saying why. The ids of Bo's parcels begin with "bo".
+shared type Carriers {
+  answers: Map<Text, FakeResponse> = Map(),
+  shipped: Set<Text> = Set(),
+  booked: List<Text> = [],
+}
+
+Carriers is Peers {
+  fn respond(edit self, request: PeerRequest) -> FakeResponse {
+    expect request.route == ["POST", "bookings"]
+    key = request.header("idempotency-key") else panic("every booking has a key")
+    if not @answers.has(key) {
+      order = json.try_decode<Order>(request.body) else panic("the order is well formed")
+      @answers[key] = @decide(order)
     }
 
-    story()
-  })
+    @answers[key]
+  }
+}
+
+data Order is json.Json { service: Text, client: Named, parcels: List<Item> }
+data Named { id: Text }
+data Item { id: Text, grams: Int, goods: Map<Text, Int> }
+
+fn Carriers.decide(edit self, order: Order) -> FakeResponse {
+  ids = order.parcels.map(item => item.id).sorted()
+  batteries = order.parcels.sum(item => item.goods["battery"])
+  expect ids.all(id => id.starts_with("bo") == (order.client.id == "bo"))
+  expect order.parcels.sum(item => item.grams) <= 10_000
+  expect batteries <= (if order.service == "special" { 2 } else { 0 })
+  expect not ids.any(id => id.contains("disputed"))
+
+  if ids.has("mystery") {
+    return FakeResponse { status: 422, body: `{"reason":"failed the scan"}` }
+  }
+
+  if ids.has("magnet") and order.service == "air" {
+    return FakeResponse { status: 422, body: `{"reason":"magnetic","parcels":["magnet"]}` }
+  }
+
+  for id in ids { expect @shipped.add(id) }  // No parcel ships twice.
+  @booked.push("{order.service}:{ids.join("+")}")
+  FakeResponse { status: 201, body: json.object().put("tracking", "T{@booked.size}").finish() }
+}
+
+with Peers = Carriers {}
+
+fn booked() -> Text { Peers.booked.sorted().join(" ") }
+
+fn with_warehouse(story: fn()) {
+  environment: [Str] = ["BOOKING_URL={peer_address("carriers")}", "BOOKING_TOKEN=test-token"]
+  scenarios.run(
+    main,
+    autostart: false,
+    settings: environment,
+    files: [("w/photos/p.jpg", "jpeg")],
+    () => {
+      write_file("w/terms.json", json.encode(usual_terms()))
+      for id in ["ana", "bo"] {
+        post(
+          "0-{id}",
+          `{"type":"client","name":"N","country":"BR","address":"Rua 1","id":"` + id + `"}`,
+        )
+      }
+
+      story()
+    },
+  )
 }
 
 fn post(name: Str, message: Str) { write_file("w/inbox/{name}", message) }
@@ -101,7 +161,7 @@ fn boxes_packed(worker: HostProcess) -> Int { worker.stderr().count("packed ") }
 test "each client's parcels are packed together when the time to object runs out" with scenarios {
   with_warehouse(() => {
     for id in ["a", "b"] { weigh(id) }
-    weigh("c", client: "bo")
+    weigh("bo1", client: "bo")
     worker = start_worker()
     wait(23h)
     expect boxes_packed(worker) == 0
@@ -114,16 +174,16 @@ test "each client's parcels are packed together when the time to object runs out
 test "an objection counts if it was written in time, though the worker was down" with scenarios {
   with_warehouse(() => {
     weigh("a")
-    weigh("late", client: "bo")
+    weigh("bo-late", client: "bo")
     stop(start_worker())
     wait(23h)
     say("object", "a")
     wait(2h)
-    say("object", "late")
+    say("object", "bo-late")
     worker = start_worker()
     wait(72h)
     expect boxes_packed(worker) == 1 and worker.stderr().contains("packed 1 parcel for bo")
-    expect file_has("rejected.log", "2-object-late: the time to object has run out")
+    expect file_has("rejected.log", "2-object-bo-late: the time to object has run out")
     say("settle", "a")
     wait(5s)
     expect boxes_packed(worker) == 2
@@ -143,5 +203,96 @@ test "a parcel waits for an announced one, until that comes or is overdue" with 
     if comes { weigh("b") }
     wait(48h)
     expect boxes_packed(worker) == 1 and worker.stderr().contains("packed 2 parcels") == comes
+  })
+}
+
+fn weigh_and_approve(ids: [Str]) {
+  for id in ids {
+    weigh(id, client: if id.starts_with("bo") { "bo" } else { "ana" })
+    say("approve", id)
+  }
+}
+
+test "a refused box is regrouped without the parcel that's blamed" with scenarios {
+  with_warehouse(() => {
+    weigh_and_approve(["a", "b", "magnet"])
+    stop(start_worker())
+    expect booked() == "air:a+b special:magnet"
+  })
+}
+
+test "refusals that blame no parcel come to an end, and the other parcels ship" with scenarios {
+  with_warehouse(() => {
+    weigh_and_approve(["a", "b", "c", "d", "e", "mystery"])
+    _ = start_worker()
+    offers = Peers.answers.size
+    wait(1h)
+    expect Peers.shipped.size == 5 and Peers.answers.size == offers
+  })
+}
+
+test "a box with no definite answer stays sealed, even across a restart" with scenarios {
+  troubles: [scenarios.PeerResponse] = [:down, :stall, :late(3s), :status(401), :status(422)]
+  trouble = troubles[each(0..5)]
+  with_warehouse(() => {
+    set_peer("carriers", trouble)
+    weigh_and_approve(["a"])
+    worker = start_worker()
+    weigh_and_approve(["b"])
+    wait(5s)
+    expect boxes_packed(worker) == 2  // The benches and the planner aren't held up.
+    stop(worker)
+    set_peer("carriers", :ok)
+    stop(start_worker())
+    expect booked() == "air:a air:b"
+  })
+}
+
+test "slow bookings are made side by side" with scenarios {
+  with_warehouse(() => {
+    set_peer("carriers", :slow(8s))
+    weigh_and_approve(["a", "bo1"])
+    expect start_worker().stderr().count("is booked") == 2
+  })
+}
+
+test "benches and clients write at the same time, while the carriers are unreliable"
+    with scenarios {
+  with_warehouse(() => {
+    _ = start_worker()
+    set_peer("carriers", :flaky(40), optional: true)
+    simulate(
+      only: [],
+      () => tasks.each_index(
+        3,
+        bench => for turn in 0..3 {
+          client = if (bench + turn) % 2 == 0 { "ana" } else { "bo" }
+          id = "{client}{bench}-{if turn == 1 { "disputed" } else { "{turn}" }}"
+          weigh(id, 3000 * (bench + 1), client, batteries: turn)
+          _ = tasks.sleep(700ms)
+          say(if turn == 1 { "object" } else { "approve" }, id)
+        },
+      ),
+    )
+    set_peer("carriers", :ok)
+    wait(6m)
+    expect Peers.shipped.size == 6
+  })
+}
+
+test "whatever fails, each parcel ships once, and a disputed one never" with scenarios {
+  with_warehouse(() => {
+    weigh_and_approve(["a", "b", "magnet", "disputed"])
+    say("object", "disputed")
+    simulate(() => {
+      worker = start_command("run w")
+      wait(3s)
+      worker.signal(:kill)
+      _ = worker.wait_for_exit(1m)
+    })
+
+    wait(48h)
+    stop(start_worker())
+    expect booked() == "air:a+b special:magnet" and read_file("w/rejected.log") is none
   })
 }

@@ -1,0 +1,69 @@
+// Books each packed box, in a task of its own. A box stays sealed until its carrier says yes or no,
+// since regrouping one that may have been booked could ship its parcels twice.
+import backoff
+import queue
+import semaphore
+import tasks
+import ./gateway { Answer, Gateway }
+import ./ledger { Ledger }
+import ./warehouse { Event, Shipment }
+
+const calls_at_once = 8
+const first_retry = 2s
+const longest_retry = 5m
+
+shared port Calls = semaphore.Semaphore
+
+pub fn run(carriers: Gateway) {
+  with Calls = semaphore.Semaphore.new(calls_at_once) {
+    queue.Queue<(Int, Shipment)>.new(calls_at_once).feed_workers(
+      max_tasks: tasks.unlimited,
+      start => {
+        var newest = 0
+        while ledger.changed.wait_for_item(() => Ledger.pending_after(newest)) is :ok(pending) {
+          newest = pending.0
+          if not start(pending) { break }
+        }
+      },
+      ((number, shipment)) => book_until_answered(carriers, number, shipment),
+    )
+  }
+}
+
+fn book_until_answered(carriers: Gateway, number: Int, shipment: Shipment) {
+  var failures = 0
+  while not try_to_book(carriers, number, shipment) {
+    failures += 1
+    if tasks.sleep(backoff.delay_after(failures, first_retry, longest_retry)) is not :woke {
+      return
+    }
+  }
+}
+
+fn try_to_book(carriers: Gateway, number: Int, shipment: Shipment) -> Bool {
+  record_answer(
+    number,
+    semaphore.with_permit(Calls, () => carriers.book(number, shipment)),
+  ) catch e {
+    if not tasks.is_canceled() {
+      Log.line("box {number} isn't confirmed, so trying again: {e}")
+    }
+
+    return false
+  }
+
+  true
+}
+
+fn record_answer(number: Int, answer: Answer) {
+  match answer {
+    :booked(tracking) => {
+      ledger.record_own(:booked(number, tracking))
+      Log.line("box {number} is booked as {tracking}")
+    }
+    :refused(refusal) => {
+      ledger.record_own(:refused(number, refusal))
+      Log.line("box {number} was refused, so regrouping it: {refusal.reason}")
+    }
+  }
+}
