@@ -6,6 +6,7 @@ pub table Place | folder_name: Str {
   photos        | "photos"
   rejected      | "rejected"
   notices       | "notices"
+  packing_lists | "packing-lists"
   journal       | "journal"
 }
 

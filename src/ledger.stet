@@ -19,6 +19,7 @@ pub shared port Ledger = OpenLedger {
   mark_inbox_read,
   survey,
   pending_after,
+  next_to_print,
 }
 
 pub type OpenLedger {
@@ -86,4 +87,9 @@ pub fn OpenLedger.pending_after(self, previous: Int) -> (Int, Shipment)? {
   }
 
   none
+}
+
+pub fn OpenLedger.next_to_print(self) -> (Int, Shipment)? {
+  number = try @state.unprinted.first()
+  (number, @state.shipments[number])
 }

@@ -10,6 +10,7 @@ import ./gateway { Gateway }
 import ./inbox
 import ./ledger { Ledger }
 import ./planner
+import ./printing
 import ./terms { Terms }
 
 // Holds suppliers' parcels for overseas clients, and ships them in combined boxes.
@@ -29,6 +30,7 @@ fn work(layout: Folders, agreed: Terms, carriers: Gateway) {
       () => inbox.watch(layout, agreed),
       () => planner.run(agreed),
       () => booking.run(carriers),
+      () => printing.run(layout),
     )
   }
 }

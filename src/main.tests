@@ -294,5 +294,35 @@ test "whatever fails, each parcel ships once, and a disputed one never" with sce
     wait(48h)
     stop(start_worker())
     expect booked() == "air:a+b special:magnet" and read_file("w/rejected.log") is none
+    expect [1, 2, 3].map(number => file_has("packing-lists/box-{number}.txt", "Total"))
+      == [false, true, true]
+  })
+}
+
+test "a booked box's packing list is printed once and saved, with its costs" with scenarios {
+  with_warehouse(() => {
+    weigh("a", 500)
+    weigh("b", 250, batteries: 1)
+    stop(start_worker())
+    wait(72h)
+    worker = start_worker()
+    stop(worker)
+    expect worker.stdout().lines().filter(line => not line.starts_with("Packed:")).join("\n") == """
+      PACKING LIST, box 1
+      To:       N (ana), Rua 1, BR
+      Service:  special, tracking T1
+      Weight:   0.750 kg, charged as 0.750 kg
+
+      Parcel  Contents  Restricted  cm          kg  Alone  Freight  Storage
+      a       toys      none        20x10x5  0.500  80.00    70.00    15.00
+      b       toys      1 battery   20x10x5  0.250  80.00    70.00    15.00
+
+      Freight:  CNY 140.00 (160.00 if sent separately)
+      Storage:  CNY 30.00
+      Total:    CNY 170.00
+
+      """
+    expect file_has("packing-lists/box-1.txt", worker.stdout().trim())
+    expect start_worker().stdout() == ""
   })
 }

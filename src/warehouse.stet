@@ -35,6 +35,7 @@ pub type Warehouse {
   pub readonly stored: Map<Text, Stored> = Map(),
   pub readonly shipments: Map<Int, Shipment> = Map(),  // by box number, leaving out refused ones
   pub readonly last_box: Int = 0,
+  pub readonly unprinted: List<Int> = [],
 }
   // No parcel is in two boxes, and none that's in a box is disputed.
   claim every number, shipment in @shipments {
@@ -52,6 +53,7 @@ pub type Event =
   | packed(Shipment)
   | booked(box: Int, tracking: Text)
   | refused(box: Int, refusal: Refusal)
+  | printed(box: Int)
 
 pub Event is Json { is_saved = true }
 
@@ -89,6 +91,7 @@ pub fn Warehouse.problem(self, event: Event) -> Problem? {
       is_pending = @shipments.get(number) is some(shipment) and shipment.tracking is none
       if is_pending { none } else { :not_pending }
     }
+    :printed(_) => none
   }
 }
 
@@ -146,8 +149,12 @@ pub fn Warehouse.apply(edit self, event: Event) {
     :received(at, message) => @receive(message, at)
     :notified(id, object_by) => @stored[id].object_by = object_by
     :packed(shipment) => @pack(shipment)
-    :booked(number, tracking) => @shipments[number].tracking = tracking
+    :booked(number, tracking) => {
+      @shipments[number].tracking = tracking
+      @unprinted.push(number)
+    }
     :refused(number, refusal) => @unpack(number, refusal)
+    :printed(number) => @unprinted.retain(other => other != number)
   }
 }
 

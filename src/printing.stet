@@ -1,0 +1,14 @@
+// Saves and prints the packing list of each box that's booked. A crash may print one twice.
+import io
+import ./documents
+import ./folders { Folders }
+import ./ledger { Ledger }
+
+pub fn run(layout: Folders) {
+  while ledger.changed.wait_for_item(() => Ledger.next_to_print()) is :ok((number, shipment)) {
+    list = documents.packing_list(number, shipment)
+    io.save(layout.file(:packing_lists, "box-{number}.txt"), list)
+    io.write_stdout("{list}\n")
+    ledger.record_own(:printed(number))
+  }
+}
