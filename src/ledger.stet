@@ -43,6 +43,13 @@ pub fn open(folder: Path) -> OpenLedger {
   OpenLedger { state, journal }
 }
 
+// This takes no lock, so it can run beside the worker.
+pub fn read_saved(folder: Path) -> Warehouse {
+  var state = Warehouse.new()
+  wal.read(folder, journal_name, saved => replay(edit state, saved))
+  state
+}
+
 fn replay(edit state: Warehouse, saved: [u8]) -> Bool {
   state.apply(json.decode_saved<Event>(saved)) catch _ { return false }
   true

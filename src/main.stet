@@ -1,4 +1,5 @@
 // consolidate run FOLDER
+// consolidate status FOLDER
 import cli
 import io
 import settings
@@ -11,17 +12,25 @@ import ./inbox
 import ./ledger { Ledger }
 import ./planner
 import ./printing
+import ./status
 import ./terms { Terms }
 
 // Holds suppliers' parcels for overseas clients, and ships them in combined boxes.
 data Options { command: Command }
 
 type Command =
-  | run(folder: cli.File)  // take in parcels, and pack, book and print boxes, until stopped
+  | run(folder: cli.File)     // take in parcels, and pack, book and print boxes, until stopped
+  | status(folder: cli.File)  // list the parcels that haven't shipped, and why
 
 Options is cli.Cli { command as "COMMAND" }
 
+data BadSetting { message: LogLine }
+
 const time_to_stop = 5s
+
+fn read_terms(layout: Folders) -> Terms {
+  settings.json_file<Terms>(layout.terms()) catch e { fail BadSetting { message: "{e}" } }
+}
 
 fn work(layout: Folders, agreed: Terms, carriers: Gateway) {
   layout.create()
@@ -35,8 +44,11 @@ fn work(layout: Folders, agreed: Terms, carriers: Gateway) {
   }
 }
 
-// Every step is safe to cut short, so a signal just cancels the tasks.
-fn work_until_signal(layout: Folders, agreed: Terms, carriers: Gateway) {
+fn run_worker(layout: Folders) {
+  agreed = read_terms(layout)
+  carriers = gateway.from_env() catch e { fail BadSetting { message: "{e}" } }
+
+  // Every step is safe to cut short, so a signal just cancels the tasks.
   _ = sockets.until_signal([:int, :term, :hup], time_to_stop, () => {
     work(layout, agreed, carriers) catch e {
       if not tasks.is_canceled() { fail e }
@@ -44,17 +56,24 @@ fn work_until_signal(layout: Folders, agreed: Terms, carriers: Gateway) {
   })
 }
 
+fn print_status(layout: Folders) {
+  agreed = read_terms(layout)
+  io.write_stdout(status.report(ledger.read_saved(layout.of(:journal)), agreed, Clock.now()))
+}
+
+fn run(command: Command) {
+  match command {
+    :run(folder) => run_worker(Folders { top: folder.path() })
+    :status(folder) => print_status(Folders { top: folder.path() })
+  }
+}
+
 fn main() -> u8 {
   options = cli.read<Options>("consolidate") catch e { return cli.report(e) }
-  layout = match options.command {
-    :run(folder) => Folders { top: folder.path() }
+  run(options.command) catch e {
+    if e is BadSetting(bad) { return io.report(2, "consolidate: {bad.message}") }
+    return io.report(1, "consolidate: {e}")
   }
 
-  agreed = settings.json_file<Terms>(layout.terms()) catch e {
-    return io.report(2, "consolidate: {e}")
-  }
-
-  carriers = gateway.from_env() catch e { return io.report(2, "consolidate: {e}") }
-  work_until_signal(layout, agreed, carriers) catch e { return io.report(1, "consolidate: {e}") }
   0
 }

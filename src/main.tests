@@ -326,3 +326,29 @@ test "a booked box's packing list is printed once and saved, with its costs" wit
     expect start_worker().stdout() == ""
   })
 }
+
+test "status says why each parcel is still here, while the worker runs" with scenarios {
+  with_warehouse(() => {
+    weigh_and_approve(["bo1", "mystery"])
+    _ = start_worker()
+    set_peer("carriers", :down)
+    weigh_and_approve(["a", "bo2"])
+    for id in ["b", "disputed"] { weigh(id) }
+    weigh("anvil", 50_000)
+    say("approve", "anvil")
+    say("object", "disputed")
+    wait(10s)
+    notice = read_file("w/notices/ana.b.txt") else panic("b has a notice")
+    deadline = (notice.cut_text("before ").1 else panic("it has a deadline")).first_bytes(20)
+    expect run_command("status w").stdout == """
+      ana  a         waiting until {deadline}, to save 50.00 for 5.00 of storage
+      ana  anvil     stuck: no service takes it
+      ana  b         open to objection until {deadline}
+      ana  disputed  disputed: no reason given
+      ana  mystery   stuck: refused by special: failed the scan
+      bo   bo2       in box 4, which its carrier hasn't confirmed
+      6 parcels to ship, 1 box booked
+
+      """
+  })
+}

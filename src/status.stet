@@ -1,0 +1,56 @@
+// Says where each parcel that hasn't shipped stands, and why.
+import printf { replace_control_chars }
+import unicode
+import ./documents { minute }
+import ./terms { Terms }
+import ./timing
+import ./warehouse { Stored, Warehouse }
+
+pub fn report(state: Warehouse, agreed: Terms, now: Moment) -> Text {
+  plans = plans_by_parcel(state, agreed, now)
+  var rows = List<List<Text>>()
+  for id, parcel in state.announced {
+    standing = if parcel.arrived > now { "due by" } else { "overdue since" }
+    rows.push([parcel.client, id, "{standing} {minute(parcel.arrived)}"])
+  }
+
+  for id, held in state.stored {
+    if held.box is some(number) and state.shipments[number].tracking is not none { continue }
+    standing = plans.get(id) else why_unplanned(held, now)
+    rows.push([held.parcel.client, id, replace_control_chars(standing)])
+  }
+
+  booked = state.shipments.count((_, shipment) => shipment.tracking is not none)
+  unicode.format_table(rows.sorted(), [:left, :left, :left])
+    + "{rows.size.with_noun("parcel", "parcels")} to ship, {booked.with_noun("box", "boxes")} booked\n"
+}
+
+fn plans_by_parcel(state: Warehouse, agreed: Terms, now: Moment) -> Map<Text, Text> {
+  var plans = Map<Text, Text>()
+  for shelf in state.shelves(now, agreed.objection_time()) {
+    plan = timing.plan(shelf, agreed, now)
+    for packed in plan.send {
+      for parcel in packed.contents { plans[parcel.id] = "ready to go by {packed.service.id}" }
+    }
+
+    for wait in plan.waits {
+      reason =
+        "waiting until {minute(wait.until)}, to save {wait.saving} for {wait.storage} of storage"
+      for parcel in wait.held.contents { plans[parcel.id] = copy reason }
+    }
+  }
+
+  plans
+}
+
+fn why_unplanned(held: Stored, now: Moment) -> Text {
+  if held.box is some(number) { return "in box {number}, which its carrier hasn't confirmed" }
+  if held.dispute is some(reason) { return "disputed: {reason}" }
+  if held.is_free_to_go(now) {
+    refusal = held.last_refusal else return "stuck: no service takes it"
+    return "stuck: refused by {refusal}"
+  }
+
+  end = held.object_by else return "its notice isn't written yet"
+  "open to objection until {minute(end)}"
+}
