@@ -48,6 +48,9 @@ fn letters(layout: Folders) -> List<Letter> {
 fn is_temporary(name: Str) -> Bool { name.starts_with(".") or name.ends_with("~") }
 
 fn deliver(letter: Letter, layout: Folders, agreed: Terms) {
+  // A message is removed only after the ledger has accepted and saved it.
+  claim before io.remove(_, _) { Ledger.record returned none }
+
   file = layout.file(:inbox, letter.name)
   contents = io.read(file) catch e {
     if e.reason is :missing { return }

@@ -144,6 +144,22 @@ fn Warehouse.owner_problem(self, id: Str, client: Str) -> Problem? {
 }
 
 pub fn Warehouse.apply(edit self, event: Event) {
+  // An objection to a parcel on the shelf takes effect if it's made in time.
+  claim if event is :received(at, :object(objection))
+      and (old @stored).get(objection.parcel) is some(held)
+      and held.box is none
+      and not (held.object_by is some(end) and end <= at) {
+    succeeds and @stored.get(objection.parcel)?.dispute is not none
+  }
+
+  // A dispute stands until that parcel is settled or removed.
+  claim every id, held in old @stored {
+    if held.dispute is not none {
+      @stored.get(id)?.dispute is not none
+        or (event is :received(_, :settle(about) | :remove(about)) and about.parcel == id)
+    }
+  }
+
   if @problem(event) is some(problem) { fail problem }
   match event {
     :received(at, message) => @receive(message, at)
@@ -159,6 +175,8 @@ pub fn Warehouse.apply(edit self, event: Event) {
 }
 
 fn Warehouse.receive(edit self, message: Message, at: Moment) {
+  proved require @message_problem(message, at) is none
+
   match message {
     :client(client) => @clients[client.id] = client
     :announce(coming) => @announced[coming.parcel] = coming.to_parcel()
@@ -182,6 +200,10 @@ fn Warehouse.receive(edit self, message: Message, at: Moment) {
 
 // A parcel that's weighed again needs approving again, but keeps its arrival time and any dispute.
 fn Warehouse.weigh(edit self, weighing: Weighing, at: Moment) {
+  proved require if @stored.get(weighing.parcel) is some(held) {
+    held.box is none or held.weighing == weighing
+  }
+
   @announced.swap_remove(weighing.parcel)
   var fresh = Stored { parcel: weighing.to_parcel(at), weighing }
   if @stored.get(weighing.parcel) is some(earlier) {
@@ -194,21 +216,56 @@ fn Warehouse.weigh(edit self, weighing: Weighing, at: Moment) {
 }
 
 fn Warehouse.pack(edit self, shipment: Shipment) {
+  proved require every parcel in shipment.packed.contents {
+    @stored.get(parcel.id) is some(held) and held.box is none and held.dispute is none
+  }
+
   @last_box += 1
-  for parcel in shipment.packed.contents { @stored[parcel.id].box = @last_box }
+  move_parcels(edit @stored, shipment.packed.contents, @last_box)
   @shipments[@last_box] = shipment
 }
 
 // Puts a refused box's parcels back on the shelf, where they're grouped afresh.
 fn Warehouse.unpack(edit self, number: Int, refusal: Refusal) {
   packed = (@shipments.swap_remove(number) else panic("the box is pending")).packed
+  move_parcels(edit @stored, packed.contents, none)
+  note_refusal(edit @stored, packed, refusal)
+}
+
+fn move_parcels(edit stored: Map<Text, Stored>, moved: [Parcel], box: Int?) {
+  claim are_moved(old stored, stored, moved, box)
+
+  for at, parcel in moved {
+    invariant are_moved(old stored, stored, moved[..at], box)
+
+    stored[parcel.id].box = box
+  }
+}
+
+fn note_refusal(edit stored: Map<Text, Stored>, packed: PackedBox, refusal: Refusal) {
+  claim are_moved(old stored, stored, [], none)
+
   for parcel in packed.contents {
-    edit held = @stored[parcel.id]
-    held.box = none
-    if refusal.box_limit(parcel, packed.contents) is some(limit) {
-      held.parcel.box_limits[packed.service.id] = limit
-      held.last_refusal = "{packed.service.id}: {refusal.reason}"
-    }
+    invariant are_moved(old stored, stored, [], none)
+
+    limit = refusal.box_limit(parcel, packed.contents) else continue
+    edit held = stored[parcel.id]
+    held.parcel.box_limits[packed.service.id] = limit
+    held.last_refusal = "{packed.service.id}: {refusal.reason}"
+  }
+}
+
+// These parcels are now in that box, the rest are where they were, and no dispute has changed.
+spec fn are_moved(
+  was: Map<Text, Stored>,
+  now: Map<Text, Stored>,
+  moved: [Parcel],
+  box: Int?,
+) -> Bool {
+  every id, earlier in was {
+    now.get(id) is some(held)
+      and held.dispute == earlier.dispute
+      and held.box == (if moved.any(parcel => parcel.id == id) { box } else { earlier.box })
   }
 }
 
