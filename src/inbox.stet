@@ -68,8 +68,10 @@ fn deliver(letter: Letter, layout: Folders, agreed: Terms) {
     fail Rejection { reason: "its photo isn't in photos/" }
   }
 
-  // A message counts from when it was written, so a stopped worker can't make an objection late.
-  if Ledger.record(:received(min(letter.written, now), message)) is some(problem) {
+  // An objection counts from when it was written, so a stopped worker can't make it late. The rest
+  // count from now, so a bench with a wrong clock can't run up a client's storage fees.
+  at = if message is :object(_) { min(letter.written, now) } else { now }
+  if Ledger.record(:received(at, message)) is some(problem) {
     fail Rejection { reason: problem.message }
   }
 

@@ -51,15 +51,18 @@ def new_parcel(number):
     }
 
 
-def post(name, /, **message):
+def post(name, /, written=None, **message):
     draft = Path(f"w/inbox/.{name}")
     draft.write_text(json.dumps(message))
+    if written is not None:
+        os.utime(draft, (written, written))
     draft.rename(f"w/inbox/{name}")
 
 
 def weigh(parcel):
     name = f"2-{parcel['parcel']}"
-    post(name, type="weigh", bench="1", photo="p.jpg", description="toys", **parcel)
+    # The benches' clocks are decades slow, which mustn't count as storage.
+    post(name, 0, type="weigh", bench="1", photo="p.jpg", description="toys", **parcel)
 
 
 def wait_until(what, condition):
@@ -82,8 +85,8 @@ def shipped():
     return [item["id"] for order in list(gateway.orders.values()) for item in order["parcels"]]
 
 
-def is_printed(order):
-    return Path(f"w/packing-lists/box-{order['box']}.txt").exists()
+def packing_list(order):
+    return Path(f"w/packing-lists/box-{order['box']}.txt")
 
 
 parcels = {f"p{number}": new_parcel(number) for number in range(2000)}
@@ -93,7 +96,7 @@ for folder in ["w/inbox", "w/photos"]:
 Path("w/photos/p.jpg").write_text("a photo")
 Path("w/terms.json").write_text(json.dumps(TERMS))
 for client in CLIENTS:
-    post(f"0-{client}", type="client", id=client, name=client, country="DE", address="Weg 1")
+    post(f"0-{client}", 0, type="client", id=client, name=client, country="DE", address="Weg 1")
 
 # These are too far off to be worth a wait, but the planner has to weigh each day's.
 for number in range(2000, 2200):
@@ -114,7 +117,7 @@ try:
     worker.wait()
     worker = start_worker()
     wait_until("all are booked", lambda: len(shipped()) >= len(approved))
-    wait_until("all are printed", lambda: all(map(is_printed, list(gateway.orders.values()))))
+    wait_until("all are printed", lambda: all(packing_list(o).exists() for o in gateway.orders.values()))
     worker.terminate()
     assert worker.wait(10) == 0
 finally:
@@ -126,3 +129,4 @@ for order in gateway.orders.values():
     apart = sum(min(quote(service, [one]) for service in SERVICES.values()) for one in contents)
     assert {parcel["client"] for parcel in contents} == {order["client"]["id"]}, order
     assert order["freight"] == quote(SERVICES[order["service"]], contents) <= apart, order
+    assert "Storage:  CNY 0.00" in packing_list(order).read_text(), order
