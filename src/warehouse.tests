@@ -148,3 +148,51 @@ test "a refusal that blames nothing in the box halves it" {
     expect state.packing(ids[..size]) is none
   }
 }
+
+type Step =
+  | weigh
+  | reweigh
+  | announce
+  | notify
+  | approve
+  | object
+  | settle
+  | retry
+  | remove
+  | pack
+  | book
+  | refuse
+
+fn Warehouse.event_for(self, step: Step, take parcel: Id, now: Moment) -> Event? {
+  about = About { parcel }
+  match step {
+    :weigh => :received(now, weighing(parcel))
+    :reweigh => :received(now, weighing(parcel, 200))
+    :announce => :received(now, announcement(parcel, 2))
+    :notify => :notified(parcel, now + 24h)
+    :approve => :received(now, :approve(about))
+    :object => :received(now, objection(parcel))
+    :settle => :received(now, :settle(about))
+    :retry => :received(now, :retry(about))
+    :remove => :received(now, :remove(about))
+    :pack => if @stored.has(parcel) { @packing([parcel], now) } else { none }
+    :book => :booked(@last_box, "T")
+    :refuse => :refused(@last_box, Refusal { reason: "no" })
+  }
+}
+
+// An event that passed the check and then panicked would do so again at every start.
+test "any history can be replayed, and a repeated message changes nothing" (
+  steps: List<(Step, u8)>,
+) {
+  var live = stocked(), replayed = stocked()
+  for turn, (step, which) in steps {
+    now = day(0) + 5h * turn
+    event = live.event_for(step, ["a", "b", "d"][Int(which) % 3], now) else continue
+    if live.problem(event) is not none { continue }
+    live.apply(event)
+    if event is :received(_, _) and live.problem(event) is none { live.apply(event) }
+    replayed.apply(json.decode_saved<Event>(json.encode(event)))
+    expect replayed == live and replayed.free_at(now) == live.free_at(now)
+  }
+}
