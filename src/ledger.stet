@@ -46,7 +46,14 @@ pub fn open(folder: Path) -> OpenLedger {
 // This takes no lock, so it can run beside the worker.
 pub fn read_saved(folder: Path) -> Warehouse {
   var state = Warehouse.new()
-  wal.read(folder, journal_name, saved => replay(edit state, saved))
+  wal.read(folder, journal_name, saved => replay(edit state, saved)) catch e {
+    if e.cause is :missing {
+      fail error.other("there's no journal, so no worker has run here")
+    }
+
+    fail e
+  }
+
   state
 }
 

@@ -352,3 +352,11 @@ test "status says why each parcel is still here, while the worker runs" with sce
       """
   })
 }
+
+test "status doesn't pass a missing journal off as an empty warehouse" with scenarios {
+  with_warehouse(() => {
+    result = run_command("status w")
+    expect result.exit_code == 1
+    expect result.stderr == "consolidate: there's no journal, so no worker has run here\n"
+  })
+}
