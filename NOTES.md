@@ -12,3 +12,17 @@
 4. A combined box never costs more than sending its parcels separately.
 5. No parcel is lost or shipped twice, and no box is booked twice, whatever crashes.
 6. My parcels wait for others only while the freight saved is more than the storage that it costs me.
+
+## Other rules
+- An objection counts from its file's modification time. Every other message counts from when the worker takes it.
+- A client who approved early can still object until the deadline, but only while the parcel isn't in a box.
+- Once a parcel is in a box, it can't be weighed again or removed, and the box keeps its address and price, unless the carrier refuses it.
+- A parcel that's weighed again with any different detail gets a new notice and deadline, and loses its approval and refusals. It keeps its arrival time and any dispute.
+- A parcel's id belongs to one client. To mend a wrong one, remove the parcel and weigh it again.
+- An announced parcel is expected at the end of its day in Shenzhen, plus the time to object. After that day, nothing waits for it unless it's announced again.
+- Boxes also wait for parcels that are open to objection, but never for disputed ones. On a tie, a box goes. There's no longest wait, so with free storage it waits for any announced parcel that saves freight.
+- Parcels are combined even if the charge is exactly the same as apart.
+- "Separately" means by each parcel's cheapest service, among those that haven't barred it.
+- A parcel that a refusal blames, or that's refused alone, is barred from that service. If a refusal blames none, those parcels are next offered there in boxes of at most half as many, rounded up.
+- A parcel that no service takes stays on the shelf, and `status` lists it as stuck. Storage runs on for stuck and disputed parcels.
+- A packing list shares the freight among parcels in proportion to what each would cost alone.
