@@ -5,11 +5,12 @@ import server/scenarios {
   FakeResponse, HostProcess, PeerRequest, Peers, peer_address, set_peer, read_file, run_command,
   start_command, wait, write_file,
 }
-import ./samples { usual_terms }
+import ./samples { bulk_terms, usual_terms }
 
 // The carriers refuse a box with the parcel "magnet" and say so, and one with "mystery" without
 // saying why. The ids of Bo's parcels begin with "bo".
 shared type Carriers {
+  orders: Map<Text, Text> = Map(),  // by key, as they were sent
   answers: Map<Text, FakeResponse> = Map(),
   shipped: Set<Text> = Set(),
   booked: List<Text> = [],
@@ -18,17 +19,20 @@ shared type Carriers {
 Carriers is Peers {
   fn respond(edit self, request: PeerRequest) -> FakeResponse {
     expect request.route == ["POST", "bookings"]
+    expect request.header("authorization") == "Bearer test-token"
     key = request.header("idempotency-key") else panic("every booking has a key")
     if not @answers.has(key) {
       order = json.try_decode<Order>(request.body) else panic("the order is well formed")
+      @orders[key] = request.body
       @answers[key] = @decide(order)
     }
 
+    expect @orders[key] == request.body  // A key is never used for another order.
     @answers[key]
   }
 }
 
-data Order is json.Json { service: Text, client: Named, parcels: List<Item> }
+data Order is json.Json { service: Text, client: Named, grams: Int, parcels: List<Item> }
 data Named { id: Text }
 data Item { id: Text, grams: Int, goods: Map<Text, Int> }
 
@@ -36,7 +40,7 @@ fn Carriers.decide(edit self, order: Order) -> FakeResponse {
   ids = order.parcels.map(item => item.id).sorted()
   batteries = order.parcels.sum(item => item.goods["battery"])
   expect ids.all(id => id.starts_with("bo") == (order.client.id == "bo"))
-  expect order.parcels.sum(item => item.grams) <= 10_000
+  expect order.parcels.sum(item => item.grams) <= order.grams <= 10_000
   expect batteries <= (if order.service == "special" { 2 } else { 0 })
   expect not ids.any(id => id.contains("disputed"))
 
@@ -245,6 +249,52 @@ test "a box with no definite answer stays sealed, even across a restart" with sc
     set_peer("carriers", :ok)
     stop(start_worker())
     expect booked() == "air:a air:b"
+  })
+}
+
+fn move_ana(address: Str) {
+  client = json.object().put("type", "client").put("id", "ana").put("name", "Ana Lima")
+  post("0-moved", client.put("country", "BR").put("address", address).finish())
+}
+
+fn weigh_pillow() {
+  post("1-pillow", weighing("pillow", 300).replace("20,10,5", "50,30,20").replace("toys", "foam"))
+}
+
+// With its carton the box weighs 1,100 g. Its 31,000 cm³ and padding count as 6,820 g.
+test "a booking has the latest weighings and address, the carton and the bulk" with scenarios {
+  with_warehouse(() => {
+    write_file("w/terms.json", json.encode(bulk_terms()))
+    weigh("a", 9000, batteries: 1)
+    weigh_pillow()
+    _ = start_worker()
+    weigh("a", 500)
+    move_ana("Rua Nova 2")
+    for id in ["a", "pillow"] { say("approve", id) }
+    wait(10s)
+    expect Peers.orders.values().join("\n")
+      == `{"box":1,"service":"air",`
+        + `"client":{"id":"ana","name":"Ana Lima","country":"BR","address":"Rua Nova 2"},`
+        + `"grams":1100,"charged_grams":6900,"freight":464.00,"parcels":[`
+        + `{"id":"a","description":"toys","grams":500,"cm":[20,10,5],"goods":{"battery":0}},`
+        + `{"id":"pillow","description":"foam","grams":300,"cm":[50,30,20],"goods":{"battery":0}}]}`
+  })
+}
+
+test "a sealed box keeps its address and price, and the next gets the new ones" with scenarios {
+  with_warehouse(() => {
+    set_peer("carriers", :down)
+    weigh_and_approve(["a"])
+    stop(start_worker())
+    write_file("w/terms.json", json.encode(bulk_terms()))
+    move_ana("Rua Nova 2")
+    weigh_and_approve(["b"])
+    _ = start_worker()
+    set_peer("carriers", :ok)
+    wait(6m)
+    [sealed, next] = Peers.orders.values().sorted() else panic("both are booked")
+    expect sealed.contains(`"Rua 1"},"grams":1000,"charged_grams":1000,"freight":110.00,`)
+    expect next.contains(`"Rua Nova 2"},"grams":1300,"charged_grams":1300,"freight":128.00,`)
   })
 }
 

@@ -38,3 +38,16 @@ pub fn special() -> Service {
 pub fn usual_terms() -> Terms {
   Terms { objection_hours: 24, free_storage_days: 0, storage_fee: 5, services: [air(), special()] }
 }
+
+// Air alone, with a carton and a charge for bulk, so that a box's three weights all differ.
+pub fn bulk_terms() -> Terms {
+  service = Service {
+    ..air(),
+    carton_grams: 300,
+    padding_percent: 10,
+    cubic_cm_per_kg: 5000,
+    step_grams: 100,
+  }
+
+  Terms { ..usual_terms(), services: [service] }
+}

@@ -25,20 +25,34 @@ CLIENTS = [f"c{number}" for number in range(40)]
 rng = random.Random(1)
 
 
-def quote(service, contents):
-    grams = sum(parcel["grams"] for parcel in contents) + service["carton_grams"]
-    batteries = sum(parcel["goods"].get("battery", 0) for parcel in contents)
-    if grams > service["max_grams"] or batteries > service.get("allows", {}).get("battery", 0):
-        return math.inf
+def scale_grams(service, contents):
+    return sum(parcel["grams"] for parcel in contents) + service["carton_grams"]
+
+
+def charged_grams(service, contents):
+    grams = scale_grams(service, contents)
     if "cubic_cm_per_kg" in service:
         bulk = sum(math.prod(parcel["cm"]) for parcel in contents)
         padded = bulk * (1 + Fraction(service["padding_percent"], 100))
         grams = max(grams, padded / service["cubic_cm_per_kg"] * 1000)
-    grams = math.ceil(Fraction(grams, service["step_grams"])) * service["step_grams"]
+    return math.ceil(Fraction(grams, service["step_grams"])) * service["step_grams"]
+
+
+def quote(service, contents):
+    batteries = sum(parcel["goods"].get("battery", 0) for parcel in contents)
+    if batteries > service.get("allows", {}).get("battery", 0):
+        return math.inf
+    if scale_grams(service, contents) > service["max_grams"]:
+        return math.inf
+    grams = charged_grams(service, contents)
     for band in service["bands"]:
         if grams <= band["up_to_grams"]:
             return band["base"] + Fraction(band["per_kg"] * grams, 1000)
     return math.inf
+
+
+def addressee(client):
+    return {"id": client, "name": f"Firma {client}", "country": "DE", "address": f"Weg {client}"}
 
 
 def new_parcel(number):
@@ -96,7 +110,7 @@ for folder in ["w/inbox", "w/photos"]:
 Path("w/photos/p.jpg").write_text("a photo")
 Path("w/terms.json").write_text(json.dumps(TERMS))
 for client in CLIENTS:
-    post(f"0-{client}", 0, type="client", id=client, name=client, country="DE", address="Weg 1")
+    post(f"0-{client}", 0, type="client", **addressee(client))
 
 # These are too far off to be worth a wait, but the planner has to weigh each day's.
 for number in range(2000, 2200):
@@ -128,5 +142,11 @@ for order in gateway.orders.values():
     contents = [parcels[item["id"]] for item in order["parcels"]]
     apart = sum(min(quote(service, [one]) for service in SERVICES.values()) for one in contents)
     assert {parcel["client"] for parcel in contents} == {order["client"]["id"]}, order
-    assert order["freight"] == quote(SERVICES[order["service"]], contents) <= apart, order
+    assert order["client"] == addressee(contents[0]["client"]), order
+    service = SERVICES[order["service"]]
+    assert order["grams"] == scale_grams(service, contents), order
+    assert order["charged_grams"] == charged_grams(service, contents), order
+    assert order["freight"] == quote(service, contents) <= apart, order
+    for item, parcel in zip(order["parcels"], contents):
+        assert all(item[field] == parcel[field] for field in ["grams", "cm", "goods"]), order
     assert "Storage:  CNY 0.00" in packing_list(order).read_text(), order
