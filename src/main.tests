@@ -349,6 +349,10 @@ test "whatever fails, each parcel ships once, and a disputed one never" with sce
   })
 }
 
+fn without_packing_time(list: Str) -> Text {
+  list.lines().filter(line => not line.starts_with("Packed:")).join("\n")
+}
+
 test "a booked box's packing list is printed once and saved, with its costs" with scenarios {
   with_warehouse(() => {
     weigh("a", 500)
@@ -357,7 +361,7 @@ test "a booked box's packing list is printed once and saved, with its costs" wit
     wait(72h)
     worker = start_worker()
     stop(worker)
-    expect worker.stdout().lines().filter(line => not line.starts_with("Packed:")).join("\n") == """
+    expect without_packing_time(worker.stdout()) == """
       PACKING LIST, box 1
       To:       N (ana), Rua 1, BR
       Service:  special, tracking T1
@@ -374,6 +378,38 @@ test "a booked box's packing list is printed once and saved, with its costs" wit
       """
     expect file_has("packing-lists/box-1.txt", worker.stdout().trim())
     expect start_worker().stdout() == ""
+  })
+}
+
+test "each row of a packing list has its own parcel's share and storage" with scenarios {
+  with_warehouse(() => {
+    write_file("w/terms.json", json.encode(Terms { ..bulk_terms(), objection_hours: 240 }))
+    weigh("z", 500)
+    stop(start_worker())
+    wait(24h)
+    weigh_pillow()
+    stop(start_worker())
+    wait(48h)
+    weigh("a", 2000)
+    stop(start_worker())
+    wait(24h)
+    for id in ["a", "pillow", "z"] { say("approve", id) }
+    expect without_packing_time(start_worker().stdout()) == """
+      PACKING LIST, box 1
+      To:       N (ana), Rua 1, BR
+      Service:  air, tracking T1
+      Weight:   3.100 kg, charged as 7.100 kg
+
+      Parcel  Contents  Restricted  cm           kg   Alone  Freight  Storage
+      z       toys      none        20x10x5   0.500   98.00    63.73    20.00
+      pillow  foam      none        50x30x20  0.300  446.00   290.02    15.00
+      a       toys      none        20x10x5   2.000  188.00   122.25     5.00
+
+      Freight:  CNY 476.00 (732.00 if sent separately)
+      Storage:  CNY 40.00
+      Total:    CNY 516.00
+
+      """
   })
 }
 
