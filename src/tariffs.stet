@@ -38,7 +38,24 @@ pub fn Service.box_limit(self, parcel: Parcel) -> Int {
 
 pub fn Service.serves(self, country: Str) -> Bool { @countries.any(served => served == country) }
 
+// All of a service's limits on a box, stated without the helpers that the code uses.
+pub spec fn Service.is_within_limits(self, country: Str, contents: [Parcel]) -> Bool {
+  (any served in @countries { served == country })
+    and contents.sum(parcel => parcel.grams) + @carton_grams <= @max_grams
+    and every parcel in contents {
+      (if @max_side_cm is some(longest) {
+        every side in parcel.cm { side <= longest }
+      })
+        and (if parcel.box_limits.get(@id) is some(most) { contents.size <= most })
+        and every kind, _ in parcel.goods {
+          contents.sum(other => other.units_of(kind)) <= (@allows.get(kind) else 0)
+        }
+    }
+}
+
 pub fn Service.carries(self, country: Str, contents: [Parcel]) -> Bool {
+  claim result == @is_within_limits(country, contents)
+
   @serves(country)
     and contents.sum(parcel => parcel.grams) + @carton_grams <= @max_grams
     and contents.all(parcel => contents.size <= @box_limit(parcel))
@@ -55,6 +72,10 @@ fn Service.allows_goods_of(self, parcel: Parcel, contents: [Parcel]) -> Bool {
 
 // The weight that's paid for when parcels of this total weight and bulk share a box.
 pub fn Service.charged_grams(self, grams: Int, cubic_cm: Int) -> Int {
+  // It's the fewest whole steps that cover both.
+  claim result % @step_grams == 0 and @covers(result, grams, cubic_cm)
+  claim not @covers(result - @step_grams, grams, cubic_cm)
+
   by_weight = grams + @carton_grams
   divisor = @cubic_cm_per_kg else return by_weight.round_up(@step_grams)
 
@@ -63,14 +84,40 @@ pub fn Service.charged_grams(self, grams: Int, cubic_cm: Int) -> Int {
   max(by_weight, by_bulk).round_up(@step_grams)
 }
 
+spec fn Service.covers(self, charged_grams: Int, grams: Int, cubic_cm: Int) -> Bool {
+  charged_grams >= grams + @carton_grams
+    and if @cubic_cm_per_kg is some(per_kg) {
+      charged_grams * per_kg * 100 >= cubic_cm * (100 + @padding_percent) * 1000
+    }
+}
+
 // Returns none for a weight that's beyond the table. Part of a fen is rounded up.
 pub fn Service.price(self, charged_grams: Int) -> Yuan? {
+  claim (result is none) == every band in @bands { band.up_to_grams < charged_grams }
+
+  // The first band that covers the weight sets the price, to within a fen above.
+  claim every at, band in @bands {
+    if charged_grams <= band.up_to_grams
+        and every i in 0..at { @bands[i].up_to_grams < charged_grams } {
+      result is some(price)
+        and 0 <= (price.units - band.base.units) * 1000 - band.per_kg.units * charged_grams < 1000
+    }
+  }
+
   band = try @bands.first_where(band => charged_grams <= band.up_to_grams)
   band.base + Yuan.units((band.per_kg.units * charged_grams).ceil_div(1000))
 }
 
 // The charge for one box of these parcels, or none if the service doesn't take it.
 pub fn Service.quote(self, country: Str, contents: [Parcel]) -> Yuan? {
+  spec weight = contents.sum(parcel => parcel.grams)
+  spec bulk = contents.sum(parcel => parcel.cm[0] * parcel.cm[1] * parcel.cm[2])
+  claim if @is_within_limits(country, contents) {
+    result == @price(@charged_grams(weight, bulk))
+  } else {
+    result is none
+  }
+
   if not @carries(country, contents) { return none }
   grams = contents.sum(parcel => parcel.grams)
   @price(@charged_grams(grams, contents.sum(parcel => parcel.cubic_cm())))
