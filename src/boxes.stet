@@ -55,6 +55,33 @@ pub fn best_offer(services: [Service], country: Str, contents: [Parcel]) -> Offe
   best
 }
 
+// Each parcel's cheapest quote in a box of its own, or none if no service takes one of them.
+pub fn prices_alone(services: [Service], country: Str, contents: [Parcel]) -> List<Yuan>? {
+  claim if result is some(prices) {
+    prices.size == contents.size and every i in 0..contents.size {
+      best_offer(services, country, contents[i..i + 1])?.freight == prices[i]
+    }
+  } else {
+    any i in 0..contents.size { best_offer(services, country, contents[i..i + 1]) is none }
+  }
+
+  var alone = List<Yuan>()
+  for i in 0..contents.size {
+    alone.push((try best_offer(services, country, contents[i..i + 1])).freight)
+  }
+
+  alone
+}
+
+// It goes by one of these services, within that one's limits and at its quote. The separate prices
+// come from the same tables.
+pub spec fn PackedBox.is_priced_from(self, services: [Service]) -> Bool {
+  (any service in services { identical(service, @service) })
+    and @service.is_within_limits(@client.country, @contents)
+    and @service.quote(@client.country, @contents) == @freight
+    and prices_alone(services, @client.country, @contents) == @alone
+}
+
 // Boxes these parcels for the cheapest service that takes them. Returns none if a rule forbids it.
 pub fn PackedBox.of(client: Client, contents: [Parcel], services: [Service]) -> PackedBox? {
   claim if result is some(packed) {
@@ -74,13 +101,23 @@ pub fn PackedBox.of(client: Client, contents: [Parcel], services: [Service]) -> 
     }
   }
 
-  if contents.is_empty() or contents.any(parcel => parcel.client != client.id) { return none }
-  together = try best_offer(services, client.country, contents)
-  var alone = List<Yuan>()
-  for i in 0..contents.size {
-    alone.push((try best_offer(services, client.country, contents[i..i + 1])).freight)
+  claim if result is some(packed) { packed.is_priced_from(services) }
+
+  // One client's parcels are always boxed if a service takes them together for no more than they
+  // cost apart, and at no more than that service's quote.
+  claim if contents.size > 0
+      and contents.all(parcel => parcel.client == client.id)
+      and prices_alone(services, client.country, contents) is some(apart) {
+    every service in services {
+      if service.quote(client.country, contents) is some(quote) and quote <= apart.sum() {
+        result is some(packed) and packed.freight <= quote
+      }
+    }
   }
 
+  if contents.is_empty() or contents.any(parcel => parcel.client != client.id) { return none }
+  together = try best_offer(services, client.country, contents)
+  alone = try prices_alone(services, client.country, contents)
   if together.freight > alone.sum() { return none }
   service = services[together.service]
   PackedBox { client, service, contents, alone, freight: together.freight }
