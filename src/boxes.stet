@@ -73,6 +73,10 @@ pub fn prices_alone(services: [Service], country: Str, contents: [Parcel]) -> Li
   alone
 }
 
+pub spec fn PackedBox.holds(self, id: Str) -> Bool {
+  any parcel in @contents { parcel.id == id }
+}
+
 // It goes by one of these services, within that one's limits and at its quote. The separate prices
 // come from the same tables.
 pub spec fn PackedBox.is_priced_from(self, services: [Service]) -> Bool {

@@ -17,19 +17,33 @@ type Load {
 
 // A parcel that no service takes is left out.
 pub fn pack(client: Client, waiting: [Parcel], all_services: [Service]) -> List<PackedBox> {
+  claim every packed in result {
+    packed.client == client and packed.is_priced_from(all_services)
+  }
+
+  // Every parcel that some service takes is in a box.
+  claim every parcel in waiting {
+    if any service in all_services { service.quote(client.country, [parcel]) is not none } {
+      any packed in result { packed.holds(parcel.id) }
+    }
+  }
+
   services = all_services.filter(service => service.serves(client.country))
   singles = List.filled_by(waiting.size, at => Load.of(at, waiting[at], client, services))
   var loads = merge_by_savings(singles.filter_map(single => single), services)
   dissolve_light_loads(edit loads, singles, services)
-  loads.map(load => {
-    contents = load.members.sorted().map(at => waiting[at])
-    PackedBox.of(client, contents, services) else panic("a load keeps the rules of a box")
-  })
+  loads.map(load => load.to_box(client, waiting, all_services))
 }
 
 pub fn total_freight(packed: [PackedBox]) -> Yuan { packed.sum(each => each.freight) }
 
 fn Load.of(at: Size, parcel: Parcel, client: Client, services: [Service]) -> Load? {
+  claim if result is some(load) {
+    load.members.has(at)
+  } else {
+    every service in services { service.quote(client.country, [parcel]) is none }
+  }
+
   offer = try boxes.best_offer(services, client.country, [parcel])
   var goods = Map<Text, Int>()
   for kind, units in parcel.goods { goods[kind] = units }
@@ -42,6 +56,26 @@ fn Load.of(at: Size, parcel: Parcel, client: Client, services: [Service]) -> Loa
     freight: offer.freight,
     freight_apart: offer.freight,
   }
+}
+
+fn Load.to_box(self, client: Client, waiting: [Parcel], services: [Service]) -> PackedBox {
+  claim result.client == client and result.is_priced_from(services)
+  claim every member in @members { member < waiting.size and result.holds(waiting[member].id) }
+
+  contents = @members.sorted().map(at => waiting[at])
+  PackedBox.of(client, contents, services) else panic("a load keeps the rules of a box")
+}
+
+spec fn Load.includes(self, other: Load) -> Bool {
+  every member in other.members { @members.has(member) }
+}
+
+spec fn is_loaded(loads: [Load], member: Int) -> Bool {
+  any load in loads { load.members.has(member) }
+}
+
+spec fn is_in_a_slot(slots: [Load?], member: Int) -> Bool {
+  any slot in slots { slot is some(load) and load.members.has(member) }
 }
 
 fn Load.goods_fit_beside(self, other: Load, service: Service) -> Bool {
@@ -67,6 +101,8 @@ fn Load.freight_with(self, other: Load, services: [Service]) -> Yuan? {
 }
 
 fn Load.absorb(edit self, other: Load, freight: Yuan) {
+  claim @members == old @members + other.members
+
   @members.extend(other.members)
   @grams += other.grams
   @cubic_cm += other.cubic_cm
@@ -84,9 +120,24 @@ fn is_better(a: Merge, b: Merge) -> Bool { (a.saving, a.grams) > (b.saving, b.gr
 // Keeps merging the two loads that save the most. A merge that saves nothing is made too, since it
 // may lead to a cheaper band.
 fn merge_by_savings(take singles: List<Load>, services: [Service]) -> List<Load> {
+  claim every member: Size {
+    if is_loaded(old singles, member) { is_loaded(result, member) }
+  }
+
   var loads = List<Load?>(), merges = Heap<Merge>()
-  for single in take singles { add_load(edit loads, edit merges, single, services) }
+  for at, single in take singles {
+    invariant every member: Size {
+      if is_loaded((old singles)[..at], member) { is_in_a_slot(loads, member) }
+    }
+
+    add_load(edit loads, edit merges, single, services)
+  }
+
   while merges.pop(is_better) is some(merge) {
+    invariant every member: Size {
+      if is_loaded(old singles, member) { is_in_a_slot(loads, member) }
+    }
+
     if loads[merge.first] is none or loads[merge.second] is none { continue }
     var merged = loads[merge.first].take() else panic("it's still there")
     merged.absorb(loads[merge.second].take() else panic("it's still there"), merge.freight)
@@ -102,6 +153,12 @@ fn add_load(
   take added: Load,
   services: [Service],
 ) {
+  claim every member: Size {
+    if is_in_a_slot(old loads, member) or (old added).members.has(member) {
+      is_in_a_slot(loads, member)
+    }
+  }
+
   for first, slot in loads {
     load = slot else continue
     freight = load.freight_with(added, services) else continue
@@ -117,22 +174,90 @@ fn add_load(
 // Merging leaves boxes that are too full to pair up, but that have room for single parcels. So each
 // is shared out among the others, if that's cheaper.
 fn dissolve_light_loads(edit loads: List<Load>, singles: [Load?], services: [Service]) {
+  proved require are_all_loaded(singles, loads)
+  claim are_all_loaded(singles, loads)
+
   loads.sort_by(load => -load.grams)
   for at in reverse 0..loads.size {
-    pieces = loads[at].members.filter_map(member => singles[member]).sorted_by(one => -one.grams)
+    invariant are_all_loaded(singles, loads)
+
+    pieces = loads[at].pieces(singles)
     grown = share_out(loads, at, pieces, services) else continue
-    for position, load in grown { loads[position] = load }
-    _ = loads.remove(at)
+    hand_over(edit loads, at, grown)
+  }
+}
+
+// Its parcels as loads of their own, heaviest first.
+fn Load.pieces(self, singles: [Load?]) -> List<Load> {
+  proved require every member, single in singles {
+    if single is some(load) { load.members.has(member) }
+  }
+
+  claim every member in @members { is_loaded(result, member) }
+
+  @members
+    .map(member => singles[member] else panic("only a parcel that can go alone is loaded"))
+    .sorted_by(one => -one.grams)
+}
+
+spec fn are_all_loaded(singles: [Load?], loads: [Load]) -> Bool {
+  every member, single in singles {
+    if single is some(load) { load.members.has(member) and is_loaded(loads, member) }
+  }
+}
+
+// Takes away a load that has been shared out, and puts in those that grew.
+fn hand_over(edit loads: List<Load>, from: Size, grown: Map<Size, Load>) {
+  proved require have_only_grown(loads, from, grown)
+  proved require from < loads.size and every member in loads[from].members {
+    any _, load in grown { load.members.has(member) }
+  }
+
+  claim every member: Size {
+    if is_loaded(old loads, member) { is_loaded(loads, member) }
+  }
+
+  for position, load in grown {
+    invariant loads.size == old loads.size
+    invariant every at, each in loads {
+      each.members
+        == (if grown.has(at) and not _rest.has(at) {
+          grown[at].members
+        } else {
+          (old loads)[at].members
+        })
+    }
+
+    loads[position] = load
+  }
+
+  prove every at, each in loads { each.includes((old loads)[at]) }
+  prove every at, each in grown {
+    at != from and at < loads.size and loads[at].members == each.members
+  }
+
+  spec filled = loads
+  _ = loads.remove(from)
+  prove every at, each in filled {
+    if at != from {
+      loads[if at < from { at } else { at - 1 }].members == each.members
+    }
   }
 }
 
 // Puts each piece of one load where it adds the least freight. Returns the loads that grew, by
 // position, or none unless that saves something.
 fn share_out(loads: [Load], from: Size, pieces: [Load], services: [Service]) -> Map<Size, Load>? {
+  claim if result is some(grown) { are_shared_out(loads, from, pieces, grown) }
+
   var grown = Map<Size, Load>(), saving = loads[from].freight
-  for piece in pieces {
+  for done, piece in pieces {
+    invariant are_shared_out(loads, from, pieces[..done], grown)
+
     var best: (Size, Yuan)? = none
     for at, original in loads {
+      invariant if best is some((chosen, _)) { chosen != from and chosen < loads.size }
+
       if at == from { continue }
       load = grown.get(at) else original
       extra = (load.freight_with(piece, services) else continue) - load.freight
@@ -147,4 +272,14 @@ fn share_out(loads: [Load], from: Size, pieces: [Load], services: [Service]) -> 
   }
 
   if saving > 0 { grown } else { none }
+}
+
+spec fn are_shared_out(loads: [Load], from: Size, pieces: [Load], grown: Map<Size, Load>) -> Bool {
+  have_only_grown(loads, from, grown) and every piece in pieces {
+    any _, load in grown { load.includes(piece) }
+  }
+}
+
+spec fn have_only_grown(loads: [Load], from: Size, grown: Map<Size, Load>) -> Bool {
+  every at, load in grown { at != from and at < loads.size and load.includes(loads[at]) }
 }
