@@ -30,7 +30,12 @@ pub fn pack(client: Client, waiting: [Parcel], all_services: [Service]) -> List<
 
   services = all_services.filter(service => service.serves(client.country))
   singles = List.filled_by(waiting.size, at => Load.of(at, waiting[at], client, services))
-  var loads = merge_by_savings(singles.filter_map(single => single), services)
+
+  // Ties are broken by id and not by position. A wait is planned from the same parcels in another
+  // order, and the grouping that it counted on has to be found again.
+  by_id =
+    singles.filter_map(single => single).sorted_by(single => waiting[single.members[0]].id[..])
+  var loads = merge_by_savings(by_id, services)
   dissolve_light_loads(edit loads, singles, services)
   loads.map(load => load.to_box(client, waiting, all_services))
 }

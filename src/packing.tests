@@ -4,7 +4,7 @@ import ./tariffs { Band }
 
 fn grouping(waiting: [Parcel], services: [Service]) -> Text {
   pack(ana(), waiting, services)
-    .map(packed => "{packed.service.id}:{packed.contents.map(each => each.id).join("")}")
+    .map(packed => "{packed.service.id}:{packed.contents.map(each => each.id).sorted().join("")}")
     .sorted()
     .join(" ")
 }
@@ -72,6 +72,18 @@ test "whatever the rates, each parcel that can go is in one box, at no more than
   }
 
   expect total_freight(packed) <= apart
+}
+
+test "the grouping doesn't depend on the parcels' order, even where merges tie" (seed: u64) {
+  var rng = random.new(seed), waiting = List<Parcel>()
+  for at in 0..10 {
+    waiting.push(parcel("p{at}", 1000 * (1 + rng.below(5)), rng.below(3) / 2))
+  }
+
+  services = [realistic(air()), special()]
+  first = grouping(waiting, services)
+  rng.shuffle(edit waiting)
+  expect grouping(waiting, services) == first
 }
 
 // Tries every way to group the parcels.

@@ -51,3 +51,28 @@ pub fn bulk_terms() -> Terms {
 
   Terms { ..usual_terms(), services: [service] }
 }
+
+// The demo's tables, whose steps and bands make the search's choices matter.
+pub fn stepped_terms() -> Terms {
+  by_air = Service {
+    ..air(),
+    max_grams: 30_000,
+    carton_grams: 300,
+    padding_percent: 15,
+    cubic_cm_per_kg: 6000,
+    step_grams: 500,
+    bands: [
+      Band { up_to_grams: 20_500, base: 60, per_kg: 70 },
+      Band { up_to_grams: 45_000, base: 0, per_kg: 62 },
+    ],
+  }
+
+  by_post = Service {
+    ..special(),
+    carton_grams: 200,
+    step_grams: 100,
+    bands: [Band { up_to_grams: 10_000, base: 45, per_kg: 125 }],
+  }
+
+  Terms { ..usual_terms(), storage_fee: 0.5, services: [by_air, by_post] }
+}

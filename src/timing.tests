@@ -1,5 +1,5 @@
-import ./parcels { Grams }
-import ./samples { ana, day, parcel, usual_terms }
+import ./parcels { Centimeters, Count, Grams }
+import ./samples { ana, day, parcel, stepped_terms, usual_terms }
 
 fn due(grams: Grams, on_day: Int) -> Expected {
   Expected { parcel: parcel("due{on_day}", grams), ready_at: day(on_day) }
@@ -64,4 +64,73 @@ test "each approved parcel goes or waits, and waiting never raises the client's 
   sent_now = decided.waits.sum(wait => wait.held.freight)
   expect total_freight(pack(ana(), awaited + held, services)) + storage
     < total_freight(pack(ana(), awaited, services)) + sent_now
+}
+
+// Follows the plan as the worker does, reviewing the shelf whenever boxes leave it, and ships
+// what's left once the expected parcel is ready. Returns the freight and storage that the client
+// pays.
+fn bill_for_following(approved: [Parcel], coming: Expected, agreed: Terms) -> Yuan {
+  var shelf = Shelf { client: ana(), approved, expected: [coming] }, bill: Yuan = 0
+  loop {
+    sent = plan(shelf, agreed, day(0)).send
+    if sent.is_empty() { break }
+    bill += total_freight(sent)
+    shelf.approved.retain(one => not sent.any(packed => packed.contents.has(one)))
+  }
+
+  bill += shelf.approved.sum(one => agreed.storage_until(one, coming.ready_at))
+  bill + total_freight(pack(ana(), shelf.approved + [coming.parcel], agreed.services))
+}
+
+fn bill_without_waiting(approved: [Parcel], coming: Expected, agreed: Terms) -> Yuan {
+  total_freight(
+    pack(ana(), approved, agreed.services) + pack(ana(), [coming.parcel], agreed.services)
+  )
+}
+
+// Each row is a parcel's weight, length and batteries.
+fn measured(rows: [(Grams, Centimeters, Count)]) -> List<Parcel> {
+  List.filled_by(rows.size, at => {
+    (grams, length, batteries) = rows[at]
+    Parcel { ..parcel("p{at}", grams, batteries), cm: [length, 30, 20] }
+  })
+}
+
+// The search once broke ties by position, so it promised a grouping that it didn't find again.
+test "a wait delivers the saving that it promised, though the shelf is in another order by then" {
+  approved = measured([
+    (500, 30, 0),
+    (5500, 33, 0),
+    (1500, 19, 0),
+    (1500, 34, 0),
+    (3000, 16, 0),
+    (5500, 20, 0),
+    (3000, 6, 0),
+    (3000, 34, 0),
+  ])
+  coming = due(9500, 1)
+  promised =
+    plan(Shelf { client: ana(), approved, expected: [coming] }, stepped_terms(), day(0)).gain()
+  expect promised > 0
+  expect bill_for_following(approved, coming, stepped_terms())
+    == bill_without_waiting(approved, coming, stepped_terms()) - promised
+}
+
+// One of these boxes is cheaper split in two, which at first looks like a reason to wait.
+test "a saving that comes only from regrouping is taken at the next review, with no storage" {
+  approved = measured([
+    (6176, 23, 0),
+    (1823, 15, 1),
+    (297, 24, 1),
+    (2530, 14, 0),
+    (5805, 25, 0),
+    (6145, 18, 0),
+    (4490, 38, 0),
+    (3985, 12, 0),
+    (1855, 3, 0),
+    (2260, 1, 1),
+  ])
+  anvil = due(99_000, 1)
+  expect bill_for_following(approved, anvil, stepped_terms())
+    == bill_without_waiting(approved, anvil, stepped_terms()) - 2.5
 }
