@@ -22,6 +22,18 @@ pub fn Terms.objection_time(self) -> Duration { 1h * @objection_hours }
 
 // The fee for having stored a parcel from its arrival until then.
 pub fn Terms.storage_until(self, parcel: Parcel, end: Moment) -> Yuan {
+  claim result.units == @fen_for_storing(parcel, end)
+
   whole_days = (end - parcel.arrived).seconds() / 86_400
   @storage_fee * max(whole_days - @free_storage_days, 0)
+}
+
+pub spec fn Terms.fen_for_storing(self, parcel: Parcel, end: Moment) -> Int {
+  day = 86_400_000_000
+  charged_from = parcel.arrived.micros() + @free_storage_days * day
+  if end.micros() < charged_from {
+    0
+  } else {
+    @storage_fee.units * ((end.micros() - charged_from) / day)
+  }
 }

@@ -1,4 +1,6 @@
 // Decides which of a client's boxes go now, and which wait for parcels that are on their way.
+part timing_rules
+
 import time
 import ./boxes { PackedBox }
 import ./packing { pack, total_freight }
@@ -22,10 +24,50 @@ pub fn plan(shelf: Shelf, agreed: Terms, now: Moment) -> Plan {
   // Nothing is held back when nothing is coming.
   claim if shelf.expected.is_empty() { result.waits.is_empty() }
 
+  // The storage is what the terms charge, and the saving is the difference between the search's
+  // groupings, for a wait that ends when an expected parcel is ready.
+  claim are_costed(result.waits, shelf, agreed, now)
+  claim every wait in result.waits {
+    any each in shelf.expected { each.ready_at == wait.until }
+  }
+
+  // If a box would gain by waiting until one of the horizons, then some box waits.
+  claim every packed in pack(shelf.client, shelf.approved, agreed.services) {
+    every each in shelf.expected {
+      if is_horizon(each.ready_at, shelf.expected)
+          and gains_by_waiting(packed, shelf, agreed, now, each.ready_at) {
+        not result.waits.is_empty()
+      }
+    }
+  }
+
+  // The boxes that go are the search's, and each of its other boxes waits.
+  claim result.divides(pack(shelf.client, shelf.approved, agreed.services))
+  claim every packed in result.send { packed.is_priced_from(agreed.services) }
+
+  // No approved parcel is overlooked, if any service takes it.
+  claim every parcel in shelf.approved {
+    if any service in agreed.services {
+      service.quote(shelf.client.country, [parcel]) is not none
+    } {
+      (any packed in result.send { packed.holds(parcel.id) })
+        or any wait in result.waits { wait.held.holds(parcel.id) }
+    }
+  }
+
   ready = pack(shelf.client, shelf.approved, agreed.services).sorted_by(each => each.grams())
   var best = Plan { send: ready }
   if ready.is_empty() or shelf.expected.is_empty() { return best }
-  for until in horizons(shelf.expected) {
+  times = horizons(shelf.expected)
+  for at, until in times {
+    invariant best.divides(ready) and are_costed(best.waits, shelf, agreed, now)
+    invariant every wait in best.waits { wait.saving > wait.storage and times.has(wait.until) }
+    invariant if best.waits.is_empty() {
+      every tried in times[..at] {
+        every packed in ready { not gains_by_waiting(packed, shelf, agreed, now, tried) }
+      }
+    }
+
     candidate = plan_until(ready, shelf, agreed, now, until)
     if candidate.gain() > best.gain() { best = candidate }
   }
@@ -33,13 +75,48 @@ pub fn plan(shelf: Shelf, agreed: Terms, now: Moment) -> Plan {
   best
 }
 
+fn freight_for(goods: [Parcel], shelf: Shelf, agreed: Terms) -> Yuan {
+  claim result == pack(shelf.client, goods, agreed.services).sum(packed => packed.freight)
+
+  total_freight(pack(shelf.client, goods, agreed.services))
+}
+
 fn Plan.gain(self) -> Yuan { @waits.sum(wait => wait.saving - wait.storage) }
 
 // The times that are worth waiting until: for the very next parcel, and for the last of each day.
 fn horizons(expected: [Expected]) -> List<Moment> {
+  claim every moment in result {
+    any each in expected { each.ready_at == moment }
+  }
+
+  claim every next in expected {
+    if is_horizon(next.ready_at, expected) { result.has(next.ready_at) }
+  }
+
   times = expected.map(each => each.ready_at).sorted()
+  prove every moment in times {
+    any each in expected { each.ready_at == moment }
+  }
+
   var chosen = List<Moment>()
   for at, moment in times {
+    invariant every each in chosen { times.has(each) }
+    invariant if at > 0 { chosen.has(times[0]) }
+    invariant every i in 0..at {
+      if is_horizon(times[i], expected) { chosen.has(times[i]) or times.get(at) == times[i] }
+    }
+
+    prove if at > 0
+        and at + 1 < times.size
+        and is_horizon(moment, expected)
+        and moment != times[0] {
+      times[at + 1] == moment or time.date(times[at + 1]) != time.date(moment)
+    } by {
+      prove times[0] < moment and moment <= times[at + 1]
+      prove any each in expected { each.ready_at == times[0] }
+      prove any each in expected { each.ready_at == times[at + 1] }
+    }
+
     is_last_of_day = at == times.size - 1 or time.date(times[at + 1]) != time.date(moment)
     if at == 0 or is_last_of_day { chosen.push(moment) }
   }
@@ -52,13 +129,26 @@ fn horizons(expected: [Expected]) -> List<Moment> {
 // the same saving, and a full one isn't kept back by one that has room.
 fn plan_until(ready: [PackedBox], shelf: Shelf, agreed: Terms, now: Moment, until: Moment) -> Plan {
   claim every wait in result.waits { wait.saving > wait.storage }
+  claim every wait in result.waits { wait.until == until }
+  claim result.divides(ready) and are_costed(result.waits, shelf, agreed, now)
+  claim if result.waits.is_empty() {
+    every packed in ready { not gains_by_waiting(packed, shelf, agreed, now, until) }
+  }
 
   var later = shelf.expected.filter(each => each.ready_at <= until).map(each => each.parcel)
-  var later_freight = total_freight(pack(shelf.client, later, agreed.services))
+  var later_freight = freight_for(later, shelf, agreed)
   var decided = Plan {}
-  for packed in ready {
+  for at, packed in ready {
+    invariant identical(later, going_later(decided.waits, shelf, until))
+    invariant later_freight.units == fen_to_ship(later, shelf, agreed)
+    invariant decided.divides(ready[..at])
+    invariant are_costed(decided.waits, shelf, agreed, now)
+    invariant if decided.waits.is_empty() {
+      every sent in ready[..at] { not gains_by_waiting(sent, shelf, agreed, now, until) }
+    }
+
     later.extend(packed.contents)
-    joint_freight = total_freight(pack(shelf.client, later, agreed.services))
+    joint_freight = freight_for(later, shelf, agreed)
     saving = packed.freight + later_freight - joint_freight
     storage = packed.contents.sum(parcel => {
       agreed.storage_until(parcel, until) - agreed.storage_until(parcel, now)

@@ -1,3 +1,4 @@
+import random
 import ./parcels { Centimeters, Count, Grams }
 import ./samples { ana, day, parcel, stepped_terms, usual_terms }
 
@@ -133,4 +134,43 @@ test "a saving that comes only from regrouping is taken at the next review, with
   anvil = due(99_000, 1)
   expect bill_for_following(approved, anvil, stepped_terms())
     == bill_without_waiting(approved, anvil, stepped_terms()) - 2.5
+}
+
+test "following the plan costs no more than never waiting, and often less" {
+  var rng = random.new(1), times_cheaper = 0
+  for _ in 0..300 {
+    var rows = List<(Grams, Centimeters, Count)>()
+    for _ in 0..1 + rng.below(8) {
+      rows.push((500 + 500 * rng.below(12), 1 + rng.below(50), rng.below(3) / 2))
+    }
+
+    coming = due(500 + 500 * rng.below(20), 1 + rng.below(60))
+    followed = bill_for_following(measured(rows), coming, stepped_terms())
+    at_once = bill_without_waiting(measured(rows), coming, stepped_terms())
+    expect followed <= at_once
+    if followed < at_once { times_cheaper += 1 }
+  }
+
+  expect times_cheaper >= 100
+}
+
+// Light parcels always share a box, which saves ¥50. The storage is counted here hour by hour.
+test "light parcels wait exactly when ¥50 is more than the storage still to come" (
+  hours_stored: [u8; 2],
+  hours_to_wait: u8,
+) {
+  free_days = each(0, 3)
+  var approved = List<Parcel>(), storage: Yuan = 0
+  for at, age in hours_stored {
+    approved.push(Parcel { ..parcel("p{at}", 100), arrived: day(20) - 1h * Int(age) })
+    for hour in Int(age) + 1..=Int(age) + hours_to_wait {
+      if hour % 24 == 0 and hour > 24 * free_days { storage += 5 }
+    }
+  }
+
+  coming = Expected { parcel: parcel("due", 100), ready_at: day(20) + 1h * Int(hours_to_wait) }
+  agreed = Terms { ..usual_terms(), free_storage_days: free_days }
+  decided = plan(Shelf { client: ana(), approved, expected: [coming] }, agreed, day(20))
+  expect decided.waits.first()?.storage == (if storage < 50 { storage } else { none })
+  expect decided.send.size + decided.waits.size == 1
 }

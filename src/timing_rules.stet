@@ -1,0 +1,69 @@
+// The terms in which timing.stet's claims are stated. Amounts are in fen, and exact.
+part of timing
+
+// Each of these boxes either goes or waits, and no other does.
+spec fn Plan.divides(self, ready: [PackedBox]) -> Bool {
+  @send.size + @waits.size == ready.size
+    and (every sent in @send {
+      any packed in ready { identical(packed, sent) }
+    })
+    and every packed in ready {
+      (any sent in @send { identical(sent, packed) })
+        or any wait in @waits { identical(wait.held, packed) }
+    }
+}
+
+spec fn are_costed(waits: [Wait], shelf: Shelf, agreed: Terms, now: Moment) -> Bool {
+  every at, wait in waits {
+    wait.storage.units == fen_added(wait.held, agreed, now, wait.until)
+      and wait.saving.units == fen_saved(wait.held, waits[..at], shelf, agreed, wait.until)
+  }
+}
+
+spec fn gains_by_waiting(
+  packed: PackedBox,
+  shelf: Shelf,
+  agreed: Terms,
+  now: Moment,
+  until: Moment,
+) -> Bool {
+  fen_saved(packed, [], shelf, agreed, until) > fen_added(packed, agreed, now, until)
+}
+
+spec fn fen_added(held: PackedBox, agreed: Terms, now: Moment, until: Moment) -> Int {
+  held.contents.sum(
+    parcel => agreed.fen_for_storing(parcel, until) - agreed.fen_for_storing(parcel, now)
+  )
+}
+
+// The box's freight now, less what its parcels would add to the freight of those that go later:
+// the ones that are ready by then, and the ones that are already waiting.
+spec fn fen_saved(
+  held: PackedBox,
+  others: [Wait],
+  shelf: Shelf,
+  agreed: Terms,
+  until: Moment,
+) -> Int {
+  later = going_later(others, shelf, until)
+  held.freight.units
+    + fen_to_ship(later, shelf, agreed)
+    - fen_to_ship(later + held.contents, shelf, agreed)
+}
+
+spec fn going_later(waits: [Wait], shelf: Shelf, until: Moment) -> [Parcel] {
+  shelf.expected.filter(each => each.ready_at <= until).map(each => each.parcel)
+    + waits.flat_map(wait => wait.held.contents)
+}
+
+// No real list is too long to pack, but a proof's may be.
+spec fn fen_to_ship(goods: [Parcel], shelf: Shelf, agreed: Terms) -> Int {
+  if goods.size <= 1 << 48 { freight_for(goods, shelf, agreed).units } else { 0 }
+}
+
+// Nothing is ready before it, or nothing is ready later on its day, in UTC.
+spec fn is_horizon(moment: Moment, expected: [Expected]) -> Bool {
+  (every other in expected { moment <= other.ready_at }) or every other in expected {
+    other.ready_at <= moment or time.date(other.ready_at) != time.date(moment)
+  }
+}
