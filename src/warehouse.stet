@@ -44,6 +44,21 @@ pub type Warehouse {
     }
   }
 
+  // A parcel is in a box only if it was approved, or its time to object had run out when the box
+  // was packed. The box's copy of it is the one on record.
+  claim every _, shipment in @shipments {
+    every parcel in shipment.packed.contents {
+      @stored.get(parcel.id) is some(held)
+        and held.parcel == parcel
+        and (held.is_approved or (held.object_by is some(end) and end <= shipment.packed_at))
+    }
+  }
+
+  // A parcel's record agrees with its weighing, which `apply` keeps up to date.
+  claim every id, held in @stored {
+    held.parcel.id == id and is_as_weighed(held.parcel, held.weighing)
+  }
+
   // A box's number is never used again.
   claim every number, _ in @shipments { number <= @last_box }
 
@@ -66,6 +81,16 @@ pub table Problem | message: Str {
   already_boxed   | "that parcel is already in a box"
   out_of_date     | "the box's parcels or client have changed"
   not_pending     | "that box isn't waiting to be booked"
+  has_deadline    | "that parcel's time to object has already begun"
+}
+
+pub spec fn is_as_weighed(parcel: Parcel, weighing: Weighing) -> Bool {
+  parcel.id == weighing.parcel
+    and parcel.client == weighing.client
+    and parcel.description == weighing.description
+    and parcel.grams == weighing.grams
+    and parcel.cm == weighing.cm
+    and parcel.goods == weighing.goods
 }
 
 pub fn Warehouse.new() -> Warehouse { Warehouse {} }
@@ -81,7 +106,10 @@ pub fn Stored.is_free_to_go(self, now: Moment) -> Bool {
 pub fn Warehouse.problem(self, event: Event) -> Problem? {
   match event {
     :received(at, message) => @message_problem(message, at)
-    :notified(id, _) => @missing_parcel(id)
+    :notified(id, _) => {
+      held = @stored.get(id) else return :unknown_parcel
+      if held.object_by is none { none } else { :has_deadline }
+    }
     :packed(shipment) => if @can_pack(shipment.packed, shipment.packed_at) {
       none
     } else {
@@ -160,6 +188,13 @@ pub fn Warehouse.apply(edit self, event: Event) {
     }
   }
 
+  // The weighing on record is the latest that was accepted.
+  claim if succeeds and event is :received(_, :weigh(weighing)) {
+    @stored.get(weighing.parcel)?.weighing == weighing
+  }
+
+  claim every id, held in @stored { is_explained(held, id, old @stored, event) }
+
   if @problem(event) is some(problem) { fail problem }
   match event {
     :received(at, message) => @receive(message, at)
@@ -172,6 +207,22 @@ pub fn Warehouse.apply(edit self, event: Event) {
     :refused(number, refusal) => @unpack(number, refusal)
     :printed(number) => @unprinted.retain(other => other != number)
   }
+}
+
+// A parcel's weighing, approval and deadline each come from this event, or else it had them before.
+// So an approval or a deadline doesn't outlive the weighing that it was for.
+spec fn is_explained(held: Stored, id: Str, was: Map<Text, Stored>, event: Event) -> Bool {
+  earlier = was.get(id)
+  is_same = earlier is some(before) and identical(before.weighing, held.weighing)
+  (is_same or (event is :received(_, :weigh(weighing)) and weighing.parcel == id))
+    and (if held.is_approved {
+      (is_same and earlier?.is_approved == true)
+        or (event is :received(_, :approve(about)) and about.parcel == id)
+    })
+    and if held.object_by is some(end) {
+      (is_same and earlier?.object_by == end)
+        or (event is :notified(parcel, object_by) and parcel == id and object_by == end)
+    }
 }
 
 fn Warehouse.receive(edit self, message: Message, at: Moment) {
@@ -217,7 +268,9 @@ fn Warehouse.weigh(edit self, weighing: Weighing, at: Moment) {
 
 fn Warehouse.pack(edit self, shipment: Shipment) {
   proved require every parcel in shipment.packed.contents {
-    @stored.get(parcel.id) is some(held) and held.box is none and held.dispute is none
+    @stored.get(parcel.id) is some(held)
+      and held.parcel == parcel
+      and held.is_free_to_go(shipment.packed_at)
   }
 
   @last_box += 1
@@ -228,8 +281,24 @@ fn Warehouse.pack(edit self, shipment: Shipment) {
 // Puts a refused box's parcels back on the shelf, where they're grouped afresh.
 fn Warehouse.unpack(edit self, number: Int, refusal: Refusal) {
   packed = (@shipments.swap_remove(number) else panic("the box is pending")).packed
+  prove every _, other in @shipments {
+    every parcel in other.packed.contents { not packed.holds(parcel.id) }
+  }
+
   move_parcels(edit @stored, packed.contents, none)
+  prove every _, other in @shipments {
+    every parcel in other.packed.contents {
+      @stored.get(parcel.id) is some(held) and held.parcel == parcel
+    }
+  }
+
+  spec moved = @stored
   note_refusal(edit @stored, packed, refusal)
+  prove every _, other in @shipments {
+    every parcel in other.packed.contents {
+      identical(@stored.get(parcel.id), moved.get(parcel.id))
+    }
+  }
 }
 
 fn move_parcels(edit stored: Map<Text, Stored>, moved: [Parcel], box: Int?) {
@@ -243,10 +312,10 @@ fn move_parcels(edit stored: Map<Text, Stored>, moved: [Parcel], box: Int?) {
 }
 
 fn note_refusal(edit stored: Map<Text, Stored>, packed: PackedBox, refusal: Refusal) {
-  claim are_moved(old stored, stored, [], none)
+  claim only_refusals_differ(old stored, stored, packed)
 
   for parcel in packed.contents {
-    invariant are_moved(old stored, stored, [], none)
+    invariant only_refusals_differ(old stored, stored, packed)
 
     limit = refusal.box_limit(parcel, packed.contents) else continue
     edit held = stored[parcel.id]
@@ -255,17 +324,35 @@ fn note_refusal(edit stored: Map<Text, Stored>, packed: PackedBox, refusal: Refu
   }
 }
 
-// These parcels are now in that box, the rest are where they were, and no dispute has changed.
+// These parcels are now in that box, the rest are where they were, and nothing else has changed.
 spec fn are_moved(
   was: Map<Text, Stored>,
   now: Map<Text, Stored>,
   moved: [Parcel],
   box: Int?,
 ) -> Bool {
-  every id, earlier in was {
+  (every id, _ in now { was.has(id) }) and every id, earlier in was {
     now.get(id) is some(held)
-      and held.dispute == earlier.dispute
+      and identical(held, Stored { ..earlier, box: held.box })
       and held.box == (if moved.any(parcel => parcel.id == id) { box } else { earlier.box })
+  }
+}
+
+// Nothing has changed but what's noted about refusals of this box's parcels.
+spec fn only_refusals_differ(
+  was: Map<Text, Stored>,
+  now: Map<Text, Stored>,
+  packed: PackedBox,
+) -> Bool {
+  (every id, _ in now { was.has(id) }) and every id, earlier in was {
+    now.get(id) is some(held)
+      and identical(held, Stored {
+        ..earlier,
+        parcel: held.parcel,
+        last_refusal: held.last_refusal,
+      })
+      and identical(held.parcel, Parcel { ..earlier.parcel, box_limits: held.parcel.box_limits })
+      and (packed.holds(id) or identical(held, earlier))
   }
 }
 

@@ -73,6 +73,14 @@ test "weighing again opens a new window but keeps a dispute, and a repeat change
   expect state.stored["a"].dispute is not none and state.stored["a"].parcel.arrived == day(0)
 }
 
+test "a deadline isn't moved once the client has been told it" {
+  var state = stocked()
+  expect state.apply(:notified("a", day(each(0, 2)))) fails :has_deadline
+  state.tell(weighing("a", 90))
+  state.apply(:notified("a", day(2)))
+  expect state.free_at(day(1)) == "bc" and state.free_at(day(2)) == "abc"
+}
+
 test "a parcel never changes hands, and needs a client who is known" {
   var state = stocked()
   state.tell(announcement("d", 3))
