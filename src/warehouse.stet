@@ -1,5 +1,7 @@
 // All that the worker knows, and the events that change it. It uses no ports, so the same code
 // takes a live event and replays the journal.
+part warehouse_rules
+
 import json { Json }
 import ./boxes { PackedBox }
 import ./messages { Message, Weighing }
@@ -44,6 +46,10 @@ pub type Warehouse {
     }
   }
 
+  claim every _, shipment in @shipments {
+    shipment.packed.contents.all_distinct(parcel => parcel.id)
+  }
+
   // A parcel is in a box only if it was approved, or its time to object had run out when the box
   // was packed. The box's copy of it is the one on record.
   claim every _, shipment in @shipments {
@@ -57,6 +63,13 @@ pub type Warehouse {
   // A parcel's record agrees with its weighing, which `apply` keeps up to date.
   claim every id, held in @stored {
     held.parcel.id == id and is_as_weighed(held.parcel, held.weighing)
+  }
+
+  // A parcel that's off the shelf is in a box that's booked, or waiting to be.
+  claim every id, held in @stored {
+    if held.box is some(number) {
+      @shipments.get(number) is some(shipment) and shipment.packed.holds(id)
+    }
   }
 
   // A box's number is never used again.
@@ -82,15 +95,6 @@ pub table Problem | message: Str {
   out_of_date     | "the box's parcels or client have changed"
   not_pending     | "that box isn't waiting to be booked"
   has_deadline    | "that parcel's time to object has already begun"
-}
-
-pub spec fn is_as_weighed(parcel: Parcel, weighing: Weighing) -> Bool {
-  parcel.id == weighing.parcel
-    and parcel.client == weighing.client
-    and parcel.description == weighing.description
-    and parcel.grams == weighing.grams
-    and parcel.cm == weighing.cm
-    and parcel.goods == weighing.goods
 }
 
 pub fn Warehouse.new() -> Warehouse { Warehouse {} }
@@ -195,6 +199,31 @@ pub fn Warehouse.apply(edit self, event: Event) {
 
   claim every id, held in @stored { is_explained(held, id, old @stored, event) }
 
+  // A parcel leaves the records only by `remove`.
+  claim every id, _ in old @stored {
+    @stored.has(id) or (event is :received(_, :remove(about)) and about.parcel == id)
+  }
+
+  // A box stays as it was packed until its carrier answers, and for good once it's booked.
+  claim every number, sealed in old @shipments { is_kept(sealed, number, @shipments, event) }
+
+  // A new box is the one in the event, under a new number.
+  claim @last_box >= old @last_box
+  claim every number, shipment in @shipments {
+    (old @shipments).has(number)
+      or (number > old @last_box and event is :packed(added) and identical(added, shipment))
+  }
+
+  // A box is packed if it's up to date, and its parcels are all different and free to go.
+  claim if event is :packed(shipment)
+      and (old @clients).get(shipment.packed.client.id) == shipment.packed.client
+      and are_free_to_pack(shipment.packed.contents, old @stored, shipment.packed_at) {
+    succeeds and @shipments.has(old @last_box + 1)
+  }
+
+  claim fails == ((old self).problem(event) is not none)
+  claim if fails { identical(self, old self) }
+
   if @problem(event) is some(problem) { fail problem }
   match event {
     :received(at, message) => @receive(message, at)
@@ -207,22 +236,6 @@ pub fn Warehouse.apply(edit self, event: Event) {
     :refused(number, refusal) => @unpack(number, refusal)
     :printed(number) => @unprinted.retain(other => other != number)
   }
-}
-
-// A parcel's weighing, approval and deadline each come from this event, or else it had them before.
-// So an approval or a deadline doesn't outlive the weighing that it was for.
-spec fn is_explained(held: Stored, id: Str, was: Map<Text, Stored>, event: Event) -> Bool {
-  earlier = was.get(id)
-  is_same = earlier is some(before) and identical(before.weighing, held.weighing)
-  (is_same or (event is :received(_, :weigh(weighing)) and weighing.parcel == id))
-    and (if held.is_approved {
-      (is_same and earlier?.is_approved == true)
-        or (event is :received(_, :approve(about)) and about.parcel == id)
-    })
-    and if held.object_by is some(end) {
-      (is_same and earlier?.object_by == end)
-        or (event is :notified(parcel, object_by) and parcel == id and object_by == end)
-    }
 }
 
 fn Warehouse.receive(edit self, message: Message, at: Moment) {
@@ -267,6 +280,7 @@ fn Warehouse.weigh(edit self, weighing: Weighing, at: Moment) {
 }
 
 fn Warehouse.pack(edit self, shipment: Shipment) {
+  proved require shipment.packed.contents.all_distinct(parcel => parcel.id)
   proved require every parcel in shipment.packed.contents {
     @stored.get(parcel.id) is some(held)
       and held.parcel == parcel
@@ -321,38 +335,6 @@ fn note_refusal(edit stored: Map<Text, Stored>, packed: PackedBox, refusal: Refu
     edit held = stored[parcel.id]
     held.parcel.box_limits[packed.service.id] = limit
     held.last_refusal = "{packed.service.id}: {refusal.reason}"
-  }
-}
-
-// These parcels are now in that box, the rest are where they were, and nothing else has changed.
-spec fn are_moved(
-  was: Map<Text, Stored>,
-  now: Map<Text, Stored>,
-  moved: [Parcel],
-  box: Int?,
-) -> Bool {
-  (every id, _ in now { was.has(id) }) and every id, earlier in was {
-    now.get(id) is some(held)
-      and identical(held, Stored { ..earlier, box: held.box })
-      and held.box == (if moved.any(parcel => parcel.id == id) { box } else { earlier.box })
-  }
-}
-
-// Nothing has changed but what's noted about refusals of this box's parcels.
-spec fn only_refusals_differ(
-  was: Map<Text, Stored>,
-  now: Map<Text, Stored>,
-  packed: PackedBox,
-) -> Bool {
-  (every id, _ in now { was.has(id) }) and every id, earlier in was {
-    now.get(id) is some(held)
-      and identical(held, Stored {
-        ..earlier,
-        parcel: held.parcel,
-        last_refusal: held.last_refusal,
-      })
-      and identical(held.parcel, Parcel { ..earlier.parcel, box_limits: held.parcel.box_limits })
-      and (packed.holds(id) or identical(held, earlier))
   }
 }
 

@@ -1,0 +1,80 @@
+// The terms in which warehouse.stet's claims are stated.
+part of warehouse
+
+spec fn is_as_weighed(parcel: Parcel, weighing: Weighing) -> Bool {
+  parcel.id == weighing.parcel
+    and parcel.client == weighing.client
+    and parcel.description == weighing.description
+    and parcel.grams == weighing.grams
+    and parcel.cm == weighing.cm
+    and parcel.goods == weighing.goods
+}
+
+// A parcel's weighing, approval and deadline each come from this event, or else it had them before.
+// So an approval or a deadline doesn't outlive the weighing that it was for.
+spec fn is_explained(held: Stored, id: Str, was: Map<Text, Stored>, event: Event) -> Bool {
+  earlier = was.get(id)
+  is_same = earlier is some(before) and identical(before.weighing, held.weighing)
+  (is_same or (event is :received(_, :weigh(weighing)) and weighing.parcel == id))
+    and (if held.is_approved {
+      (is_same and earlier?.is_approved == true)
+        or (event is :received(_, :approve(about)) and about.parcel == id)
+    })
+    and if held.object_by is some(end) {
+      (is_same and earlier?.object_by == end)
+        or (event is :notified(parcel, object_by) and parcel == id and object_by == end)
+    }
+}
+
+spec fn are_free_to_pack(contents: [Parcel], stored: Map<Text, Stored>, now: Moment) -> Bool {
+  contents.all_distinct(parcel => parcel.id) and every parcel in contents {
+    stored.get(parcel.id) is some(held)
+      and held.parcel == parcel
+      and held.box is none
+      and held.dispute is none
+      and (held.is_approved or (held.object_by is some(end) and end <= now))
+  }
+}
+
+spec fn is_kept(sealed: Shipment, number: Int, now: Map<Int, Shipment>, event: Event) -> Bool {
+  is_pending = sealed.tracking is none
+  if is_pending and event is :refused(box, _) and box == number { return not now.has(number) }
+  kept = now.get(number) else return false
+  if is_pending and event is :booked(box, tracking) and box == number {
+    identical(kept, Shipment { ..sealed, tracking })
+  } else {
+    identical(kept, sealed)
+  }
+}
+
+// These parcels are now in that box, the rest are where they were, and nothing else has changed.
+spec fn are_moved(
+  was: Map<Text, Stored>,
+  now: Map<Text, Stored>,
+  moved: [Parcel],
+  box: Int?,
+) -> Bool {
+  (every id, _ in now { was.has(id) }) and every id, earlier in was {
+    now.get(id) is some(held)
+      and identical(held, Stored { ..earlier, box: held.box })
+      and held.box == (if moved.any(parcel => parcel.id == id) { box } else { earlier.box })
+  }
+}
+
+// Nothing has changed but what's noted about refusals of this box's parcels.
+spec fn only_refusals_differ(
+  was: Map<Text, Stored>,
+  now: Map<Text, Stored>,
+  packed: PackedBox,
+) -> Bool {
+  (every id, _ in now { was.has(id) }) and every id, earlier in was {
+    now.get(id) is some(held)
+      and identical(held, Stored {
+        ..earlier,
+        parcel: held.parcel,
+        last_refusal: held.last_refusal,
+      })
+      and identical(held.parcel, Parcel { ..earlier.parcel, box_limits: held.parcel.box_limits })
+      and (packed.holds(id) or identical(held, earlier))
+  }
+}
