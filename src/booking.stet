@@ -31,6 +31,19 @@ pub fn run(carriers: Gateway) {
 }
 
 fn book_until_answered(carriers: Gateway, number: Int, shipment: Shipment) {
+  // Every attempt is for this same box and key, and all that's recorded is the gateway's answer.
+  claim before Gateway.book(_, offered_as, offered) {
+    offered_as == number and identical(offered, shipment)
+  }
+
+  claim before Ledger.record(event) {
+    match event {
+      :booked(box, _) => box == number and last Gateway.book returned :booked(_)
+      :refused(box, _) => box == number and last Gateway.book returned :refused(_)
+      else => false
+    }
+  }
+
   var failures = 0
   while not try_to_book(carriers, number, shipment) {
     failures += 1

@@ -90,6 +90,12 @@ fn has_photo(name: Str, layout: Folders) -> Bool {
 
 // The time to object starts only once the notice is on disk.
 fn notify(id: Str, layout: Folders, agreed: Terms) {
+  claim before Ledger.record(event) {
+    io.save returned _
+      and event is :notified(_, end)
+      and any Clock.now() returned now { end == now + 1h * agreed.objection_hours }
+  }
+
   held = Ledger.stored(id) else panic("only this task removes parcels")
   if held.object_by is not none { return }
   object_by = Clock.now() + agreed.objection_time()

@@ -15,6 +15,13 @@ import ./printing
 import ./status
 import ./terms { Terms }
 
+// Every box that the worker packs is priced from the tables that it read at the start.
+claim before Ledger.record(event) {
+  if event is :packed(shipment) {
+    any read_terms(_) returned agreed { shipment.packed.is_priced_from(agreed.services) }
+  }
+}
+
 // Holds suppliers' parcels for overseas clients, and ships them in combined boxes.
 data Options { command: Command }
 
@@ -33,6 +40,10 @@ fn read_terms(layout: Folders) -> Terms {
 }
 
 fn work(layout: Folders, agreed: Terms, carriers: Gateway) {
+  claim before Ledger.record(event) {
+    if event is :packed(shipment) { shipment.packed.is_priced_from(agreed.services) }
+  }
+
   layout.create()
   with Ledger = ledger.open(layout.of(:journal)) {
     _ = tasks.all(

@@ -14,11 +14,24 @@ import ./warehouse { Shipment }
 const review_interval = 1m
 
 pub fn run(agreed: Terms) {
+  claim before Ledger.record(event) {
+    event is :packed(shipment) and shipment.packed.is_priced_from(agreed.services)
+  }
+
+  // Deadlines are judged by the inbox's time, and not the clock's.
+  claim before Ledger.record(event) {
+    event is :packed(shipment)
+      and any Ledger.survey(_) returned found {
+        found is some(survey) and survey.as_of == shipment.packed_at
+      }
+  }
+
   while ledger.inbox_read.wait_for_item(() => Ledger.survey(agreed.objection_time()))
       is :ok(survey) {
     for shelf in survey.shelves {
       // The search runs on another thread, so that the benches and the bookings aren't held up.
       plan = cores.compute(() => timing.plan(shelf, agreed, survey.as_of)) else return
+      prove every packed in plan.send { packed.is_priced_from(agreed.services) }
       for packed in plan.send { seal(packed, agreed, survey.as_of) }
     }
 
