@@ -1,0 +1,154 @@
+// A slow, plain warehouse, written from README.md and NOTES.md. It shares the real one's types, and
+// none of its code.
+import ./boxes { PackedBox }
+import ./messages { Announcement, Message, Weighing }
+import ./parcels { Client, Parcel }
+import ./warehouse { Event, Refusal, Shipment }
+
+pub data Item {
+  weighing: Weighing,
+  arrived: Moment,
+  deadline: Moment? = none,
+  is_approved: Bool = false,
+  dispute: Text? = none,
+  limits: Map<Text, Size> = Map(),
+}
+
+pub data Carton { number: Int, shipment: Shipment, is_listed: Bool = false }
+
+pub data Model {
+  clients: Map<Text, Client> = Map(),
+  coming: List<Announcement> = [],
+  items: Map<Text, Item> = Map(),
+  cartons: List<Carton> = [],
+  cartons_made: Int = 0,
+}
+
+pub fn Item.parcel(self) -> Parcel {
+  Weighing { parcel, client, description, grams, cm, goods, .. } = @weighing
+  Parcel {
+    id: parcel,
+    client,
+    description,
+    grams,
+    cm,
+    goods,
+    arrived: @arrived,
+    box_limits: @limits,
+  }
+}
+
+pub fn Model.box_of(self, id: Str) -> Int? {
+  @cartons.first_where(carton => carton.shipment.packed.contents.any(one => one.id == id))?.number
+}
+
+pub fn Model.is_on_shelf(self, id: Str) -> Bool { @items.has(id) and @box_of(id) is none }
+
+pub fn Model.may_go(self, id: Str, now: Moment) -> Bool {
+  if not @is_on_shelf(id) or @items[id].dispute is not none { return false }
+  @items[id].is_approved or (@items[id].deadline is some(deadline) and now >= deadline)
+}
+
+// Returns whether the event was taken.
+pub fn Model.offer(edit self, event: Event) -> Bool {
+  match event {
+    :received(at, message) => return @read(message, at)
+    :notified(id, deadline) => {
+      if not @items.has(id) or @items[id].deadline is not none { return false }
+      @items[id].deadline = deadline
+    }
+    :packed(shipment) => {
+      if not @clients.values().has(shipment.packed.client) { return false }
+      for one in shipment.packed.contents {
+        if not @may_go(one.id, shipment.packed_at) or @items[one.id].parcel() != one {
+          return false
+        }
+      }
+
+      @cartons_made += 1
+      @cartons.push(Carton { number: @cartons_made, shipment })
+    }
+    :booked(number, tracking) => {
+      at = @find_unanswered(number) else return false
+      @cartons[at].shipment.tracking = tracking
+    }
+    :refused(number, refusal) => {
+      at = @find_unanswered(number) else return false
+      refused = @cartons.remove(at)
+      @restrict(refused.shipment.packed, refusal)
+    }
+    :printed(number) => for edit carton in @cartons {
+      if carton.number == number and carton.shipment.tracking is not none {
+        carton.is_listed = true
+      }
+    }
+  }
+
+  true
+}
+
+fn Model.find_unanswered(self, number: Int) -> Size? {
+  @cartons.find_where(carton => carton.number == number and carton.shipment.tracking is none)
+}
+
+fn Model.restrict(edit self, refused: PackedBox, refusal: Refusal) {
+  size = refused.contents.size
+  blamed = refused.contents.filter(one => size == 1 or refusal.parcels.has(one.id))
+  for one in blamed { @items[one.id].limits[refused.service.id] = 0 }
+  if blamed.is_empty() {
+    for one in refused.contents { @items[one.id].limits[refused.service.id] = (size + 1) / 2 }
+  }
+}
+
+fn Model.may_own(self, client: Str, id: Str) -> Bool {
+  owner = @items.get(id)?.weighing.client else @coming.first_where(one => one.parcel == id)?.client
+  @clients.has(client) and (owner is none or owner == client)
+}
+
+fn Model.read(edit self, message: Message, at: Moment) -> Bool {
+  match message {
+    :client(client) => @clients[client.id] = client
+    :announce(news) => {
+      if @items.has(news.parcel) or not @may_own(news.client, news.parcel) { return false }
+      @coming.retain(one => one.parcel != news.parcel)
+      @coming.push(news)
+    }
+    :weigh(weighing) => {
+      id = weighing.parcel
+      earlier = @items.get(id)
+      if earlier?.weighing == weighing { return true }
+      if @box_of(id) is not none or not @may_own(weighing.client, id) { return false }
+      @coming.retain(one => one.parcel != id)
+      @items[id] = Item { weighing, arrived: earlier?.arrived else at, dispute: earlier?.dispute }
+    }
+    :approve(about) => {
+      edit item = @items.get(about.parcel) else return false
+      item.is_approved = true
+    }
+    :object(objection) => {
+      if not @is_on_shelf(objection.parcel) { return false }
+      edit item = @items[objection.parcel]
+      if item.deadline is some(deadline) and at >= deadline { return false }
+      item.dispute = objection.reason
+      item.is_approved = false
+    }
+    :settle(about) => {
+      edit item = @items.get(about.parcel) else return false
+      item.dispute = none
+    }
+    :retry(about) => {
+      if not @is_on_shelf(about.parcel) { return false }
+      @items[about.parcel].limits = Map()
+    }
+    :remove(about) => {
+      if not @is_on_shelf(about.parcel) and not @coming.any(one => one.parcel == about.parcel) {
+        return false
+      }
+
+      @coming.retain(one => one.parcel != about.parcel)
+      @items.retain((id, _) => id != about.parcel)
+    }
+  }
+
+  true
+}
