@@ -217,6 +217,51 @@ fn weigh_and_approve(ids: [Str]) {
   }
 }
 
+test "announcements at the ends of the calendar hold nothing up" with scenarios {
+  with_warehouse(() => {
+    weigh_and_approve(["a"])
+    for due in ["0001-01-01", "9999-12-30", "9999-12-31"] {
+      post("3-{due}", weighing(due).replace(`"weigh"`, "\"announce\",\"due\":\"{due}\""))
+    }
+
+    stop(start_worker())
+    expect booked() == "air:a"
+    expect run_command("status w").stdout == """
+      ana  0001-01-01  overdue since 0001-01-01 16:00 UTC
+      ana  9999-12-30  due by 9999-12-30 16:00 UTC
+      ana  9999-12-31  due by 9999-12-31 16:00 UTC
+      3 parcels to ship, 1 box booked
+
+      """
+  })
+}
+
+test "an objection made in time holds its parcel, though it's read after the deadline"
+    with scenarios {
+  with_warehouse(() => {
+    weigh("disputed")
+    stop(start_worker())
+    wait(24h - 12s)
+    post("1-half-written", weighing("b").first_bytes(30))  // This holds the inbox up for 5 s.
+    say("object", "disputed")
+    wait(3s)
+    expect boxes_packed(start_worker()) == 0 and read_file("w/rejected/2-object-disputed") is none
+  })
+}
+
+test "a parcel that's weighed again gets a new notice, and all its time to object" with scenarios {
+  with_warehouse(() => {
+    weigh("a")
+    _ = start_worker()
+    wait(23h)
+    weigh("a", 2000)
+    wait(24h - 1m)
+    expect booked() == "" and file_has("notices/ana.a.txt", "2.000 kg")
+    wait(3m)
+    expect booked() == "air:a"
+  })
+}
+
 test "a refused box is regrouped without the parcel that's blamed" with scenarios {
   with_warehouse(() => {
     weigh_and_approve(["a", "b", "magnet"])

@@ -61,6 +61,17 @@ test "an objection in time holds a parcel until it's settled, and a late one is 
   expect state.free_at(day(900)) == "abc"
 }
 
+test "an objection made at the last instant is still in time when it's replayed" {
+  var state = stocked()
+  deadline = day(1) + 999us
+  state.tell(weighing("d"))
+  for event in [Event.notified("d", deadline), :received(deadline - 1us, objection("d"))] {
+    state.apply(json.decode_saved<Event>(json.encode(event)))
+  }
+
+  expect state.free_at(day(2)) == "abc"
+}
+
 test "weighing again opens a new window but keeps a dispute, and a repeat changes nothing" {
   var state = stocked()
   state.tell(weighing("a"), day(5))
