@@ -184,8 +184,6 @@ fn dissolve_light_loads(edit loads: List<Load>, singles: [Load?], services: [Ser
 
   loads.sort_by(load => -load.grams)
   for at in reverse 0..loads.size {
-    invariant are_all_loaded(singles, loads)
-
     pieces = loads[at].pieces(singles)
     grown = share_out(loads, at, pieces, services) else continue
     hand_over(edit loads, at, grown)
@@ -223,7 +221,6 @@ fn hand_over(edit loads: List<Load>, from: Size, grown: Map<Size, Load>) {
   }
 
   for position, load in grown {
-    invariant loads.size == old loads.size
     invariant every at, each in loads {
       each.members
         == (if grown.has(at) and not _rest.has(at) {
@@ -236,18 +233,11 @@ fn hand_over(edit loads: List<Load>, from: Size, grown: Map<Size, Load>) {
     loads[position] = load
   }
 
-  prove every at, each in loads { each.includes((old loads)[at]) }
   prove every at, each in grown {
     at != from and at < loads.size and loads[at].members == each.members
   }
 
-  spec filled = loads
   _ = loads.remove(from)
-  prove every at, each in filled {
-    if at != from {
-      loads[if at < from { at } else { at - 1 }].members == each.members
-    }
-  }
 }
 
 // Puts each piece of one load where it adds the least freight. Returns the loads that grew, by

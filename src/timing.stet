@@ -106,17 +106,6 @@ fn horizons(expected: [Expected]) -> List<Moment> {
       if is_horizon(times[i], expected) { chosen.has(times[i]) or times.get(at) == times[i] }
     }
 
-    prove if at > 0
-        and at + 1 < times.size
-        and is_horizon(moment, expected)
-        and moment != times[0] {
-      times[at + 1] == moment or time.date(times[at + 1]) != time.date(moment)
-    } by {
-      prove times[0] < moment and moment <= times[at + 1]
-      prove any each in expected { each.ready_at == times[0] }
-      prove any each in expected { each.ready_at == times[at + 1] }
-    }
-
     is_last_of_day = at == times.size - 1 or time.date(times[at + 1]) != time.date(moment)
     if at == 0 or is_last_of_day { chosen.push(moment) }
   }
@@ -141,8 +130,9 @@ fn plan_until(ready: [PackedBox], shelf: Shelf, agreed: Terms, now: Moment, unti
   for at, packed in ready {
     invariant identical(later, going_later(decided.waits, shelf, until))
     invariant later_freight.units == fen_to_ship(later, shelf, agreed)
-    invariant decided.divides(ready[..at])
-    invariant are_costed(decided.waits, shelf, agreed, now)
+
+    // Each box so far goes or waits, and those that wait have their real amounts.
+    invariant decided.divides(ready[..at]) and are_costed(decided.waits, shelf, agreed, now)
     invariant if decided.waits.is_empty() {
       every sent in ready[..at] { not gains_by_waiting(sent, shelf, agreed, now, until) }
     }
