@@ -28,6 +28,14 @@ pub fn watch(layout: Folders, agreed: Terms) {
 }
 
 fn take_all(layout: Folders, agreed: Terms) {
+  // The inbox counts as read only up to a time from before it was listed.
+  claim before letters(_) { Clock.now called }
+  claim before Ledger.mark_inbox_read(until) {
+    letters returned _ and Clock.now.calls.first() is some(first) and first.result == until
+  }
+
+  claim before deliver(_, _, _) { not Ledger.mark_inbox_read called }
+
   listed_at = Clock.now()
   for letter in letters(layout) {
     deliver(letter, layout, agreed) catch Rejection(rejection) {

@@ -64,6 +64,13 @@ fn replay(edit state: Warehouse, saved: [u8]) -> Bool {
 
 // Returns why the event was turned down, or none once it's saved. Fails if the disk does.
 pub fn OpenLedger.record(edit self, event: Event) -> Problem? fails error.Error {
+  // An event is journaled before it takes effect, and only if the records accept it.
+  claim before Warehouse.apply(_, _) { wal.BlockingLog.append returned _ }
+  claim if (old @state).problem(event) is not none { wal.BlockingLog.append never called }
+
+  // A message stops planning until the rest of its batch, which may hold an objection, is taken.
+  claim if succeeds and result is none and event is :received(_, _) { @inbox_read_at is none }
+
   if @state.problem(event) is some(problem) { return problem }
   @journal.append(json.encode(event))
   @state.apply(event) catch _ { panic("the event was just checked") }
@@ -89,12 +96,28 @@ pub fn OpenLedger.mark_inbox_read(edit self, listed_at: Moment) {
 // Planning goes by the inbox's time and not the clock's. Otherwise a window could close while an
 // objection was still waiting to be read.
 pub fn OpenLedger.survey(self, objection_time: Duration) -> Survey? {
+  claim result?.as_of == @inbox_read_at
+
   as_of = try @inbox_read_at
   Survey { as_of, version: @events_recorded, shelves: @state.shelves(as_of, objection_time) }
 }
 
 // The next box after this one that isn't booked yet.
 pub fn OpenLedger.pending_after(self, previous: Int) -> (Int, Shipment)? {
+  claim if result is some((number, shipment)) {
+    number > previous
+      and shipment.tracking is none
+      and @state.shipments.get(number) is some(recorded)
+      and identical(recorded, shipment)
+  }
+
+  // It skips none.
+  claim every number, shipment in @state.shipments {
+    if number > previous and shipment.tracking is none {
+      result is some((next, _)) and next <= number
+    }
+  }
+
   for number in previous + 1..=@state.last_box {
     shipment = @state.shipments.get(number) else continue
     if shipment.tracking is none { return (number, shipment) }
