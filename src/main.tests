@@ -14,6 +14,12 @@ shared type Carriers {
   answers: Map<Text, FakeResponse> = Map(),
   shipped: Set<Text> = Set(),
   booked: List<Text> = [],
+  garbled: FakeResponse? = none,
+}
+
+// The next order is dealt with as usual, but its answer is replaced by an error.
+fn Carriers.garble_next_answer(edit self, status: Int) {
+  @garbled = FakeResponse { status, body: `{"reason":"try later"}` }
 }
 
 Carriers is Peers {
@@ -28,7 +34,7 @@ Carriers is Peers {
     }
 
     expect @orders[key] == request.body  // A key is never used for another order.
-    @answers[key]
+    @garbled.take() else @answers[key]
   }
 }
 
@@ -194,6 +200,20 @@ test "an objection counts if it was written in time, though the worker was down"
   })
 }
 
+test "messages are taken oldest first, so an old settlement can't end a new dispute"
+    with scenarios {
+  with_warehouse(() => {
+    weigh("disputed")
+    say("object", "disputed")
+    stop(start_worker())
+    say("settle", "disputed")
+    wait(1m)
+    say("object", "disputed")  // By name, this would come first.
+    wait(48h)
+    expect boxes_packed(start_worker()) == 0 and read_file("w/rejected.log") is none
+  })
+}
+
 test "a parcel waits for an announced one, until that comes or is overdue" with scenarios {
   comes = each(true, false)
   with_warehouse(() => {
@@ -294,6 +314,16 @@ test "a box with no definite answer stays sealed, even across a restart" with sc
     set_peer("carriers", :ok)
     stop(start_worker())
     expect booked() == "air:a air:b"
+  })
+}
+
+test "an error that reads like a refusal doesn't reopen a box that was booked" with scenarios {
+  Peers.garble_next_answer(each(400, 409, 503))
+  with_warehouse(() => {
+    weigh_and_approve(["a", "b"])
+    stop(start_worker())
+    expect booked() == "air:a+b" and Peers.orders.size == 1
+    expect file_has("packing-lists/box-1.txt", "tracking T1")
   })
 }
 

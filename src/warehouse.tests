@@ -168,6 +168,19 @@ test "a refusal that blames nothing in the box halves it" {
   }
 }
 
+test "after five parcels are refused together, three may share a box and four may not" {
+  var state = stocked()
+  ids: [Str] = ["a", "b", "c", "d", "e"]
+  for id in ["d", "e"] {
+    state.tell(weighing(id))
+    state.apply(:notified(id, day(1)))
+  }
+
+  state.box_up(ids)
+  state.apply(:refused(1, Refusal { reason: "no" }))
+  expect state.packing(ids[..3]) is not none and state.packing(ids[..4]) is none
+}
+
 type Step =
   | weigh
   | reweigh
