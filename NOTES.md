@@ -4,6 +4,8 @@
 - **Should a late objection still stop a parcel that's on the shelf?** The spec gives a limited time, so it's rejected. The agent can still take the parcel out with `remove`, or weigh it again with a new photo, which opens a new window.
 - **Does silence mean approval?** It's taken to, once the time to object has run out.
 - **How do carriers take bookings?** The spec names no API, so README.md defines one gateway. It has to honor idempotency keys, and either book at the quoted price or refuse.
+- **Should an approval name the weighing that it's for?** It names only the parcel. So one that's sent for an old notice, and is taken after the parcel was weighed again, approves the new weighing unseen.
+- **Should an objection in time count once the parcel is in a box that isn't booked yet?** That can only follow the client's own early approval, and it's rejected. If the carrier then refuses the box, the parcel is regrouped and ships.
 
 ## Rules that must always hold
 1. My box holds only my goods.
@@ -14,6 +16,7 @@
 6. My parcels wait for others only while the freight saved is more than the storage that it costs me.
 
 ## Other rules
+- Messages that are waiting together are taken in the order of their files' modification times, so the benches' clocks decide which of two waiting weighings is the latest.
 - An objection counts from its file's modification time. Every other message counts from when the worker takes it.
 - A client who approved early can still object until the deadline, but only while the parcel isn't in a box.
 - Once a parcel is in a box, it can't be weighed again or removed, and the box keeps its address and price, unless the carrier refuses it.

@@ -51,17 +51,36 @@ The worker sends `POST $BOOKING_URL/bookings` with a bearer token, an `idempoten
 - After anything else the box stays sealed, and is offered again with the same key.
 
 ## How sure it is
-**Proved**
-- A box holds only one client's parcels, and is within its service's limits on weight and on each kind of restricted goods.
-- A box's freight is its service's quote, and is no more than the sum of its parcels' cheapest quotes alone. The arithmetic of a quote is only tested.
-- In the worker's records, no parcel is in two boxes, and no parcel in a box is disputed.
-- An objection that's made in time, to a parcel not yet in a box, disputes it. Only `settle` or `remove` ends a dispute.
-- A box waits only if the saving that the planner works out is more than the extra storage, and never if the planner expects nothing. Working out those amounts is only tested.
+The proofs are about calls that return. They don't show that the worker never stops.
 
-**Checked at run time.** The first two hold because every box that the search proposes goes through one proved check. The search itself isn't proved, and the worker would stop if it proposed a bad box.
+### Proved, and where each proof stops
+**Boxes**
+- A box holds only one client's parcels, each as it was last weighed. "Last" is the order in which the worker took the messages. That it takes the oldest file first is only tested.
+- Every box that the worker packs goes by a service in the tables that it read at the start. It's within that service's limits on country, weight, length and each kind of restricted goods, and any limit that a refusal left on a parcel. Reading terms.json, and setting those limits after a refusal, are only tested.
+- A box's freight is its service's quote, worked out as "Terms and tables" says. It's no more than the sum of its parcels' cheapest quotes alone.
+- A proposed box of one client's parcels is always made if each could go alone, and a service takes them together for no more. The records always accept it if its client and parcels are unchanged, and those are all different and free to go.
 
-**Only tested**
-- The limits on countries, length and bulk, the regrouping of refused boxes, and what's printed.
-- That the search leaves out no parcel that could go. It doesn't always find the cheapest grouping: over 100 shelves of eight parcels, its total is within 2% of that.
-- That the inbox is read before a deadline is acted on, and that what's booked is what was recorded.
-- That each parcel ships once despite kills, power cuts, disk failures and lost replies, on a simulated machine. The built program is also run on 2,000 parcels, and killed partway.
+**Objections**
+- A parcel is in a box only if it was approved, or its deadline had come when the box was packed. Approval comes only from an `approve` for that parcel. Neither it nor a deadline carries over to a different weighing.
+- The inbox sets a deadline `objection_hours` from the clock's time, and records it only after saving a file. That this is the right notice is only tested.
+- No parcel in a box is disputed. An objection that's made in time, to a parcel not yet in a box, disputes it. Only `settle` or `remove` ends a dispute. Dating an objection by its file is only tested.
+- Packing goes by the time up to which the inbox is marked as read, and the inbox marks a time from before it listed its files. That it has dealt with every file by then is only tested.
+
+**Waiting**
+- A box waits only until an expected parcel is ready, and only if that saves more freight than it adds in storage. The storage is what the terms charge. The saving is the box's freight now, less what it adds to the search's grouping of the parcels that would go later. That's a forecast: that the final bill is no higher is only tested, with one parcel that comes as announced.
+- If any box would gain by waiting for the next expected parcel, or for the last of some day in UTC, then at least one box waits. Other times aren't tried.
+- Each approved parcel that the planner is given, and that some service takes, is in a box that goes or waits. Choosing which parcels it's given, as approved or as expected, is only tested.
+
+**Records and bookings**
+- In the worker's records, no parcel is in two boxes, or twice in one. Each stays on the shelf or in a box that's booked or waiting to be, unless a `remove` takes it out.
+- A box's record doesn't change until it's booked or refused, and never once it's booked. A booking task offers the same box on every attempt, and records a booking or a refusal only if that was the answer. Writing the request and reading the answer are only tested.
+- The ledger appends to the journal before it applies an event, and appends nothing for one that it turns down. That the journal reads back is only tested.
+
+### Checked at run time
+Every box that the search proposes goes through one proved check of its client, limits and price. The search isn't proved to pass that check, and the worker would stop if it didn't. A box that's read from the journal is checked again for its client, weight, goods and price against the separate prices, by the table and prices that were saved with it.
+
+### Only tested
+- How cheap the grouping is. The search doesn't always find the cheapest: over 100 shelves of eight parcels, its total is within 2% of that. It finds the same boxes in whatever order it gets the parcels.
+- Every field of a booking, and what's printed: notices, `status`, and each row's share and storage in a packing list.
+- Which other messages are rejected, and the regrouping of refused boxes. Drawn histories, with two clients and boxes of several parcels, are compared with a plain model and with their own replay at each step.
+- That each parcel ships once despite kills, power cuts, disk failures and lost replies, on a simulated machine whose gateway honors idempotency keys. The built program is also run on 2,000 parcels, and killed partway.
