@@ -317,6 +317,65 @@ test "a box with no definite answer stays sealed, even across a restart" with sc
   })
 }
 
+test "an objection in time stops a sealed box from being booked, until it's settled"
+    with scenarios {
+  is_worker_down = each(false, true)
+  with_warehouse(() => {
+    set_peer("carriers", :down)
+    weigh_and_approve(["a", "b"])
+    worker = start_worker()
+    if is_worker_down { stop(worker) }
+    say("object", "a")
+    wait(2s)
+    set_peer("carriers", :ok)
+    if is_worker_down { _ = start_worker() }
+    wait(48h)
+    expect booked() == "" and read_file("w/rejected.log") is none
+    expect run_command("status w").stdout == """
+      ana  a  disputed: no reason given, which holds back box 1
+      ana  b  in box 1, which is held back by a dispute
+      2 parcels to ship, 0 boxes booked
+
+      """
+    say("settle", "a")
+    wait(6m)
+    expect booked() == "air:a+b" and file_has("packing-lists/box-1.txt", "Total")
+  })
+}
+
+// Starts the worker, and objects to the parcel "a" while the carriers are considering its box.
+fn object_during_booking() {
+  set_peer("carriers", :slow(8s))
+  _ = start_command("run w")
+  wait(2s)
+  say("object", "a")
+  wait(48h)
+}
+
+test "a parcel that's disputed while its box is being refused isn't regrouped" with scenarios {
+  with_warehouse(() => {
+    weigh_and_approve(["a", "magnet"])
+    object_during_booking()
+    expect booked() == "special:magnet"
+  })
+}
+
+test "a box that's disputed while it's being booked gets no packing list until that's settled"
+    with scenarios {
+  with_warehouse(() => {
+    weigh_and_approve(["a", "b"])
+    object_during_booking()
+    weigh_and_approve(["bo1"])
+    wait(1m)
+    expect booked() == "air:a+b air:bo1" and file_has("packing-lists/box-2.txt", "bo1")
+    expect read_file("w/packing-lists/box-1.txt") is none
+    expect run_command("status w").stdout.ends_with("2 parcels to ship, 2 boxes booked\n")
+    say("settle", "a")
+    wait(5s)
+    expect file_has("packing-lists/box-1.txt", "Total")
+  })
+}
+
 test "an error that reads like a refusal doesn't reopen a box that was booked" with scenarios {
   Peers.garble_next_answer(each(400, 409, 503))
   with_warehouse(() => {
