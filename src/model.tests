@@ -44,6 +44,15 @@ pub fn Model.box_of(self, id: Str) -> Int? {
 
 pub fn Model.is_on_shelf(self, id: Str) -> Bool { @items.has(id) and @box_of(id) is none }
 
+fn Model.has_shipped(self, id: Str) -> Bool {
+  @cartons.any(carton => {
+    contents = carton.shipment.packed.contents
+    contents.any(one => one.id == id)
+      and carton.shipment.tracking is not none
+      and contents.all(one => @items[one.id].dispute is none)
+  })
+}
+
 pub fn Model.may_go(self, id: Str, now: Moment) -> Bool {
   if not @is_on_shelf(id) or @items[id].dispute is not none { return false }
   @items[id].is_approved or (@items[id].deadline is some(deadline) and now >= deadline)
@@ -126,7 +135,7 @@ fn Model.read(edit self, message: Message, at: Moment) -> Bool {
       item.is_approved = true
     }
     :object(objection) => {
-      if not @is_on_shelf(objection.parcel) { return false }
+      if not @items.has(objection.parcel) or @has_shipped(objection.parcel) { return false }
       edit item = @items[objection.parcel]
       if item.deadline is some(deadline) and at >= deadline { return false }
       item.dispute = objection.reason

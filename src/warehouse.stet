@@ -176,10 +176,10 @@ fn Warehouse.owner_problem(self, id: Str, client: Str) -> Problem? {
 }
 
 pub fn Warehouse.apply(edit self, event: Event) {
-  // An objection to a parcel on the shelf takes effect if it's made in time.
+  // An objection that's made in time takes effect, unless the parcel has already shipped.
   claim if event is :received(at, :object(objection))
       and (old @stored).get(objection.parcel) is some(held)
-      and held.box is none
+      and not (held.box is some(number) and (old self).has_shipped(number))
       and not (held.object_by is some(end) and end <= at) {
     succeeds and @stored.get(objection.parcel)?.dispute is not none
   }

@@ -36,6 +36,13 @@ spec fn are_free_to_pack(contents: [Parcel], stored: Map<Text, Stored>, now: Mom
   }
 }
 
+// The box is booked, and no dispute holds it back.
+spec fn Warehouse.has_shipped(self, number: Int) -> Bool {
+  @shipments.get(number) is some(shipment)
+    and shipment.tracking is not none
+    and every parcel in shipment.packed.contents { @stored.get(parcel.id)?.dispute is none }
+}
+
 spec fn is_kept(sealed: Shipment, number: Int, now: Map<Int, Shipment>, event: Event) -> Bool {
   is_pending = sealed.tracking is none
   if is_pending and event is :refused(box, _) and box == number { return not now.has(number) }
