@@ -5,12 +5,13 @@
 - **Does silence mean approval?** It's taken to, once the time to object has run out.
 - **How do carriers take bookings?** The spec names no API, so README.md defines one gateway. It has to honor idempotency keys, and either book at the quoted price or refuse.
 - **Should an approval name the weighing that it's for?** It names only the parcel. So one that's sent for an old notice, and is taken after the parcel was weighed again, approves the new weighing unseen.
-- **Should an objection in time count once the parcel is in a box that isn't booked yet?** That can only follow the client's own early approval, and it's rejected. If the carrier then refuses the box, the parcel is regrouped and ships.
+- **Should an early approval give up the rest of the time to object?** It does once the box is booked, which may be seconds later. An objection is then rejected, and only `rejected.log` tells the agent. The alternative is to ship nothing before its deadline.
+- **How should a dispute in a sealed box end, if the parcel has to go back?** The box may already be booked, and the gateway has no way to ask or to cancel. So the whole box is held until `settle`, and `remove` is rejected. A way to cancel a booking would let the other parcels go.
 
 ## Rules that must always hold
 1. My box holds only my goods.
 2. No box is over its carrier's weight limit, or holds goods that its carrier doesn't allow.
-3. A parcel that I've disputed never ships, and an objection that I make in time counts, even if the worker was down.
+3. A parcel that I've disputed never ships, and an objection that I make in time counts, even if the worker was down, unless I approved the parcel and its box is already booked.
 4. A combined box never costs more than sending its parcels separately.
 5. No parcel is lost or shipped twice, and no box is booked twice, whatever crashes.
 6. My parcels wait for others only while the freight saved is more than the storage that it costs me.
@@ -18,7 +19,7 @@
 ## Other rules
 - Messages that are waiting together are taken in the order of their files' modification times, so the benches' clocks decide which of two waiting weighings is the latest.
 - An objection counts from its file's modification time. Every other message counts from when the worker takes it.
-- A client who approved early can still object until the deadline, but only while the parcel isn't in a box.
+- A client who approved early can still object until the deadline, as long as the parcel's box isn't booked, or is held back by another dispute. A box that's held back runs up no more storage, unless the carrier refuses it.
 - Once a parcel is in a box, it can't be weighed again or removed, and the box keeps its address and price, unless the carrier refuses it.
 - A parcel that's weighed again with any different detail gets a new notice and deadline, and loses its approval and refusals. It keeps its arrival time and any dispute.
 - A parcel's id belongs to one client. To mend a wrong one, remove the parcel and weigh it again.

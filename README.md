@@ -22,7 +22,7 @@ Packing lists go to standard output and the log to standard error. The exit code
 | `inbox/` | One JSON message in each file. Write it under a name that begins with a dot, and rename it to one that no other message uses |
 | `rejected/`, `rejected.log` | Messages that weren't taken, and why. Someone should watch these |
 | `notices/CLIENT.PARCEL.txt` | The weight, photo and deadline, for the agent to pass on to the client |
-| `packing-lists/box-N.txt` | Each booked box's contents and costs |
+| `packing-lists/box-N.txt` | Each booked box's contents and costs. A box is packed and handed over only once it has one |
 | `journal/` | Everything that has happened. Back it up |
 
 ### Messages
@@ -50,6 +50,8 @@ The worker sends `POST $BOOKING_URL/bookings` with a bearer token, an `idempoten
 - 422 with `{"reason":"…","parcels":["…"]}` refuses it, and it's regrouped. `parcels`, which is optional, names those at fault.
 - After anything else the box stays sealed, and is offered again with the same key.
 
+If a parcel in a sealed box is disputed, the box isn't offered again, and gets no packing list, until that's settled.
+
 ## How sure it is
 The proofs are about calls that return. They don't show that the worker never stops.
 
@@ -61,9 +63,10 @@ The proofs are about calls that return. They don't show that the worker never st
 - A proposed box of one client's parcels is always made if each could go alone, and a service takes them together for no more. The records always accept it if its client and parcels are unchanged, and those are all different and free to go.
 
 **Objections**
-- A parcel is in a box only if it was approved, or its deadline had come when the box was packed. Approval comes only from an `approve` for that parcel. Neither it nor a deadline carries over to a different weighing.
+- A parcel is put in a box only if it's undisputed, and was approved or its deadline had come. Approval comes only from an `approve` for that parcel. Neither it nor a deadline carries over to a different weighing.
 - The inbox sets a deadline `objection_hours` from the clock's time, and records it only after saving a file. That this is the right notice is only tested.
-- No parcel in a box is disputed. An objection that's made in time, to a parcel not yet in a box, disputes it. Only `settle` or `remove` ends a dispute. Dating an objection by its file is only tested.
+- An objection that's made in time disputes its parcel, unless its box is already booked with no dispute in it. Only `settle` or `remove` ends a dispute. Reading an objection, and dating it by its file, are only tested.
+- No attempt to book a box begins while the records have a dispute in it, or before the inbox has been read. A packing list is made only for a box that's booked and undisputed, and such a box is never disputed afterward.
 - Packing goes by the time up to which the inbox is marked as read, and the inbox marks a time from before it listed its files. That it has dealt with every file by then is only tested.
 
 **Waiting**

@@ -1,6 +1,7 @@
 // Books each packed box, in a task of its own. A box stays sealed until its carrier says yes or no,
 // since regrouping one that may have been booked could ship its parcels twice.
 import backoff
+import error
 import queue
 import semaphore
 import tasks
@@ -36,6 +37,9 @@ fn book_until_answered(carriers: Gateway, number: Int, shipment: Shipment) {
     offered_as == number and identical(offered, shipment)
   }
 
+  // A box isn't offered while one of its parcels is disputed.
+  claim before Gateway.book(_, _, _) { last Ledger.may_offer(number) returned true }
+
   claim before Ledger.record(event) {
     match event {
       :booked(box, _) => box == number and last Gateway.book returned :booked(_)
@@ -54,10 +58,7 @@ fn book_until_answered(carriers: Gateway, number: Int, shipment: Shipment) {
 }
 
 fn try_to_book(carriers: Gateway, number: Int, shipment: Shipment) -> Bool {
-  record_answer(
-    number,
-    semaphore.with_permit(Calls, () => carriers.book(number, shipment)),
-  ) catch e {
+  record_answer(number, offer_once_undisputed(carriers, number, shipment)) catch e {
     if not tasks.is_canceled() {
       Log.line("box {number} isn't confirmed, so trying again: {e}")
     }
@@ -66,6 +67,19 @@ fn try_to_book(carriers: Gateway, number: Int, shipment: Shipment) -> Bool {
   }
 
   true
+}
+
+// A box that's held back waits without a permit, and may be disputed while it waits for one.
+fn offer_once_undisputed(carriers: Gateway, number: Int, shipment: Shipment) -> Answer {
+  while ledger.inbox_read.wait_until(() => Ledger.may_offer(number)) {
+    answer = semaphore.with_permit(Calls, () => {
+      if Ledger.may_offer(number) { some(carriers.book(number, shipment)) } else { none }
+    })
+
+    if answer is some(given) { return given }
+  }
+
+  fail error.other("the worker is stopping")
 }
 
 fn record_answer(number: Int, answer: Answer) {

@@ -19,6 +19,7 @@ pub shared port Ledger = OpenLedger {
   mark_inbox_read,
   survey,
   pending_after,
+  may_offer,
   next_to_print,
 }
 
@@ -126,7 +127,21 @@ pub fn OpenLedger.pending_after(self, previous: Int) -> (Int, Shipment)? {
   none
 }
 
+// An unread inbox may hold an objection that was made while the worker was down.
+pub fn OpenLedger.may_offer(self, number: Int) -> Bool {
+  claim result
+    == (@inbox_read_at is not none and every parcel in @state.shipments[number].packed.contents {
+      @state.stored[parcel.id].dispute is none
+    })
+
+  @inbox_read_at is not none and not @state.is_held_back(number)
+}
+
 pub fn OpenLedger.next_to_print(self) -> (Int, Shipment)? {
-  number = try @state.unprinted.first()
+  claim if result is some((number, shipment)) {
+    @state.has_shipped(number) and identical(shipment, @state.shipments[number])
+  }
+
+  number = try @state.unprinted.first_where(number => @state.is_released(number))
   (number, @state.shipments[number])
 }

@@ -1,10 +1,15 @@
-// Saves and prints the packing list of each box that's booked. A crash may print one twice.
+// Saves and prints the packing list of each box that's booked, and not held back by a dispute. A
+// crash may print one twice.
 import io
 import ./documents
 import ./folders { Folders }
 import ./ledger { Ledger }
 
 pub fn run(layout: Folders) {
+  claim before documents.packing_list(listed, _) {
+    any Ledger.next_to_print() returned next { next is some((number, _)) and number == listed }
+  }
+
   while ledger.changed.wait_for_item(() => Ledger.next_to_print()) is :ok((number, shipment)) {
     list = documents.packing_list(number, shipment)
     io.save(layout.file(:packing_lists, "box-{number}.txt"), list)

@@ -15,8 +15,8 @@ pub fn report(state: Warehouse, agreed: Terms, now: Moment) -> Text {
   }
 
   for id, held in state.stored {
-    if held.box is some(number) and state.shipments[number].tracking is not none { continue }
-    standing = plans.get(id) else why_unplanned(held, now)
+    if held.box is some(number) and state.is_released(number) { continue }
+    standing = plans.get(id) else why_unplanned(held, state, now)
     rows.push([held.parcel.client, id, replace_control_chars(standing)])
   }
 
@@ -43,8 +43,13 @@ fn plans_by_parcel(state: Warehouse, agreed: Terms, now: Moment) -> Map<Text, Te
   plans
 }
 
-fn why_unplanned(held: Stored, now: Moment) -> Text {
-  if held.box is some(number) { return "in box {number}, which its carrier hasn't confirmed" }
+fn why_unplanned(held: Stored, state: Warehouse, now: Moment) -> Text {
+  if held.box is some(number) {
+    if held.dispute is some(reason) { return "disputed: {reason}, which holds back box {number}" }
+    if state.is_held_back(number) { return "in box {number}, which is held back by a dispute" }
+    return "in box {number}, which its carrier hasn't confirmed"
+  }
+
   if held.dispute is some(reason) { return "disputed: {reason}" }
   if held.is_free_to_go(now) {
     refusal = held.last_refusal else return "stuck: no service takes it"

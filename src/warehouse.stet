@@ -39,10 +39,10 @@ pub type Warehouse {
   pub readonly last_box: Int = 0,
   pub readonly unprinted: List<Int> = [],
 }
-  // No parcel is in two boxes, and none that's in a box is disputed.
+  // No parcel is in two boxes.
   claim every number, shipment in @shipments {
     every parcel in shipment.packed.contents {
-      @stored.get(parcel.id) is some(held) and held.box == number and held.dispute is none
+      @stored.get(parcel.id) is some(held) and held.box == number
     }
   }
 
@@ -50,13 +50,10 @@ pub type Warehouse {
     shipment.packed.contents.all_distinct(parcel => parcel.id)
   }
 
-  // A parcel is in a box only if it was approved, or its time to object had run out when the box
-  // was packed. The box's copy of it is the one on record.
+  // A box's copy of a parcel is the one on record.
   claim every _, shipment in @shipments {
     every parcel in shipment.packed.contents {
-      @stored.get(parcel.id) is some(held)
-        and held.parcel == parcel
-        and (held.is_approved or (held.object_by is some(end) and end <= shipment.packed_at))
+      @stored.get(parcel.id) is some(held) and held.parcel == parcel
     }
   }
 
@@ -92,6 +89,7 @@ pub table Problem | message: Str {
   already_arrived | "that parcel has already arrived"
   too_late        | "the time to object has run out"
   already_boxed   | "that parcel is already in a box"
+  already_shipped | "that parcel's box is already booked"
   out_of_date     | "the box's parcels or client have changed"
   not_pending     | "that box isn't waiting to be booked"
   has_deadline    | "that parcel's time to object has already begun"
@@ -103,6 +101,19 @@ fn Stored.is_window_closed(self, now: Moment) -> Bool { @object_by is some(end) 
 
 pub fn Stored.is_free_to_go(self, now: Moment) -> Bool {
   @box is none and @dispute is none and (@is_approved or @is_window_closed(now))
+}
+
+// A client who approved early can still object once the box is sealed. It can't be reopened, since
+// it may have been booked, so the whole box waits for the dispute to be settled.
+pub fn Warehouse.is_held_back(self, number: Int) -> Bool {
+  @shipments[number].packed.contents.any(parcel => @stored[parcel.id].dispute is not none)
+}
+
+// Whether the packers may have this box's list, after which nothing can stop it.
+pub fn Warehouse.is_released(self, number: Int) -> Bool {
+  claim result == @has_shipped(number)
+
+  @shipments.get(number)?.tracking is not none and not @is_held_back(number)
 }
 
 // Why this event can't happen now, or none if it can. A message may come twice after a crash, so
@@ -140,7 +151,8 @@ fn Warehouse.message_problem(self, message: Message, at: Moment) -> Problem? {
     }
     :object(objection) => {
       held = @stored.get(objection.parcel) else return :unknown_parcel
-      if held.is_window_closed(at) { :too_late } else { @boxed_parcel(objection.parcel) }
+      if held.is_window_closed(at) { return :too_late }
+      if held.box is some(number) and @is_released(number) { :already_shipped } else { none }
     }
     :approve(about) | :settle(about) => @missing_parcel(about.parcel)
     :retry(about) => @boxed_parcel(about.parcel) else @missing_parcel(about.parcel)
@@ -184,6 +196,11 @@ pub fn Warehouse.apply(edit self, event: Event) {
     succeeds and @stored.get(objection.parcel)?.dispute is not none
   }
 
+  // No parcel of a box that has shipped is ever disputed.
+  claim every number, _ in old @shipments {
+    if (old self).has_shipped(number) { @has_shipped(number) }
+  }
+
   // A dispute stands until that parcel is settled or removed.
   claim every id, held in old @stored {
     if held.dispute is not none {
@@ -212,6 +229,11 @@ pub fn Warehouse.apply(edit self, event: Event) {
   claim every number, shipment in @shipments {
     (old @shipments).has(number)
       or (number > old @last_box and event is :packed(added) and identical(added, shipment))
+  }
+
+  // A parcel is packed only if it's undisputed, and was approved or its time to object had run out.
+  claim if succeeds and event is :packed(shipment) {
+    are_free_to_pack(shipment.packed.contents, old @stored, shipment.packed_at)
   }
 
   // A box is packed if it's up to date, and its parcels are all different and free to go.

@@ -139,12 +139,25 @@ test "a parcel isn't packed early or twice, and can't change once it's in a box"
   state.box_up(["a", "b"])
   expect state.free_at(day(1)) == "c"
   expect state.box_up(["b", "c"]) fails :out_of_date
-  for message in [objection("a"), weighing("a", 5), :remove(About { parcel: "a" })] {
+  for message in [weighing("a", 5), :remove(About { parcel: "a" })] {
     expect state.tell(message) fails :already_boxed
   }
 
   state.apply(:booked(1, "T1"))
   expect state.apply(:refused(1, Refusal { reason: "no" })) fails :not_pending
+  expect state.tell(objection("a")) fails :already_shipped
+}
+
+test "a booked box that one dispute holds back can still be held by another" {
+  var state = stocked()
+  state.box_up(["a", "b"])
+  state.tell(objection("a"))
+  state.apply(:booked(1, "T1"))
+  state.tell(objection("b"))
+  state.tell(:settle(About { parcel: "a" }))
+  expect not state.is_released(1)
+  state.tell(:settle(About { parcel: "b" }))
+  expect state.is_released(1)
 }
 
 test "a blamed parcel is barred from that service until it's retried" {

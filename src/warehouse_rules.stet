@@ -37,7 +37,7 @@ spec fn are_free_to_pack(contents: [Parcel], stored: Map<Text, Stored>, now: Mom
 }
 
 // The box is booked, and no dispute holds it back.
-spec fn Warehouse.has_shipped(self, number: Int) -> Bool {
+pub spec fn Warehouse.has_shipped(self, number: Int) -> Bool {
   @shipments.get(number) is some(shipment)
     and shipment.tracking is not none
     and every parcel in shipment.packed.contents { @stored.get(parcel.id)?.dispute is none }
