@@ -200,6 +200,17 @@ test "an objection counts if it was written in time, though the worker was down"
   })
 }
 
+test "an objection counts though its reason is null" with scenarios {
+  with_warehouse(() => {
+    weigh("a")
+    post("2-object", `{"type":"object","parcel":"a","reason":null}`)
+    _ = start_worker()
+    wait(48h)
+    expect booked() == ""
+    expect run_command("status w").stdout.starts_with("ana  a  disputed: no reason given\n")
+  })
+}
+
 test "messages are taken oldest first, so an old settlement can't end a new dispute"
     with scenarios {
   with_warehouse(() => {
