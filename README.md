@@ -34,7 +34,7 @@ Packing lists go to standard output and the log to standard error. The exit code
 | `announce` | `parcel`, `client`, `due` (a date), `grams`, `cm`, `goods` | A parcel is on its way |
 | `weigh` | `parcel`, `client`, `bench`, `photo`, `description`, `grams`, `cm`, `goods` | It has arrived, or was measured again |
 | `approve` | `parcel` | It may go without waiting for the deadline |
-| `object` | `parcel`, and optionally `reason` | The client disputes it |
+| `object` | `parcel`, and optionally `reason`, which may be null | The client disputes it |
 | `settle` | `parcel` | The dispute is over |
 | `retry` | `parcel` | Forgets the carriers' refusals of it |
 | `remove` | `parcel` | It was sent back, or isn't coming |

@@ -15,8 +15,10 @@ pub type Message =
 
 pub Message is Json { tag = :member("type") }
 
+pub const no_reason = "no reason given"
+
 pub data About { parcel: Id }
-pub data Objection { parcel: Id, reason: Text = "no reason given" }
+pub data Objection { parcel: Id, reason: Text? = no_reason }
 
 // The supplier's own figures. They decide whether to wait, and never what's booked.
 pub data Announcement {

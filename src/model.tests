@@ -138,7 +138,7 @@ fn Model.read(edit self, message: Message, at: Moment) -> Bool {
       if not @items.has(objection.parcel) or @has_shipped(objection.parcel) { return false }
       edit item = @items[objection.parcel]
       if item.deadline is some(deadline) and at >= deadline { return false }
-      item.dispute = objection.reason
+      item.dispute = objection.reason else "no reason given"
       item.is_approved = false
     }
     :settle(about) => {

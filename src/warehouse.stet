@@ -269,7 +269,7 @@ fn Warehouse.receive(edit self, message: Message, at: Moment) {
     :weigh(weighing) => @weigh(weighing, at)
     :approve(about) => @stored[about.parcel].is_approved = true
     :object(objection) => {
-      @stored[objection.parcel].dispute = objection.reason
+      @stored[objection.parcel].dispute = objection.reason else messages.no_reason
       @stored[objection.parcel].is_approved = false
     }
     :settle(about) => @stored[about.parcel].dispute = none
