@@ -156,6 +156,21 @@ test "a message that's half written is given time" with scenarios {
   })
 }
 
+test "a bench that keeps sending bad messages doesn't stop other parcels from shipping"
+    with scenarios {
+  with_warehouse(() => {
+    weigh_and_approve(["a"])
+    weigh("weightless", 0)
+    _ = start_command("run w")
+    for turn in 0..20 {
+      wait(3s)
+      weigh("weightless{turn}", 0)
+    }
+
+    expect booked() == "air:a"
+  })
+}
+
 test "the worker won't start beside another, or with bad terms" with scenarios {
   with_warehouse(() => {
     _ = start_worker()
