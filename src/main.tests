@@ -171,6 +171,44 @@ test "a bench that keeps sending bad messages doesn't stop other parcels from sh
   })
 }
 
+type Traffic = good | unknown_parcel | out_of_range | garbage | empty | rewritten
+
+fn send(traffic: Traffic, turn: Int) {
+  id = "bo{turn}"
+  match traffic {
+    :good => weigh(id, client: "bo")
+    :unknown_parcel => say("approve", "nothing{turn}")
+    :out_of_range => weigh(id, 0, "bo")
+    :garbage => post(id, "what?")
+    :empty => post(id, "")
+    :rewritten => post("unfinished", weighing(id).first_bytes(turn))
+  }
+}
+
+test "whatever else keeps coming to the inbox, a parcel ships soon, and a disputed one never" (
+  pattern: [Traffic; 3],
+) with scenarios {
+  with_warehouse(() => {
+    send(pattern[0], 0)
+    weigh_and_approve(["a", "disputed"])
+    say("object", "disputed")
+    _ = start_command("run w")
+    for turn in 1..10 {
+      wait(1500ms)
+      send(pattern[turn % 3], turn)
+    }
+
+    weigh("late", 9500)
+    say("approve", "late")
+    for turn in 10..20 {
+      wait(1500ms)
+      send(pattern[turn % 3], turn)
+    }
+
+    expect booked() == "air:a air:late"
+  })
+}
+
 test "the worker won't start beside another, or with bad terms" with scenarios {
   with_warehouse(() => {
     _ = start_worker()
