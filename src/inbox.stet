@@ -22,7 +22,7 @@ data StillBeingWritten {}
 
 pub fn watch(layout: Folders, agreed: Terms) {
   loop {
-    take_all(layout, agreed) catch StillBeingWritten(_) {}
+    take_all(layout, agreed)
     if tasks.sleep(poll_interval) is not :woke { return }
   }
 }
@@ -34,16 +34,30 @@ fn take_all(layout: Folders, agreed: Terms) {
     letters returned _ and Clock.now.calls.first() is some(first) and first.result == until
   }
 
-  claim before deliver(_, _, _) { not Ledger.mark_inbox_read called }
+  claim before deliver(_, _, _, _) { not Ledger.mark_inbox_read called }
 
   listed_at = Clock.now()
   for letter in letters(layout) {
-    deliver(letter, layout, agreed) catch Rejection(rejection) {
-      reject(letter, rejection.reason, layout)
+    // Listing again here would let a stream of bad messages keep the batch from ever ending.
+    while not try_to_take(letter, listed_at, layout, agreed) {
+      if tasks.sleep(poll_interval) is not :woke { return }
     }
   }
 
   Ledger.mark_inbox_read(listed_at)
+}
+
+// Delivers or rejects a letter, or returns false if it may still be being written.
+fn try_to_take(letter: Letter, listed_at: Moment, layout: Folders, agreed: Terms) -> Bool {
+  deliver(letter, listed_at, layout, agreed) catch e {
+    match e {
+      StillBeingWritten(_) => return false
+      Rejection(rejection) => reject(letter, rejection.reason, layout)
+      else => fail e
+    }
+  }
+
+  true
 }
 
 fn letters(layout: Folders) -> List<Letter> {
@@ -55,7 +69,11 @@ fn letters(layout: Folders) -> List<Letter> {
 
 fn is_temporary(name: Str) -> Bool { name.starts_with(".") or name.ends_with("~") }
 
-fn deliver(letter: Letter, layout: Folders, agreed: Terms) {
+fn is_recent(moment: Moment, now: Moment) -> Bool {
+  now - writing_time < moment < now + writing_time
+}
+
+fn deliver(letter: Letter, listed_at: Moment, layout: Folders, agreed: Terms) {
   // A message is removed only after the ledger has accepted and saved it.
   claim before io.remove(_, _) { Ledger.record returned none }
 
@@ -68,7 +86,7 @@ fn deliver(letter: Letter, layout: Folders, agreed: Terms) {
 
   now = Clock.now()
   message = json.decode<Message>(contents) catch e {
-    if now - writing_time < letter.written < now + writing_time { fail StillBeingWritten {} }
+    if is_recent(letter.written, now) and is_recent(listed_at, now) { fail StillBeingWritten {} }
     fail Rejection { reason: "{e}" }
   }
 
