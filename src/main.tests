@@ -346,6 +346,25 @@ test "a parcel that's weighed again gets a new notice, and all its time to objec
   })
 }
 
+test "a parcel whose notice couldn't be saved gets one, though its photo is gone by the next start"
+    with scenarios {
+  with_warehouse(() => {
+    weigh_and_approve(["a"])
+    weigh("b")
+    write_file("w/notices/ana.b.txt/in-the-way", "")
+    expect start_worker().exit_code() == 1
+    scenarios.main_host().edit_disk(disk => {
+      disk.files.retain((path, _) => not path.contains("in-the-way"))
+      disk.folders.retain((path, _) => not path.contains("ana.b.txt"))
+    })
+
+    scenarios.remove_file("w/photos/p.jpg")
+    _ = start_worker()
+    wait(720h)
+    expect booked() == "air:a+b" and file_has("notices/ana.b.txt", "toys")
+  })
+}
+
 test "a refused box is regrouped without the parcel that's blamed" with scenarios {
   with_warehouse(() => {
     weigh_and_approve(["a", "b", "magnet"])
