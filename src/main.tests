@@ -365,6 +365,26 @@ test "a parcel whose notice couldn't be saved gets one, though its photo is gone
   })
 }
 
+test "wherever the disk fails, the journal alone is enough to ship each parcel that's in it"
+    with scenarios {
+  good_syncs = each(0..8)
+  lost = each("w/photos/p.jpg", "w/inbox/1-b")
+  with_warehouse(() => {
+    weigh("a")
+    worker = start_worker()
+    weigh("b")
+    scenarios.set_disk_fault(:error_after(good_syncs), optional: true)
+    wait(5s)
+    worker.signal(:kill)
+    _ = worker.wait_for_exit(1m)
+    scenarios.set_disk_fault(:ok)
+    if read_file(lost) is not none { scenarios.remove_file(lost) }
+    _ = start_worker()
+    wait(25h)
+    expect run_command("status w").stdout == "0 parcels to ship, 1 box booked\n"
+  })
+}
+
 test "a refused box is regrouped without the parcel that's blamed" with scenarios {
   with_warehouse(() => {
     weigh_and_approve(["a", "b", "magnet"])
