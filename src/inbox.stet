@@ -21,6 +21,8 @@ data Rejection { reason: Text }
 data StillBeingWritten {}
 
 pub fn watch(layout: Folders, agreed: Terms) {
+  // The last run may have stopped between a weighing and its notice, and the message may be gone.
+  for id in Ledger.awaiting_notice() { notify(id, layout, agreed) }
   loop {
     take_all(layout, agreed)
     if tasks.sleep(poll_interval) is not :woke { return }

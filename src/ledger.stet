@@ -15,6 +15,7 @@ pub const inbox_read = tasks.Notify.new()
 pub shared port Ledger = OpenLedger {
   record,
   stored,
+  awaiting_notice,
   version,
   mark_inbox_read,
   survey,
@@ -88,6 +89,12 @@ pub fn record_own(event: Event) {
 
 pub fn OpenLedger.stored(self, id: Str) -> Stored? { @state.stored.get(id) }
 pub fn OpenLedger.version(self) -> Int { @events_recorded }
+
+pub fn OpenLedger.awaiting_notice(self) -> List<Text> {
+  @state.stored.filter_map((id, held) => {
+    if held.box is none and held.object_by is none { id } else { none }
+  })
+}
 
 pub fn OpenLedger.mark_inbox_read(edit self, listed_at: Moment) {
   @inbox_read_at = listed_at
