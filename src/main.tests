@@ -586,6 +586,20 @@ test "whatever fails, each parcel ships once, and a disputed one never" with sce
   })
 }
 
+test "the worker stops if it can't save a carrier's answer" with scenarios {
+  with_warehouse(() => {
+    set_peer("carriers", :slow(8s))
+    weigh_and_approve(["a"])
+    worker = start_command("run w")
+    wait(2s)
+    scenarios.set_disk_fault(:full)
+    expect worker.wait_for_exit(1m) == 1
+    scenarios.set_disk_fault(:ok)
+    stop(start_worker())
+    expect booked() == "air:a" and file_has("packing-lists/box-1.txt", "tracking T1")
+  })
+}
+
 fn without_packing_time(list: Str) -> Text {
   list.lines().filter(line => not line.starts_with("Packed:")).join("\n")
 }
