@@ -600,6 +600,19 @@ test "the worker stops if it can't save a carrier's answer" with scenarios {
   })
 }
 
+test "wherever the disk fails, the worker has finished its work or exits with 1" with scenarios {
+  good_syncs = each(0..30)
+  with_warehouse(() => {
+    worker = start_worker()
+    weigh_and_approve(["magnet"])
+    scenarios.set_disk_fault(:error_after(good_syncs), optional: true)
+    wait(1m)
+    expect worker.exit_code() == 1
+      or (worker.exit_code() is none and worker.stdout().contains("PACKING LIST, box 2"))
+    if good_syncs == 29 { expect worker.exit_code() is none }  // So every sync has been tried.
+  })
+}
+
 fn without_packing_time(list: Str) -> Text {
   list.lines().filter(line => not line.starts_with("Packed:")).join("\n")
 }
