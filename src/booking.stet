@@ -58,7 +58,7 @@ fn book_until_answered(carriers: Gateway, number: Int, shipment: Shipment) {
 }
 
 fn try_to_book(carriers: Gateway, number: Int, shipment: Shipment) -> Bool {
-  record_answer(number, offer_once_undisputed(carriers, number, shipment)) catch e {
+  answer = offer_once_undisputed(carriers, number, shipment) catch e {
     if not tasks.is_canceled() {
       Log.line("box {number} isn't confirmed, so trying again: {e}")
     }
@@ -66,6 +66,7 @@ fn try_to_book(carriers: Gateway, number: Int, shipment: Shipment) -> Bool {
     return false
   }
 
+  record_answer(number, answer) catch _ {}  // `ledger.watch_disk` stops the worker.
   true
 }
 

@@ -14,6 +14,7 @@ pub const inbox_read = tasks.Notify.new()
 
 pub shared port Ledger = OpenLedger {
   record,
+  disk_failure,
   stored,
   awaiting_notice,
   version,
@@ -29,6 +30,7 @@ pub type OpenLedger {
   journal: wal.BlockingLog,
   events_recorded: Int = 0,
   inbox_read_at: Moment? = none,  // none while a batch of messages is partly taken
+  failure: error.Error? = none,
 }
 
 // The shelves as of a time before which every message in the inbox has been taken.
@@ -73,8 +75,15 @@ pub fn OpenLedger.record(edit self, event: Event) -> Problem? fails error.Error 
   // A message stops planning until the rest of its batch, which may hold an objection, is taken.
   claim if succeeds and result is none and event is :received(_, _) { @inbox_read_at is none }
 
+  claim if fails { @failure is not none }
+
   if @state.problem(event) is some(problem) { return problem }
-  @journal.append(json.encode(event))
+  @journal.append(json.encode(event)) catch e {
+    @failure = e
+    changed.wake_all()
+    fail e
+  }
+
   @state.apply(event) catch _ { panic("the event was just checked") }
   if event is :received(_, _) { @inbox_read_at = none }
   @events_recorded += 1
@@ -87,6 +96,12 @@ pub fn record_own(event: Event) {
   if Ledger.record(event) is some(problem) { panic("{problem.message}") }
 }
 
+// Fails as soon as any task can't save an event, since a task in a pool can't stop the worker.
+pub fn watch_disk() {
+  if changed.wait_for_item(() => Ledger.disk_failure()) is :ok(failure) { fail failure }
+}
+
+pub fn OpenLedger.disk_failure(self) -> error.Error? { @failure }
 pub fn OpenLedger.stored(self, id: Str) -> Stored? { @state.stored.get(id) }
 pub fn OpenLedger.version(self) -> Int { @events_recorded }
 

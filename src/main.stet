@@ -51,6 +51,7 @@ fn work(layout: Folders, agreed: Terms, carriers: Gateway) {
       () => planner.run(agreed),
       () => booking.run(carriers),
       () => printing.run(layout),
+      () => ledger.watch_disk(),
     )
   }
 }
