@@ -346,6 +346,19 @@ test "a parcel that's weighed again gets a new notice, and all its time to objec
   })
 }
 
+test "a disputed parcel's new notice doesn't say that silence will send it" with scenarios {
+  with_warehouse(() => {
+    weigh("disputed")
+    _ = start_worker()
+    say("object", "disputed")
+    wait(1h)
+    weigh("disputed", 500)
+    wait(48h)
+    expect booked() == "" and file_has("notices/ana.disputed.txt", "0.500 kg")
+    expect not file_has("notices/ana.disputed.txt", "counts as approved")
+  })
+}
+
 test "a parcel whose notice couldn't be saved gets one, though its photo is gone by the next start"
     with scenarios {
   with_warehouse(() => {
