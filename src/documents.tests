@@ -68,3 +68,8 @@ test "a notice has the weighing, and a deadline that's never later than the real
 
     """
 }
+
+test "a notice promises approval exactly when silence frees the parcel" (drawn: Stored) {
+  held = Stored { ..drawn, object_by: day(1), box: none }
+  expect notice(held, day(1)).ends_with("it counts as approved.\n") == held.is_free_to_go(day(1))
+}
