@@ -22,7 +22,7 @@
 - An objection counts from its file's modification time. Every other message counts from when the worker takes it.
 - A client who approved early can still object until the deadline, as long as the parcel's box isn't booked, or is held back by another dispute. A box that's held back runs up no more storage, unless the carrier refuses it.
 - Once a parcel is in a box, it can't be weighed again or removed, and the box keeps its address and price, unless the carrier refuses it.
-- A parcel that's weighed again with any different detail gets a new notice and deadline, and loses its approval and refusals. It keeps its arrival time and any dispute.
+- A parcel that's weighed again with any different detail gets a new notice and deadline, and loses its approval and refusals. It keeps its arrival time and any dispute, and the notice says if a dispute stands.
 - A parcel's id belongs to one client. To mend a wrong one, remove the parcel and weigh it again.
 - An announced parcel is expected at the end of its day in Shenzhen, plus the time to object. After that day, nothing waits for it unless it's announced again.
 - Boxes also wait for parcels that are open to objection, but never for disputed ones. On a tie, a box goes. There's no longest wait, so with free storage it waits for any announced parcel that saves freight.

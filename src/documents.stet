@@ -22,12 +22,18 @@ fn restricted(goods: Goods) -> Text {
 
 pub fn notice(held: Stored, object_by: Moment) -> Text {
   parcel = held.parcel
+  outcome = if held.dispute is none {
+    "Unless you object before {minute(object_by)}, it counts as approved."
+  } else {
+    "Your objection stands, so it stays here until you and the agent have settled it."
+  }
+
   """
     Parcel {parcel.id} has arrived: {replace_control_chars(parcel.description)}
     Weighed at bench {held.weighing.bench}: {kilograms(parcel.grams)} kg, {dimensions(parcel)} cm
     Restricted goods: {restricted(parcel.goods)}
     Photo: photos/{replace_control_chars(held.weighing.photo)}
-    Unless you object before {minute(object_by)}, it counts as approved.
+    {outcome}
 
     """
 }
