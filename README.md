@@ -76,7 +76,7 @@ The proofs are about calls that return. They don't show that the worker never st
 
 **Records and bookings**
 - In the worker's records, no parcel is in two boxes, or twice in one. Each stays on the shelf or in a box that's booked or waiting to be, unless a `remove` takes it out.
-- A box's record doesn't change until it's booked or refused, and never once it's booked. A booking task offers the same box on every attempt, and records a booking or a refusal only if that was the answer. Writing the request and reading the answer are only tested.
+- A box's record doesn't change until it's booked or refused, and never once it's booked. A booking task offers the same box on every attempt, and records a booking or a refusal only as it was answered, with the same tracking number or blame. Writing the request and reading the answer are only tested.
 - The ledger appends to the journal before it applies an event, and appends nothing for one that it turns down. That the journal reads back is only tested.
 
 ### Checked at run time

@@ -42,8 +42,8 @@ fn book_until_answered(carriers: Gateway, number: Int, shipment: Shipment) {
 
   claim before Ledger.record(event) {
     match event {
-      :booked(box, _) => box == number and last Gateway.book returned :booked(_)
-      :refused(box, _) => box == number and last Gateway.book returned :refused(_)
+      :booked(box, tracking) => box == number and last Gateway.book returned Answer.booked(tracking)
+      :refused(box, refusal) => box == number and last Gateway.book returned Answer.refused(refusal)
       else => false
     }
   }
