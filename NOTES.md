@@ -7,6 +7,7 @@
 - **Should an approval name the weighing that it's for?** It names only the parcel. So one that's sent for an old notice, and is taken after the parcel was weighed again, approves the new weighing unseen.
 - **Should an early approval give up the rest of the time to object?** It does once the box is booked, which may be seconds later. An objection is then rejected, and only `rejected.log` tells the agent. The alternative is to ship nothing before its deadline.
 - **How should a dispute in a sealed box end, if the parcel has to go back?** The box may already be booked, and the gateway has no way to ask or to cancel. So the whole box is held until `settle`, and `remove` is rejected. A way to cancel a booking would let the other parcels go.
+- **Is a forecast good enough to wait on?** Each box has to earn its own wait, so one can count on a parcel that later doesn't wait with it. With the demo's rates, a 6 kg parcel waited 16 days, shipped alone, and cost ¥19.50 more. That kind of loss came up in 5 of 40,000 drawn shelves. The planner also tries only the next expected parcel and the last of each day, which can miss a gain of about a day's storage. Trying boxes together, and every time, would make planning much slower.
 
 ## Rules that must always hold
 1. My box holds only my goods.
@@ -14,7 +15,7 @@
 3. A parcel that I've disputed never ships, and an objection that I make in time counts, even if the worker was down, unless I approved the parcel and its box is already booked.
 4. A combined box never costs more than sending its parcels separately.
 5. No parcel is lost or shipped twice, and no box is booked twice, whatever crashes.
-6. My parcels wait for others only while the freight saved is more than the storage that it costs me.
+6. My parcels wait for others only while the freight that's expected to be saved is more than the storage that it costs me.
 
 ## Other rules
 - Messages that are waiting together are taken in the order of their files' modification times, so the benches' clocks decide which of two waiting weighings is the latest.

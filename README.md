@@ -70,7 +70,7 @@ The proofs are about calls that return. They don't show that the worker never st
 - Packing goes by the time up to which the inbox is marked as read, and the inbox marks a time from before it listed its files. That it has dealt with every file by then is only tested.
 
 **Waiting**
-- A box waits only until an expected parcel is ready, and only if that saves more freight than it adds in storage. The storage is what the terms charge. The saving is the box's freight now, less what it adds to the search's grouping of the parcels that would go later. That's a forecast: that the final bill is no higher is only tested, with one parcel that comes as announced.
+- A box waits only until an expected parcel is ready, and only if that saves more freight than it adds in storage. The storage is what the terms charge. The saving is the box's freight now, less what it adds to the search's grouping of the parcels that would go later. That's a forecast. That the final bill is no higher is only tested, with one parcel that comes as announced. With several it can be higher, which a test allows for one shelf in 1,000.
 - If any box would gain by waiting for the next expected parcel, or for the last of some day in UTC, then at least one box waits. Other times aren't tried.
 - Each approved parcel that the planner is given, and that some service takes, is in a box that goes or waits. Choosing which parcels it's given, as approved or as expected, is only tested.
 

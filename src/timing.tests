@@ -154,6 +154,55 @@ test "following the plan costs no more than never waiting, and often less" {
   expect times_cheaper >= 100
 }
 
+// Reviews the shelf as the worker does, whenever boxes leave it or parcels become ready, until all
+// have shipped.
+fn bill_over_time(take shelf: Shelf, agreed: Terms) -> Yuan {
+  var bill: Yuan = 0, now = day(0)
+  loop {
+    sent = plan(shelf, agreed, now).send
+    gone = sent.flat_map(packed => packed.contents)
+    bill += total_freight(sent) + gone.sum(one => agreed.storage_until(one, now))
+    shelf.approved.retain(one => not gone.has(one))
+    if not sent.is_empty() { continue }
+    now = shelf.expected.map(each => each.ready_at).min() else return bill
+    shelf.approved.extend(ready_on(now, shelf.expected))
+    shelf.expected.retain(each => each.ready_at > now)
+  }
+}
+
+fn ready_on(moment: Moment, expected: [Expected]) -> List<Parcel> {
+  expected.filter(each => each.ready_at == moment).map(each => each.parcel)
+}
+
+// A wait may count on another parcel that then doesn't wait. NOTES.md asks the owner about it.
+test "with several parcels coming, waiting often costs less, and very seldom more" {
+  agreed = Terms { ..stepped_terms(), storage_fee: 1.5, free_storage_days: 3 }
+  var rng = random.new(1), times_cheaper = 0, times_dearer = 0
+  for _ in 0..2000 {
+    var shelf = Shelf { client: ana() }
+    for at in 0..3 + rng.below(5) {
+      one = parcel("p{at}", 500 + 500 * rng.below(19), rng.below(4) / 3)
+      if at == 0 or rng.below(4) == 0 {
+        shelf.approved.push(one)
+      } else {
+        ready_at = day(1 + rng.below(30))
+        shelf.expected.push(Expected { parcel: Parcel { ..one, arrived: ready_at }, ready_at })
+      }
+    }
+
+    var at_once = total_freight(pack(ana(), shelf.approved, agreed.services))
+    for moment in Set.of(shelf.expected.map(each => each.ready_at)) {
+      at_once += total_freight(pack(ana(), ready_on(moment, shelf.expected), agreed.services))
+    }
+
+    followed = bill_over_time(shelf, agreed)
+    if followed < at_once { times_cheaper += 1 }
+    if followed > at_once { times_dearer += 1 }
+  }
+
+  expect times_cheaper >= 1500 and times_dearer <= 2
+}
+
 // Light parcels always share a box, which saves ¥50. The storage is counted here hour by hour.
 test "light parcels wait exactly when ¥50 is more than the storage still to come" (
   hours_stored: [u8; 2],
