@@ -4,7 +4,8 @@
 - **Should a late objection still stop a parcel that's on the shelf?** The spec gives a limited time, so it's rejected. The agent can still take the parcel out with `remove`, or weigh it again with a new photo, which opens a new window.
 - **Does silence mean approval?** It's taken to, once the time to object has run out.
 - **How do carriers take bookings?** The spec names no API, so README.md defines one gateway. It has to honor idempotency keys, and either book at the quoted price or refuse.
-- **Should an approval name the weighing that it's for?** It names only the parcel. So one that's sent for an old notice, and is taken after the parcel was weighed again, approves the new weighing unseen.
+- **Should an approval name the weighing that it's for?** It names only the parcel. So one that's sent for an old notice, and is taken after the parcel was weighed again, approves the new weighing unseen, and the parcel may be booked at once. The alternative is to have `approve` repeat the notice's weight and photo, which every sender would have to change for.
+- **Should a message that can't be read stop anything?** It's rejected and the rest go on. If it was an objection, its parcel ships at the deadline, unless someone sees `rejected.log` first.
 - **Should an early approval give up the rest of the time to object?** It does once the box is booked, which may be seconds later. An objection is then rejected, and only `rejected.log` tells the agent. The alternative is to ship nothing before its deadline.
 - **How should a dispute in a sealed box end, if the parcel has to go back?** The box may already be booked, and the gateway has no way to ask or to cancel. So the whole box is held until `settle`, and `remove` is rejected. A way to cancel a booking would let the other parcels go.
 - **Is a forecast good enough to wait on?** Each box has to earn its own wait, so one can count on a parcel that later doesn't wait with it. With the demo's rates, a 6 kg parcel waited 16 days, shipped alone, and cost ¥19.50 more. That kind of loss came up in 5 of 40,000 drawn shelves. The planner also tries only the next expected parcel and the last of each day, which can miss a gain of about a day's storage. Trying boxes together, and every time, would make planning much slower.

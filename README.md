@@ -19,7 +19,7 @@ Packing lists go to standard output and the log to standard error. The exit code
 |-|-|
 | `terms.json` | The agent's terms and the carriers' tables, read at the start |
 | `photos/` | A bench saves a parcel's photo here before it sends `weigh` |
-| `inbox/` | One JSON message in each file. Write it under a name that begins with a dot, and rename it to one that no other message uses |
+| `inbox/` | One JSON message in each file. Write it under a name that begins with a dot, and rename it to one that no other message uses. Links, folders and names that end in `~` are ignored |
 | `rejected/`, `rejected.log` | Messages that weren't taken, and why. Someone should watch these |
 | `notices/CLIENT.PARCEL.txt` | The weight, photo and deadline, for the agent to pass on to the client |
 | `packing-lists/box-N.txt` | Each booked box's contents and costs. A box is packed and handed over only once it has one |
@@ -66,7 +66,7 @@ The proofs are about calls that return. They don't show that the worker never st
 - A parcel is put in a box only if it's undisputed, and was approved or its deadline had come. Approval comes only from an `approve` for that parcel. Neither it nor a deadline carries over to a different weighing.
 - The inbox sets a deadline `objection_hours` from the clock's time, and records it only after saving a file. That this is the right notice is only tested.
 - An objection that's made in time disputes its parcel, unless its box is already booked with no dispute in it. Only `settle` or `remove` ends a dispute. Reading an objection, and dating it by its file, are only tested.
-- No attempt to book a box begins while the records have a dispute in it, or before the inbox has been read. A packing list is made only for a box that's booked and undisputed, and such a box is never disputed afterward.
+- A booking task begins no attempt while the records have a dispute in its box, or before the inbox is marked as read. The printing task lists only a box that's booked and undisputed, and such a box is never disputed afterward. That both go on once a dispute is settled is only tested.
 - Packing goes by the time up to which the inbox is marked as read, and the inbox marks a time from before it listed its files. That it has dealt with every file by then is only tested.
 
 **Waiting**
@@ -86,4 +86,5 @@ Every box that the search proposes goes through one proved check of its client, 
 - How cheap the grouping is. The search doesn't always find the cheapest: over 100 shelves of eight parcels, its total is within 2% of that. It finds the same boxes in whatever order it gets the parcels.
 - Every field of a booking, and what's printed: notices, `status`, and each row's share and storage in a packing list.
 - Which other messages are rejected, and the regrouping of refused boxes. Drawn histories, with two clients and boxes of several parcels, are compared with a plain model and with their own replay at each step.
+- That bad messages don't stop other parcels, that each parcel in the journal gets its notice, and that a disk failure stops the worker.
 - That each parcel ships once despite kills, power cuts, disk failures and lost replies, on a simulated machine whose gateway honors idempotency keys. The built program is also run on 2,000 parcels, and killed partway.
