@@ -20,7 +20,7 @@
 
 ## Other rules
 - Messages that are waiting together are taken in the order of their files' modification times, so the benches' clocks decide which of two waiting weighings is the latest.
-- A file that can't be read as a message holds up those behind it for at most five seconds, in case it's still being written. Then it's rejected.
+- A file that can't be read as a message holds up those behind it for about five seconds, in case it's still being written. Then it's rejected.
 - An objection counts from its file's modification time. Every other message counts from when the worker takes it.
 - A client who approved early can still object until the deadline, as long as the parcel's box isn't booked, or is held back by another dispute. A box that's held back runs up no more storage, unless the carrier refuses it.
 - Once a parcel is in a box, it can't be weighed again or removed, and the box keeps its address and price, unless the carrier refuses it.
