@@ -23,6 +23,7 @@
 - A box that's held back runs up no more storage, unless the carrier refuses it.
 - Once a parcel is in a box, it can't be weighed again or removed, and the box keeps its address and price, unless the carrier refuses it.
 - A parcel that's weighed again with any different detail gets a new notice and deadline, and loses its approval and refusals. It keeps its arrival time and any dispute, and the notice says if a dispute stands.
+- A parcel's weighings are numbered from 1, in old journals too. A repeat that changes nothing takes no number, and the count goes on after `remove`, even under another client. The number is on a notice's second line, and from 2 on it ends the "open to objection" line of `status`.
 - A parcel's id belongs to one client. To mend a wrong one, remove the parcel and weigh it again.
 - An announced parcel is expected at the end of its day in Shenzhen, plus the time to object. After that day, nothing waits for it unless it's announced again.
 - A box waits on a forecast of its own saving, at the next expected parcel and the last of each day. So now and then a wait costs more than it saves, or a small gain is missed.

@@ -21,7 +21,7 @@ Packing lists go to standard output and the log to standard error. The exit code
 | `photos/` | A bench saves a parcel's photo here before it sends `weigh` |
 | `inbox/` | One JSON message in each file. Write it under a name that begins with a dot, and rename it to one that no other message uses. Links, folders and names that end in `~` are ignored |
 | `rejected/`, `rejected.log` | Messages that weren't taken, and why. Someone should watch these |
-| `notices/CLIENT.PARCEL.txt` | The weight, photo and deadline, for the agent to pass on to the client |
+| `notices/CLIENT.PARCEL.txt` | The weighing's number, and the weight, photo and deadline, for the agent to pass on to the client |
 | `packing-lists/box-N.txt` | Each booked box's contents and costs. A box is packed and handed over only once it has one |
 | `journal/` | Everything that has happened. Back it up |
 

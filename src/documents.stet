@@ -30,6 +30,7 @@ pub fn notice(held: Stored, object_by: Moment) -> Text {
 
   """
     Parcel {parcel.id} has arrived: {replace_control_chars(parcel.description)}
+    Weighing: {held.weighing_number}
     Weighed at bench {held.weighing.bench}: {kilograms(parcel.grams)} kg, {dimensions(parcel)} cm
     Restricted goods: {restricted(parcel.goods)}
     Photo: photos/{replace_control_chars(held.weighing.photo)}

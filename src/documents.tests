@@ -59,8 +59,10 @@ test "a notice has the weighing, and a deadline that's never later than the real
     goods: Map.of_pairs([("battery", 2), ("magnet", 0), ("liquid", 1)]),
   }
 
-  expect notice(Stored { parcel: weighing.to_parcel(day(0)), weighing }, day(1) + 59s) == """
+  held = Stored { parcel: weighing.to_parcel(day(0)), weighing, weighing_number: 1 }
+  expect notice(held, day(1) + 59s) == """
     Parcel a has arrived: earbuds
+    Weighing: 1
     Weighed at bench 3: 1.005 kg, 12x10x5 cm
     Restricted goods: 2 battery, 1 liquid
     Photo: photos/a.jpg

@@ -723,3 +723,54 @@ test "status doesn't pass a missing journal off as an empty warehouse" with scen
     expect result.stderr == "consolidate: there's no journal, so no worker has run here\n"
   })
 }
+
+const demo_terms: [u8] = embed "../demo/terms.json"
+
+// These were written before weighings had numbers, and before a box could be canceled.
+const old_journals = embed "journals/"
+
+fn with_old_journal(name: Str, story: fn()) {
+  (_, events) = old_journals.first_where(file => file.0 == "{name}.txt") else panic("it's there")
+  with_warehouse(() => {
+    write_file("w/terms.json", demo_terms.replace(`_hours": 48`, `_hours": 600000`))
+    write_file("w/journal/events.0", events)
+    write_file("w/journal/events.1", "\n{"-".repeat(62)}\n")
+    story()
+  })
+}
+
+fn expect_status(lines: [Str]) {
+  expect run_command("status w") == scenarios.CommandResult { stdout: lines.join("\n") + "\n" }
+}
+
+test "an old journal's weighings are numbered, and a repeat takes no number" with scenarios {
+  with_old_journal("reweighed", () => expect_status([
+    "ana  a  open to objection until 2095-06-20 06:59 UTC",
+    "ana  b  open to objection until 2095-06-20 06:59 UTC (weighing 2)",
+    "ana  c  open to objection until 2095-06-20 06:59 UTC (weighing 3)",
+    "3 parcels to ship, 0 boxes booked",
+  ]))
+}
+
+test "the count of weighings goes on after a removal, even under another client" with scenarios {
+  with_old_journal("removed", () => expect_status([
+    "ana  b  open to objection until 2095-06-20 06:59 UTC (weighing 2)",
+    "ana  c  open to objection until 2095-06-20 06:59 UTC",
+    "bo   a  open to objection until 2095-06-20 06:59 UTC (weighing 2)",
+    "3 parcels to ship, 0 boxes booked",
+  ]))
+}
+
+test "an old journal's booking stands, with no tracking number and a second weighing"
+    with scenarios {
+  with_old_journal("booked", () => expect_status(["0 parcels to ship, 1 box booked"]))
+}
+
+test "an old journal's sealed box and disputes stand" with scenarios {
+  with_old_journal("held_back", () => expect_status([
+    "ana  a  disputed: wrong colour, which holds back box 1",
+    "ana  b  in box 1, which is held back by a dispute",
+    "ana  c  disputed: too light",
+    "3 parcels to ship, 0 boxes booked",
+  ]))
+}

@@ -20,6 +20,7 @@ pub data Model {
   clients: Map<Text, Client> = Map(),
   coming: List<Announcement> = [],
   items: Map<Text, Item> = Map(),
+  weighings: List<Weighing> = [],  // all that took a number, in order
   cartons: List<Carton> = [],
   cartons_made: Int = 0,
 }
@@ -41,6 +42,8 @@ pub fn Item.parcel(self) -> Parcel {
 pub fn Model.box_of(self, id: Str) -> Int? {
   @cartons.first_where(carton => carton.shipment.packed.contents.any(one => one.id == id))?.number
 }
+
+pub fn Model.latest_weighing(self, id: Str) -> Int { @weighings.count(one => one.parcel == id) }
 
 pub fn Model.is_on_shelf(self, id: Str) -> Bool { @items.has(id) and @box_of(id) is none }
 
@@ -128,6 +131,7 @@ fn Model.read(edit self, message: Message, at: Moment) -> Bool {
       if earlier?.weighing == weighing { return true }
       if @box_of(id) is not none or not @may_own(weighing.client, id) { return false }
       @coming.retain(one => one.parcel != id)
+      @weighings.push(weighing)
       @items[id] = Item { weighing, arrived: earlier?.arrived else at, dispute: earlier?.dispute }
     }
     :approve(about) => {

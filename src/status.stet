@@ -57,5 +57,6 @@ fn why_unplanned(held: Stored, state: Warehouse, now: Moment) -> Text {
   }
 
   end = held.object_by else return "its notice isn't written yet"
-  "open to objection until {minute(end)}"
+  which = if held.weighing_number > 1 { " (weighing {held.weighing_number})" } else { "" }
+  "open to objection until {minute(end)}{which}"
 }

@@ -12,6 +12,7 @@ import ./timing { Expected, Shelf }
 pub data Stored {
   parcel: Parcel,
   weighing: Weighing,
+  weighing_number: Int,
   object_by: Moment? = none,  // none until the client's notice is written
   is_approved: Bool = false,
   dispute: Text? = none,
@@ -35,6 +36,7 @@ pub type Warehouse {
   pub readonly clients: Map<Text, Client> = Map(),
   pub readonly announced: Map<Text, Parcel> = Map(),
   pub readonly stored: Map<Text, Stored> = Map(),
+  pub readonly times_weighed: Map<Text, Int> = Map(),  // This outlasts `remove`.
   pub readonly shipments: Map<Int, Shipment> = Map(),  // by box number, leaving out refused ones
   pub readonly last_box: Int = 0,
   pub readonly unprinted: List<Int> = [],
@@ -61,6 +63,9 @@ pub type Warehouse {
   claim every id, held in @stored {
     held.parcel.id == id and is_as_weighed(held.parcel, held.weighing)
   }
+
+  // A parcel's record has the last number that its id was given.
+  claim every id, held in @stored { @times_weighed.get(id) == held.weighing_number }
 
   // A parcel that's off the shelf is in a box that's booked, or waiting to be.
   claim every id, held in @stored {
@@ -214,6 +219,13 @@ pub fn Warehouse.apply(edit self, event: Event) {
     @stored.get(weighing.parcel)?.weighing == weighing
   }
 
+  // Each new weighing of an id takes the next number, from 1, and nothing else changes the count.
+  claim every id: Text {
+    count = (old @times_weighed).get(id) else 0
+    is_weighed = succeeds and is_new_weighing(event, id, old @stored)
+    (@times_weighed.get(id) else 0) == if is_weighed { count + 1 } else { count }
+  }
+
   claim every id, held in @stored { is_explained(held, id, old @stored, event) }
 
   // A parcel leaves the records only by `remove`.
@@ -291,13 +303,15 @@ fn Warehouse.weigh(edit self, weighing: Weighing, at: Moment) {
   }
 
   @announced.swap_remove(weighing.parcel)
-  var fresh = Stored { parcel: weighing.to_parcel(at), weighing }
+  weighing_number = (@times_weighed.get(weighing.parcel) else 0) + 1
+  var fresh = Stored { parcel: weighing.to_parcel(at), weighing, weighing_number }
   if @stored.get(weighing.parcel) is some(earlier) {
     if earlier.weighing == weighing { return }
     fresh.parcel.arrived = earlier.parcel.arrived
     fresh.dispute = earlier.dispute
   }
 
+  @times_weighed[weighing.parcel] = weighing_number
   @stored[weighing.parcel] = fresh
 }
 

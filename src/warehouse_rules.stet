@@ -10,12 +10,20 @@ spec fn is_as_weighed(parcel: Parcel, weighing: Weighing) -> Bool {
     and parcel.goods == weighing.goods
 }
 
+spec fn is_new_weighing(event: Event, id: Str, was: Map<Text, Stored>) -> Bool {
+  event is :received(_, :weigh(weighing))
+    and weighing.parcel == id
+    and was.get(id)?.weighing != weighing
+}
+
 // A parcel's weighing, approval and deadline each come from this event, or else it had them before.
 // So an approval or a deadline doesn't outlive the weighing that it was for.
 spec fn is_explained(held: Stored, id: Str, was: Map<Text, Stored>, event: Event) -> Bool {
   earlier = was.get(id)
-  is_same = earlier is some(before) and identical(before.weighing, held.weighing)
-  (is_same or (event is :received(_, :weigh(weighing)) and weighing.parcel == id))
+  is_same = earlier is some(before)
+    and identical(before.weighing, held.weighing)
+    and before.weighing_number == held.weighing_number
+  (is_same or is_new_weighing(event, id, was))
     and (if held.is_approved {
       (is_same and earlier?.is_approved == true)
         or (event is :received(_, :approve(about)) and about.parcel == id)
