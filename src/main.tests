@@ -774,3 +774,54 @@ test "an old journal's sealed box and disputes stand" with scenarios {
     "3 parcels to ship, 0 boxes booked",
   ]))
 }
+
+fn add_german_client(id: Str) {
+  client = json.object().put("type", "client").put("id", id).put("name", "N")
+  post("0-{id}", client.put("country", "DE").put("address", "Weg 1").finish())
+}
+
+fn with_demo_terms(story: fn()) {
+  with_warehouse(() => {
+    write_file("w/terms.json", demo_terms)
+    add_german_client("ana")
+    story()
+  })
+}
+
+fn weigh_cube(id: Str, grams: Int, client: Str = "ana") {
+  post("1-{id}", weighing(id, grams, client).replace("20,10,5", "10,10,10"))
+}
+
+fn approve_weighing(id: Str, number: Str) {
+  post(
+    "2-approve-{id}-{number}",
+    "\{\"type\":\"approve\",\"parcel\":\"{id}\",\"weighing\":{number}}",
+  )
+}
+
+fn is_listed(box: Int, freight: Str) -> Bool {
+  file_has("packing-lists/box-{box}.txt", "Freight:  CNY {freight} ")
+}
+
+test "an approval counts only for the weighing that it names" with scenarios {
+  with_demo_terms(() => {
+    weigh_cube("a", 500)
+    worker = start_worker()
+    weigh_cube("a", 9000)
+    wait(5s)
+    expect file_has("notices/ana.a.txt", "has arrived: toys\nWeighing: 2\n")
+    say("approve", "a")
+    for number in ["null", "0", "1", "3"] { approve_weighing("a", number) }
+    wait(1h)
+    expect boxes_packed(worker) == 0
+    for name in ["a", "a-null", "a-0", "a-1", "a-3"] {
+      expect file_has("rejected.log", "2-approve-{name}: that isn't the parcel's latest weighing\n")
+    }
+
+    approve_weighing("a", "2")
+    wait(5s)
+    expect booked() == "air:a" and is_listed(1, "725.00")
+    stop(worker)
+    expect_status(["0 parcels to ship, 1 box booked"])
+  })
+}
