@@ -2,7 +2,7 @@
 import json
 import random { Rng }
 import time
-import ./messages { About, Announcement, Message, Objection, Weighing }
+import ./messages { About, Announcement, Approval, Message, Objection, Weighing }
 import ./model { Model }
 import ./packing { pack }
 import ./parcels { Client, Id, Yuan }
@@ -48,7 +48,8 @@ fn History.draw_message(edit self, number: Int) -> Message {
       cm,
       goods,
     })
-    9..=14 => :approve(About { parcel })
+    9..=13 => :approve(Approval { parcel, weighing: @plain.latest_weighing(parcel) })
+    14 => :approve(Approval { parcel, weighing: [none, some(1), some(2), some(3)][@rng.below(4)] })
     15 => :object(Objection { parcel, reason: "dent {@rng.below(2)}" })
     16..=17 => :settle(About { parcel })
     18 => :retry(About { parcel })

@@ -7,7 +7,7 @@ pub type Message =
   | client(Client)
   | announce(Announcement)
   | weigh(Weighing)
-  | approve(About)
+  | approve(Approval)
   | object(Objection)
   | settle(About)  // the dispute is over, and the parcel may go
   | retry(About)   // forget the carriers' refusals of this parcel
@@ -18,6 +18,7 @@ pub Message is Json { tag = :member("type") }
 pub const no_reason = "no reason given"
 
 pub data About { parcel: Id }
+pub data Approval { parcel: Id, weighing: Int? = none }  // none means the first
 pub data Objection { parcel: Id, reason: Text? = no_reason }
 
 // The supplier's own figures. They decide whether to wait, and never what's booked.

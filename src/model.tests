@@ -134,8 +134,9 @@ fn Model.read(edit self, message: Message, at: Moment) -> Bool {
       @weighings.push(weighing)
       @items[id] = Item { weighing, arrived: earlier?.arrived else at, dispute: earlier?.dispute }
     }
-    :approve(about) => {
-      edit item = @items.get(about.parcel) else return false
+    :approve(approval) => {
+      if (approval.weighing else 1) != @latest_weighing(approval.parcel) { return false }
+      edit item = @items.get(approval.parcel) else return false
       item.is_approved = true
     }
     :object(objection) => {

@@ -4,7 +4,7 @@ part warehouse_rules
 
 import json { Json }
 import ./boxes { PackedBox }
-import ./messages { Message, Weighing }
+import ./messages { Approval, Message, Weighing }
 import ./parcels { Client, Parcel, Yuan }
 import ./timing { Expected, Shelf }
 
@@ -159,7 +159,8 @@ fn Warehouse.message_problem(self, message: Message, at: Moment) -> Problem? {
       if held.is_window_closed(at) { return :too_late }
       if held.box is some(number) and @is_released(number) { :already_shipped } else { none }
     }
-    :approve(about) | :settle(about) => @missing_parcel(about.parcel)
+    :approve(approval) => @missing_parcel(approval.parcel)
+    :settle(about) => @missing_parcel(about.parcel)
     :retry(about) => @boxed_parcel(about.parcel) else @missing_parcel(about.parcel)
     :remove(about) => {
       is_known = @announced.has(about.parcel) or @stored.has(about.parcel)
@@ -226,6 +227,12 @@ pub fn Warehouse.apply(edit self, event: Event) {
     (@times_weighed.get(id) else 0) == if is_weighed { count + 1 } else { count }
   }
 
+  // An approval is taken exactly when it names its parcel's latest weighing.
+  claim if event is :received(_, :approve(approval)) {
+    succeeds == ((old @stored).get(approval.parcel) is some(held) and is_approval_of(approval, held))
+      and if succeeds { @stored.get(approval.parcel)?.is_approved == true }
+  }
+
   claim every id, held in @stored { is_explained(held, id, old @stored, event) }
 
   // A parcel leaves the records only by `remove`.
@@ -279,7 +286,7 @@ fn Warehouse.receive(edit self, message: Message, at: Moment) {
     :client(client) => @clients[client.id] = client
     :announce(coming) => @announced[coming.parcel] = coming.to_parcel()
     :weigh(weighing) => @weigh(weighing, at)
-    :approve(about) => @stored[about.parcel].is_approved = true
+    :approve(approval) => @stored[approval.parcel].is_approved = true
     :object(objection) => {
       @stored[objection.parcel].dispute = objection.reason else messages.no_reason
       @stored[objection.parcel].is_approved = false

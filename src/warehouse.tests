@@ -46,7 +46,7 @@ fn Warehouse.free_at(self, now: Moment) -> Text {
 
 test "a parcel is free to go once it's approved, or the time to object has run out" {
   var state = stocked()
-  state.tell(:approve(About { parcel: "b" }))
+  state.tell(:approve(Approval { parcel: "b" }))
   state.tell(weighing("never-notified"))
   expect state.free_at(day(1) - 1ms) == "b" and state.free_at(day(1)) == "abc"
 }
@@ -55,7 +55,7 @@ test "an objection in time holds a parcel until it's settled, and a late one is 
   var state = stocked()
   state.tell(objection("a"), day(1) - 1ms)
   expect state.tell(objection("b"), day(1)) fails :too_late
-  state.tell(:approve(About { parcel: "a" }))
+  state.tell(:approve(Approval { parcel: "a" }))
   expect state.free_at(day(900)) == "bc"
   state.tell(:settle(About { parcel: "a" }))
   expect state.free_at(day(900)) == "abc"
@@ -78,7 +78,7 @@ test "weighing again opens a new window but keeps a dispute, and a repeat change
   expect state == stocked()
 
   state.tell(objection("a"))
-  state.tell(:approve(About { parcel: "b" }))
+  state.tell(:approve(Approval { parcel: "b" }))
   for id in ["a", "b"] { state.tell(weighing(id, 90), day(5)) }
   expect state.free_at(day(5)) == "c"
   expect state.stored["a"].dispute is not none and state.stored["a"].parcel.arrived == day(0)
@@ -215,7 +215,7 @@ fn Warehouse.event_for(self, step: Step, take parcel: Id, now: Moment) -> Event?
     :reweigh => :received(now, weighing(parcel, 200))
     :announce => :received(now, announcement(parcel, 2))
     :notify => :notified(parcel, now + 24h)
-    :approve => :received(now, :approve(about))
+    :approve => :received(now, :approve(Approval { parcel, weighing: @times_weighed.get(parcel) }))
     :object => :received(now, objection(parcel))
     :settle => :received(now, :settle(about))
     :retry => :received(now, :retry(about))

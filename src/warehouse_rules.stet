@@ -16,6 +16,13 @@ spec fn is_new_weighing(event: Event, id: Str, was: Map<Text, Stored>) -> Bool {
     and was.get(id)?.weighing != weighing
 }
 
+spec fn is_approval_of(approval: Approval, held: Stored) -> Bool {
+  approval.parcel == held.parcel.id and match approval.weighing {
+    some(named) => named == held.weighing_number
+    none => held.weighing_number == 1
+  }
+}
+
 // A parcel's weighing, approval and deadline each come from this event, or else it had them before.
 // So an approval or a deadline doesn't outlive the weighing that it was for.
 spec fn is_explained(held: Stored, id: Str, was: Map<Text, Stored>, event: Event) -> Bool {
@@ -26,7 +33,7 @@ spec fn is_explained(held: Stored, id: Str, was: Map<Text, Stored>, event: Event
   (is_same or is_new_weighing(event, id, was))
     and (if held.is_approved {
       (is_same and earlier?.is_approved == true)
-        or (event is :received(_, :approve(about)) and about.parcel == id)
+        or (event is :received(_, :approve(approval)) and is_approval_of(approval, held))
     })
     and if held.object_by is some(end) {
       (is_same and earlier?.object_by == end)
