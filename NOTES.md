@@ -1,7 +1,6 @@
 # Notes
 
 ## Open questions for the owner
-- **Should an approval name the weighing that it's for?** It names only the parcel. So one that's sent for an old notice, and is taken after the parcel was weighed again, approves the new weighing unseen, and the parcel may be booked at once. The alternative is to have `approve` repeat the notice's weight and photo, which every sender would have to change for.
 - **How should a dispute in a sealed box end, if the parcel has to go back?** The box may already be booked, and the gateway has no way to ask or to cancel. So the whole box is held until `settle`, and `remove` is rejected. A way to cancel a booking would let the other parcels go.
 
 ## Rules that must always hold
@@ -11,6 +10,7 @@
 4. A combined box never costs more than sending its parcels separately.
 5. No parcel is lost or shipped twice, and no box is booked twice, whatever crashes.
 6. My parcels wait for others only while the freight that's expected to be saved is more than the storage that it costs me.
+7. My approval counts only for the weighing that it names.
 
 ## Other rules
 - Messages that are waiting together are taken in the order of their files' modification times, so the benches' clocks decide which of two waiting weighings is the latest.
@@ -24,6 +24,7 @@
 - Once a parcel is in a box, it can't be weighed again or removed, and the box keeps its address and price, unless the carrier refuses it.
 - A parcel that's weighed again with any different detail gets a new notice and deadline, and loses its approval and refusals. It keeps its arrival time and any dispute, and the notice says if a dispute stands.
 - A parcel's weighings are numbered from 1, in old journals too. A repeat that changes nothing takes no number, and the count goes on after `remove`, even under another client. The number is on a notice's second line, and from 2 on it ends the "open to objection" line of `status`.
+- An approval that's already in a journal stands, even if it has no number and followed a later weighing. Notices from before weighings had numbers aren't rewritten, and `status` has the number.
 - A parcel's id belongs to one client. To mend a wrong one, remove the parcel and weigh it again.
 - An announced parcel is expected at the end of its day in Shenzhen, plus the time to object. After that day, nothing waits for it unless it's announced again.
 - A box waits on a forecast of its own saving, at the next expected parcel and the last of each day. So now and then a wait costs more than it saves, or a small gain is missed.

@@ -33,7 +33,7 @@ Packing lists go to standard output and the log to standard error. The exit code
 | `client` | `id`, `name`, `country`, `address` | Adds or changes a client |
 | `announce` | `parcel`, `client`, `due` (a date), `grams`, `cm`, `goods` | A parcel is on its way |
 | `weigh` | `parcel`, `client`, `bench`, `photo`, `description`, `grams`, `cm`, `goods` | It has arrived, or was measured again |
-| `approve` | `parcel` | It may go without waiting for the deadline |
+| `approve` | `parcel`, and `weighing`, which is 1 if it's left out or null | It may go without waiting for the deadline. It's rejected unless `weighing` is the number on the parcel's latest notice |
 | `object` | `parcel`, and optionally `reason`, which may be null | The client disputes it |
 | `settle` | `parcel` | The dispute is over |
 | `retry` | `parcel` | Forgets the carriers' refusals of it |
@@ -63,7 +63,8 @@ The proofs are about calls that return. They don't show that the worker never st
 - A proposed box of one client's parcels is always made if each could go alone, and a service takes them together for no more. The records always accept it if its client and parcels are unchanged, and those are all different and free to go.
 
 **Objections**
-- A parcel is put in a box only if it's undisputed, and was approved or its deadline had come. Approval comes only from an `approve` for that parcel. Neither it nor a deadline carries over to a different weighing.
+- A parcel is put in a box only if it's undisputed, and was approved or its deadline had come. Neither an approval nor a deadline carries over to a different weighing.
+- Each new weighing of a parcel takes the next number from 1, even after `remove`. Approval comes only from an `approve` that names the parcel and its latest weighing, and such a message is always taken. Showing the number in a notice, and supplying it for the approvals in an old journal, are only tested.
 - The inbox sets a deadline `objection_hours` from the clock's time, and records it only after saving a file. That this is the right notice is only tested.
 - An objection that's made in time disputes its parcel, unless its box is already booked with no dispute in it. Only `settle` or `remove` ends a dispute. Reading an objection, and dating it by its file, are only tested.
 - A booking task begins no attempt while the records have a dispute in its box, or before the inbox is marked as read. The printing task lists only a box that's booked and undisputed, and such a box is never disputed afterward. That both go on once a dispute is settled is only tested.

@@ -28,7 +28,7 @@ fn History.draw_message(edit self, number: Int) -> Message {
   grams = 1500 * (1 + @rng.below(3))
   goods = Map<Text, parcels.Count>.of_pairs([("battery", @rng.below(4) / 3)])
   cm: [parcels.Centimeters; 3] = [10 + @rng.below(2), 9, 8]
-  match @rng.below(20) {
+  match @rng.below(21) {
     0 => :client(Client { ..ana(), id: client, address: "Rua {@rng.below(3)}" })
     1..=2 => :announce(Announcement {
       parcel,
@@ -48,11 +48,11 @@ fn History.draw_message(edit self, number: Int) -> Message {
       cm,
       goods,
     })
-    9..=13 => :approve(Approval { parcel, weighing: @plain.latest_weighing(parcel) })
-    14 => :approve(Approval { parcel, weighing: [none, some(1), some(2), some(3)][@rng.below(4)] })
+    9..=14 => :approve(Approval { parcel, weighing: @plain.latest_weighing(parcel) })
     15 => :object(Objection { parcel, reason: "dent {@rng.below(2)}" })
     16..=17 => :settle(About { parcel })
     18 => :retry(About { parcel })
+    19 => :approve(Approval { parcel, weighing: [none, some(1), some(2), some(3)][@rng.below(4)] })
     else => :remove(About { parcel })
   }
 }
@@ -67,7 +67,10 @@ fn History.take_turn(edit self, turn: Int) {
     4..=7 => if @planned.pop() is some(shipment) { @offer(:packed(shipment)) }
     8..=12 => @offer(:notified("p{number}", @now + objection_time))
     13 => @offer(:booked(box, "T{turn}"))
-    14..=16 => @offer(:refused(box, Refusal { reason: "no", parcels: ["p{number}"] }))
+    14..=16 => {
+      blamed = List.filled_by(1 + @rng.below(4), step => "p{number - step}")
+      @offer(:refused(box, Refusal { reason: "no", parcels: blamed }))
+    }
     17 => @offer(:printed(box))
     else => {
       event = Event.received(@now, @draw_message(number))
@@ -190,7 +193,7 @@ test "any history agrees with the plain model at each step, and with its own rep
 
 test "the histories reach all that can happen to a box of several parcels" {
   var seen = Set<Text>()
-  for seed in 0..40 { seen.add_all(run_history(u64(seed))) }
+  for seed in 0..200 { seen.add_all(run_history(u64(seed))) }
   expect seen.keys().sorted().join(", ")
     == "blamed, booked, halved, out of date, packed for ana, packed for bo"
 }

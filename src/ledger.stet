@@ -4,6 +4,7 @@ import error
 import json
 import tasks
 import server/wal
+import ./messages { Approval }
 import ./timing { Shelf }
 import ./warehouse { Event, Problem, Shipment, Stored, Warehouse }
 
@@ -62,8 +63,15 @@ pub fn read_saved(folder: Path) -> Warehouse {
 }
 
 fn replay(edit state: Warehouse, saved: [u8]) -> Bool {
-  state.apply(json.decode_saved<Event>(saved)) catch _ { return false }
+  state.apply(with_weighing_named(json.decode_saved<Event>(saved), state)) catch _ { return false }
   true
+}
+
+// A journaled approval with no number was taken for the weighing that was then the latest. That's
+// the first, unless the journal is from before weighings had numbers.
+fn with_weighing_named(take event: Event, state: Warehouse) -> Event {
+  :received(at, :approve(Approval { parcel, weighing: none })) = event else return event
+  :received(at, :approve(Approval { parcel, weighing: state.stored.get(parcel)?.weighing_number }))
 }
 
 // Returns why the event was turned down, or none once it's saved. Fails if the disk does.

@@ -520,7 +520,8 @@ test "a booking has the latest weighings and address, the carton and the bulk" w
     _ = start_worker()
     weigh("a", 500)
     move_ana("Rua Nova 2")
-    for id in ["a", "pillow"] { say("approve", id) }
+    approve_weighing("a", "2")
+    say("approve", "pillow")
     wait(10s)
     expect Peers.orders.values().join("\n")
       == `{"box":1,"service":"air",`
@@ -822,6 +823,18 @@ test "an approval counts only for the weighing that it names" with scenarios {
     wait(5s)
     expect booked() == "air:a" and is_listed(1, "725.00")
     stop(worker)
+    expect_status(["0 parcels to ship, 1 box booked"])
+  })
+}
+
+test "an approval whose number is left out or null is for the first weighing" with scenarios {
+  with_demo_terms(() => {
+    for id in ["a", "b", "c"] { weigh_cube(id, 500) }
+    say("approve", "a")
+    approve_weighing("b", "null")
+    approve_weighing("c", "1")
+    stop(start_worker())
+    expect booked() == "air:a+b+c"
     expect_status(["0 parcels to ship, 1 box booked"])
   })
 }

@@ -93,6 +93,7 @@ pub table Problem | message: Str {
   other_client    | "that parcel is another client's"
   already_arrived | "that parcel has already arrived"
   too_late        | "the time to object has run out"
+  not_latest      | "that isn't the parcel's latest weighing"
   already_boxed   | "that parcel is already in a box"
   already_shipped | "that parcel's box is already booked"
   out_of_date     | "the box's parcels or client have changed"
@@ -159,7 +160,10 @@ fn Warehouse.message_problem(self, message: Message, at: Moment) -> Problem? {
       if held.is_window_closed(at) { return :too_late }
       if held.box is some(number) and @is_released(number) { :already_shipped } else { none }
     }
-    :approve(approval) => @missing_parcel(approval.parcel)
+    :approve(approval) => {
+      held = @stored.get(approval.parcel) else return :unknown_parcel
+      if (approval.weighing else 1) == held.weighing_number { none } else { :not_latest }
+    }
     :settle(about) => @missing_parcel(about.parcel)
     :retry(about) => @boxed_parcel(about.parcel) else @missing_parcel(about.parcel)
     :remove(about) => {
@@ -229,8 +233,11 @@ pub fn Warehouse.apply(edit self, event: Event) {
 
   // An approval is taken exactly when it names its parcel's latest weighing.
   claim if event is :received(_, :approve(approval)) {
-    succeeds == ((old @stored).get(approval.parcel) is some(held) and is_approval_of(approval, held))
-      and if succeeds { @stored.get(approval.parcel)?.is_approved == true }
+    if (old @stored).get(approval.parcel) is some(held) and is_approval_of(approval, held) {
+      succeeds and @stored.get(approval.parcel)?.is_approved == true
+    } else {
+      fails
+    }
   }
 
   claim every id, held in @stored { is_explained(held, id, old @stored, event) }
