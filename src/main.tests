@@ -838,3 +838,47 @@ test "an approval whose number is left out or null is for the first weighing" wi
     expect_status(["0 parcels to ship, 1 box booked"])
   })
 }
+
+fn cancel(box: Int, name: Str = "cancel") {
+  post("3-{name}-{box}", json.object().put("type", "cancel").put("box", box).finish())
+}
+
+test "a canceled box lets its disputed parcel go back, and the other one ship" with scenarios {
+  with_demo_terms(() => {
+    began = scenarios.checkpoint()
+    set_peer("carriers", :status(503))
+    for id in ["a", "b"] {
+      weigh_cube(id, 900)
+      say("approve", id)
+    }
+
+    worker = start_worker()
+    expect worker.stderr().contains("packed 2 parcels for ana, by air at 235.00")
+    say("object", "a")
+    cancel(1)
+    wait(5s)
+    expect_status([
+      "ana  a  disputed: no reason given",
+      "ana  b  in box 2, which its carrier hasn't confirmed",
+      "2 parcels to ship, 0 boxes booked",
+    ])
+    say("remove", "a")
+    wait(5s)
+    expect read_file("w/rejected.log") is none
+    cancel(1, "again")
+    wait(5s)
+    expect file_has("rejected.log", "3-again-1: that box can't be canceled\n")
+
+    set_peer("carriers", :ok)
+    wait(6m)
+    expect booked() == "air:b" and is_listed(2, "165.00")
+    cancel(2)
+    wait(5s)
+    expect file_has("rejected.log", "3-cancel-2: that box can't be canceled\n")
+    stop(worker)
+    stop(start_worker())
+    expect Peers.orders.size == 1 and read_file("w/packing-lists/box-1.txt") is none
+    expect Set.of(began.outgoing_calls("").map(call => call.header("idempotency-key"))).size == 2
+    expect_status(["0 parcels to ship, 1 box booked"])
+  })
+}
