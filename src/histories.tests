@@ -2,7 +2,7 @@
 import json
 import random { Rng }
 import time
-import ./messages { About, Announcement, Approval, Message, Objection, Weighing }
+import ./messages { About, Announcement, Approval, Cancellation, Message, Objection, Weighing }
 import ./model { Model }
 import ./packing { pack }
 import ./parcels { Client, Id, Yuan }
@@ -61,7 +61,7 @@ fn History.draw_message(edit self, number: Int) -> Message {
 fn History.take_turn(edit self, turn: Int) {
   number = turn / 25 + @rng.below(8)
   box = @plain.cartons_made - @rng.below(3)
-  match @rng.below(40) {
+  match @rng.below(42) {
     0..=1 => @now += 8h  // This lands on deadlines exactly, and on midnight in Shenzhen.
     2..=3 => @plan_boxes(turn)
     4..=7 => if @planned.pop() is some(shipment) { @offer(:packed(shipment)) }
@@ -72,6 +72,7 @@ fn History.take_turn(edit self, turn: Int) {
       @offer(:refused(box, Refusal { reason: "no", parcels: blamed }))
     }
     17 => @offer(:printed(box))
+    18..=19 => @offer(:received(@now, :cancel(Cancellation { box })))
     else => {
       event = Event.received(@now, @draw_message(number))
       for _ in 0..1 + @rng.below(2) { @offer(event) }
@@ -166,6 +167,12 @@ fn History.note(edit self, event: Event, is_taken: Bool) {
     @seen.add(if is_taken { "packed for {shipment.packed.client.id}" } else { "out of date" })
   }
 
+  if is_taken and event is :received(_, :cancel(Cancellation { box })) {
+    shipment = @live.shipments[box]
+    if shipment.packed.contents.size < 2 { return }
+    @seen.add(if @live.is_held_back(box) { "canceled in dispute" } else { "canceled" })
+  }
+
   if is_taken and event is :booked(box, _) | :refused(box, _) {
     contents = @live.shipments[box].packed.contents
     if contents.size < 3 { return }
@@ -195,5 +202,6 @@ test "the histories reach all that can happen to a box of several parcels" {
   var seen = Set<Text>()
   for seed in 0..200 { seen.add_all(run_history(u64(seed))) }
   expect seen.keys().sorted().join(", ")
-    == "blamed, booked, halved, out of date, packed for ana, packed for bo"
+    == "blamed, booked, canceled, canceled in dispute, halved, out of date, packed for ana, "
+      + "packed for bo"
 }

@@ -12,6 +12,7 @@ pub type Message =
   | settle(About)  // the dispute is over, and the parcel may go
   | retry(About)   // forget the carriers' refusals of this parcel
   | remove(About)  // it was sent back, or isn't coming after all
+  | cancel(Cancellation)  // the agent vouches that the carrier holds no live booking for this box
 
 pub Message is Json { tag = :member("type") }
 
@@ -19,6 +20,7 @@ pub const no_reason = "no reason given"
 
 pub data About { parcel: Id }
 pub data Approval { parcel: Id, weighing: Int? = none }  // none means the first
+pub data Cancellation { box: Int }
 pub data Objection { parcel: Id, reason: Text? = no_reason }
 
 // The supplier's own figures. They decide whether to wait, and never what's booked.

@@ -162,6 +162,13 @@ fn Model.read(edit self, message: Message, at: Moment) -> Bool {
       @coming.retain(one => one.parcel != about.parcel)
       @items.retain((id, _) => id != about.parcel)
     }
+    :cancel(cancellation) => {
+      place = @cartons.find_where(carton => carton.number == cancellation.box) else return false
+      shipment = @cartons[place].shipment
+      is_held_back = shipment.packed.contents.any(one => @items[one.id].dispute is not none)
+      if shipment.tracking is not none and not is_held_back { return false }
+      @cartons.remove(place)
+    }
   }
 
   true

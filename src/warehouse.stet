@@ -98,6 +98,7 @@ pub table Problem | message: Str {
   already_shipped | "that parcel's box is already booked"
   out_of_date     | "the box's parcels or client have changed"
   not_pending     | "that box isn't waiting to be booked"
+  not_cancelable  | "that box can't be canceled"
   has_deadline    | "that parcel's time to object has already begun"
 }
 
@@ -170,6 +171,7 @@ fn Warehouse.message_problem(self, message: Message, at: Moment) -> Problem? {
       is_known = @announced.has(about.parcel) or @stored.has(about.parcel)
       if is_known { @boxed_parcel(about.parcel) } else { :unknown_parcel }
     }
+    :cancel(_) => :not_cancelable
   }
 }
 
@@ -247,7 +249,31 @@ pub fn Warehouse.apply(edit self, event: Event) {
     @stored.has(id) or (event is :received(_, :remove(about)) and about.parcel == id)
   }
 
-  // A box stays as it was packed until its carrier answers, and for good once it's booked.
+  // No parcel is trapped. Any box that hasn't shipped can be canceled, which puts its parcels back
+  // on the shelf just as they are, and any parcel on the shelf can be removed.
+  claim if event is :received(_, :cancel(cancellation)) {
+    number = cancellation.box
+    if (old @shipments).get(number) is some(sealed) and not (old self).has_shipped(number) {
+      succeeds
+        and not @shipments.has(number)
+        and are_moved(old @stored, @stored, sealed.packed.contents, none)
+    } else {
+      fails
+    }
+  }
+
+  claim if event is :received(_, :remove(about))
+      and (old @stored).get(about.parcel) is some(held)
+      and held.box is none {
+    succeeds and not @stored.has(about.parcel)
+  }
+
+  // An answer for a box that's gone is turned down.
+  claim if event is :booked(number, _) | :refused(number, _) and not (old @shipments).has(number) {
+    fails
+  }
+
+  // A box stays as it was packed until it's answered or canceled, and for good once it has shipped.
   claim every number, sealed in old @shipments { is_kept(sealed, number, @shipments, event) }
 
   // A new box is the one in the event, under a new number.
@@ -307,6 +333,7 @@ fn Warehouse.receive(edit self, message: Message, at: Moment) {
       @announced.swap_remove(about.parcel)
       @stored.swap_remove(about.parcel)
     }
+    :cancel(_) => {}
   }
 }
 

@@ -1,5 +1,5 @@
 import time
-import ./messages { About, Announcement, Objection }
+import ./messages { About, Announcement, Cancellation, Objection }
 import ./parcels { Grams, Id }
 import ./samples { air, ana, day }
 
@@ -22,6 +22,8 @@ fn announcement(take parcel: Id, on_day: Int) -> Message {
 }
 
 fn objection(take parcel: Id) -> Message { :object(Objection { parcel }) }
+
+fn cancellation(box: Int) -> Message { :cancel(Cancellation { box }) }
 
 fn Warehouse.tell(edit self, message: Message, at: Moment = day(0)) {
   @apply(:received(at, message))
@@ -207,6 +209,7 @@ type Step =
   | pack
   | book
   | refuse
+  | cancel
 
 fn Warehouse.event_for(self, step: Step, take parcel: Id, now: Moment) -> Event? {
   about = About { parcel }
@@ -223,6 +226,7 @@ fn Warehouse.event_for(self, step: Step, take parcel: Id, now: Moment) -> Event?
     :pack => if @stored.has(parcel) { @packing([parcel], now) } else { none }
     :book => :booked(@last_box, "T")
     :refuse => :refused(@last_box, Refusal { reason: "no" })
+    :cancel => :received(now, cancellation(@last_box))
   }
 }
 
