@@ -1,8 +1,5 @@
 # Notes
 
-## Open questions for the owner
-- **How should a dispute in a sealed box end, if the parcel has to go back?** The box may already be booked, and the gateway has no way to ask or to cancel. So the whole box is held until `settle`, and `remove` is rejected. A way to cancel a booking would let the other parcels go.
-
 ## Rules that must always hold
 1. My box holds only my goods.
 2. No box is over its carrier's weight limit, or holds goods that its carrier doesn't allow.
@@ -11,6 +8,7 @@
 5. No parcel is lost or shipped twice, and no box is booked twice, whatever crashes.
 6. My parcels wait for others only while the freight that's expected to be saved is more than the storage that it costs me.
 7. My approval counts only for the weighing that it names.
+8. A canceled box never gets a packing list, and each of its parcels ships at most once, whatever crashes.
 
 ## Other rules
 - Messages that are waiting together are taken in the order of their files' modification times, so the benches' clocks decide which of two waiting weighings is the latest.
@@ -20,8 +18,9 @@
 - A late objection is rejected, even if the parcel is still on the shelf. The agent can take the parcel out with `remove`, or weigh it again with a new photo, which opens a new window.
 - A client who approved early can still object until the deadline, but gives that up once the parcel's box is booked and undisputed, which may be seconds later.
 - Every carrier is booked through the one gateway that README.md defines. It has to honor idempotency keys, and either book at the quoted price or refuse.
-- A box that's held back runs up no more storage, unless the carrier refuses it.
-- Once a parcel is in a box, it can't be weighed again or removed, and the box keeps its address and price, unless the carrier refuses it.
+- A box that's held back runs up no more storage, unless it's refused or canceled. Its parcels then pay from their arrival until they're packed again.
+- Once a parcel is in a box, it can't be weighed again or removed, and the box keeps its address and price, unless it's refused or canceled.
+- A crash just after a `cancel` is taken can leave its file to be read again, and then rejected as a repeat. The box is canceled even so, as `status` shows.
 - A parcel that's weighed again with any different detail gets a new notice and deadline, and loses its approval and refusals. It keeps its arrival time and any dispute, and the notice says if a dispute stands.
 - A parcel's weighings are numbered from 1, in old journals too. A repeat that changes nothing takes no number, and the count goes on after `remove`, even under another client. The number is on a notice's second line, and from 2 on it ends the "open to objection" line of `status`.
 - An approval that's already in a journal stands, even if it has no number and followed a later weighing. Notices from before weighings had numbers aren't rewritten, and `status` has the number.

@@ -38,6 +38,7 @@ Packing lists go to standard output and the log to standard error. The exit code
 | `settle` | `parcel` | The dispute is over |
 | `retry` | `parcel` | Forgets the carriers' refusals of it |
 | `remove` | `parcel` | It was sent back, or isn't coming |
+| `cancel` | `box` (its number) | The agent vouches that the carrier holds no live booking for it. See "Canceling a box" |
 
 ### Terms and tables
 Money is in yuan. A client has `objection_hours` from their notice. Each parcel pays `storage_fee` for each whole day after `free_storage_days`, until it's packed.
@@ -51,6 +52,18 @@ The worker sends `POST $BOOKING_URL/bookings` with a bearer token, an `idempoten
 - After anything else the box stays sealed, and is offered again with the same key.
 
 If a parcel in a sealed box is disputed, the box isn't offered again, and gets no packing list, until that's settled.
+
+### Canceling a box
+`cancel` is taken for a box that's unconfirmed, or held back by a dispute, booked or not. Its parcels return to the shelf with their disputes, approvals and deadlines, and are grouped afresh. The box is never offered again, listed or counted as booked.
+
+The worker can't ask the carrier, and an unconfirmed box may have been booked. So to cancel safely:
+1. Stop the worker, so that it makes no more offers.
+2. Check with `status` that the box is still unconfirmed or held back.
+3. Have the carrier void any booking for that box's number, and confirm that no request for it is still being dealt with.
+4. Put `cancel` in the inbox, and after it a `remove` for any parcel that's going back. An undisputed parcel may otherwise be packed again at once.
+5. Start the worker. It reads the inbox before it offers anything.
+
+If you cancel while the worker runs, an offer may be under way. If it's booked first and has no dispute, `cancel` is rejected and the box is listed. If it's booked afterward, nothing changes, but the log has the tracking number. Have the carrier void that booking, since the parcels will be booked again.
 
 ## How sure it is
 The proofs are about calls that return. They don't show that the worker never stops.

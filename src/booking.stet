@@ -1,5 +1,5 @@
 // Books each packed box, in a task of its own. A box stays sealed until its carrier says yes or no,
-// since regrouping one that may have been booked could ship its parcels twice.
+// or the agent cancels it, since regrouping one that may be booked could ship its parcels twice.
 import backoff
 import error
 import queue
@@ -37,7 +37,7 @@ fn book_until_answered(carriers: Gateway, number: Int, shipment: Shipment) {
     offered_as == number and identical(offered, shipment)
   }
 
-  // A box isn't offered while one of its parcels is disputed.
+  // A box isn't offered while one of its parcels is disputed, or once it's canceled.
   claim before Gateway.book(_, _, _) { last Ledger.may_offer(number) returned true }
 
   claim before Ledger.record(event) {
@@ -57,8 +57,10 @@ fn book_until_answered(carriers: Gateway, number: Int, shipment: Shipment) {
   }
 }
 
+// Returns true once the box has an answer or is canceled.
 fn try_to_book(carriers: Gateway, number: Int, shipment: Shipment) -> Bool {
   answer = offer_once_undisputed(carriers, number, shipment) catch e {
+    if not Ledger.has_box(number) { return true }
     if not tasks.is_canceled() {
       Log.line("box {number} isn't confirmed, so trying again: {e}")
     }
@@ -72,7 +74,8 @@ fn try_to_book(carriers: Gateway, number: Int, shipment: Shipment) -> Bool {
 
 // A box that's held back waits without a permit, and may be disputed while it waits for one.
 fn offer_once_undisputed(carriers: Gateway, number: Int, shipment: Shipment) -> Answer {
-  while ledger.inbox_read.wait_until(() => Ledger.may_offer(number)) {
+  while ledger.inbox_read.wait_until(() => Ledger.may_offer(number) or not Ledger.has_box(number)) {
+    if not Ledger.has_box(number) { fail error.other("the box is canceled") }
     answer = semaphore.with_permit(Calls, () => {
       if Ledger.may_offer(number) { some(carriers.book(number, shipment)) } else { none }
     })
@@ -83,14 +86,15 @@ fn offer_once_undisputed(carriers: Gateway, number: Int, shipment: Shipment) -> 
   fail error.other("the worker is stopping")
 }
 
+// The ledger turns an answer down only if the box was canceled while its carrier considered it.
 fn record_answer(number: Int, answer: Answer) {
   match answer {
-    :booked(tracking) => {
-      ledger.record_own(:booked(number, tracking))
+    :booked(tracking) => if Ledger.record(:booked(number, tracking)) is none {
       Log.line("box {number} is booked as {tracking}")
+    } else {
+      Log.line("box {number} is canceled, so have its carrier void the late booking {tracking}")
     }
-    :refused(refusal) => {
-      ledger.record_own(:refused(number, refusal))
+    :refused(refusal) => if Ledger.record(:refused(number, refusal)) is none {
       Log.line("box {number} was refused, so regrouping it: {refusal.reason}")
     }
   }

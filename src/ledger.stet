@@ -22,6 +22,7 @@ pub shared port Ledger = OpenLedger {
   mark_inbox_read,
   survey,
   pending_after,
+  has_box,
   may_offer,
   next_to_print,
 }
@@ -111,6 +112,7 @@ pub fn watch_disk() {
 
 pub fn OpenLedger.disk_failure(self) -> error.Error? { @failure }
 pub fn OpenLedger.stored(self, id: Str) -> Stored? { @state.stored.get(id) }
+pub fn OpenLedger.has_box(self, number: Int) -> Bool { @state.shipments.has(number) }
 pub fn OpenLedger.version(self) -> Int { @events_recorded }
 
 pub fn OpenLedger.awaiting_notice(self) -> List<Text> {
@@ -157,14 +159,14 @@ pub fn OpenLedger.pending_after(self, previous: Int) -> (Int, Shipment)? {
   none
 }
 
-// An unread inbox may hold an objection that was made while the worker was down.
+// An unread inbox may hold an objection or a cancellation that was made while the worker was down.
 pub fn OpenLedger.may_offer(self, number: Int) -> Bool {
   claim result
-    == (@inbox_read_at is not none and every parcel in @state.shipments[number].packed.contents {
-      @state.stored[parcel.id].dispute is none
-    })
+    == (@inbox_read_at is not none
+      and @state.shipments.get(number) is some(shipment)
+      and every parcel in shipment.packed.contents { @state.stored[parcel.id].dispute is none })
 
-  @inbox_read_at is not none and not @state.is_held_back(number)
+  @inbox_read_at is not none and @has_box(number) and not @state.is_held_back(number)
 }
 
 pub fn OpenLedger.next_to_print(self) -> (Int, Shipment)? {

@@ -15,6 +15,17 @@ shared type Carriers {
   shipped: Set<Text> = Set(),
   booked: List<Text> = [],
   garbled: FakeResponse? = none,
+  scripted: Deque<FakeResponse> = Deque(),
+}
+
+// An order gets this answer, and nothing is shipped for it.
+fn Carriers.script(edit self, status: Int, body: Str, delay_ms: Int = 0) {
+  @scripted.push_back(FakeResponse { status, body, delay_ms })
+}
+
+fn Carriers.void_bookings(edit self) {
+  @shipped.clear()
+  @booked.clear()
 }
 
 // The next order is dealt with as usual, but its answer is replaced by an error.
@@ -27,6 +38,7 @@ Carriers is Peers {
     expect request.route == ["POST", "bookings"]
     expect request.header("authorization") == "Bearer test-token"
     key = request.header("idempotency-key") else panic("every booking has a key")
+    if @scripted.pop_front() is some(answer) { return answer }
     if not @answers.has(key) {
       order = json.try_decode<Order>(request.body) else panic("the order is well formed")
       @orders[key] = request.body
@@ -44,7 +56,7 @@ data Item { id: Text, grams: Int, goods: Map<Text, Int> }
 
 fn Carriers.decide(edit self, order: Order) -> FakeResponse {
   ids = order.parcels.map(item => item.id).sorted()
-  batteries = order.parcels.sum(item => item.goods["battery"])
+  batteries = order.parcels.sum(item => item.goods.get("battery") else 0)
   expect ids.all(id => id.starts_with("bo") == (order.client.id == "bo"))
   expect order.parcels.sum(item => item.grams) <= order.grams <= 10_000
   expect batteries <= (if order.service == "special" { 2 } else { 0 })
@@ -880,5 +892,75 @@ test "a canceled box lets its disputed parcel go back, and the other one ship" w
     expect Peers.orders.size == 1 and read_file("w/packing-lists/box-1.txt") is none
     expect Set.of(began.outgoing_calls("").map(call => call.header("idempotency-key"))).size == 2
     expect_status(["0 parcels to ship, 1 box booked"])
+  })
+}
+
+test "whatever answer comes for a canceled box, it changes nothing" with scenarios {
+  status = each(201, 422, 503)
+  Peers.script(status, `{"tracking":"LATE1","reason":"no"}`, delay_ms: 8000)
+  with_warehouse(() => {
+    began = scenarios.checkpoint()
+    weigh_and_approve(["a"])
+    worker = start_command("run w")
+    wait(2s)
+    cancel(1)
+    wait(1h)
+    stop(worker)
+    expect booked() == "air:a" and began.outgoing_calls("").size == 2
+    expect worker.stdout().count("PACKING LIST") == 1 and is_listed(2, "110.00")
+    expect worker.stderr().lines().filter(line => line.contains("box 1")).size
+      == if status == 201 { 1 } else { 0 }
+    expect worker.stderr().contains("LATE1") == (status == 201)
+    expect not worker.stderr().contains("panic")
+    expect_status(["0 parcels to ship, 1 box booked"])
+  })
+}
+
+test "a booked box that's held back can be canceled, and its storage then runs on" with scenarios {
+  with_warehouse(() => {
+    weigh_and_approve(["a", "b"])
+    object_during_booking()
+    expect booked() == "air:a+b"
+    Peers.void_bookings()
+    cancel(1)
+    wait(1m)
+    say("settle", "a")
+    wait(1m)
+    expect booked() == "air:a air:b" and read_file("w/packing-lists/box-1.txt") is none
+    expect file_has("packing-lists/box-2.txt", "Storage:  CNY 10.00")
+    expect_status(["0 parcels to ship, 2 boxes booked"])
+  })
+}
+
+test "an old journal's box can be canceled, and its parcel's approval still stands" with scenarios {
+  with_old_journal("held_back", () => {
+    cancel(1)
+    stop(start_worker())
+    expect booked() == "air:b" and is_listed(2, "165.00")
+  })
+}
+
+test "whatever fails, a canceled box isn't offered or listed, and its parcels ship once"
+    with scenarios {
+  is_disputed = each(false, true)
+  with_warehouse(() => {
+    set_peer("carriers", :down)
+    weigh_and_approve(["a", "b"])
+    stop(start_worker())
+    if is_disputed { say("object", "a") }
+    cancel(1)
+    set_peer("carriers", :ok)
+    simulate(() => {
+      worker = start_command("run w")
+      wait(3s)
+      worker.signal(:kill)
+      _ = worker.wait_for_exit(1m)
+    })
+
+    stop(start_worker())
+    expect booked() == if is_disputed { "air:b" } else { "air:a+b" }
+    expect Peers.orders.all((_, order) => order.starts_with(`{"box":2,`))
+    expect [1, 2, 3].map(number => file_has("packing-lists/box-{number}.txt", "Total"))
+      == [false, true, false]
   })
 }

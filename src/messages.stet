@@ -9,9 +9,9 @@ pub type Message =
   | weigh(Weighing)
   | approve(Approval)
   | object(Objection)
-  | settle(About)  // the dispute is over, and the parcel may go
-  | retry(About)   // forget the carriers' refusals of this parcel
-  | remove(About)  // it was sent back, or isn't coming after all
+  | settle(About)         // the dispute is over, and the parcel may go
+  | retry(About)          // forget the carriers' refusals of this parcel
+  | remove(About)         // it was sent back, or isn't coming after all
   | cancel(Cancellation)  // the agent vouches that the carrier holds no live booking for this box
 
 pub Message is Json { tag = :member("type") }

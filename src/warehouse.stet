@@ -4,7 +4,7 @@ part warehouse_rules
 
 import json { Json }
 import ./boxes { PackedBox }
-import ./messages { Approval, Message, Weighing }
+import ./messages { Approval, Cancellation, Message, Weighing }
 import ./parcels { Client, Parcel, Yuan }
 import ./timing { Expected, Shelf }
 
@@ -37,7 +37,7 @@ pub type Warehouse {
   pub readonly announced: Map<Text, Parcel> = Map(),
   pub readonly stored: Map<Text, Stored> = Map(),
   pub readonly times_weighed: Map<Text, Int> = Map(),  // This outlasts `remove`.
-  pub readonly shipments: Map<Int, Shipment> = Map(),  // by box number, leaving out refused ones
+  pub readonly shipments: Map<Int, Shipment> = Map(),  // by number, unless refused or canceled
   pub readonly last_box: Int = 0,
   pub readonly unprinted: List<Int> = [],
 }
@@ -111,7 +111,7 @@ pub fn Stored.is_free_to_go(self, now: Moment) -> Bool {
 }
 
 // A client who approved early can still object once the box is sealed. It can't be reopened, since
-// it may have been booked, so the whole box waits for the dispute to be settled.
+// it may have been booked, so the whole box waits until the dispute is settled or it's canceled.
 pub fn Warehouse.is_held_back(self, number: Int) -> Bool {
   @shipments[number].packed.contents.any(parcel => @stored[parcel.id].dispute is not none)
 }
@@ -171,7 +171,9 @@ fn Warehouse.message_problem(self, message: Message, at: Moment) -> Problem? {
       is_known = @announced.has(about.parcel) or @stored.has(about.parcel)
       if is_known { @boxed_parcel(about.parcel) } else { :unknown_parcel }
     }
-    :cancel(_) => :not_cancelable
+    :cancel(Cancellation { box }) => {
+      if @shipments.has(box) and not @is_released(box) { none } else { :not_cancelable }
+    }
   }
 }
 
@@ -307,7 +309,7 @@ pub fn Warehouse.apply(edit self, event: Event) {
       @shipments[number].tracking = tracking
       @unprinted.push(number)
     }
-    :refused(number, refusal) => @unpack(number, refusal)
+    :refused(number, refusal) => @refuse(number, refusal)
     :printed(number) => @unprinted.retain(other => other != number)
   }
 }
@@ -333,7 +335,10 @@ fn Warehouse.receive(edit self, message: Message, at: Moment) {
       @announced.swap_remove(about.parcel)
       @stored.swap_remove(about.parcel)
     }
-    :cancel(_) => {}
+    :cancel(Cancellation { box }) => {
+      _ = @unpack(box)
+      @unprinted.retain(other => other != box)
+    }
   }
 }
 
@@ -369,9 +374,9 @@ fn Warehouse.pack(edit self, shipment: Shipment) {
   @shipments[@last_box] = shipment
 }
 
-// Puts a refused box's parcels back on the shelf, where they're grouped afresh.
-fn Warehouse.unpack(edit self, number: Int, refusal: Refusal) {
-  packed = (@shipments.swap_remove(number) else panic("the box is pending")).packed
+// Puts a box's parcels back on the shelf, where they're grouped afresh.
+fn Warehouse.unpack(edit self, number: Int) -> PackedBox {
+  packed = (@shipments.swap_remove(number) else panic("the box is on record")).packed
   prove every _, other in @shipments {
     every parcel in other.packed.contents { not packed.holds(parcel.id) }
   }
@@ -383,6 +388,11 @@ fn Warehouse.unpack(edit self, number: Int, refusal: Refusal) {
     }
   }
 
+  packed
+}
+
+fn Warehouse.refuse(edit self, number: Int, refusal: Refusal) {
+  packed = @unpack(number)
   spec moved = @stored
   note_refusal(edit @stored, packed, refusal)
   prove every _, other in @shipments {

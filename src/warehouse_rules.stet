@@ -61,9 +61,8 @@ pub spec fn Warehouse.has_shipped(self, number: Int) -> Bool {
 spec fn is_kept(sealed: Shipment, number: Int, now: Map<Int, Shipment>, event: Event) -> Bool {
   is_pending = sealed.tracking is none
   if is_pending and event is :refused(box, _) and box == number { return not now.has(number) }
-  kept = now.get(number) else {
-    return event is :received(_, :cancel(cancellation)) and cancellation.box == number
-  }
+  kept = now.get(number)
+    else return event is :received(_, :cancel(cancellation)) and cancellation.box == number
 
   if is_pending and event is :booked(box, tracking) and box == number {
     identical(kept, Shipment { ..sealed, tracking })
