@@ -964,3 +964,26 @@ test "whatever fails, a canceled box isn't offered or listed, and its parcels sh
       == [false, true, false]
   })
 }
+
+test "a box with a blank tracking number isn't listed, and can be canceled during its next offer"
+    with scenarios {
+  Peers.script(201, `{"tracking":" "}`)
+  Peers.script(201, `{"tracking":"LATE1"}`, delay_ms: 8000)
+  with_demo_terms(() => {
+    weigh_cube("a", 1000)
+    say("approve", "a")
+    worker = start_command("run w")
+    wait(4s)
+    expect_status([
+      "ana  a  in box 1, which its carrier hasn't confirmed",
+      "1 parcel to ship, 0 boxes booked",
+    ])
+    expect Peers.scripted.is_empty() and worker.stdout() == ""
+    cancel(1)
+    wait(1m)
+    expect worker.stderr().contains("LATE1") and read_file("w/packing-lists/box-1.txt") is none
+    expect booked() == "air:a" and is_listed(2, "165.00")
+    stop(worker)
+    expect worker.stdout().count("PACKING LIST") == 1
+  })
+}
