@@ -22,6 +22,11 @@ claim before Ledger.record(event) {
   }
 }
 
+// Every booking that the worker records can be traced. An old journal may hold one that can't.
+claim before Ledger.record(event) {
+  if event is :booked(_, tracking) { not tracking.is_blank() }
+}
+
 // Holds suppliers' parcels for overseas clients, and ships them in combined boxes.
 data Options { command: Command }
 

@@ -987,3 +987,17 @@ test "a box with a blank tracking number isn't listed, and can be canceled durin
     expect worker.stdout().count("PACKING LIST") == 1
   })
 }
+
+test "after an answer with no tracking number, the box is offered again with the same key"
+    with scenarios {
+  tracking = each(`""`, `" \t\r\n"`, `"\u00a0\u3000"`, `"\u200b"`, "null")
+  Peers.script(each(200, 201), "\{\"tracking\":{tracking}}")
+  with_warehouse(() => {
+    began = scenarios.checkpoint()
+    weigh_and_approve(["a"])
+    stop(start_worker())
+    [first, second] = began.outgoing_calls("") else panic("it's offered twice")
+    expect first.header("idempotency-key") == second.header("idempotency-key")
+    expect first.body == second.body and file_has("packing-lists/box-1.txt", "tracking T1\n")
+  })
+}
