@@ -24,6 +24,7 @@
 - A parcel that's weighed again with any different detail gets a new notice and deadline, and loses its approval and refusals. It keeps its arrival time and any dispute, and the notice says if a dispute stands.
 - A parcel's weighings are numbered from 1, in old journals too. A repeat that changes nothing takes no number, and the count goes on after `remove`, even under another client. The number is on a notice's second line, and from 2 on it ends the "open to objection" line of `status`.
 - An approval that's already in a journal stands, even if it has no number and followed a later weighing. Notices from before weighings had numbers aren't rewritten, and `status` has the number.
+- A booking that's already in a journal stands, and is listed, even if its tracking number is blank. A gateway that keeps answering with a blank one leaves the box unconfirmed until it's canceled.
 - A parcel's id belongs to one client. To mend a wrong one, remove the parcel and weigh it again.
 - An announced parcel is expected at the end of its day in Shenzhen, plus the time to object. After that day, nothing waits for it unless it's announced again.
 - A box waits on a forecast of its own saving, at the next expected parcel and the last of each day. So now and then a wait costs more than it saves, or a small gain is missed.

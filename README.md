@@ -47,7 +47,7 @@ A box weighs its parcels plus `carton_grams`, and may not exceed `max_grams`. No
 
 ### Bookings
 The worker sends `POST $BOOKING_URL/bookings` with a bearer token, an `idempotency-key` header, and JSON with `box`, `service`, `client`, `grams`, `charged_grams`, `freight` and `parcels`. The gateway must give a repeated key its first answer.
-- 200 or 201 with `{"tracking":"…"}` books the box at that freight.
+- 200 or 201 with `{"tracking":"…"}` books the box at that freight, unless the number is empty or all white space.
 - 422 with `{"reason":"…","parcels":["…"]}` refuses it, and it's regrouped. `parcels`, which is optional, names those at fault.
 - After anything else the box stays sealed, and is offered again with the same key.
 

@@ -6,7 +6,8 @@ import ./parcels { Centimeters, Client, Goods, Yuan }
 import ./warehouse { Refusal, Shipment }
 
 pub type Gateway { api: web.Client }
-pub type Answer = booked(tracking: Text) | refused(Refusal)
+pub type Tracking = Text where not it.is_blank(), "can't be blank"
+pub type Answer = booked(tracking: Tracking) | refused(Refusal)
 
 data Order is Json {
   box: Int,
@@ -19,7 +20,7 @@ data Order is Json {
 }
 
 data Declared { id: Text, description: Text, grams: Int, cm: [Centimeters; 3], goods: Goods }
-data Confirmation is Json { tracking: Text }
+data Confirmation is Json { tracking: Tracking }
 
 pub fn from_env() -> Gateway {
   Gateway { api: web.from_env(url: "BOOKING_URL", bearer: "BOOKING_TOKEN") }
