@@ -1001,3 +1001,41 @@ test "after an answer with no tracking number, the box is offered again with the
     expect first.body == second.body and file_has("packing-lists/box-1.txt", "tracking T1\n")
   })
 }
+
+fn send_approved_parcel(client: Str) {
+  add_german_client(client)
+  weigh_cube(client, 900, client)
+  say("approve", client)
+}
+
+// With 503 the boxes are disputed between offers. With a stall, most are waiting their turn.
+test "twenty held-back boxes delay no other, even after a restart" with scenarios {
+  troubles: [(scenarios.PeerResponse, Duration)] = [
+    (:status(503), 0s),
+    (:status(503), 6m),
+    (:stall, 6m),
+  ]
+  (trouble, lull) = troubles[each(0..3)]
+  with_demo_terms(() => {
+    set_peer("carriers", trouble)
+    for number in 1..=20 { send_approved_parcel("held{number}") }
+    worker = start_command("run w")
+    wait(3s)
+    expect boxes_packed(worker) == 20
+    for number in 1..=20 { say("object", "held{number}") }
+    wait(2s)
+    set_peer("carriers", :ok)
+    wait(lull)
+
+    send_approved_parcel("new")
+    wait(5s)
+    expect booked() == "air:new" and is_listed(21, "165.00")
+    stop(worker)
+    _ = start_worker()
+    send_approved_parcel("next")
+    wait(5s)
+    expect is_listed(22, "165.00")
+    wait(1h)
+    expect booked() == "air:new air:next"
+  })
+}
