@@ -9,6 +9,7 @@
 6. My parcels wait for others only while the freight that's expected to be saved is more than the storage that it costs me.
 7. My approval counts only for the weighing that it names.
 8. A canceled box never gets a packing list, and each of its parcels ships at most once, whatever crashes.
+9. A held-back box never delays another.
 
 ## Other rules
 - Messages that are waiting together are taken in the order of their files' modification times, so the benches' clocks decide which of two waiting weighings is the latest.

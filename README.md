@@ -51,7 +51,7 @@ The worker sends `POST $BOOKING_URL/bookings` with a bearer token, an `idempoten
 - 422 with `{"reason":"…","parcels":["…"]}` refuses it, and it's regrouped. `parcels`, which is optional, names those at fault.
 - After anything else the box stays sealed, and is offered again with the same key.
 
-If a parcel in a sealed box is disputed, the box isn't offered again, and gets no packing list, until that's settled.
+If a parcel in a sealed box is disputed, the box isn't offered again, and gets no packing list, until that's settled. Other boxes don't wait for it. If the parcel has to go back, cancel the box.
 
 ### Canceling a box
 `cancel` is taken for a box that's unconfirmed, or held back by a dispute, booked or not. Its parcels return to the shelf with their disputes, approvals and deadlines, and are grouped afresh. The box is never offered again, listed or counted as booked.
@@ -90,7 +90,9 @@ The proofs are about calls that return. They don't show that the worker never st
 
 **Records and bookings**
 - In the worker's records, no parcel is in two boxes, or twice in one. Each stays on the shelf or in a box that's booked or waiting to be, unless a `remove` takes it out.
-- A box's record doesn't change until it's booked or refused, and never once it's booked. A booking task offers the same box on every attempt, and records a booking or a refusal only as it was answered, with the same tracking number or blame. Writing the request and reading the answer are only tested.
+- A box's record doesn't change until it's booked, refused or canceled, and never once it's booked and undisputed. A booking task offers the same box on every attempt, and records a booking or a refusal only as it was answered, with the same tracking number or blame. No booking with a blank tracking number is ever added to the journal. Writing the request and reading the answer are only tested.
+- `cancel` is taken for exactly the boxes that are unconfirmed or held back. It puts their parcels back on the shelf with nothing else about them changed, and a parcel on the shelf can always be removed.
+- A canceled box leaves the records, its number is never used again, and an answer for it changes nothing. So a booking task begins no more attempts for it, and the printing task never lists it. Logging a late booking is only tested. That the carrier holds no live booking is the agent's word.
 - The ledger appends to the journal before it applies an event, and appends nothing for one that it turns down. That the journal reads back is only tested.
 
 ### Checked at run time
@@ -101,4 +103,5 @@ Every box that the search proposes goes through one proved check of its client, 
 - Every field of a booking, and what's printed: notices, `status`, and each row's share and storage in a packing list.
 - Which other messages are rejected, and the regrouping of refused boxes. Drawn histories, with two clients and boxes of several parcels, are compared with a plain model and with their own replay at each step.
 - That bad messages don't stop other parcels, that each parcel in the journal gets its notice, and that a disk failure stops the worker.
-- That each parcel ships once despite kills, power cuts, disk failures and lost replies, on a simulated machine whose gateway honors idempotency keys. The built program is also run on 2,000 parcels, and killed partway.
+- That a held-back box delays no other, with twenty held back, and that old journals still open.
+- That each parcel ships once, even from a canceled box, despite kills, power cuts, disk failures and lost replies, on a simulated machine whose gateway honors idempotency keys. The built program is also run on 2,000 parcels, and killed partway.
