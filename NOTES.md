@@ -6,10 +6,13 @@
 3. A parcel that I've disputed never ships, and an objection that I make in time counts, even if the worker was down, unless I approved the parcel and its box is already booked and undisputed.
 4. A combined box never costs more than sending its parcels separately.
 5. No parcel is lost or shipped twice, and no box is booked twice, whatever crashes.
-6. My parcels wait for others only while the freight that's expected to be saved is more than the storage that it costs me.
+6. My parcels wait for others only while the freight that's expected to be saved is more than the storage that it costs me. My own hold is the one exception.
 7. My approval counts only for the weighing that it names.
 8. A canceled box never gets a packing list, and each of its parcels ships at most once, whatever crashes.
 9. A held-back box never delays another.
+10. Once my hold is taken, nothing that it covers is packed before it ends, whatever crashes.
+11. Unless I hold it, my parcel never waits for others past its limit.
+12. No date or limit cuts short my time to object, or ships a disputed parcel.
 
 ## Other rules
 - Messages that are waiting together are taken in the order of their files' modification times, so the benches' clocks decide which of two waiting weighings is the latest.
@@ -28,8 +31,13 @@
 - A booking that's already in a journal stands, and is listed, even if its tracking number is blank. A gateway that keeps answering with a blank one leaves the box unconfirmed until it's canceled.
 - A parcel's id belongs to one client. To mend a wrong one, remove the parcel and weigh it again.
 - An announced parcel is expected at the end of its day in Shenzhen, plus the time to object. After that day, nothing waits for it unless it's announced again.
-- A box waits on a forecast of its own saving, at the next expected parcel and the last of each day. So now and then a wait costs more than it saves, or a small gain is missed.
-- Boxes also wait for parcels that are open to objection, but never for disputed ones. On a tie, a box goes. There's no longest wait, so with free storage it waits for any announced parcel that saves freight.
+- A box waits on a forecast of its own saving, at the next expected parcel, the last of each day, and the last that's ready by its limit. So now and then a wait costs more than it saves, or a small gain is missed.
+- Boxes also wait for parcels that are open to objection, but never for disputed ones. On a tie, a box goes. With free storage and no limit, it waits for any announced parcel that saves freight.
+- A client's boxes wait until one and the same time, unless a limit rules out some of the times. Then a box that this leaves out may wait until a time of its own, for parcels that no other box is going to take.
+- An announced parcel's longest wait is forecast from the end of its day.
+- A limit counts only until a parcel is packed. A sealed box that's unconfirmed or held back stays so past its parcels' limits, until it's booked, settled or canceled.
+- A parcel that's dated the very day that its client's hold ends is covered by the hold.
+- One `ship_by` may name several clients' parcels, or a parcel twice.
 - Parcels are combined even if the charge is exactly the same as apart.
 - "Separately" means by each parcel's cheapest service, among those that haven't barred it.
 - A parcel that a refusal blames, or that's refused alone, is barred from that service. If a refusal blames none, those parcels are next offered there in boxes of at most half as many, rounded up.
