@@ -2,8 +2,10 @@
 import json
 import random { Rng }
 import time
-import ./messages { About, Announcement, Approval, Cancellation, Message, Objection, Weighing }
-import ./model { Model }
+import ./messages {
+  About, Announcement, Approval, Cancellation, Hold, Message, Objection, Weighing,
+}
+import ./model { Model, midnight }
 import ./packing { pack }
 import ./parcels { Client, Id, Yuan }
 import ./samples { ana, day, usual_terms }
@@ -22,13 +24,18 @@ type History {
   seen: Set<Text> = Set(),
 }
 
+// Some have begun already.
+fn History.draw_date(edit self) -> time.Date? {
+  if @rng.below(4) == 0 { none } else { time.date(@now + 24h * (@rng.below(4) - 1)) }
+}
+
 fn History.draw_message(edit self, number: Int) -> Message {
   parcel: Id = "p{number}"
   client = client_ids[(number + @rng.below(12) / 11) % 2]  // Now and then it's the wrong one.
   grams = 1500 * (1 + @rng.below(3))
   goods = Map<Text, parcels.Count>.of_pairs([("battery", @rng.below(4) / 3)])
   cm: [parcels.Centimeters; 3] = [10 + @rng.below(2), 9, 8]
-  match @rng.below(21) {
+  match @rng.below(22) {
     0 => :client(Client { ..ana(), id: client, address: "Rua {@rng.below(3)}" })
     1..=2 => :announce(Announcement {
       parcel,
@@ -53,6 +60,7 @@ fn History.draw_message(edit self, number: Int) -> Message {
     16..=17 => :settle(About { parcel })
     18 => :retry(About { parcel })
     19 => :approve(Approval { parcel, weighing: [none, some(1), some(2), some(3)][@rng.below(4)] })
+    20 => :hold(Hold { client: [client, "nobody"][@rng.below(8) / 7], until: some(@draw_date()) })
     else => :remove(About { parcel })
   }
 }
@@ -142,7 +150,7 @@ fn History.compare_shelves(self) {
 fn History.plain_shelf(self, client: Str) -> List<Text> {
   var ready = List<Text>(), later = List<Text>()
   for id, item in @plain.items {
-    if item.weighing.client != client { continue }
+    if item.weighing.client != client or @plain.is_held(client, @now) { continue }
     line = "{client} {id} {item.weighing.grams}"
     if @plain.may_go(id, @now) {
       ready.push("{line} now")
@@ -152,9 +160,9 @@ fn History.plain_shelf(self, client: Str) -> List<Text> {
   }
 
   for news in @plain.coming {
-    midnight = time.parse("{news.due}T00:00:00+08:00") else panic("that's a time")
-    if news.client == client and @now < midnight + 24h {
-      later.push("{client} {news.parcel} {news.grams} {midnight + 24h + objection_time}")
+    arrival = midnight(news.due) + 24h
+    if news.client == client and @now < arrival and not @plain.is_held(client, @now) {
+      later.push("{client} {news.parcel} {news.grams} {arrival + objection_time}")
     }
   }
 

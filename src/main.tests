@@ -1039,3 +1039,136 @@ test "twenty held-back boxes delay no other, even after a restart" with scenario
     expect booked() == "air:new air:next"
   })
 }
+
+fn moment(utc: Str) -> Moment {
+  time.parse("2027-{utc.replace(" ", "T")}:00Z") else panic("that's a time")
+}
+
+fn app_time() -> Moment { Moment.from_ms(scenarios.checkpoint().at) }
+
+fn wait_until(utc: Str) { wait(moment(utc) - app_time()) }
+
+// The story begins at 2027-03-01 02:00 UTC, with the demo's terms.
+fn in_march(story: fn()) {
+  with_demo_terms(() => {
+    for id in ["ana", "bo"] { scenarios.remove_file("w/inbox/0-{id}") }
+    scenarios.move_clock(moment("03-01 02:00") - app_time())
+    add_german_client("ana")
+    story()
+  })
+}
+
+// Gives a running worker time to act on the message.
+fn tell(message: Str) {
+  post("4-{scenarios.now()}", message)
+  wait(3s)
+}
+
+// A date is given as JSON, so that it can be null.
+fn hold(until: Str) {
+  tell("\{\"type\":\"hold\",\"client\":\"ana\",\"until\":{until}}")
+}
+
+fn take_in(id: Str, grams: Int = 1000) {
+  weigh_cube(id, grams)
+  say("approve", id)
+  wait(3s)
+}
+
+fn was_rejected(reason: Str) -> Bool {
+  read_file("w/rejected.log") is some(log) and log.ends_with(": {reason}\n")
+}
+
+fn kill(worker: HostProcess) {
+  worker.signal(:kill)
+  _ = worker.wait_for_exit(1m)
+}
+
+test "a hold gathers six parcels in one box, across a kill" with scenarios {
+  in_march(() => {
+    first = start_worker()
+    hold(`"2027-03-20"`)
+    take_in("a")
+    expect_status([
+      "ana  a  on hold until 2027-03-19 16:00 UTC, for 22.50 of storage",
+      "1 parcel to ship, 0 boxes booked",
+    ])
+    for (id, date) in [("b", "03-04"), ("c", "03-07")] {
+      wait_until("{date} 02:00")
+      take_in(id)
+    }
+
+    wait_until("03-08 02:00")
+    kill(first)
+    second = start_worker()
+    for (id, date) in [("d", "03-10"), ("e", "03-13"), ("f", "03-16")] {
+      wait_until("{date} 02:00")
+      take_in(id)
+    }
+
+    wait_until("03-19 15:59")
+    wait(59s)
+    expect boxes_packed(first) + boxes_packed(second) == 0
+    wait(65s)
+    expect booked() == "air:a+b+c+d+e+f" and is_listed(1, "515.00")
+    expect file_has("packing-lists/box-1.txt", "Storage:  CNY 67.50\n")
+  })
+}
+
+test "a hold ends with null or a date that has begun, and needs a date and a client"
+    with scenarios {
+  ending = each("null", `"2027-03-01"`, `"0000-01-01"`)
+  in_march(() => {
+    _ = start_worker()
+    hold(`"9999-12-31"`)
+    take_in("a")
+    tell(`{"type":"hold","client":"nobody","until":null}`)
+    expect was_rejected("no such client")
+    tell(`{"type":"hold","client":"ana"}`)
+    wait(5s)
+    expect was_rejected("needs `until`, as a date or null") and booked() == ""
+    hold(ending)
+    expect booked() == "air:a"
+    expect_status(["0 parcels to ship, 1 box booked"])
+  })
+}
+
+test "status shows a hold only where nothing else keeps the parcel here" with scenarios {
+  in_march(() => {
+    _ = start_worker()
+    hold(`"2027-03-20"`)
+    for id in ["a", "disputed"] { weigh_cube(id, 1000) }
+    say("object", "disputed")
+    take_in("anvil", 50_000)
+    wait_until("03-11 02:01")
+    weigh_cube("b", 1000)
+    wait(3s)
+    expect_status([
+      "ana  a         on hold until 2027-03-19 16:00 UTC, for 12.00 of storage",
+      "ana  anvil     stuck: no service takes it",
+      "ana  b         open to objection until 2027-03-13 02:01 UTC",
+      "ana  disputed  disputed: no reason given",
+      "4 parcels to ship, 0 boxes booked",
+    ])
+  })
+}
+
+test "whatever fails, nothing that a hold covers is packed, and other clients' parcels are"
+    with scenarios {
+  in_march(() => {
+    add_german_client("bo")
+    weigh_and_approve(["a", "b", "bo1"])
+    hold(`"2027-03-05"`)
+    simulate(() => {
+      worker = start_command("run w")
+      wait(3s)
+      kill(worker)
+    })
+
+    _ = start_worker()
+    wait_until("03-04 15:59")
+    expect booked() == "air:bo1" and read_file("w/rejected.log") is none
+    wait(3m)
+    expect booked() == "air:a+b air:bo1"
+  })
+}

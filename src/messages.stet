@@ -13,6 +13,7 @@ pub type Message =
   | retry(About)          // forget the carriers' refusals of this parcel
   | remove(About)         // it was sent back, or isn't coming after all
   | cancel(Cancellation)  // the agent vouches that the carrier holds no live booking for this box
+  | hold(Hold)            // keep this client's parcels on the shelf
 
 pub Message is Json { tag = :member("type") }
 
@@ -22,6 +23,10 @@ pub data About { parcel: Id }
 pub data Approval { parcel: Id, weighing: Int? = none }  // none means the first
 pub data Cancellation { box: Int }
 pub data Objection { parcel: Id, reason: Text? = no_reason }
+
+// Null clears the date, so leaving it out by mistake mustn't mean the same.
+pub data Hold { client: Id, until: time.Date?? }
+  where until is not none, "needs `until`, as a date or null"
 
 // The supplier's own figures. They decide whether to wait, and never what's booked.
 pub data Announcement {
@@ -47,6 +52,9 @@ pub data Weighing {
 
 const shenzhen_utc_offset = 8h
 
+pub fn start_in_shenzhen(date: time.Date) -> Moment { date.start_of_day() - shenzhen_utc_offset }
+pub fn end_in_shenzhen(date: time.Date) -> Moment { start_in_shenzhen(date) + 24h }
+
 // The parcel that's expected, which is taken to arrive as its day ends in Shenzhen.
 pub fn Announcement.to_parcel(self) -> Parcel {
   Parcel {
@@ -56,7 +64,7 @@ pub fn Announcement.to_parcel(self) -> Parcel {
     grams: @grams,
     cm: @cm,
     goods: @goods,
-    arrived: @due.start_of_day() + 24h - shenzhen_utc_offset,
+    arrived: end_in_shenzhen(@due),
   }
 }
 

@@ -1,5 +1,6 @@
 // A slow, plain warehouse, written from README.md and NOTES.md. It shares the real one's types, and
 // none of its code.
+import time
 import ./boxes { PackedBox }
 import ./messages { Announcement, Message, Weighing }
 import ./parcels { Client, Parcel }
@@ -23,6 +24,11 @@ pub data Model {
   weighings: List<Weighing> = [],  // all that took a number, in order
   cartons: List<Carton> = [],
   cartons_made: Int = 0,
+  holds: Map<Text, time.Date?> = Map(),
+}
+
+pub fn midnight(date: time.Date) -> Moment {
+  time.parse("{date}T00:00:00+08:00") else panic("that's a time")
 }
 
 pub fn Item.parcel(self) -> Parcel {
@@ -56,8 +62,13 @@ fn Model.has_shipped(self, id: Str) -> Bool {
   })
 }
 
+pub fn Model.is_held(self, client: Str, now: Moment) -> Bool {
+  @holds.get(client) is some(some(until)) and now < midnight(until)
+}
+
 pub fn Model.may_go(self, id: Str, now: Moment) -> Bool {
   if not @is_on_shelf(id) or @items[id].dispute is not none { return false }
+  if @is_held(@items[id].weighing.client, now) { return false }
   @items[id].is_approved or (@items[id].deadline is some(deadline) and now >= deadline)
 }
 
@@ -168,6 +179,10 @@ fn Model.read(edit self, message: Message, at: Moment) -> Bool {
       is_held_back = shipment.packed.contents.any(one => @items[one.id].dispute is not none)
       if shipment.tracking is not none and not is_held_back { return false }
       @cartons.remove(place)
+    }
+    :hold(hold) => {
+      if not @clients.has(hold.client) { return false }
+      @holds[hold.client] = hold.until else return false
     }
   }
 

@@ -1,6 +1,7 @@
 // Says where each parcel that hasn't shipped stands, and why.
 import printf { replace_control_chars }
 import unicode
+import ./boxes
 import ./documents { minute }
 import ./terms { Terms }
 import ./timing
@@ -16,7 +17,8 @@ pub fn report(state: Warehouse, agreed: Terms, now: Moment) -> Text {
 
   for id, held in state.stored {
     if held.box is some(number) and state.is_released(number) { continue }
-    standing = plans.get(id) else why_unplanned(held, state, now)
+    standing =
+      plans.get(id) else why_on_hold(held, state, agreed, now) else why_unplanned(held, state, now)
     rows.push([held.parcel.client, id, replace_control_chars(standing)])
   }
 
@@ -41,6 +43,16 @@ fn plans_by_parcel(state: Warehouse, agreed: Terms, now: Moment) -> Map<Text, Te
   }
 
   plans
+}
+
+// Returns none unless a hold is all that keeps the parcel here.
+fn why_on_hold(held: Stored, state: Warehouse, agreed: Terms, now: Moment) -> Text? {
+  parcel = held.parcel
+  end = try state.hold_end(parcel, now)
+  if not held.is_free_to_go(now) { return none }
+  _ = try boxes.best_offer(agreed.services, state.clients[parcel.client].country, [parcel])
+  storage = agreed.storage_until(parcel, end) - agreed.storage_until(parcel, now)
+  "on hold until {minute(end)}, for {storage} of storage"
 }
 
 fn why_unplanned(held: Stored, state: Warehouse, now: Moment) -> Text {

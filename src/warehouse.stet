@@ -3,6 +3,7 @@
 part warehouse_rules
 
 import json { Json }
+import time
 import ./boxes { PackedBox }
 import ./messages { Approval, Cancellation, Message, Weighing }
 import ./parcels { Client, Parcel, Yuan }
@@ -40,6 +41,7 @@ pub type Warehouse {
   pub readonly shipments: Map<Int, Shipment> = Map(),  // by number, unless refused or canceled
   pub readonly last_box: Int = 0,
   pub readonly unprinted: List<Int> = [],
+  pub readonly holds: Map<Text, time.Date> = Map(),  // by client, even once they've ended
 }
   // No parcel is in two boxes.
   claim every number, shipment in @shipments {
@@ -110,6 +112,14 @@ pub fn Stored.is_free_to_go(self, now: Moment) -> Bool {
   @box is none and @dispute is none and (@is_approved or @is_window_closed(now))
 }
 
+// When the hold that covers this parcel ends, or none if no hold covers it now.
+pub fn Warehouse.hold_end(self, parcel: Parcel, now: Moment) -> Moment? {
+  claim (result is not none) == @is_covered(parcel, now)
+
+  end = messages.start_in_shenzhen(try @holds.get(parcel.client))
+  if now < end { end } else { none }
+}
+
 // A client who approved early can still object once the box is sealed. It can't be reopened, since
 // it may have been booked, so the whole box waits until the dispute is settled or it's canceled.
 pub fn Warehouse.is_held_back(self, number: Int) -> Bool {
@@ -174,6 +184,7 @@ fn Warehouse.message_problem(self, message: Message, at: Moment) -> Problem? {
     :cancel(Cancellation { box }) => {
       if @shipments.has(box) and not @is_released(box) { none } else { :not_cancelable }
     }
+    :hold(hold) => if @clients.has(hold.client) { none } else { :unknown_client }
   }
 }
 
@@ -184,6 +195,7 @@ fn Warehouse.can_pack(self, packed: PackedBox, now: Moment) -> Bool {
     and packed.contents.all(parcel => {
       @stored.get(parcel.id) is some(held) and held.parcel == parcel and held.is_free_to_go(now)
     })
+    and packed.contents.all(parcel => @hold_end(parcel, now) is none)
 }
 
 fn Warehouse.boxed_parcel(self, id: Str) -> Problem? {
@@ -290,10 +302,24 @@ pub fn Warehouse.apply(edit self, event: Event) {
     are_free_to_pack(shipment.packed.contents, old @stored, shipment.packed_at)
   }
 
-  // A box is packed if it's up to date, and its parcels are all different and free to go.
+  // Nothing that a hold covers is packed.
+  claim if succeeds and event is :packed(shipment) { (old self).covers_none_of(shipment) }
+
+  // A known client's hold is always taken, and it stands until that client's next one.
+  claim if event is :received(_, :hold(hold)) { succeeds == (old @clients).has(hold.client) }
+  claim every client: Text {
+    if succeeds and event is :received(_, :hold(hold)) and hold.client == client {
+      hold.until == some(@holds.get(client))
+    } else {
+      @holds.get(client) == (old @holds).get(client)
+    }
+  }
+
+  // A box is packed if it's up to date, and its parcels are all different, free to go and not held.
   claim if event is :packed(shipment)
       and (old @clients).get(shipment.packed.client.id) == shipment.packed.client
-      and are_free_to_pack(shipment.packed.contents, old @stored, shipment.packed_at) {
+      and are_free_to_pack(shipment.packed.contents, old @stored, shipment.packed_at)
+      and (old self).covers_none_of(shipment) {
     succeeds and @shipments.has(old @last_box + 1)
   }
 
@@ -339,7 +365,12 @@ fn Warehouse.receive(edit self, message: Message, at: Moment) {
       _ = @unpack(box)
       @unprinted.retain(other => other != box)
     }
+    :hold(hold) => set_date(edit @holds, hold.client, hold.until else none)
   }
+}
+
+fn set_date(edit dates: Map<Text, time.Date>, id: Str, date: time.Date?) {
+  if date is some(given) { dates[id] = given } else { dates.swap_remove(id) }
 }
 
 // A parcel that's weighed again needs approving again, but keeps its arrival time and any dispute.
@@ -433,12 +464,13 @@ fn Refusal.box_limit(self, parcel: Parcel, contents: [Parcel]) -> Size? {
 }
 
 // A shelf for each client who has something that's free to go. Nobody waits for a disputed parcel,
-// or for one that's overdue.
+// or for one that's overdue or on hold.
 pub fn Warehouse.shelves(self, now: Moment, objection_time: Duration) -> List<Shelf> {
   var by_client = Map<Text, Shelf>()
   for id, client in @clients { by_client[id] = Shelf { client } }
   for _, held in @stored {
     if held.box is not none or held.dispute is not none { continue }
+    if @hold_end(held.parcel, now) is not none { continue }
     edit shelf = by_client[held.parcel.client]
     if held.is_free_to_go(now) {
       shelf.approved.push(held.parcel)
@@ -449,7 +481,7 @@ pub fn Warehouse.shelves(self, now: Moment, objection_time: Duration) -> List<Sh
   }
 
   for _, parcel in @announced {
-    if parcel.arrived <= now { continue }
+    if parcel.arrived <= now or @hold_end(parcel, now) is not none { continue }
     ready_at = parcel.arrived + objection_time
     by_client[parcel.client].expected.push(Expected { parcel, ready_at })
   }

@@ -1,5 +1,5 @@
 import time
-import ./messages { About, Announcement, Cancellation, Objection }
+import ./messages { About, Announcement, Cancellation, Hold, Objection }
 import ./parcels { Grams, Id }
 import ./samples { air, ana, day }
 
@@ -24,6 +24,11 @@ fn announcement(take parcel: Id, on_day: Int) -> Message {
 fn objection(take parcel: Id) -> Message { :object(Objection { parcel }) }
 
 fn cancellation(box: Int) -> Message { :cancel(Cancellation { box }) }
+
+// It ends 8 hours before that day begins in UTC.
+fn hold_until(on_day: Int) -> Message {
+  :hold(Hold { client: "ana", until: some(time.date(day(on_day))) })
+}
 
 fn Warehouse.tell(edit self, message: Message, at: Moment = day(0)) {
   @apply(:received(at, message))
@@ -129,8 +134,9 @@ test "a box that was planned before something changed isn't packed" {
     weighing("a", 5000),
     :remove(About { parcel: "a" }),
     :client(Client { ..ana(), country: "DE" }),
+    hold_until(2),
   ]
-  state.tell(changes[each(0..4)])
+  state.tell(changes[each(0..5)])
   expect state.apply(planned) fails :out_of_date
 }
 
@@ -148,6 +154,25 @@ test "a parcel isn't packed early or twice, and can't change once it's in a box"
   state.apply(:booked(1, "T1"))
   expect state.apply(:refused(1, Refusal { reason: "no" })) fails :not_pending
   expect state.tell(objection("a")) fails :already_shipped
+}
+
+test "a hold lasts until its date begins in Shenzhen, and a new date replaces it" {
+  var state = stocked()
+  state.tell(hold_until(each(0, 3, 900)))
+  state.tell(hold_until(5))
+  state.tell(:client(Client { ..ana(), address: "Rua 1" }))
+  end = day(5) - 8h
+  expect state.free_at(end - 1us) == "" and state.free_at(end) == "abc"
+  expect state.box_up(["a"], end - 1us) fails :out_of_date
+  state.box_up(["a"], end)
+}
+
+test "a hold covers the parcels of a refused box" {
+  var state = stocked()
+  state.box_up(["a", "b"])
+  state.tell(hold_until(5))
+  state.apply(:refused(1, Refusal { reason: "no" }))
+  expect state.free_at(day(4)) == "" and state.free_at(day(5)) == "abc"
 }
 
 test "a booked box that one dispute holds back can still be held by another" {

@@ -51,6 +51,19 @@ spec fn are_free_to_pack(contents: [Parcel], stored: Map<Text, Stored>, now: Mom
   }
 }
 
+// In microseconds. A date begins at 16:00 UTC on the day before.
+spec fn beginning_of(date: time.Date) -> Int {
+  date.start_of_day().micros() + (16 - 24) * 3_600_000_000
+}
+
+spec fn Warehouse.is_covered(self, parcel: Parcel, now: Moment) -> Bool {
+  @holds.get(parcel.client) is some(until) and now.micros() < beginning_of(until)
+}
+
+spec fn Warehouse.covers_none_of(self, shipment: Shipment) -> Bool {
+  every parcel in shipment.packed.contents { not @is_covered(parcel, shipment.packed_at) }
+}
+
 // The box is booked, and no dispute holds it back.
 pub spec fn Warehouse.has_shipped(self, number: Int) -> Bool {
   @shipments.get(number) is some(shipment)
