@@ -9,6 +9,7 @@ import ./model { Model, midnight }
 import ./packing { pack }
 import ./parcels { Client, Id, Yuan }
 import ./samples { ana, day, usual_terms }
+import ./terms { Terms }
 import ./warehouse { Event, Refusal, Shipment, Warehouse }
 
 const client_ids: List<Id> = ["ana", "bo"]
@@ -16,6 +17,7 @@ const objection_time = 24h
 
 type History {
   rng: Rng,
+  agreed: Terms,
   now: Moment = day(0),
   live: Warehouse = Warehouse.new(),
   replayed: Warehouse = Warehouse.new(),
@@ -93,7 +95,7 @@ fn History.take_turn(edit self, turn: Int) {
 
 fn History.plan_boxes(edit self, turn: Int) {
   @planned.clear()
-  for shelf in @live.shelves(@now, objection_time) {
+  for shelf in @live.shelves(@now, @agreed) {
     for packed in pack(shelf.client, shelf.approved, usual_terms().services) {
       packed_at = @now - 8h * (@rng.below(4) / 3)  // Some are packed too early.
       @planned.push(Shipment {
@@ -135,9 +137,13 @@ fn History.compare_records(self) {
 
 fn History.compare_shelves(self) {
   var shown = List<Text>()
-  for shelf in @live.shelves(@now, objection_time) {
+  for shelf in @live.shelves(@now, @agreed) {
     client = shelf.client.id
     expect shelf.client == @plain.clients[client]
+    for one in shelf.approved + shelf.expected.map(each => each.parcel) {
+      expect shelf.limits.get(one.id) == @plain.limit(one.id, @agreed.longest_wait_days)
+    }
+
     for one in shelf.approved { shown.push("{client} {one.id} {one.grams} now") }
     for one in shelf.expected {
       shown.push("{client} {one.parcel.id} {one.parcel.grams} {one.ready_at}")
@@ -193,7 +199,12 @@ fn History.note(edit self, event: Event, is_taken: Bool) {
 }
 
 fn run_history(seed: u64) -> Set<Text> {
-  var history = History { rng: random.new(seed) }
+  longest_wait_days = [none, some(parcels.Count(0)), some(2)][Int(seed % 3)]
+  var history = History {
+    rng: random.new(seed),
+    agreed: Terms { ..usual_terms(), longest_wait_days },
+  }
+
   for id in client_ids {
     history.offer(:received(day(0), :client(Client { ..ana(), id })))
   }

@@ -5,6 +5,7 @@ import json
 import tasks
 import server/wal
 import ./messages { Approval }
+import ./terms { Terms }
 import ./timing { Shelf }
 import ./warehouse { Event, Problem, Shipment, Stored, Warehouse }
 
@@ -128,11 +129,11 @@ pub fn OpenLedger.mark_inbox_read(edit self, listed_at: Moment) {
 
 // Planning goes by the inbox's time and not the clock's. Otherwise a window could close while an
 // objection was still waiting to be read.
-pub fn OpenLedger.survey(self, objection_time: Duration) -> Survey? {
+pub fn OpenLedger.survey(self, agreed: Terms) -> Survey? {
   claim result?.as_of == @inbox_read_at
 
   as_of = try @inbox_read_at
-  Survey { as_of, version: @events_recorded, shelves: @state.shelves(as_of, objection_time) }
+  Survey { as_of, version: @events_recorded, shelves: @state.shelves(as_of, agreed) }
 }
 
 // The next box after this one that isn't booked yet.

@@ -1048,11 +1048,13 @@ fn app_time() -> Moment { Moment.from_ms(scenarios.checkpoint().at) }
 
 fn wait_until(utc: Str) { wait(moment(utc) - app_time()) }
 
-// The story begins at 2027-03-01 02:00 UTC, with the demo's terms.
-fn in_march(story: fn()) {
+fn in_march(story: fn()) { beginning_at("03-01 02:00", story) }
+
+// The story has the demo's terms, and Ana as its only client.
+fn beginning_at(utc: Str, story: fn()) {
   with_demo_terms(() => {
     for id in ["ana", "bo"] { scenarios.remove_file("w/inbox/0-{id}") }
-    scenarios.move_clock(moment("03-01 02:00") - app_time())
+    scenarios.move_clock(moment(utc) - app_time())
     add_german_client("ana")
     story()
   })
@@ -1170,5 +1172,120 @@ test "whatever fails, nothing that a hold covers is packed, and other clients' p
     expect booked() == "air:bo1" and read_file("w/rejected.log") is none
     wait(3m)
     expect booked() == "air:a+b air:bo1"
+  })
+}
+
+// It goes on the first line, in place of the opening brace and any earlier setting.
+fn set_longest_wait(days: Str) {
+  written = read_file("w/terms.json") else panic("the terms are there")
+  rest = written.cut('\n').1 else panic("they have several lines")
+  write_file("w/terms.json", "\{\"longest_wait_days\": {days},\n{rest}")
+}
+
+fn announce(id: Str, due: Str, grams: Int = 1000) {
+  cube = weighing(id, grams).replace("20,10,5", "10,10,10")
+  tell(cube.replace(`"weigh"`, "\"announce\",\"due\":\"{due}\""))
+}
+
+fn expect_line(line: Str) { expect run_command("status w").stdout.lines().has(line) }
+
+// Leaves a journal in which "a" came on 2027-01-08, and waits for these parcels.
+fn with_distant_parcels(grams: Int, dues: [(Str, Str)], story: fn()) {
+  beginning_at("01-08 08:45", () => {
+    write_file("w/terms.json", demo_terms.replace("1.50", "0"))
+    worker = start_worker()
+    for (id, due) in dues { announce(id, due, grams) }
+    take_in("a", grams)
+    stop(worker)
+    story()
+  })
+}
+
+test "a parcel waits only for one that's ready within the longest wait" with scenarios {
+  with_distant_parcels(1000, [("t", "2090-01-10")], () => {
+    waiting = "waiting until 2090-01-12 16:00 UTC, to save 95.00 for 0.00 of storage"
+    for (days, standing) in [
+      ("null", waiting),
+      ("23016", waiting),
+      ("23015", "ready to go by air"),
+    ] {
+      set_longest_wait(days)
+      expect_status([
+        "ana  a  {standing}",
+        "ana  t  due by 2090-01-10 16:00 UTC",
+        "2 parcels to ship, 0 boxes booked",
+      ])
+    }
+
+    set_longest_wait("-1")
+    refused = run_command("status w")
+    expect refused.exit_code == 2 and refused.stdout == ""
+    expect refused.stderr.contains("longest_wait_days")
+  })
+}
+
+test "a longest wait that rules out the best parcel leaves an earlier one" with scenarios {
+  with_distant_parcels(7000, [("t", "2080-01-10"), ("u", "2090-01-10")], () => {
+    for (days, year, saving) in [("1000000", 2090, "327.00"), ("19363", 2080, "95.00")] {
+      set_longest_wait(days)
+      expect_status([
+        "ana  a  waiting until {year}-01-12 16:00 UTC, to save {saving} for 0.00 of storage",
+        "ana  t  due by 2080-01-10 16:00 UTC",
+        "ana  u  due by 2090-01-10 16:00 UTC",
+        "3 parcels to ship, 0 boxes booked",
+      ])
+    }
+  })
+}
+
+test "a longest wait of 0 sends only what's free to go" with scenarios {
+  beginning_at("01-08 08:45", () => {
+    write_file(
+      "w/terms.json",
+      demo_terms.replace(`_hours": 48`, `_hours": 600000`).replace("1.50", "0"),
+    )
+    worker = start_worker()
+    for id in ["a", "b", "c", "d"] { weigh_cube(id, 1000) }
+    weigh("e", batteries: 3)
+    for id in ["a", "d", "e"] { say("approve", id) }
+    post("2-object-c", `{"type":"object","parcel":"c","reason":"dented"}`)
+    wait(3s)
+    stop(worker)
+    set_longest_wait("0")
+    expect_status([
+      "ana  a  ready to go by air",
+      "ana  b  open to objection until 2095-06-20 08:45 UTC",
+      "ana  c  disputed: dented",
+      "ana  d  ready to go by air",
+      "ana  e  stuck: no service takes it",
+      "5 parcels to ship, 0 boxes booked",
+    ])
+    _ = start_worker()
+    wait(72h)
+    expect booked() == "air:a+d"
+  })
+}
+
+test "a hold leaves a sealed box alone, covers it once it's canceled, and outranks the longest wait"
+    with scenarios {
+  in_march(() => {
+    set_longest_wait("2")
+    set_peer("carriers", :status(503))
+    worker = start_worker()
+    take_in("a")
+    hold(`"2027-03-10"`)
+    since_hold = scenarios.checkpoint()
+    wait(1m)
+    expect since_hold.outgoing_calls("").size > 0
+    expect_line("ana  a  in box 1, which its carrier hasn't confirmed")
+    cancel(1)
+    wait(3s)
+    expect_line("ana  a  on hold until 2027-03-09 16:00 UTC, for 7.50 of storage")
+    set_peer("carriers", :ok)
+    wait_until("03-09 15:59")
+    expect boxes_packed(worker) == 1 and booked() == ""
+    wait(3m)
+    expect booked() == "air:a" and is_listed(2, "165.00")
+    expect file_has("packing-lists/box-2.txt", "Storage:  CNY 7.50\n")
   })
 }

@@ -66,6 +66,16 @@ pub fn Model.is_held(self, client: Str, now: Moment) -> Bool {
   @holds.get(client) is some(some(until)) and now < midnight(until)
 }
 
+fn Model.arrival(self, id: Str) -> Moment {
+  if @items.has(id) { return @items[id].arrived }
+  news = @coming.first_where(one => one.parcel == id) else panic("it's announced")
+  midnight(news.due) + 24h
+}
+
+pub fn Model.limit(self, id: Str, longest_wait_days: Int?) -> Moment? {
+  longest_wait_days.map(days => @arrival(id) + Duration.from_seconds(86_400 * days))
+}
+
 pub fn Model.may_go(self, id: Str, now: Moment) -> Bool {
   if not @is_on_shelf(id) or @items[id].dispute is not none { return false }
   if @is_held(@items[id].weighing.client, now) { return false }

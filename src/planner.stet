@@ -9,8 +9,8 @@ import ./terms { Terms }
 import ./timing
 import ./warehouse { Shipment }
 
-// Time alone closes windows and makes parcels overdue, so the shelves are reviewed this often even
-// if nothing happens.
+// Time alone closes windows, ends holds and makes parcels overdue, so the shelves are reviewed this
+// often even if nothing happens.
 const review_interval = 1m
 
 pub fn run(agreed: Terms) {
@@ -26,8 +26,7 @@ pub fn run(agreed: Terms) {
       }
   }
 
-  while ledger.inbox_read.wait_for_item(() => Ledger.survey(agreed.objection_time()))
-      is :ok(survey) {
+  while ledger.inbox_read.wait_for_item(() => Ledger.survey(agreed)) is :ok(survey) {
     for shelf in survey.shelves {
       // The search runs on another thread, so that the benches and the bookings aren't held up.
       plan = cores.compute(() => timing.plan(shelf, agreed, survey.as_of)) else return

@@ -29,7 +29,7 @@ pub fn report(state: Warehouse, agreed: Terms, now: Moment) -> Text {
 
 fn plans_by_parcel(state: Warehouse, agreed: Terms, now: Moment) -> Map<Text, Text> {
   var plans = Map<Text, Text>()
-  for shelf in state.shelves(now, agreed.objection_time()) {
+  for shelf in state.shelves(now, agreed) {
     plan = timing.plan(shelf, agreed, now)
     for packed in plan.send {
       for parcel in packed.contents { plans[parcel.id] = "ready to go by {packed.service.id}" }

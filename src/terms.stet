@@ -10,6 +10,7 @@ pub data Terms {
   free_storage_days: Count,
   storage_fee: Price,  // for each parcel, for each whole day after the free ones
   services: Services,
+  longest_wait_days: Count? = none,  // for other parcels, from a parcel's arrival
 }
 
 pub Terms is Json
@@ -19,6 +20,10 @@ pub fn have_distinct_ids(services: [Service]) -> Bool {
 }
 
 pub fn Terms.objection_time(self) -> Duration { 1h * @objection_hours }
+
+pub fn Terms.end_of_longest_wait(self, parcel: Parcel) -> Moment? {
+  parcel.arrived + 24h * (try @longest_wait_days)
+}
 
 // The fee for having stored a parcel from its arrival until then.
 pub fn Terms.storage_until(self, parcel: Parcel, end: Moment) -> Yuan {

@@ -16,3 +16,17 @@ test "two services can't share an id" {
     ..,
   }
 }
+
+test "the longest wait is optional, and a whole number of days up to a million" {
+  text = json.encode(Terms { ..usual_terms(), longest_wait_days: 777 })
+  expect json.decode<Terms>(text.replace("777", "null")) == usual_terms()
+  for days in [0, 1_000_000] {
+    agreed = json.decode<Terms>(text.replace("777", "{days}"))
+    expect agreed.end_of_longest_wait(parcel("a", 1)) == day(days)
+  }
+
+  expect json.decode<Terms>(text.replace("777", each("-1", "1.5", "1000001"))) fails json.Error {
+    path: "longest_wait_days",
+    ..,
+  }
+}

@@ -10,7 +10,12 @@ import ./terms { Terms }
 // A parcel that's announced, or whose client may still object, and when it should be free to go.
 pub data Expected { parcel: Parcel, ready_at: Moment }
 
-pub data Shelf { client: Client, approved: List<Parcel> = [], expected: List<Expected> = [] }
+pub data Shelf {
+  client: Client,
+  approved: List<Parcel> = [],
+  expected: List<Expected> = [],
+  limits: Map<Text, Moment> = Map(),  // by parcel, the latest that it may wait until
+}
 
 // A box that could go now, with the freight that waiting saves and the storage that it adds.
 pub data Wait { held: PackedBox, until: Moment, saving: Yuan, storage: Yuan }
@@ -20,6 +25,9 @@ pub data Plan { send: List<PackedBox> = [], waits: List<Wait> = [] }
 pub fn plan(shelf: Shelf, agreed: Terms, now: Moment) -> Plan {
   // A box waits only if that saves more freight than it adds in storage.
   claim every wait in result.waits { wait.saving > wait.storage }
+
+  // No parcel waits past its limit.
+  claim every wait in result.waits { is_within_limits(wait.held, shelf, wait.until) }
 
   // Nothing is held back when nothing is coming.
   claim if shelf.expected.is_empty() { result.waits.is_empty() }
@@ -31,10 +39,10 @@ pub fn plan(shelf: Shelf, agreed: Terms, now: Moment) -> Plan {
     any each in shelf.expected { each.ready_at == wait.until }
   }
 
-  // If a box would gain by waiting until one of the horizons, then some box waits.
+  // If a box may wait until one of its horizons, and would gain by it, then some box waits.
   claim every packed in pack(shelf.client, shelf.approved, agreed.services) {
     every each in shelf.expected {
-      if is_horizon(each.ready_at, shelf.expected)
+      if (is_horizon(each.ready_at, shelf.expected) or is_last_chance(each.ready_at, packed, shelf))
           and gains_by_waiting(packed, shelf, agreed, now, each.ready_at) {
         not result.waits.is_empty()
       }
@@ -58,10 +66,13 @@ pub fn plan(shelf: Shelf, agreed: Terms, now: Moment) -> Plan {
   ready = pack(shelf.client, shelf.approved, agreed.services).sorted_by(each => each.grams())
   var best = Plan { send: ready }
   if ready.is_empty() or shelf.expected.is_empty() { return best }
-  times = horizons(shelf.expected)
+  var times = horizons(shelf.expected) + ready.filter_map(packed => shelf.last_chance(packed))
+  times.sort()
+  times.dedup()
   for at, until in times {
     invariant best.divides(ready) and are_costed(best.waits, shelf, agreed, now)
     invariant every wait in best.waits { wait.saving > wait.storage and times.has(wait.until) }
+    invariant every wait in best.waits { is_within_limits(wait.held, shelf, wait.until) }
     invariant if best.waits.is_empty() {
       every tried in times[..at] {
         every packed in ready { not gains_by_waiting(packed, shelf, agreed, now, tried) }
@@ -82,6 +93,31 @@ fn freight_for(goods: [Parcel], shelf: Shelf, agreed: Terms) -> Yuan {
 }
 
 fn Plan.gain(self) -> Yuan { @waits.sum(wait => wait.saving - wait.storage) }
+
+fn Shelf.may_wait(self, parcel: Parcel, until: Moment) -> Bool {
+  limit = @limits.get(parcel.id) else return true
+  until <= limit
+}
+
+fn Shelf.box_may_wait(self, packed: PackedBox, until: Moment) -> Bool {
+  claim result == is_within_limits(packed, self, until)
+
+  packed.contents.all(parcel => @may_wait(parcel, until))
+}
+
+// When the last expected parcel that this box may wait for is ready.
+fn Shelf.last_chance(self, packed: PackedBox) -> Moment? {
+  @expected.map(each => each.ready_at).filter(moment => @box_may_wait(packed, moment)).max()
+}
+
+// A parcel that's past its limit goes as soon as it's ready.
+fn Shelf.expected_at(self, until: Moment) -> List<Parcel> {
+  @expected
+    .filter(
+      each => each.ready_at == until or (each.ready_at < until and @may_wait(each.parcel, until))
+    )
+    .map(each => each.parcel)
+}
 
 // The times that are worth waiting until: for the very next parcel, and for the last of each day.
 fn horizons(expected: [Expected]) -> List<Moment> {
@@ -118,13 +154,16 @@ fn horizons(expected: [Expected]) -> List<Moment> {
 // the same saving, and a full one isn't kept back by one that has room.
 fn plan_until(ready: [PackedBox], shelf: Shelf, agreed: Terms, now: Moment, until: Moment) -> Plan {
   claim every wait in result.waits { wait.saving > wait.storage }
-  claim every wait in result.waits { wait.until == until }
+  claim every wait in result.waits {
+    wait.until == until and is_within_limits(wait.held, shelf, until)
+  }
+
   claim result.divides(ready) and are_costed(result.waits, shelf, agreed, now)
   claim if result.waits.is_empty() {
     every packed in ready { not gains_by_waiting(packed, shelf, agreed, now, until) }
   }
 
-  var later = shelf.expected.filter(each => each.ready_at <= until).map(each => each.parcel)
+  var later = shelf.expected_at(until)
   var later_freight = freight_for(later, shelf, agreed)
   var decided = Plan {}
   for at, packed in ready {
@@ -135,6 +174,11 @@ fn plan_until(ready: [PackedBox], shelf: Shelf, agreed: Terms, now: Moment, unti
     invariant decided.divides(ready[..at]) and are_costed(decided.waits, shelf, agreed, now)
     invariant if decided.waits.is_empty() {
       every sent in ready[..at] { not gains_by_waiting(sent, shelf, agreed, now, until) }
+    }
+
+    if not shelf.box_may_wait(packed, until) {
+      decided.send.push(packed)
+      continue
     }
 
     later.extend(packed.contents)

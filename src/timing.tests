@@ -46,6 +46,51 @@ test "a near arrival is waited for, and one far in the future isn't, in any orde
   expect wait.until == day(2)
 }
 
+fn plan_within(limits: [(Text, Moment)], approved: [Parcel], expected: [Expected]) -> Plan {
+  plan(
+    Shelf { client: ana(), approved, expected, limits: Map.of_pairs(limits) },
+    usual_terms(),
+    day(0),
+  )
+}
+
+fn Plan.waits_by_parcel(self) -> List<(Text, Moment)> {
+  @waits.flat_map(wait => wait.held.contents.map(one => (Text(one.id), wait.until))).sorted()
+}
+
+test "a box may wait until exactly its earliest limit, and otherwise goes whole" {
+  approved = [parcel("a", 100), parcel("b", 100)]
+  on_time = plan_within([("a", day(9)), ("b", day(2))], approved, [due(100, 2)])
+  expect on_time.waits_by_parcel() == [("a", day(2)), ("b", day(2))]
+  too_late = plan_within([("a", day(9)), ("b", day(2) - 1us)], approved, [due(100, 2)])
+  expect too_late.waits.is_empty() and too_late.send.map(each => each.contents.size) == [2]
+}
+
+test "a box that's past its limit leaves the expected parcel to another" {
+  (late, other) = [("a", "b"), ("b", "a")][each(0, 1)]
+  decided = plan_within([(late, day(-1))], [parcel("a", 6000), parcel("b", 6000)], [due(1000, 1)])
+  expect decided.waits_by_parcel() == [(other, day(1))] and decided.send.size == 1
+}
+
+test "the last parcel that's ready by a box's limit is tried, though others follow that day" {
+  expected = [(99_000, 1), (100, 2), (100, 3), (100, 5)].map(((grams, hour)) => {
+    Expected { parcel: parcel("due{hour}", grams), ready_at: day(1) + 1h * hour }
+  })
+
+  expect plan_within([("a", day(1) + 4h)], [parcel("a", 100)], expected).waits_by_parcel()
+    == [("a", day(1) + 3h)]
+}
+
+test "a wait counts on an expected parcel until its limit or its ready time, whichever is later" {
+  shelf = Shelf { client: ana(), approved: [parcel("a", 100)], expected: [due(100, 2)] }
+  for (limit, last) in [(1, 2), (2, 2), (4, 4)] {
+    limited = Shelf { ..shelf, limits: Map.of_pairs([("due2", day(limit))]) }
+    ready = pack(ana(), shelf.approved, usual_terms().services)
+    expect plan_until(ready, limited, usual_terms(), day(0), day(last)).waits.size == 1
+    expect plan_until(ready, limited, usual_terms(), day(0), day(last) + 1us).waits.is_empty()
+  }
+}
+
 type Weight = Int where 1 <= it <= 10_000
 
 test "each approved parcel goes or waits, and waiting never raises the client's whole bill" (

@@ -27,7 +27,19 @@ spec fn gains_by_waiting(
   now: Moment,
   until: Moment,
 ) -> Bool {
-  fen_saved(packed, [], shelf, agreed, until) > fen_added(packed, agreed, now, until)
+  is_within_limits(packed, shelf, until)
+    and fen_saved(packed, [], shelf, agreed, until) > fen_added(packed, agreed, now, until)
+}
+
+spec fn is_within_limits(packed: PackedBox, shelf: Shelf, until: Moment) -> Bool {
+  every parcel in packed.contents {
+    if shelf.limits.get(parcel.id) is some(limit) { until <= limit }
+  }
+}
+
+// Its limit and its ready time both come before then.
+spec fn will_have_gone(each: Expected, shelf: Shelf, until: Moment) -> Bool {
+  shelf.limits.get(each.parcel.id) is some(limit) and limit < until and each.ready_at < until
 }
 
 spec fn fen_added(held: PackedBox, agreed: Terms, now: Moment, until: Moment) -> Int {
@@ -37,7 +49,7 @@ spec fn fen_added(held: PackedBox, agreed: Terms, now: Moment, until: Moment) ->
 }
 
 // The box's freight now, less what its parcels would add to the freight of those that go later:
-// the ones that are ready by then, and the ones that are already waiting.
+// the ones that are ready by then and haven't gone, and the ones that are already waiting.
 spec fn fen_saved(
   held: PackedBox,
   others: [Wait],
@@ -52,7 +64,9 @@ spec fn fen_saved(
 }
 
 spec fn going_later(waits: [Wait], shelf: Shelf, until: Moment) -> [Parcel] {
-  shelf.expected.filter(each => each.ready_at <= until).map(each => each.parcel)
+  shelf.expected
+      .filter(each => each.ready_at <= until and not will_have_gone(each, shelf, until))
+      .map(each => each.parcel)
     + waits.flat_map(wait => wait.held.contents)
 }
 
@@ -65,5 +79,12 @@ spec fn fen_to_ship(goods: [Parcel], shelf: Shelf, agreed: Terms) -> Int {
 spec fn is_horizon(moment: Moment, expected: [Expected]) -> Bool {
   (every other in expected { moment <= other.ready_at }) or every other in expected {
     other.ready_at <= moment or time.date(other.ready_at) != time.date(moment)
+  }
+}
+
+// Nothing that's ready later is ready by the box's limit.
+spec fn is_last_chance(moment: Moment, packed: PackedBox, shelf: Shelf) -> Bool {
+  every other in shelf.expected {
+    other.ready_at <= moment or not is_within_limits(packed, shelf, other.ready_at)
   }
 }

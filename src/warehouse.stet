@@ -7,6 +7,7 @@ import time
 import ./boxes { PackedBox }
 import ./messages { Approval, Cancellation, Message, Weighing }
 import ./parcels { Client, Parcel, Yuan }
+import ./terms { Terms }
 import ./timing { Expected, Shelf }
 
 // A parcel that has arrived.
@@ -465,25 +466,30 @@ fn Refusal.box_limit(self, parcel: Parcel, contents: [Parcel]) -> Size? {
 
 // A shelf for each client who has something that's free to go. Nobody waits for a disputed parcel,
 // or for one that's overdue or on hold.
-pub fn Warehouse.shelves(self, now: Moment, objection_time: Duration) -> List<Shelf> {
+pub fn Warehouse.shelves(self, now: Moment, agreed: Terms) -> List<Shelf> {
   var by_client = Map<Text, Shelf>()
   for id, client in @clients { by_client[id] = Shelf { client } }
   for _, held in @stored {
     if held.box is not none or held.dispute is not none { continue }
     if @hold_end(held.parcel, now) is not none { continue }
     edit shelf = by_client[held.parcel.client]
+    if agreed.end_of_longest_wait(held.parcel) is some(limit) {
+      shelf.limits[held.parcel.id] = limit
+    }
+
     if held.is_free_to_go(now) {
       shelf.approved.push(held.parcel)
     } else {
-      ready_at = held.object_by else (now + objection_time)
+      ready_at = held.object_by else (now + agreed.objection_time())
       shelf.expected.push(Expected { parcel: held.parcel, ready_at })
     }
   }
 
   for _, parcel in @announced {
     if parcel.arrived <= now or @hold_end(parcel, now) is not none { continue }
-    ready_at = parcel.arrived + objection_time
-    by_client[parcel.client].expected.push(Expected { parcel, ready_at })
+    edit shelf = by_client[parcel.client]
+    if agreed.end_of_longest_wait(parcel) is some(limit) { shelf.limits[parcel.id] = limit }
+    shelf.expected.push(Expected { parcel, ready_at: parcel.arrived + agreed.objection_time() })
   }
 
   by_client.values().filter(shelf => not shelf.approved.is_empty())

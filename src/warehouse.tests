@@ -1,7 +1,7 @@
 import time
 import ./messages { About, Announcement, Cancellation, Hold, Objection }
 import ./parcels { Grams, Id }
-import ./samples { air, ana, day }
+import ./samples { air, ana, day, usual_terms }
 
 fn weighing(take parcel: Id, grams: Grams = 100, take client: Id = "ana") -> Message {
   :weigh(Weighing {
@@ -48,7 +48,11 @@ fn stocked() -> Warehouse {
 }
 
 fn Warehouse.free_at(self, now: Moment) -> Text {
-  @shelves(now, 24h).flat_map(shelf => shelf.approved).map(parcel => parcel.id).sorted().join("")
+  @shelves(now, usual_terms())
+    .flat_map(shelf => shelf.approved)
+    .map(parcel => parcel.id)
+    .sorted()
+    .join("")
 }
 
 test "a parcel is free to go once it's approved, or the time to object has run out" {
@@ -111,10 +115,12 @@ test "a parcel never changes hands, and needs a client who is known" {
 test "an announced parcel is expected until its day ends in Shenzhen, or it's removed" {
   var state = stocked()
   state.tell(announcement("d", 3))
-  expect state.shelves(day(3) + 15h, 24h)[0].expected.map(one => one.ready_at) == [day(4) + 16h]
-  expect state.shelves(day(3) + 16h, 24h)[0].expected.is_empty()
+  expect state.shelves(day(3) + 15h, usual_terms())[0].expected.map(one => one.ready_at)
+    == [day(4) + 16h]
+  expect state.shelves(day(3) + 16h, usual_terms())[0].expected.is_empty()
   for parcel in ["a", "d"] { state.tell(:remove(About { parcel })) }
-  expect state.shelves(day(2), 24h)[0].expected.is_empty() and state.free_at(day(2)) == "bc"
+  expect state.shelves(day(2), usual_terms())[0].expected.is_empty()
+    and state.free_at(day(2)) == "bc"
 }
 
 fn Warehouse.packing(self, ids: [Str], now: Moment = day(1)) -> Event? {
