@@ -3,7 +3,7 @@ import json
 import random { Rng }
 import time
 import ./messages {
-  About, Announcement, Approval, Cancellation, Hold, Message, Objection, Weighing,
+  About, Announcement, Approval, Cancellation, Hold, Message, Objection, ShipBy, Weighing,
 }
 import ./model { Model, midnight }
 import ./packing { pack }
@@ -37,7 +37,7 @@ fn History.draw_message(edit self, number: Int) -> Message {
   grams = 1500 * (1 + @rng.below(3))
   goods = Map<Text, parcels.Count>.of_pairs([("battery", @rng.below(4) / 3)])
   cm: [parcels.Centimeters; 3] = [10 + @rng.below(2), 9, 8]
-  match @rng.below(22) {
+  match @rng.below(24) {
     0 => :client(Client { ..ana(), id: client, address: "Rua {@rng.below(3)}" })
     1..=2 => :announce(Announcement {
       parcel,
@@ -63,6 +63,10 @@ fn History.draw_message(edit self, number: Int) -> Message {
     18 => :retry(About { parcel })
     19 => :approve(Approval { parcel, weighing: [none, some(1), some(2), some(3)][@rng.below(4)] })
     20 => :hold(Hold { client: [client, "nobody"][@rng.below(8) / 7], until: some(@draw_date()) })
+    21..=22 => {
+      named = List.filled_by(@rng.below(4), _ => Id("p{number + @rng.below(2)}"))
+      :ship_by(ShipBy { parcels: named, date: some(@draw_date()) })
+    }
     else => :remove(About { parcel })
   }
 }
@@ -156,7 +160,7 @@ fn History.compare_shelves(self) {
 fn History.plain_shelf(self, client: Str) -> List<Text> {
   var ready = List<Text>(), later = List<Text>()
   for id, item in @plain.items {
-    if item.weighing.client != client or @plain.is_held(client, @now) { continue }
+    if item.weighing.client != client or @plain.is_held(id, client, @now) { continue }
     line = "{client} {id} {item.weighing.grams}"
     if @plain.may_go(id, @now) {
       ready.push("{line} now")
@@ -167,7 +171,7 @@ fn History.plain_shelf(self, client: Str) -> List<Text> {
 
   for news in @plain.coming {
     arrival = midnight(news.due) + 24h
-    if news.client == client and @now < arrival and not @plain.is_held(client, @now) {
+    if news.client == client and @now < arrival and not @plain.is_held(news.parcel, client, @now) {
       later.push("{client} {news.parcel} {news.grams} {arrival + objection_time}")
     }
   }

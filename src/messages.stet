@@ -14,6 +14,7 @@ pub type Message =
   | remove(About)         // it was sent back, or isn't coming after all
   | cancel(Cancellation)  // the agent vouches that the carrier holds no live booking for this box
   | hold(Hold)            // keep this client's parcels on the shelf
+  | ship_by(ShipBy)       // these parcels mustn't wait past this date
 
 pub Message is Json { tag = :member("type") }
 
@@ -24,9 +25,12 @@ pub data Approval { parcel: Id, weighing: Int? = none }  // none means the first
 pub data Cancellation { box: Int }
 pub data Objection { parcel: Id, reason: Text? = no_reason }
 
-// Null clears the date, so leaving it out by mistake mustn't mean the same.
+// In these two, null clears the date, so leaving it out by mistake mustn't mean the same.
 pub data Hold { client: Id, until: time.Date?? }
   where until is not none, "needs `until`, as a date or null"
+
+pub data ShipBy { parcels: List<Id>, date: time.Date?? }
+  where date is not none, "needs `date`, as a date or null"
 
 // The supplier's own figures. They decide whether to wait, and never what's booked.
 pub data Announcement {

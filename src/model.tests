@@ -25,6 +25,7 @@ pub data Model {
   cartons: List<Carton> = [],
   cartons_made: Int = 0,
   holds: Map<Text, time.Date?> = Map(),
+  dates: Map<Text, time.Date?> = Map(),
 }
 
 pub fn midnight(date: time.Date) -> Moment {
@@ -62,8 +63,10 @@ fn Model.has_shipped(self, id: Str) -> Bool {
   })
 }
 
-pub fn Model.is_held(self, client: Str, now: Moment) -> Bool {
-  @holds.get(client) is some(some(until)) and now < midnight(until)
+pub fn Model.is_held(self, id: Str, client: Str, now: Moment) -> Bool {
+  some(some(until)) = @holds.get(client) else return false
+  if @dates.get(id) is some(some(date)) and date < until { return false }
+  now < midnight(until)
 }
 
 fn Model.arrival(self, id: Str) -> Moment {
@@ -73,12 +76,18 @@ fn Model.arrival(self, id: Str) -> Moment {
 }
 
 pub fn Model.limit(self, id: Str, longest_wait_days: Int?) -> Moment? {
-  longest_wait_days.map(days => @arrival(id) + Duration.from_seconds(86_400 * days))
+  var ends = List<Moment>()
+  if longest_wait_days is some(days) {
+    ends.push(@arrival(id) + Duration.from_seconds(86_400 * days))
+  }
+
+  if @dates.get(id) is some(some(date)) { ends.push(midnight(date)) }
+  ends.min()
 }
 
 pub fn Model.may_go(self, id: Str, now: Moment) -> Bool {
   if not @is_on_shelf(id) or @items[id].dispute is not none { return false }
-  if @is_held(@items[id].weighing.client, now) { return false }
+  if @is_held(id, @items[id].weighing.client, now) { return false }
   @items[id].is_approved or (@items[id].deadline is some(deadline) and now >= deadline)
 }
 
@@ -182,6 +191,7 @@ fn Model.read(edit self, message: Message, at: Moment) -> Bool {
 
       @coming.retain(one => one.parcel != about.parcel)
       @items.retain((id, _) => id != about.parcel)
+      @dates[about.parcel] = none
     }
     :cancel(cancellation) => {
       place = @cartons.find_where(carton => carton.number == cancellation.box) else return false
@@ -193,6 +203,11 @@ fn Model.read(edit self, message: Message, at: Moment) -> Bool {
     :hold(hold) => {
       if not @clients.has(hold.client) { return false }
       @holds[hold.client] = hold.until else return false
+    }
+    :ship_by(dating) => {
+      fit = dating.parcels.count(id => @is_on_shelf(id) or @coming.any(one => one.parcel == id))
+      if fit == 0 or fit < dating.parcels.size { return false }
+      for id in dating.parcels { @dates[id] = dating.date else return false }
     }
   }
 

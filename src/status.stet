@@ -3,6 +3,7 @@ import printf { replace_control_chars }
 import unicode
 import ./boxes
 import ./documents { minute }
+import ./messages
 import ./terms { Terms }
 import ./timing
 import ./warehouse { Stored, Warehouse }
@@ -12,19 +13,24 @@ pub fn report(state: Warehouse, agreed: Terms, now: Moment) -> Text {
   var rows = List<List<Text>>()
   for id, parcel in state.announced {
     standing = if parcel.arrived > now { "due by" } else { "overdue since" }
-    rows.push([parcel.client, id, "{standing} {minute(parcel.arrived)}"])
+    rows.push([parcel.client, id, "{standing} {minute(parcel.arrived)}{date_note(id, state, now)}"])
   }
 
   for id, held in state.stored {
     if held.box is some(number) and state.is_released(number) { continue }
     standing =
       plans.get(id) else why_on_hold(held, state, agreed, now) else why_unplanned(held, state, now)
-    rows.push([held.parcel.client, id, replace_control_chars(standing)])
+    rows.push([held.parcel.client, id, replace_control_chars(standing) + date_note(id, state, now)])
   }
 
   booked = state.shipments.count((_, shipment) => shipment.tracking is not none)
   unicode.format_table(rows.sorted(), [:left, :left, :left])
     + "{rows.size.with_noun("parcel", "parcels")} to ship, {booked.with_noun("box", "boxes")} booked\n"
+}
+
+fn date_note(id: Str, state: Warehouse, now: Moment) -> Text {
+  date = state.ship_by.get(id) else return ""
+  if now < messages.end_in_shenzhen(date) { " (ship by {date})" } else { " (late: ship by {date})" }
 }
 
 fn plans_by_parcel(state: Warehouse, agreed: Terms, now: Moment) -> Map<Text, Text> {

@@ -5,7 +5,7 @@ part warehouse_rules
 import json { Json }
 import time
 import ./boxes { PackedBox }
-import ./messages { Approval, Cancellation, Message, Weighing }
+import ./messages { Approval, Cancellation, Message, Weighing, start_in_shenzhen }
 import ./parcels { Client, Parcel, Yuan }
 import ./terms { Terms }
 import ./timing { Expected, Shelf }
@@ -42,7 +42,8 @@ pub type Warehouse {
   pub readonly shipments: Map<Int, Shipment> = Map(),  // by number, unless refused or canceled
   pub readonly last_box: Int = 0,
   pub readonly unprinted: List<Int> = [],
-  pub readonly holds: Map<Text, time.Date> = Map(),  // by client, even once they've ended
+  pub readonly holds: Map<Text, time.Date> = Map(),    // by client, even once they've ended
+  pub readonly ship_by: Map<Text, time.Date> = Map(),  // by parcel
 }
   // No parcel is in two boxes.
   claim every number, shipment in @shipments {
@@ -93,6 +94,7 @@ pub Event is Json { is_saved = true }
 pub table Problem | message: Str {
   unknown_client  | "no such client"
   unknown_parcel  | "no such parcel has arrived"
+  no_parcels      | "no parcel is named"
   other_client    | "that parcel is another client's"
   already_arrived | "that parcel has already arrived"
   too_late        | "the time to object has run out"
@@ -117,8 +119,16 @@ pub fn Stored.is_free_to_go(self, now: Moment) -> Bool {
 pub fn Warehouse.hold_end(self, parcel: Parcel, now: Moment) -> Moment? {
   claim (result is not none) == @is_covered(parcel, now)
 
-  end = messages.start_in_shenzhen(try @holds.get(parcel.client))
-  if now < end { end } else { none }
+  end = start_in_shenzhen(try @holds.get(parcel.client))
+  is_exempt = @ship_by.get(parcel.id) is some(date) and start_in_shenzhen(date) < end
+  if now < end and not is_exempt { end } else { none }
+}
+
+// The latest that this parcel may wait for others.
+fn Warehouse.limit(self, parcel: Parcel, agreed: Terms) -> Moment? {
+  by_terms = agreed.end_of_longest_wait(parcel)
+  by_date = start_in_shenzhen(@ship_by.get(parcel.id) else return by_terms)
+  min(by_date, by_terms else by_date)
 }
 
 // A client who approved early can still object once the box is sealed. It can't be reopened, since
@@ -178,14 +188,15 @@ fn Warehouse.message_problem(self, message: Message, at: Moment) -> Problem? {
     }
     :settle(about) => @missing_parcel(about.parcel)
     :retry(about) => @boxed_parcel(about.parcel) else @missing_parcel(about.parcel)
-    :remove(about) => {
-      is_known = @announced.has(about.parcel) or @stored.has(about.parcel)
-      if is_known { @boxed_parcel(about.parcel) } else { :unknown_parcel }
-    }
+    :remove(about) => @unknown_or_boxed(about.parcel)
     :cancel(Cancellation { box }) => {
       if @shipments.has(box) and not @is_released(box) { none } else { :not_cancelable }
     }
     :hold(hold) => if @clients.has(hold.client) { none } else { :unknown_client }
+    :ship_by(dating) => {
+      if dating.parcels.is_empty() { return :no_parcels }
+      dating.parcels.filter_map(id => @unknown_or_boxed(id)).first()
+    }
   }
 }
 
@@ -201,6 +212,10 @@ fn Warehouse.can_pack(self, packed: PackedBox, now: Moment) -> Bool {
 
 fn Warehouse.boxed_parcel(self, id: Str) -> Problem? {
   if @stored.get(id) is some(held) and held.box is not none { :already_boxed } else { none }
+}
+
+fn Warehouse.unknown_or_boxed(self, id: Str) -> Problem? {
+  if @announced.has(id) or @stored.has(id) { @boxed_parcel(id) } else { :unknown_parcel }
 }
 
 fn Warehouse.missing_parcel(self, id: Str) -> Problem? {
@@ -316,6 +331,25 @@ pub fn Warehouse.apply(edit self, event: Event) {
     }
   }
 
+  // A date is taken exactly when it names some parcels, and each is announced or on the shelf.
+  claim if event is :received(_, :ship_by(dating)) {
+    succeeds
+      == (dating.parcels.size > 0 and every id in dating.parcels { (old self).is_datable(id) })
+  }
+
+  // A parcel keeps its date until it's given another, or is removed.
+  claim every id: Text {
+    if succeeds
+        and event is :received(_, :ship_by(dating))
+        and any named in dating.parcels { named == id } {
+      dating.date == some(@ship_by.get(id))
+    } else if succeeds and event is :received(_, :remove(about)) and about.parcel == id {
+      not @ship_by.has(id)
+    } else {
+      @ship_by.get(id) == (old @ship_by).get(id)
+    }
+  }
+
   // A box is packed if it's up to date, and its parcels are all different, free to go and not held.
   claim if event is :packed(shipment)
       and (old @clients).get(shipment.packed.client.id) == shipment.packed.client
@@ -361,12 +395,16 @@ fn Warehouse.receive(edit self, message: Message, at: Moment) {
     :remove(about) => {
       @announced.swap_remove(about.parcel)
       @stored.swap_remove(about.parcel)
+      @ship_by.swap_remove(about.parcel)
     }
     :cancel(Cancellation { box }) => {
       _ = @unpack(box)
       @unprinted.retain(other => other != box)
     }
     :hold(hold) => set_date(edit @holds, hold.client, hold.until else none)
+    :ship_by(dating) => for id in dating.parcels {
+      set_date(edit @ship_by, id, dating.date else none)
+    }
   }
 }
 
@@ -473,10 +511,7 @@ pub fn Warehouse.shelves(self, now: Moment, agreed: Terms) -> List<Shelf> {
     if held.box is not none or held.dispute is not none { continue }
     if @hold_end(held.parcel, now) is not none { continue }
     edit shelf = by_client[held.parcel.client]
-    if agreed.end_of_longest_wait(held.parcel) is some(limit) {
-      shelf.limits[held.parcel.id] = limit
-    }
-
+    if @limit(held.parcel, agreed) is some(limit) { shelf.limits[held.parcel.id] = limit }
     if held.is_free_to_go(now) {
       shelf.approved.push(held.parcel)
     } else {
@@ -488,7 +523,7 @@ pub fn Warehouse.shelves(self, now: Moment, agreed: Terms) -> List<Shelf> {
   for _, parcel in @announced {
     if parcel.arrived <= now or @hold_end(parcel, now) is not none { continue }
     edit shelf = by_client[parcel.client]
-    if agreed.end_of_longest_wait(parcel) is some(limit) { shelf.limits[parcel.id] = limit }
+    if @limit(parcel, agreed) is some(limit) { shelf.limits[parcel.id] = limit }
     shelf.expected.push(Expected { parcel, ready_at: parcel.arrived + agreed.objection_time() })
   }
 

@@ -1,5 +1,5 @@
 import time
-import ./messages { About, Announcement, Cancellation, Hold, Objection }
+import ./messages { About, Announcement, Cancellation, Hold, Objection, ShipBy }
 import ./parcels { Grams, Id }
 import ./samples { air, ana, day, usual_terms }
 
@@ -28,6 +28,10 @@ fn cancellation(box: Int) -> Message { :cancel(Cancellation { box }) }
 // It ends 8 hours before that day begins in UTC.
 fn hold_until(on_day: Int) -> Message {
   :hold(Hold { client: "ana", until: some(time.date(day(on_day))) })
+}
+
+fn ship_by(named: [Id], on_day: Int) -> Message {
+  :ship_by(ShipBy { parcels: named, date: some(time.date(day(on_day))) })
 }
 
 fn Warehouse.tell(edit self, message: Message, at: Moment = day(0)) {
@@ -179,6 +183,49 @@ test "a hold covers the parcels of a refused box" {
   state.tell(hold_until(5))
   state.apply(:refused(1, Refusal { reason: "no" }))
   expect state.free_at(day(4)) == "" and state.free_at(day(5)) == "abc"
+}
+
+test "a date is rejected for the first parcel at fault, or for naming none" {
+  var state = stocked()
+  state.box_up(["b"])
+  expect state.tell(ship_by(["a", "b", "zz"], 5)) fails :already_boxed
+  expect state.tell(ship_by(["a", "zz", "b"], 5)) fails :unknown_parcel
+  expect state.tell(ship_by([], 5)) fails :no_parcels
+  expect state.ship_by.is_empty()
+}
+
+test "a date lasts through announcing, weighing, refusal and cancellation, until removal" {
+  var state = stocked()
+  for message in [
+    announcement("d", 2),
+    ship_by(["d"], 5),
+    announcement("d", 3),
+    weighing("d"),
+    weighing("d", 90),
+  ] {
+    state.tell(message)
+  }
+
+  state.apply(:notified("d", day(1)))
+  state.box_up(["a", "d"])
+  state.apply(:refused(1, Refusal { reason: "no" }))
+  state.box_up(["d"])
+  state.tell(cancellation(2))
+  expect state.ship_by.get("d") == time.date(day(5))
+  state.tell(:remove(About { parcel: "d" }))
+  state.tell(weighing("d"))
+  expect state.ship_by.is_empty()
+}
+
+test "a box that was planned while its parcel was exempt isn't packed once the hold covers it" {
+  var state = stocked()
+  state.tell(hold_until(5))
+  state.tell(ship_by(["a"], 4))
+  expect state.free_at(day(1)) == "a"
+  state.tell(
+    each(ship_by(["a"], 5), hold_until(4), :ship_by(ShipBy { parcels: ["a"], date: some(none) }))
+  )
+  expect state.box_up(["a"]) fails :out_of_date
 }
 
 test "a booked box that one dispute holds back can still be held by another" {

@@ -57,7 +57,13 @@ spec fn beginning_of(date: time.Date) -> Int {
 }
 
 spec fn Warehouse.is_covered(self, parcel: Parcel, now: Moment) -> Bool {
-  @holds.get(parcel.client) is some(until) and now.micros() < beginning_of(until)
+  @holds.get(parcel.client) is some(until)
+    and now.micros() < beginning_of(until)
+    and if @ship_by.get(parcel.id) is some(date) { beginning_of(date) >= beginning_of(until) }
+}
+
+spec fn Warehouse.is_datable(self, id: Str) -> Bool {
+  if @stored.get(id) is some(held) { held.box is none } else { @announced.has(id) }
 }
 
 spec fn Warehouse.covers_none_of(self, shipment: Shipment) -> Bool {
