@@ -18,7 +18,8 @@ pub data Shelf {
 }
 
 // A box that could go now, with the freight that waiting saves and the storage that it adds.
-pub data Wait { held: PackedBox, until: Moment, saving: Yuan, storage: Yuan }
+// `beside` is what it counts on being grouped with by then.
+pub data Wait { held: PackedBox, until: Moment, beside: List<Parcel>, saving: Yuan, storage: Yuan }
 
 pub data Plan { send: List<PackedBox> = [], waits: List<Wait> = [] }
 
@@ -34,10 +35,15 @@ pub fn plan(shelf: Shelf, agreed: Terms, now: Moment) -> Plan {
 
   // The storage is what the terms charge, and the saving is the difference between the search's
   // groupings, for a wait that ends when an expected parcel is ready.
-  claim are_costed(result.waits, shelf, agreed, now)
+  claim every wait in result.waits { is_costed(wait, shelf, agreed, now) }
   claim every wait in result.waits {
     any each in shelf.expected { each.ready_at == wait.until }
   }
+
+  // A wait counts only on parcels that will be there, and on all of them if no limit gets in the
+  // way.
+  claim every wait in result.waits { counts_on_no_more(wait, result.waits, shelf) }
+  claim if has_no_early_limit(shelf) { are_costed(result.waits, shelf, agreed, now) }
 
   // If a box may wait until one of its horizons, and would gain by it, then some box waits.
   claim every packed in pack(shelf.client, shelf.approved, agreed.services) {
@@ -64,6 +70,50 @@ pub fn plan(shelf: Shelf, agreed: Terms, now: Moment) -> Plan {
   }
 
   ready = pack(shelf.client, shelf.approved, agreed.services).sorted_by(each => each.grams())
+  var decided = plan_for_one_time(ready, shelf, agreed, now)
+  if not shelf.is_split_by_limits(ready) { return decided }
+
+  // One box's limit mustn't decide for another, so those that would go get another turn, with the
+  // expected parcels that no waiting box will take.
+  var rest = copy shelf, waited = 0
+  while decided.waits.size > waited and not decided.send.is_empty() {
+    waited = decided.waits.size
+    taken = decided.waits[waited - 1].partners(shelf, agreed)
+    rest.expected.retain(each => not taken.has(each.parcel.id))
+    next = plan_for_one_time(decided.send, rest, agreed, now)
+    decided = Plan { send: next.send, waits: decided.waits + next.waits }
+  }
+
+  decided
+}
+
+// Whether a limit rules out some of the times that a box could wait until, or ends a parcel's stay
+// before the last of them.
+fn Shelf.is_split_by_limits(self, ready: [PackedBox]) -> Bool {
+  last = @expected.map(each => each.ready_at).max() else return false
+  @expected_at(last).size < @expected.size
+    or ready.any(packed => @last_chance(packed) is some(moment) and moment < last)
+}
+
+// The parcels that are forecast to share a box with this one's, or with others that wait with it.
+fn Wait.partners(self, shelf: Shelf, agreed: Terms) -> Set<Text> {
+  waiting = Set.of(shelf.approved.map(parcel => Text(parcel.id)))
+  Set.of(
+    pack(shelf.client, @beside + @held.contents, agreed.services)
+      .filter(packed => packed.contents.any(parcel => waiting.has(parcel.id)))
+      .flat_map(packed => packed.contents.map(parcel => Text(parcel.id)))
+  )
+}
+
+// All the boxes that wait do so until the one time that gains the most.
+fn plan_for_one_time(ready: [PackedBox], shelf: Shelf, agreed: Terms, now: Moment) -> Plan {
+  claim result.divides(ready) and are_costed(result.waits, shelf, agreed, now)
+  claim every wait in result.waits {
+    wait.saving > wait.storage
+      and is_within_limits(wait.held, shelf, wait.until)
+      and any each in shelf.expected { each.ready_at == wait.until }
+  }
+
   var best = Plan { send: ready }
   if ready.is_empty() or shelf.expected.is_empty() { return best }
   var times = horizons(shelf.expected) + ready.filter_map(packed => shelf.last_chance(packed))
@@ -189,7 +239,8 @@ fn plan_until(ready: [PackedBox], shelf: Shelf, agreed: Terms, now: Moment, unti
     })
 
     if saving > storage {
-      decided.waits.push(Wait { held: packed, until, saving, storage })
+      beside = later[..later.size - packed.contents.size]
+      decided.waits.push(Wait { held: packed, until, beside, saving, storage })
       later_freight = joint_freight
     } else {
       decided.send.push(packed)

@@ -91,6 +91,61 @@ test "a wait counts on an expected parcel until its limit or its ready time, whi
   }
 }
 
+// The plain parcels can share a box, and so can those with a battery, but it's dearer to mix them.
+test "a limit on one box, or on the parcel that it waits for, doesn't make another go" {
+  agreed = Terms { ..usual_terms(), free_storage_days: 3 }
+  var shelf = Shelf {
+    client: ana(),
+    approved: [parcel("a", 2000), parcel("b", 2000, batteries: 1)],
+    expected: [
+      due(2000, 1),
+      Expected { parcel: parcel("u", 2000, batteries: 1), ready_at: day(3) },
+    ],
+  }
+
+  // This one pays storage, so the other's wait is best.
+  shelf.approved[each(0, 1)].arrived = day(-3)
+  expect plan(shelf, agreed, day(0)).waits_by_parcel() == [("a", day(3)), ("b", day(3))]
+  shelf.limits[each("a", "due1")] = day(2)
+  expect plan(shelf, agreed, day(0)).waits_by_parcel() == [("a", day(1)), ("b", day(3))]
+}
+
+test "two boxes don't both wait for the same parcel, though they could wait until different times" {
+  approved = [parcel("a", 6000), parcel("b", 7000)]
+  decided = plan_within([(each("a", "b"), day(2))], approved, [due(1000, 1), due(99_000, 3)])
+  expect decided.waits.size == 1
+}
+
+test "with any limits, each parcel goes or waits within its own, and distant ones change nothing" (
+  weights: [(Weight, u8); 5],
+  coming: [(Weight, u8, u8); 4],
+) {
+  var shelf = Shelf { client: ana() }
+  for at, (grams, limit) in weights {
+    shelf.approved.push(parcel("p{at}", grams))
+    if limit % 2 == 0 { shelf.limits["p{at}"] = day(Int(limit) % 9 - 1) }
+  }
+
+  for at, (grams, ready, limit) in coming {
+    shelf.expected.push(Expected {
+      parcel: parcel("e{at}", grams),
+      ready_at: day(1 + Int(ready) % 6),
+    })
+
+    if limit % 2 == 0 { shelf.limits["e{at}"] = day(Int(limit) % 9 - 1) }
+  }
+
+  decided = plan(shelf, usual_terms(), day(0))
+  waiting = decided.waits_by_parcel()
+  sent = decided.send.flat_map(packed => packed.contents.map(one => Text(one.id)))
+  expect (sent + waiting.map(pair => pair.0)).sorted().join("") == "p0p1p2p3p4"
+  expect waiting.all(((id, until)) => until <= (shelf.limits.get(id) else until))
+
+  distant = Map.of(shelf.limits.keys(), id => (id, day(6)))
+  expect plan(Shelf { ..shelf, limits: distant }, usual_terms(), day(0))
+    == plan(Shelf { ..shelf, limits: Map() }, usual_terms(), day(0))
+}
+
 type Weight = Int where 1 <= it <= 10_000
 
 test "each approved parcel goes or waits, and waiting never raises the client's whole bill" (

@@ -20,6 +20,31 @@ spec fn are_costed(waits: [Wait], shelf: Shelf, agreed: Terms, now: Moment) -> B
   }
 }
 
+spec fn is_costed(wait: Wait, shelf: Shelf, agreed: Terms, now: Moment) -> Bool {
+  wait.storage.units == fen_added(wait.held, agreed, now, wait.until)
+    and wait.saving.units
+      == wait.held.freight.units
+        + fen_to_ship(wait.beside, shelf, agreed)
+        - fen_to_ship(wait.beside + wait.held.contents, shelf, agreed)
+}
+
+// Each parcel is expected to be there when the wait ends, or is in a box that waits until then too.
+spec fn counts_on_no_more(wait: Wait, waits: [Wait], shelf: Shelf) -> Bool {
+  every parcel in wait.beside {
+    (any each in shelf.expected {
+      each.parcel.id == parcel.id
+        and each.ready_at <= wait.until
+        and not will_have_gone(each, shelf, wait.until)
+    }) or any other in waits { other.until == wait.until and other.held.holds(parcel.id) }
+  }
+}
+
+spec fn has_no_early_limit(shelf: Shelf) -> Bool {
+  every _, limit in shelf.limits {
+    every each in shelf.expected { each.ready_at <= limit }
+  }
+}
+
 spec fn gains_by_waiting(
   packed: PackedBox,
   shelf: Shelf,
