@@ -47,12 +47,7 @@ pub fn plan(shelf: Shelf, agreed: Terms, now: Moment) -> Plan {
 
   // If a box may wait until one of its horizons, and would gain by it, then some box waits.
   claim every packed in pack(shelf.client, shelf.approved, agreed.services) {
-    every each in shelf.expected {
-      if (is_horizon(each.ready_at, shelf.expected) or is_last_chance(each.ready_at, packed, shelf))
-          and gains_by_waiting(packed, shelf, agreed, now, each.ready_at) {
-        not result.waits.is_empty()
-      }
-    }
+    if has_reason_to_wait(packed, shelf, agreed, now) { not result.waits.is_empty() }
   }
 
   // The boxes that go are the search's, and each of its other boxes waits.
@@ -77,10 +72,14 @@ pub fn plan(shelf: Shelf, agreed: Terms, now: Moment) -> Plan {
   // expected parcels that no waiting box will take.
   var rest = copy shelf, waited = 0
   while decided.waits.size > waited and not decided.send.is_empty() {
+    invariant decided.divides(ready) and are_justified(decided.waits, shelf, agreed, now)
+    invariant rest.is_part_of(shelf)
+
     waited = decided.waits.size
     taken = decided.waits[waited - 1].partners(shelf, agreed)
     rest.expected.retain(each => not taken.has(each.parcel.id))
     next = plan_for_one_time(decided.send, rest, agreed, now)
+    proof justified_together(decided.waits, next.waits, shelf, rest, agreed, now)
     decided = Plan { send: next.send, waits: decided.waits + next.waits }
   }
 
@@ -90,8 +89,10 @@ pub fn plan(shelf: Shelf, agreed: Terms, now: Moment) -> Plan {
 // Whether a limit rules out some of the times that a box could wait until, or ends a parcel's stay
 // before the last of them.
 fn Shelf.is_split_by_limits(self, ready: [PackedBox]) -> Bool {
+  claim if has_no_early_limit(self) { not result }
+
   last = @expected.map(each => each.ready_at).max() else return false
-  @expected_at(last).size < @expected.size
+  @expected.any(each => @has_gone(each, last))
     or ready.any(packed => @last_chance(packed) is some(moment) and moment < last)
 }
 
@@ -108,21 +109,17 @@ fn Wait.partners(self, shelf: Shelf, agreed: Terms) -> Set<Text> {
 // All the boxes that wait do so until the one time that gains the most.
 fn plan_for_one_time(ready: [PackedBox], shelf: Shelf, agreed: Terms, now: Moment) -> Plan {
   claim result.divides(ready) and are_costed(result.waits, shelf, agreed, now)
-  claim every wait in result.waits {
-    wait.saving > wait.storage
-      and is_within_limits(wait.held, shelf, wait.until)
-      and any each in shelf.expected { each.ready_at == wait.until }
+  claim are_justified(result.waits, shelf, agreed, now)
+  claim every packed in ready {
+    if has_reason_to_wait(packed, shelf, agreed, now) { not result.waits.is_empty() }
   }
 
   var best = Plan { send: ready }
   if ready.is_empty() or shelf.expected.is_empty() { return best }
-  var times = horizons(shelf.expected) + ready.filter_map(packed => shelf.last_chance(packed))
-  times.sort()
-  times.dedup()
+  times = shelf.times_to_try(ready)
   for at, until in times {
     invariant best.divides(ready) and are_costed(best.waits, shelf, agreed, now)
-    invariant every wait in best.waits { wait.saving > wait.storage and times.has(wait.until) }
-    invariant every wait in best.waits { is_within_limits(wait.held, shelf, wait.until) }
+    invariant are_justified(best.waits, shelf, agreed, now)
     invariant if best.waits.is_empty() {
       every tried in times[..at] {
         every packed in ready { not gains_by_waiting(packed, shelf, agreed, now, tried) }
@@ -136,10 +133,10 @@ fn plan_for_one_time(ready: [PackedBox], shelf: Shelf, agreed: Terms, now: Momen
   best
 }
 
-fn freight_for(goods: [Parcel], shelf: Shelf, agreed: Terms) -> Yuan {
-  claim result == pack(shelf.client, goods, agreed.services).sum(packed => packed.freight)
+fn freight_for(goods: [Parcel], client: Client, agreed: Terms) -> Yuan {
+  claim result == pack(client, goods, agreed.services).sum(packed => packed.freight)
 
-  total_freight(pack(shelf.client, goods, agreed.services))
+  total_freight(pack(client, goods, agreed.services))
 }
 
 fn Plan.gain(self) -> Yuan { @waits.sum(wait => wait.saving - wait.storage) }
@@ -155,18 +152,43 @@ fn Shelf.box_may_wait(self, packed: PackedBox, until: Moment) -> Bool {
   packed.contents.all(parcel => @may_wait(parcel, until))
 }
 
+fn Shelf.times_to_try(self, ready: [PackedBox]) -> List<Moment> {
+  claim every moment in result {
+    any each in @expected { each.ready_at == moment }
+  }
+
+  claim every packed in ready {
+    every each in @expected {
+      if is_tried_for(packed, each.ready_at, self) { result.has(each.ready_at) }
+    }
+  }
+
+  var times = horizons(@expected) + ready.filter_map(packed => @last_chance(packed))
+  times.sort()
+  times.dedup()
+  times
+}
+
 // When the last expected parcel that this box may wait for is ready.
 fn Shelf.last_chance(self, packed: PackedBox) -> Moment? {
+  claim if result is some(moment) {
+    is_within_limits(packed, self, moment) and any each in @expected { each.ready_at == moment }
+  }
+
+  claim every each in @expected {
+    if is_within_limits(packed, self, each.ready_at) {
+      result is some(moment) and each.ready_at <= moment
+    }
+  }
+
   @expected.map(each => each.ready_at).filter(moment => @box_may_wait(packed, moment)).max()
 }
 
 // A parcel that's past its limit goes as soon as it's ready.
-fn Shelf.expected_at(self, until: Moment) -> List<Parcel> {
-  @expected
-    .filter(
-      each => each.ready_at == until or (each.ready_at < until and @may_wait(each.parcel, until))
-    )
-    .map(each => each.parcel)
+fn Shelf.has_gone(self, each: Expected, moment: Moment) -> Bool {
+  claim result == will_have_gone(each, self, moment)
+
+  each.ready_at < moment and not @may_wait(each.parcel, moment)
 }
 
 // The times that are worth waiting until: for the very next parcel, and for the last of each day.
@@ -208,13 +230,17 @@ fn plan_until(ready: [PackedBox], shelf: Shelf, agreed: Terms, now: Moment, unti
     wait.until == until and is_within_limits(wait.held, shelf, until)
   }
 
+  claim every wait in result.waits { is_costed(wait, shelf, agreed, now) }
+  claim every wait in result.waits { counts_on_no_more(wait, result.waits, shelf) }
   claim result.divides(ready) and are_costed(result.waits, shelf, agreed, now)
   claim if result.waits.is_empty() {
     every packed in ready { not gains_by_waiting(packed, shelf, agreed, now, until) }
   }
 
-  var later = shelf.expected_at(until)
-  var later_freight = freight_for(later, shelf, agreed)
+  var later = shelf.expected
+    .filter(each => each.ready_at <= until and not shelf.has_gone(each, until))
+    .map(each => each.parcel)
+  var later_freight = freight_for(later, shelf.client, agreed)
   var decided = Plan {}
   for at, packed in ready {
     invariant identical(later, going_later(decided.waits, shelf, until))
@@ -222,6 +248,12 @@ fn plan_until(ready: [PackedBox], shelf: Shelf, agreed: Terms, now: Moment, unti
 
     // Each box so far goes or waits, and those that wait have their real amounts.
     invariant decided.divides(ready[..at]) and are_costed(decided.waits, shelf, agreed, now)
+    invariant every wait in decided.waits {
+      wait.until == until and is_costed(wait, shelf, agreed, now)
+    }
+
+    invariant every wait in decided.waits { counts_on_no_more(wait, decided.waits, shelf) }
+    invariant every parcel in later { will_be_there(parcel, until, decided.waits, shelf) }
     invariant if decided.waits.is_empty() {
       every sent in ready[..at] { not gains_by_waiting(sent, shelf, agreed, now, until) }
     }
@@ -232,7 +264,7 @@ fn plan_until(ready: [PackedBox], shelf: Shelf, agreed: Terms, now: Moment, unti
     }
 
     later.extend(packed.contents)
-    joint_freight = freight_for(later, shelf, agreed)
+    joint_freight = freight_for(later, shelf.client, agreed)
     saving = packed.freight + later_freight - joint_freight
     storage = packed.contents.sum(parcel => {
       agreed.storage_until(parcel, until) - agreed.storage_until(parcel, now)

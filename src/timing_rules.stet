@@ -28,14 +28,55 @@ spec fn is_costed(wait: Wait, shelf: Shelf, agreed: Terms, now: Moment) -> Bool 
         - fen_to_ship(wait.beside + wait.held.contents, shelf, agreed)
 }
 
-// Each parcel is expected to be there when the wait ends, or is in a box that waits until then too.
 spec fn counts_on_no_more(wait: Wait, waits: [Wait], shelf: Shelf) -> Bool {
-  every parcel in wait.beside {
-    (any each in shelf.expected {
-      each.parcel.id == parcel.id
-        and each.ready_at <= wait.until
-        and not will_have_gone(each, shelf, wait.until)
-    }) or any other in waits { other.until == wait.until and other.held.holds(parcel.id) }
+  every parcel in wait.beside { will_be_there(parcel, wait.until, waits, shelf) }
+}
+
+// It's ready by then and won't have gone, or it's in a box that waits until then.
+spec fn will_be_there(parcel: Parcel, until: Moment, waits: [Wait], shelf: Shelf) -> Bool {
+  (any each in shelf.expected {
+    each.parcel.id == parcel.id
+      and each.ready_at <= until
+      and not will_have_gone(each, shelf, until)
+  }) or any other in waits { other.until == until and other.held.holds(parcel.id) }
+}
+
+// All that `plan` claims of each wait.
+spec fn are_justified(waits: [Wait], shelf: Shelf, agreed: Terms, now: Moment) -> Bool {
+  every wait in waits {
+    wait.saving > wait.storage
+      and is_within_limits(wait.held, shelf, wait.until)
+      and is_costed(wait, shelf, agreed, now)
+      and (any each in shelf.expected { each.ready_at == wait.until })
+      and counts_on_no_more(wait, waits, shelf)
+  }
+}
+
+spec fn Shelf.is_part_of(self, whole: Shelf) -> Bool {
+  identical(@client, whole.client)
+    and identical(@limits, whole.limits)
+    and every each in @expected {
+      any other in whole.expected { identical(each, other) }
+    }
+}
+
+proof fn justified_together(
+  first: [Wait],
+  next: [Wait],
+  shelf: Shelf,
+  rest: Shelf,
+  agreed: Terms,
+  now: Moment,
+) {
+  require rest.is_part_of(shelf)
+  require are_justified(first, shelf, agreed, now) and are_justified(next, rest, agreed, now)
+  claim are_justified(first + next, shelf, agreed, now)
+}
+
+spec fn has_reason_to_wait(packed: PackedBox, shelf: Shelf, agreed: Terms, now: Moment) -> Bool {
+  any each in shelf.expected {
+    is_tried_for(packed, each.ready_at, shelf)
+      and gains_by_waiting(packed, shelf, agreed, now, each.ready_at)
   }
 }
 
@@ -97,7 +138,7 @@ spec fn going_later(waits: [Wait], shelf: Shelf, until: Moment) -> [Parcel] {
 
 // No real list is too long to pack, but a proof's may be.
 spec fn fen_to_ship(goods: [Parcel], shelf: Shelf, agreed: Terms) -> Int {
-  if goods.size <= 1 << 48 { freight_for(goods, shelf, agreed).units } else { 0 }
+  if goods.size <= 1 << 48 { freight_for(goods, shelf.client, agreed).units } else { 0 }
 }
 
 // Nothing is ready before it, or nothing is ready later on its day, in UTC.
@@ -107,9 +148,10 @@ spec fn is_horizon(moment: Moment, expected: [Expected]) -> Bool {
   }
 }
 
-// Nothing that's ready later is ready by the box's limit.
-spec fn is_last_chance(moment: Moment, packed: PackedBox, shelf: Shelf) -> Bool {
-  every other in shelf.expected {
-    other.ready_at <= moment or not is_within_limits(packed, shelf, other.ready_at)
-  }
+// It's a horizon, or the last ready time that's within the box's limit.
+spec fn is_tried_for(packed: PackedBox, moment: Moment, shelf: Shelf) -> Bool {
+  is_horizon(moment, shelf.expected)
+    or (is_within_limits(packed, shelf, moment) and every other in shelf.expected {
+      other.ready_at <= moment or not is_within_limits(packed, shelf, other.ready_at)
+    })
 }

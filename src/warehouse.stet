@@ -6,7 +6,7 @@ import json { Json }
 import time
 import ./boxes { PackedBox }
 import ./messages { Approval, Cancellation, Message, Weighing, start_in_shenzhen }
-import ./parcels { Client, Parcel, Yuan }
+import ./parcels { Client, Id, Parcel, Yuan }
 import ./terms { Terms }
 import ./timing { Expected, Shelf }
 
@@ -78,6 +78,9 @@ pub type Warehouse {
     }
   }
 
+  // A parcel that has arrived is no longer announced.
+  claim every id, coming in @announced { coming.id == id and not @stored.has(id) }
+
   // A box's number is never used again.
   claim every number, _ in @shipments { number <= @last_box }
 
@@ -126,6 +129,8 @@ pub fn Warehouse.hold_end(self, parcel: Parcel, now: Moment) -> Moment? {
 
 // The latest that this parcel may wait for others.
 fn Warehouse.limit(self, parcel: Parcel, agreed: Terms) -> Moment? {
+  claim @is_limit_of(parcel, agreed, result)
+
   by_terms = agreed.end_of_longest_wait(parcel)
   by_date = start_in_shenzhen(@ship_by.get(parcel.id) else return by_terms)
   min(by_date, by_terms else by_date)
@@ -401,15 +406,19 @@ fn Warehouse.receive(edit self, message: Message, at: Moment) {
       _ = @unpack(box)
       @unprinted.retain(other => other != box)
     }
-    :hold(hold) => set_date(edit @holds, hold.client, hold.until else none)
-    :ship_by(dating) => for id in dating.parcels {
-      set_date(edit @ship_by, id, dating.date else none)
-    }
+    :hold(hold) => set_dates(edit @holds, [hold.client], hold.until else none)
+    :ship_by(dating) => set_dates(edit @ship_by, dating.parcels, dating.date else none)
   }
 }
 
-fn set_date(edit dates: Map<Text, time.Date>, id: Str, date: time.Date?) {
-  if date is some(given) { dates[id] = given } else { dates.swap_remove(id) }
+fn set_dates(edit dates: Map<Text, time.Date>, ids: [Id], date: time.Date?) {
+  claim are_dated(old dates, dates, ids, date)
+
+  for at, id in ids {
+    invariant are_dated(old dates, dates, ids[..at], date)
+
+    if date is some(given) { dates[id] = given } else { dates.swap_remove(id) }
+  }
 }
 
 // A parcel that's weighed again needs approving again, but keeps its arrival time and any dispute.
@@ -505,9 +514,19 @@ fn Refusal.box_limit(self, parcel: Parcel, contents: [Parcel]) -> Size? {
 // A shelf for each client who has something that's free to go. Nobody waits for a disputed parcel,
 // or for one that's overdue or on hold.
 pub fn Warehouse.shelves(self, now: Moment, agreed: Terms) -> List<Shelf> {
+  // No shelf has a parcel that a hold covers, and each parcel that may go has its limit.
+  claim every shelf in result { @keeps_to_dates(shelf, agreed, now) }
+
   var by_client = Map<Text, Shelf>()
-  for id, client in @clients { by_client[id] = Shelf { client } }
+  for id, client in @clients {
+    invariant every _, shelf in by_client { @keeps_to_dates(shelf, agreed, now) }
+
+    by_client[id] = Shelf { client }
+  }
+
   for _, held in @stored {
+    invariant every _, shelf in by_client { @keeps_to_dates(shelf, agreed, now) }
+
     if held.box is not none or held.dispute is not none { continue }
     if @hold_end(held.parcel, now) is not none { continue }
     edit shelf = by_client[held.parcel.client]
@@ -521,6 +540,8 @@ pub fn Warehouse.shelves(self, now: Moment, agreed: Terms) -> List<Shelf> {
   }
 
   for _, parcel in @announced {
+    invariant every _, shelf in by_client { @keeps_to_dates(shelf, agreed, now) }
+
     if parcel.arrived <= now or @hold_end(parcel, now) is not none { continue }
     edit shelf = by_client[parcel.client]
     if @limit(parcel, agreed) is some(limit) { shelf.limits[parcel.id] = limit }

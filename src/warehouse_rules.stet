@@ -70,6 +70,38 @@ spec fn Warehouse.covers_none_of(self, shipment: Shipment) -> Bool {
   every parcel in shipment.packed.contents { not @is_covered(parcel, shipment.packed_at) }
 }
 
+// The limit is no later than the parcel's date, or than the end of its longest wait.
+spec fn Warehouse.is_limit_of(self, parcel: Parcel, agreed: Terms, limit: Moment?) -> Bool {
+  (if @ship_by.get(parcel.id) is some(date) {
+    limit is some(end) and end.micros() <= beginning_of(date)
+  })
+    and if agreed.longest_wait_days is some(days) {
+      limit is some(end) and end.micros() <= parcel.arrived.micros() + days * 86_400_000_000
+    }
+}
+
+spec fn Warehouse.keeps_to_dates(self, shelf: Shelf, agreed: Terms, now: Moment) -> Bool {
+  (every each in shelf.expected { not @is_covered(each.parcel, now) })
+    and every parcel in shelf.approved {
+      @stored.get(parcel.id) is some(held)
+        and identical(held.parcel, parcel)
+        and not @is_covered(parcel, now)
+        and @is_limit_of(parcel, agreed, shelf.limits.get(parcel.id))
+    }
+}
+
+// These ids now have that date, and the rest have what they had.
+spec fn are_dated(
+  was: Map<Text, time.Date>,
+  now: Map<Text, time.Date>,
+  ids: [Id],
+  date: time.Date?,
+) -> Bool {
+  every id: Text {
+    now.get(id) == if any named in ids { named == id } { date } else { was.get(id) }
+  }
+}
+
 // The box is booked, and no dispute holds it back.
 pub spec fn Warehouse.has_shipped(self, number: Int) -> Bool {
   @shipments.get(number) is some(shipment)
