@@ -1,5 +1,8 @@
 # Notes
 
+## Open question
+- Should a limit free a parcel from a sealed box that's held back by a dispute over another parcel? For now it doesn't, since the box may have been booked (rules 3 and 5). `status` shows a dated one as late, and the agent can cancel the box.
+
 ## Rules that must always hold
 1. My box holds only my goods.
 2. No box is over its carrier's weight limit, or holds goods that its carrier doesn't allow.
@@ -34,8 +37,7 @@
 - A box waits on a forecast of its own saving, at the next expected parcel, the last of each day, and the last that's ready by its limit. So now and then a wait costs more than it saves, or a small gain is missed.
 - Boxes also wait for parcels that are open to objection, but never for disputed ones. On a tie, a box goes. With free storage and no limit, it waits for any announced parcel that saves freight.
 - A client's boxes wait until one and the same time, unless a limit rules out some of the times. Then a box that this leaves out may wait until a time of its own, for parcels that no other box is going to take.
-- An announced parcel's longest wait is forecast from the end of its day.
-- A limit counts only until a parcel is packed. A sealed box that's unconfirmed or held back stays so past its parcels' limits, until it's booked, settled or canceled.
+- A limit counts only until a parcel is packed. It says nothing of when the carrier books or collects the box.
 - A parcel that's dated the very day that its client's hold ends is covered by the hold.
 - One `ship_by` may name several clients' parcels, or a parcel twice.
 - Parcels are combined even if the charge is exactly the same as apart.

@@ -1,6 +1,6 @@
 # consolidate
 
-A worker for a sourcing agent's warehouse. It holds suppliers' parcels for each overseas client, and combines them into boxes once waiting would cost more in storage than it saves in freight. It takes messages from the benches, plans boxes, books them and prints packing lists all at once, and picks up where it left off after a crash.
+A worker for a sourcing agent's warehouse. It holds suppliers' parcels for each overseas client, and combines them into boxes once waiting would cost more in storage than it saves in freight. Clients can also say when their goods leave. It takes messages from the benches, plans boxes, books them and prints packing lists all at once, and picks up where it left off after a crash.
 
     stet build
     demo/run.sh tmp/main
@@ -39,11 +39,34 @@ Packing lists go to standard output and the log to standard error. The exit code
 | `retry` | `parcel` | Forgets the carriers' refusals of it |
 | `remove` | `parcel` | It was sent back, or isn't coming |
 | `cancel` | `box` (its number) | The agent vouches that the carrier holds no live booking for it. See "Canceling a box" |
+| `hold` | `client`, `until` (a date, or null) | Keeps that client's parcels on the shelf until that date |
+| `ship_by` | `parcels` (a list of ids), `date` (a date, or null) | These parcels wait for no others past that date |
 
 ### Terms and tables
 Money is in yuan. A client has `objection_hours` from their notice. Each parcel pays `storage_fee` for each whole day after `free_storage_days`, until it's packed.
 
 A box weighs its parcels plus `carton_grams`, and may not exceed `max_grams`. No parcel may be longer than `max_side_cm`. `allows` limits each kind of restricted goods in one box, and forbids any kind that it doesn't list. With `cubic_cm_per_kg`, the service charges for bulk (the parcels' volume plus `padding_percent`) if that comes to more than the weight. The result is rounded up to `step_grams`, and the first of the `bands` that covers it charges `base`, plus `per_kg` for all of it.
+
+### When goods leave
+A box goes as soon as its parcels are free to go, unless waiting for an expected parcel saves more freight than it adds in storage. Three things change that. A date begins at midnight in Shenzhen, which is 16:00 UTC the day before, and the worker may notice a time up to a minute late.
+
+**A hold** keeps a client's parcels on the shelf until its date begins, whatever the storage costs. Then they're planned as usual.
+
+    {"type":"hold","client":"ana","until":"2027-03-20"}
+
+It covers later arrivals too, and parcels that come back from a refused or canceled box. A box that's already sealed goes on. Storage and the time to object run on, and `status` shows the storage that's still to come.
+
+**A ship-by date** is for parcels that are announced or on the shelf.
+
+    {"type":"ship_by","parcels":["a","b"],"date":"2027-03-05"}
+
+The whole message is rejected if it names no parcel, or one that's unknown or in a box. A parcel keeps its date until it's removed. If that's earlier than the date of its client's hold, the parcel is exempt, and doesn't wait for those that stay behind. Its line in `status` ends with `(ship by 2027-03-05)`, or `(late: ship by 2027-03-05)` once that day has ended.
+
+In both messages, a new date replaces the old one, null clears it, and leaving the field out is rejected. A date that has begun means now.
+
+**The longest wait** is the optional `longest_wait_days` in terms.json, from 0 to 1,000,000. It counts in 24 hours from a parcel's arrival. A hold outranks it.
+
+A parcel's *limit* is the earlier of its ship-by date's beginning and the end of its longest wait. A box may wait until exactly the earliest limit among its parcels, and one that may not wait goes whole. The client's other boxes decide for themselves, but don't count on a parcel that its own limit will have sent. A limit approves nothing, so a parcel that's past it goes as soon as it's free to go and no hold covers it.
 
 ### Bookings
 The worker sends `POST $BOOKING_URL/bookings` with a bearer token, an `idempotency-key` header, and JSON with `box`, `service`, `client`, `grams`, `charged_grams`, `freight` and `parcels`. The gateway must give a repeated key its first answer.
@@ -73,7 +96,7 @@ The proofs are about calls that return. They don't show that the worker never st
 - A box holds only one client's parcels, each as it was last weighed. "Last" is the order in which the worker took the messages. That it takes the oldest file first is only tested.
 - Every box that the worker packs goes by a service in the tables that it read at the start. It's within that service's limits on country, weight, length and each kind of restricted goods, and any limit that a refusal left on a parcel. Reading terms.json, and setting those limits after a refusal, are only tested.
 - A box's freight is its service's quote, worked out as "Terms and tables" says. It's no more than the sum of its parcels' cheapest quotes alone.
-- A proposed box of one client's parcels is always made if each could go alone, and a service takes them together for no more. The records always accept it if its client and parcels are unchanged, and those are all different and free to go.
+- A proposed box of one client's parcels is always made if each could go alone, and a service takes them together for no more. The records always accept it if its client and parcels are unchanged, and those are all different, free to go and not on hold.
 
 **Objections**
 - A parcel is put in a box only if it's undisputed, and was approved or its deadline had come. Neither an approval nor a deadline carries over to a different weighing.
@@ -83,10 +106,18 @@ The proofs are about calls that return. They don't show that the worker never st
 - A booking task begins no attempt while the records have a dispute in its box, or before the inbox is marked as read. The printing task lists only a box that's booked and undisputed, and such a box is never disputed afterward. That both go on once a dispute is settled is only tested.
 - Packing goes by the time up to which the inbox is marked as read, and the inbox marks a time from before it listed its files. That it has dealt with every file by then is only tested.
 
+**Holds and dates**
+- The records accept no box with a parcel that a hold covers at its packing time. A known client's hold is always taken, and stands until their next one.
+- `ship_by` is taken exactly when it names some parcels, and all are announced or on the shelf. Otherwise it changes nothing. A parcel keeps its date until the next one, or `remove`. Which reason a rejection gives is only tested.
+- The planner is given no parcel that a hold covers, as approved or as expected. Each approved one comes with a limit that's no later than its date or the end of its longest wait, and no planned wait ends past a limit. That limits are no earlier than they should be, that expected parcels get theirs, and that the worker packs within a minute are only tested.
+- What's proved under "Objections" holds whatever the dates and limits.
+- Reading both messages, and keeping holds and dates through crashes, are only tested.
+
 **Waiting**
-- A box waits only until an expected parcel is ready, and only if that saves more freight than it adds in storage. The storage is what the terms charge. The saving is the box's freight now, less what it adds to the search's grouping of the parcels that would go later. That's a forecast. That the final bill is no higher is only tested, with one parcel that comes as announced. With several it can be higher, which a test allows for one shelf in 1,000.
-- If any box would gain by waiting for the next expected parcel, or for the last of some day in UTC, then at least one box waits. Other times aren't tried.
-- Each approved parcel that the planner is given, and that some service takes, is in a box that goes or waits. Choosing which parcels it's given, as approved or as expected, is only tested.
+- Holds aside, a box waits only until an expected parcel is ready, and only if that saves more freight than it adds in storage. The storage is what the terms charge. The saving is the box's freight now, less what it adds to the search's grouping of the parcels that it counts on. That's a forecast. That the final bill is no higher is only tested, with one parcel that comes as announced. With several it can be higher, which a test allows for one shelf in 1,000.
+- A wait counts only on parcels that are ready by its end and haven't been sent by their limits, or that wait until then too. If no limit comes before an expected parcel is ready, it counts on all of those expected by then. That boxes which wait until different times don't claim the same parcel is only tested.
+- If any box would gain by waiting, within its limit, for the next expected parcel, the last of some day in UTC, or the last that's ready by its limit, then at least one box waits. That one box's limit doesn't send off another is only tested.
+- Each approved parcel that the planner is given, and that some service takes, is in a box that goes or waits. Apart from holds, choosing which parcels it's given, as approved or as expected, is only tested.
 
 **Records and bookings**
 - In the worker's records, no parcel is in two boxes, or twice in one. Each stays on the shelf or in a box that's booked or waiting to be, unless a `remove` takes it out.
@@ -104,4 +135,4 @@ Every box that the search proposes goes through one proved check of its client, 
 - Which other messages are rejected, and the regrouping of refused boxes. Drawn histories, with two clients and boxes of several parcels, are compared with a plain model and with their own replay at each step.
 - That bad messages don't stop other parcels, that each parcel in the journal gets its notice, and that a disk failure stops the worker.
 - That a held-back box delays no other, with twenty held back, and that old journals still open.
-- That each parcel ships once, even from a canceled box, despite kills, power cuts, disk failures and lost replies, on a simulated machine whose gateway honors idempotency keys. The built program is also run on 2,000 parcels, and killed partway.
+- That each parcel ships once, even from a canceled box, despite kills, power cuts, disk failures and lost replies, on a simulated machine whose gateway honors idempotency keys. The built program is also run on 2,000 parcels, with and without a hold, and killed partway.
