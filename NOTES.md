@@ -1,7 +1,7 @@
 # Notes
 
 ## Open question
-- Should a limit free a parcel from a sealed box that's held back by a dispute over another parcel? For now it doesn't, since the box may have been booked (rules 3 and 5). `status` shows a dated one as late, and the agent can cancel the box.
+- Should a correction reopen a box that's sealed but unconfirmed? The ticket has all parcels that aren't booked yet start over, but the carrier may have booked that box already, and its parcels would then ship twice (rule 5). For now it's still offered under the old details, and goes to the old address if it's booked. Its parcels start over when it's refused or canceled, and the client's other parcels don't wait for that.
 
 ## Rules that must always hold
 1. My box holds only my goods.
@@ -16,6 +16,8 @@
 10. Once my hold is taken, nothing that it covers is packed before it ends, whatever crashes.
 11. Unless I hold it, my parcel never waits for others past its limit.
 12. No date or limit cuts short my time to object, or ships a disputed parcel.
+13. A refusal under my old details never counts against my parcels once I've corrected them.
+14. My correction changes nothing for any other client.
 
 ## Other rules
 - Messages that are waiting together are taken in the order of their files' modification times, so the benches' clocks decide which of two waiting weighings is the latest.
@@ -38,10 +40,13 @@
 - Boxes also wait for parcels that are open to objection, but never for disputed ones. On a tie, a box goes. With free storage and no limit, it waits for any announced parcel that saves freight.
 - A client's boxes wait until one and the same time, unless a limit rules out some of the times. Then a box that this leaves out may wait until a time of its own, for parcels that no other box is going to take.
 - A limit counts only until a parcel is packed. It says nothing of when the carrier books or collects the box.
+- A limit doesn't free a parcel from a sealed box that's held back by a dispute over another parcel, since the box may have been booked (rules 3 and 5). `status` shows a dated one as late, and the agent can cancel the box.
 - A parcel that's dated the very day that its client's hold ends is covered by the hold.
 - One `ship_by` may name several clients' parcels, or a parcel twice.
 - Parcels are combined even if the charge is exactly the same as apart.
 - "Separately" means by each parcel's cheapest service, among those that haven't barred it.
 - A parcel that a refusal blames, or that's refused alone, is barred from that service. If a refusal blames none, those parcels are next offered there in boxes of at most half as many, rounded up.
+- A refusal counts only if its box has the client's details as they are when the answer comes. Changing them back is a correction too, and brings back no refusal that was forgotten.
+- A box that an old journal packed after a correction stands, at its price, even if earlier refusals chose its service. If it's refused or canceled, those earlier refusals don't count against its parcels (rule 13).
 - A parcel that no service takes stays on the shelf, and `status` lists it as stuck. Storage runs on for stuck and disputed parcels.
 - A packing list shares the freight among parcels in proportion to what each would cost alone.
