@@ -127,6 +127,11 @@ pub fn PackedBox.of(client: Client, contents: [Parcel], services: [Service]) -> 
   PackedBox { client, service, contents, alone, freight: together.freight }
 }
 
+// Changes what's noted of one parcel's refusals. The box keeps its service and its prices.
+pub fn PackedBox.set_box_limits(edit self, at: Size, take limits: Map<Text, Size>) {
+  @contents[at].box_limits = limits
+}
+
 pub fn PackedBox.grams(self) -> Int {
   @contents.sum(parcel => parcel.grams) + @service.carton_grams
 }

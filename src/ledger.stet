@@ -65,7 +65,11 @@ pub fn read_saved(folder: Path) -> Warehouse {
 }
 
 fn replay(edit state: Warehouse, saved: [u8]) -> Bool {
-  state.apply(with_weighing_named(json.decode_saved<Event>(saved), state)) catch _ { return false }
+  event = json.decode_saved<Event>(saved) catch _ { return false }
+  state.apply(with_refusals_on_record(with_weighing_named(event, state), state)) catch _ {
+    return false
+  }
+
   true
 }
 
@@ -74,6 +78,19 @@ fn replay(edit state: Warehouse, saved: [u8]) -> Bool {
 fn with_weighing_named(take event: Event, state: Warehouse) -> Event {
   :received(at, :approve(Approval { parcel, weighing: none })) = event else return event
   :received(at, :approve(Approval { parcel, weighing: state.stored.get(parcel)?.weighing_number }))
+}
+
+// In a journal from before corrections forgot refusals, a box's parcels may carry some that the
+// records no longer have. That box was sealed all the same, and may have been booked.
+fn with_refusals_on_record(take event: Event, state: Warehouse) -> Event {
+  if edit event is :packed(shipment) {
+    for at in 0..shipment.packed.contents.size {
+      held = state.stored.get(shipment.packed.contents[at].id) else continue
+      shipment.packed.set_box_limits(at, held.parcel.box_limits)
+    }
+  }
+
+  event
 }
 
 // Returns why the event was turned down, or none once it's saved. Fails if the disk does.
