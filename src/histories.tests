@@ -129,6 +129,7 @@ fn History.compare_records(self) {
   for id, item in @plain.items {
     held = @live.stored[id]
     expect held.parcel == item.parcel() and held.box == @plain.box_of(id)
+    expect (held.last_refusal is none) == item.limits.is_empty()
     expect held.weighing_number == @plain.latest_weighing(id)
     expect (held.object_by, held.is_approved, held.dispute)
       == (item.deadline, item.is_approved, item.dispute)

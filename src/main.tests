@@ -16,7 +16,10 @@ shared type Carriers {
   booked: List<Text> = [],
   garbled: FakeResponse? = none,
   scripted: Deque<FakeResponse> = Deque(),
+  bad_addresses: List<Text> = [],
 }
+
+fn Carriers.refuse_addresses(edit self, addresses: [Text]) { @bad_addresses = addresses }
 
 // An order gets this answer, and nothing is shipped for it.
 fn Carriers.script(edit self, status: Int, body: Str, delay_ms: Int = 0) {
@@ -51,7 +54,7 @@ Carriers is Peers {
 }
 
 data Order is json.Json { service: Text, client: Named, grams: Int, parcels: List<Item> }
-data Named { id: Text }
+data Named { id: Text, address: Text }
 data Item { id: Text, grams: Int, goods: Map<Text, Int> }
 
 fn Carriers.decide(edit self, order: Order) -> FakeResponse {
@@ -61,6 +64,10 @@ fn Carriers.decide(edit self, order: Order) -> FakeResponse {
   expect order.parcels.sum(item => item.grams) <= order.grams <= 10_000
   expect batteries <= (if order.service == "special" { 2 } else { 0 })
   expect not ids.any(id => id.contains("disputed"))
+
+  if @bad_addresses.has(order.client.address) {
+    return FakeResponse { status: 422, body: `{"reason":"bad postcode"}` }
+  }
 
   if ids.has("mystery") {
     return FakeResponse { status: 422, body: `{"reason":"failed the scan"}` }
@@ -739,7 +746,8 @@ test "status doesn't pass a missing journal off as an empty warehouse" with scen
 
 const demo_terms: [u8] = embed "../demo/terms.json"
 
-// These were written before weighings had numbers, and before a box could be canceled.
+// These were written before corrections forgot refusals. booked, held_back, removed and reweighed
+// are also from before weighings had numbers, and before a box could be canceled.
 const old_journals = embed "journals/"
 
 fn with_old_journal(name: Str, story: fn()) {
@@ -1404,5 +1412,140 @@ test "a date survives a kill, shows in a sealed box, and is cleared only by null
     expect_line("ana  t  due by 2027-03-10 16:00 UTC (late: ship by 0000-01-01)")
     ship_by(["t"], "null")
     expect_line("ana  t  due by 2027-03-10 16:00 UTC")
+  })
+}
+
+fn expect_old_status(name: Str, lines: [Str]) {
+  with_old_journal(name, () => {
+    write_file("w/terms.json", demo_terms.replace("1.50", "0"))
+    expect_status(lines)
+  })
+}
+
+test "an old journal's correction frees the parcels that were stuck" with scenarios {
+  expect_old_status("new_address", [
+    "ana  a  ready to go by air",
+    "ana  b  ready to go by air",
+    "2 parcels to ship, 0 boxes booked",
+  ])
+}
+
+test "a client message that changes nothing frees nothing" with scenarios {
+  expect_old_status("same_details", [
+    "ana  a  stuck: refused by special-post: bad postcode",
+    "1 parcel to ship, 0 boxes booked",
+  ])
+}
+
+test "a corrected name frees that client's parcels, and no other's" with scenarios {
+  expect_old_status("new_name", [
+    "ana  a  ready to go by air",
+    "bob  b  stuck: refused by special-post: bad postcode",
+    "2 parcels to ship, 0 boxes booked",
+  ])
+}
+
+test "a parcel that no service takes to its new country isn't shown as refused" with scenarios {
+  expect_old_status("new_country", [
+    "ana  a  stuck: no service takes it",
+    "1 parcel to ship, 0 boxes booked",
+  ])
+}
+
+test "a correction leaves holds, dates and disputes as they are" with scenarios {
+  expect_old_status("corrected_on_hold", [
+    "ana  a  ready to go by air (ship by 2090-01-10)",
+    "ana  b  on hold until 2090-01-19 16:00 UTC, for 0.00 of storage",
+    "ana  c  disputed: dented",
+    "3 parcels to ship, 0 boxes booked",
+  ])
+}
+
+test "a freed parcel may wait, and one that's refused since the correction is stuck"
+    with scenarios {
+  expect_old_status("refused_since", [
+    "ana  a  waiting until 2090-01-12 16:00 UTC, to save 95.00 for 0.00 of storage",
+    "ana  b  stuck: refused by special-post: bad postcode",
+    "ana  t  due by 2090-01-10 16:00 UTC",
+    "3 parcels to ship, 0 boxes booked",
+  ])
+}
+
+test "an old journal's box stands, though a refusal from before a correction chose its service"
+    with scenarios {
+  expect_old_status("packed_since", [
+    "ana  a  ready to go by air",
+    "1 parcel to ship, 1 box booked",
+  ])
+}
+
+fn correct_address(address: Str) {
+  client = json.object().put("type", "client").put("id", "ana").put("name", "N")
+  tell(client.put("country", "DE").put("address", address).finish())
+}
+
+// Each box that the carriers have answered, in order.
+fn offers_made() -> List<Text> {
+  Peers.orders.values().map(sent => {
+    order = json.try_decode<Order>(sent) else panic("the order is well formed")
+    "{order.parcels.size} by {order.service} to {order.client.address}"
+  })
+}
+
+test "a corrected address sends twelve stuck parcels in one box" with scenarios {
+  Peers.refuse_addresses(["Weg 1"])
+  in_march(() => {
+    for number in 1..=12 {
+      weigh_cube("p{number}", 500)
+      say("approve", "p{number}")
+    }
+
+    worker = start_worker()
+    expect run_command("status w").stdout.count("stuck: refused by") == 12
+    refused = offers_made().size
+    correct_address("Weg 2")
+    expect offers_made()[refused..] == ["12 by air to Weg 2"] and is_listed(refused + 1, "515.00")
+    expect file_has("packing-lists/box-{refused + 1}.txt", "Weg 2")
+    stop(worker)
+    _ = start_worker()
+    expect_status(["0 parcels to ship, 1 box booked"])
+  })
+}
+
+test "a refusal under the new details counts until the next correction" with scenarios {
+  Peers.refuse_addresses(["Weg 1", "Weg 2"])
+  stuck = "ana  a  stuck: refused by special-post: bad postcode"
+  in_march(() => {
+    worker = start_worker()
+    take_in("a")
+    expect offers_made() == ["1 by air to Weg 1", "1 by special-post to Weg 1"]
+    expect_line(stuck)
+    correct_address("Weg 2")
+    expect offers_made()[2..] == ["1 by air to Weg 2", "1 by special-post to Weg 2"]
+    expect_line(stuck)
+    correct_address("Weg 2")
+    stop(worker)
+    _ = start_worker()
+    expect offers_made().size == 4
+    correct_address("Weg 3")
+    expect offers_made()[4..] == ["1 by air to Weg 3"] and is_listed(5, "165.00")
+  })
+}
+
+test "a correction changes no booked box, notice or deadline" with scenarios {
+  in_march(() => {
+    _ = start_worker()
+    take_in("a")
+    weigh_cube("b", 1000)
+    wait(1h)
+    list = read_file("w/packing-lists/box-1.txt") else panic("box 1 is listed")
+    notice = read_file("w/notices/ana.b.txt") else panic("b has a notice")
+    correct_address("Weg 2")
+    expect list.contains("Weg 1") and read_file("w/packing-lists/box-1.txt") == list
+    expect read_file("w/notices/ana.b.txt") == notice
+    expect_line("ana  b  open to objection until 2027-03-03 02:00 UTC")
+    say("approve", "b")
+    wait(3s)
+    expect offers_made() == ["1 by air to Weg 1", "1 by air to Weg 2"] and is_listed(2, "165.00")
   })
 }

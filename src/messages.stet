@@ -4,7 +4,7 @@ import time
 import ./parcels { Centimeters, Client, Goods, Grams, Id, Parcel }
 
 pub type Message =
-  | client(Client)
+  | client(Client)  // a change to a known client is a correction, and forgets their refusals
   | announce(Announcement)
   | weigh(Weighing)
   | approve(Approval)

@@ -149,7 +149,13 @@ fn Model.may_own(self, client: Str, id: Str) -> Bool {
 
 fn Model.read(edit self, message: Message, at: Moment) -> Bool {
   match message {
-    :client(client) => @clients[client.id] = client
+    :client(client) => {
+      if @clients.values().has(client) { return true }
+      @clients[client.id] = client
+      for id in @items.keys() {
+        if @items[id].weighing.client == client.id { @items[id].limits = Map() }
+      }
+    }
     :announce(news) => {
       if @items.has(news.parcel) or not @may_own(news.client, news.parcel) { return false }
       @coming.retain(one => one.parcel != news.parcel)

@@ -56,10 +56,10 @@ pub type Warehouse {
     shipment.packed.contents.all_distinct(parcel => parcel.id)
   }
 
-  // A box's copy of a parcel is the one on record.
+  // A box's copy of a parcel is the one on record, less any refusals that a correction forgot.
   claim every _, shipment in @shipments {
     every parcel in shipment.packed.contents {
-      @stored.get(parcel.id) is some(held) and held.parcel == parcel
+      @stored.get(parcel.id) is some(held) and is_record_of(held, parcel)
     }
   }
 
@@ -116,6 +116,11 @@ fn Stored.is_window_closed(self, now: Moment) -> Bool { @object_by is some(end) 
 
 pub fn Stored.is_free_to_go(self, now: Moment) -> Bool {
   @box is none and @dispute is none and (@is_approved or @is_window_closed(now))
+}
+
+fn Stored.forget_refusals(edit self) {
+  @parcel.box_limits.clear()
+  @last_refusal = none
 }
 
 // When the hold that covers this parcel ends, or none if no hold covers it now.
@@ -384,7 +389,7 @@ fn Warehouse.receive(edit self, message: Message, at: Moment) {
   proved require @message_problem(message, at) is none
 
   match message {
-    :client(client) => @clients[client.id] = client
+    :client(client) => @set_client(client)
     :announce(coming) => @announced[coming.parcel] = coming.to_parcel()
     :weigh(weighing) => @weigh(weighing, at)
     :approve(approval) => @stored[approval.parcel].is_approved = true
@@ -393,10 +398,7 @@ fn Warehouse.receive(edit self, message: Message, at: Moment) {
       @stored[objection.parcel].is_approved = false
     }
     :settle(about) => @stored[about.parcel].dispute = none
-    :retry(about) => {
-      @stored[about.parcel].parcel.box_limits.clear()
-      @stored[about.parcel].last_refusal = none
-    }
+    :retry(about) => @stored[about.parcel].forget_refusals()
     :remove(about) => {
       @announced.swap_remove(about.parcel)
       @stored.swap_remove(about.parcel)
@@ -409,6 +411,18 @@ fn Warehouse.receive(edit self, message: Message, at: Moment) {
     :hold(hold) => set_dates(edit @holds, [hold.client], hold.until else none)
     :ship_by(dating) => set_dates(edit @ship_by, dating.parcels, dating.date else none)
   }
+}
+
+// A correction opens no box, since even an unconfirmed one may have been booked. Its parcels lose
+// their refusals with the rest, so they start over if it's refused or canceled.
+fn Warehouse.set_client(edit self, client: Client) {
+  if @clients.get(client.id) is some(known) and known != client {
+    for _, edit held in @stored {
+      if held.parcel.client == client.id { held.forget_refusals() }
+    }
+  }
+
+  @clients[client.id] = client
 }
 
 fn set_dates(edit dates: Map<Text, time.Date>, ids: [Id], date: time.Date?) {
@@ -463,7 +477,7 @@ fn Warehouse.unpack(edit self, number: Int) -> PackedBox {
   move_parcels(edit @stored, packed.contents, none)
   prove every _, other in @shipments {
     every parcel in other.packed.contents {
-      @stored.get(parcel.id) is some(held) and held.parcel == parcel
+      @stored.get(parcel.id) is some(held) and is_record_of(held, parcel)
     }
   }
 

@@ -274,6 +274,18 @@ test "after five parcels are refused together, three may share a box and four ma
   expect state.packing(ids[..3]) is not none and state.packing(ids[..4]) is none
 }
 
+fn moved_to(address: Str) -> Message { :client(Client { ..ana(), address }) }
+
+test "a box that was planned with a refusal isn't packed once that's forgotten" {
+  var state = stocked()
+  state.box_up(["a", "b"])
+  state.apply(:refused(1, Refusal { reason: "no" }))
+  planned = state.packing(["a"]) else panic("it may go alone")
+  for address in ["Rua 2", ana().address] { state.tell(moved_to(address)) }
+  expect state.apply(planned) fails :out_of_date
+  state.box_up(["a", "b"])
+}
+
 type Step =
   | weigh
   | reweigh

@@ -10,6 +10,10 @@ spec fn is_as_weighed(parcel: Parcel, weighing: Weighing) -> Bool {
     and parcel.goods == weighing.goods
 }
 
+spec fn is_record_of(held: Stored, boxed: Parcel) -> Bool {
+  held.parcel == boxed or held.parcel == Parcel { ..boxed, box_limits: Map() }
+}
+
 spec fn is_new_weighing(event: Event, id: Str, was: Map<Text, Stored>) -> Bool {
   event is :received(_, :weigh(weighing))
     and weighing.parcel == id
