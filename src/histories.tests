@@ -193,9 +193,12 @@ fn History.note(edit self, event: Event, is_taken: Bool) {
   }
 
   if is_taken and event is :booked(box, _) | :refused(box, _) {
-    contents = @live.shipments[box].packed.contents
+    packed = @live.shipments[box].packed
+    contents = packed.contents
     if contents.size < 3 { return }
     @seen.add(match event {
+      :refused(_, _) if not @plain.clients.values().has(packed.client) =>
+        "refused under old details"
       :refused(_, refusal) if contents.any(one => refusal.parcels.has(one.id)) => "blamed"
       :refused(_, _) => "halved"
       else => "booked"
@@ -227,5 +230,5 @@ test "the histories reach all that can happen to a box of several parcels" {
   for seed in 0..200 { seen.add_all(run_history(u64(seed))) }
   expect seen.keys().sorted().join(", ")
     == "blamed, booked, canceled, canceled in dispute, halved, out of date, packed for ana, "
-      + "packed for bo"
+      + "packed for bo, refused under old details"
 }

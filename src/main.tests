@@ -1549,3 +1549,58 @@ test "a correction changes no booked box, notice or deadline" with scenarios {
     expect offers_made() == ["1 by air to Weg 1", "1 by air to Weg 2"] and is_listed(2, "165.00")
   })
 }
+
+test "a box that's with its carrier during a correction is regrouped only if it's refused"
+    with scenarios {
+  is_refused = each(true, false)
+  if is_refused { Peers.refuse_addresses(["Weg 1"]) }
+  in_march(() => {
+    set_peer("carriers", :slow(8s))
+    weigh_and_approve(["a", "b"])
+    _ = start_command("run w")
+    wait(2s)
+    correct_address("Weg 2")
+    expect_line("ana  a  in box 1, which its carrier hasn't confirmed")
+    wait(1m)
+    expect booked() == "air:a+b"
+    expect offers_made().join(", ")
+      == if is_refused { "2 by air to Weg 1, 2 by air to Weg 2" } else { "2 by air to Weg 1" }
+  })
+}
+
+test "at whatever point in the refusals a correction comes, every parcel goes by air"
+    with scenarios {
+  delay = 2s * each(1..8)
+  Peers.refuse_addresses(["Weg 1"])
+  in_march(() => {
+    set_peer("carriers", :slow(2s))
+    weigh_and_approve(["a", "b", "c", "d"])
+    _ = start_command("run w")
+    wait(delay)
+    correct_address("Weg 2")
+    wait(1m)
+    expect Peers.shipped.size == 4 and not booked().contains("special")
+  })
+}
+
+test "whatever fails, a corrected client's parcels ship once, together, to the new address"
+    with scenarios {
+  is_sealed = each(false, true)
+  Peers.refuse_addresses(["Weg 1"])
+  in_march(() => {
+    if is_sealed { set_peer("carriers", :down) }
+    weigh_and_approve(["a", "b"])
+    stop(start_worker())
+    correct_address("Weg 2")
+    set_peer("carriers", :ok)
+    simulate(() => {
+      worker = start_command("run w")
+      wait(3s)
+      kill(worker)
+    })
+
+    stop(start_worker())
+    expect booked() == "air:a+b" and offers_made().last() == "2 by air to Weg 2"
+    expect_status(["0 parcels to ship, 1 box booked"])
+  })
+}

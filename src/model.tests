@@ -117,7 +117,9 @@ pub fn Model.offer(edit self, event: Event) -> Bool {
     :refused(number, refusal) => {
       at = @find_unanswered(number) else return false
       refused = @cartons.remove(at)
-      @restrict(refused.shipment.packed, refusal)
+      if @clients.values().has(refused.shipment.packed.client) {
+        @restrict(refused.shipment.packed, refusal)
+      }
     }
     :printed(number) => for edit carton in @cartons {
       if carton.number == number and carton.shipment.tracking is not none {

@@ -484,8 +484,10 @@ fn Warehouse.unpack(edit self, number: Int) -> PackedBox {
   packed
 }
 
+// A refusal under details that have since been corrected counts against no parcel.
 fn Warehouse.refuse(edit self, number: Int, refusal: Refusal) {
   packed = @unpack(number)
+  if @clients.get(packed.client.id) != packed.client { return }
   spec moved = @stored
   note_refusal(edit @stored, packed, refusal)
   prove every _, other in @shipments {

@@ -286,6 +286,39 @@ test "a box that was planned with a refusal isn't packed once that's forgotten" 
   state.box_up(["a", "b"])
 }
 
+test "a box that was sealed before a correction comes back with no refusals" {
+  var state = stocked()
+  state.box_up(["a", "b", "c"])
+  state.apply(:refused(1, Refusal { reason: "no" }))
+  state.box_up(["a", "b"])
+  ending = each("refused", "blamed", "canceled", "held back")
+  if ending == "held back" {
+    state.tell(objection("a"))
+    state.apply(:booked(2, "T2"))
+  }
+
+  sealed = state.shipments[2]
+  state.tell(moved_to("Rua 2"))
+  expect state.shipments[2] == sealed and state.free_at(day(1)) == "c"
+  match ending {
+    "refused" => state.apply(:refused(2, Refusal { reason: "no" }))
+    "blamed" => state.apply(:refused(2, Refusal { reason: "no", parcels: ["a"] }))
+    else => state.tell(cancellation(2))
+  }
+
+  for _, held in state.stored {
+    expect held.box is none and held.last_refusal is none and held.parcel.box_limits.is_empty()
+  }
+}
+
+test "a refusal counts if the details were changed back to its box's before it came" {
+  var state = stocked()
+  state.box_up(["a"])
+  for address in ["Rua 2", ana().address] { state.tell(moved_to(address)) }
+  state.apply(:refused(1, Refusal { reason: "no" }))
+  expect state.packing(["a"]) is none
+}
+
 type Step =
   | weigh
   | reweigh
