@@ -68,6 +68,10 @@ pub type Warehouse {
     held.parcel.id == id and is_as_weighed(held.parcel, held.weighing)
   }
 
+  // A parcel's client is known, and each client is on record under their own id.
+  claim every _, held in @stored { @clients.has(held.parcel.client) }
+  claim every id, client in @clients { client.id == id }
+
   // A parcel's record has the last number that its id was given.
   claim every id, held in @stored { @times_weighed.get(id) == held.weighing_number }
 
@@ -360,6 +364,31 @@ pub fn Warehouse.apply(edit self, event: Event) {
     }
   }
 
+  // A `client` message is always taken. It sets that client's details, and forgets their refusals
+  // if it's a correction. It changes nothing else, for them or for anyone.
+  claim if event is :received(_, :client(client)) {
+    succeeds
+      and identical(self, Warehouse { ..old self, clients: @clients, stored: @stored })
+      and (every id: Text {
+        @clients.get(id) == if id == client.id { some(client) } else { (old @clients).get(id) }
+      })
+      and if is_correction(client, old @clients) {
+        are_forgotten(old @stored, @stored, client.id)
+      } else {
+        identical(@stored, old @stored)
+      }
+  }
+
+  // No refusal outlasts the details that it was made under, or is noted once they've changed.
+  claim every id, held in @stored {
+    if has_refusals(held) {
+      details = @clients.get(held.parcel.client)
+      details == (old @clients).get(held.parcel.client)
+        and (had_same_refusals(held, (old @stored).get(id))
+          or is_refusal_under(details, id, event, old @shipments))
+    }
+  }
+
   // A box is packed if it's up to date, and its parcels are all different, free to go and not held.
   claim if event is :packed(shipment)
       and (old @clients).get(shipment.packed.client.id) == shipment.packed.client
@@ -417,12 +446,23 @@ fn Warehouse.receive(edit self, message: Message, at: Moment) {
 // their refusals with the rest, so they start over if it's refused or canceled.
 fn Warehouse.set_client(edit self, client: Client) {
   if @clients.get(client.id) is some(known) and known != client {
-    for _, edit held in @stored {
-      if held.parcel.client == client.id { held.forget_refusals() }
-    }
+    forget_refusals_of(edit @stored, client.id)
   }
 
   @clients[client.id] = client
+}
+
+fn forget_refusals_of(edit stored: Map<Text, Stored>, client: Str) {
+  claim are_forgotten(old stored, stored, client)
+
+  for _, edit held in stored {
+    invariant every id, earlier in old stored {
+      stored.get(id) is some(now)
+        and if _rest.has(id) { identical(now, earlier) } else { is_forgotten(now, earlier, client) }
+    }
+
+    if held.parcel.client == client { held.forget_refusals() }
+  }
 }
 
 fn set_dates(edit dates: Map<Text, time.Date>, ids: [Id], date: time.Date?) {
@@ -437,6 +477,7 @@ fn set_dates(edit dates: Map<Text, time.Date>, ids: [Id], date: time.Date?) {
 
 // A parcel that's weighed again needs approving again, but keeps its arrival time and any dispute.
 fn Warehouse.weigh(edit self, weighing: Weighing, at: Moment) {
+  proved require @clients.has(weighing.client)
   proved require if @stored.get(weighing.parcel) is some(held) {
     held.box is none or held.weighing == weighing
   }

@@ -11,7 +11,8 @@ spec fn is_as_weighed(parcel: Parcel, weighing: Weighing) -> Bool {
 }
 
 spec fn is_record_of(held: Stored, boxed: Parcel) -> Bool {
-  held.parcel == boxed or held.parcel == Parcel { ..boxed, box_limits: Map() }
+  held.parcel == Parcel { ..boxed, box_limits: held.parcel.box_limits }
+    and (held.parcel.box_limits == boxed.box_limits or not has_refusals(held))
 }
 
 spec fn is_new_weighing(event: Event, id: Str, was: Map<Text, Stored>) -> Bool {
@@ -140,6 +141,11 @@ spec fn are_moved(
   }
 }
 
+spec fn is_same_but_for_refusals(held: Stored, earlier: Stored) -> Bool {
+  identical(held, Stored { ..earlier, parcel: held.parcel, last_refusal: held.last_refusal })
+    and identical(held.parcel, Parcel { ..earlier.parcel, box_limits: held.parcel.box_limits })
+}
+
 // Nothing has changed but what's noted about refusals of this box's parcels.
 spec fn only_refusals_differ(
   was: Map<Text, Stored>,
@@ -148,12 +154,50 @@ spec fn only_refusals_differ(
 ) -> Bool {
   (every id, _ in now { was.has(id) }) and every id, earlier in was {
     now.get(id) is some(held)
-      and identical(held, Stored {
-        ..earlier,
-        parcel: held.parcel,
-        last_refusal: held.last_refusal,
-      })
-      and identical(held.parcel, Parcel { ..earlier.parcel, box_limits: held.parcel.box_limits })
+      and is_same_but_for_refusals(held, earlier)
       and (packed.holds(id) or identical(held, earlier))
   }
+}
+
+spec fn is_correction(client: Client, clients: Map<Text, Client>) -> Bool {
+  clients.get(client.id) is some(known)
+    and (known.name != client.name
+      or known.country != client.country
+      or known.address != client.address)
+}
+
+spec fn has_refusals(held: Stored) -> Bool {
+  held.last_refusal is not none or held.parcel.box_limits.size > 0
+}
+
+spec fn had_same_refusals(held: Stored, earlier: Stored?) -> Bool {
+  earlier is some(before)
+    and before.parcel.client == held.parcel.client
+    and before.last_refusal == held.last_refusal
+    and identical(before.parcel.box_limits, held.parcel.box_limits)
+}
+
+// The event refuses a box that holds this parcel, and was addressed with these details.
+spec fn is_refusal_under(
+  details: Client?,
+  id: Str,
+  event: Event,
+  shipments: Map<Int, Shipment>,
+) -> Bool {
+  event is :refused(number, _)
+    and shipments.get(number) is some(sealed)
+    and sealed.packed.holds(id)
+    and details == sealed.packed.client
+}
+
+// This client's parcels have no refusals, and nothing else has changed.
+spec fn are_forgotten(was: Map<Text, Stored>, now: Map<Text, Stored>, client: Str) -> Bool {
+  (every id, _ in now { was.has(id) }) and every id, earlier in was {
+    now.get(id) is some(held) and is_forgotten(held, earlier, client)
+  }
+}
+
+spec fn is_forgotten(held: Stored, earlier: Stored, client: Str) -> Bool {
+  if earlier.parcel.client != client { return identical(held, earlier) }
+  is_same_but_for_refusals(held, earlier) and not has_refusals(held)
 }
