@@ -30,7 +30,7 @@ Packing lists go to standard output and the log to standard error. The exit code
 
 | `type` | Fields | Meaning |
 |-|-|-|
-| `client` | `id`, `name`, `country`, `address` | Adds or changes a client |
+| `client` | `id`, `name`, `country`, `address` | Adds or changes a client. See "Correcting a client's details" |
 | `announce` | `parcel`, `client`, `due` (a date), `grams`, `cm`, `goods` | A parcel is on its way |
 | `weigh` | `parcel`, `client`, `bench`, `photo`, `description`, `grams`, `cm`, `goods` | It has arrived, or was measured again |
 | `approve` | `parcel`, and `weighing`, which is 1 if it's left out or null | It may go without waiting for the deadline. It's rejected unless `weighing` is the number on the parcel's latest notice |
@@ -76,6 +76,17 @@ The worker sends `POST $BOOKING_URL/bookings` with a bearer token, an `idempoten
 
 If a parcel in a sealed box is disputed, the box isn't offered again, and gets no packing list, until that's settled. Other boxes don't wait for it. If the parcel has to go back, cancel the box.
 
+### Correcting a client's details
+A `client` message is a *correction* if it changes a known client's name, country or address in any way. One that changes nothing frees nothing.
+
+    {"type":"client","id":"ana","name":"Ana Roth","country":"DE","address":"Weg 2"}
+
+All of that client's parcels on the shelf start over together. Their refusals are forgotten, as by `retry`, and they're grouped and priced afresh for the new details. They may wait for others as usual, and one that no service takes to the new country reads `stuck: no service takes it`. A refusal under the new details counts until the next correction. Weighings, approvals, disputes, deadlines, holds, dates and storage are unaffected, and so are other clients.
+
+A booked box and its packing list stay as they are. **An unconfirmed box keeps the old details too,** since its carrier may have booked it, and it's still offered with them. If it's refused or canceled, its parcels start over then, and neither that refusal nor an earlier one counts. The client's other parcels don't wait for them. So look at `status` first: if it shows such a box, follow "Canceling a box", and put the correction in the inbox along with `cancel`. All the parcels then start over together.
+
+A correction that's already in a journal counts too, so parcels that were stuck despite one may go as soon as the worker starts. A box that was packed since then stands.
+
 ### Canceling a box
 `cancel` is taken for a box that's unconfirmed, or held back by a dispute, booked or not. Its parcels return to the shelf with their disputes, approvals and deadlines, and are grouped afresh. The box is never offered again, listed or counted as booked.
 
@@ -113,6 +124,12 @@ The proofs are about calls that return. They don't show that the worker never st
 - What's proved under "Objections" holds whatever the dates and limits.
 - Reading both messages, and keeping holds and dates through crashes, are only tested.
 
+**Corrections**
+- A `client` message is always taken. A correction leaves none of that client's parcels with a refusal, even those in a sealed box. Any other `client` message changes no parcel.
+- A parcel gets a refusal only from a box that holds it and has its client's present details, and keeps none once those change. That a refusal under the new details does count is only tested.
+- A `client` message changes nothing in the records but that client's details and their parcels' refusals. Every box, and everything of another client's, stays as it was.
+- That freed parcels then leave together, and that an old journal's corrections count while its boxes stand, are only tested.
+
 **Waiting**
 - Holds aside, a box waits only until an expected parcel is ready, and only if that saves more freight than it adds in storage. The storage is what the terms charge. The saving is the box's freight now, less what it adds to the search's grouping of the parcels that it counts on. That's a forecast. That the final bill is no higher is only tested, with one parcel that comes as announced. With several it can be higher, which a test allows for one shelf in 1,000.
 - A wait counts only on parcels that are ready by its end and haven't been sent by their limits, or that wait until then too. If no limit comes before an expected parcel is ready, it counts on all of those expected by then. That boxes which wait until different times don't claim the same parcel is only tested.
@@ -135,4 +152,4 @@ Every box that the search proposes goes through one proved check of its client, 
 - Which other messages are rejected, and the regrouping of refused boxes. Drawn histories, with two clients and boxes of several parcels, are compared with a plain model and with their own replay at each step.
 - That bad messages don't stop other parcels, that each parcel in the journal gets its notice, and that a disk failure stops the worker.
 - That a held-back box delays no other, with twenty held back, and that old journals still open.
-- That each parcel ships once, even from a canceled box, despite kills, power cuts, disk failures and lost replies, on a simulated machine whose gateway honors idempotency keys. The built program is also run on 2,000 parcels, with and without a hold, and killed partway.
+- That each parcel ships once, even from a canceled box, despite kills, power cuts, disk failures and lost replies, on a simulated machine whose gateway honors idempotency keys. The built program is also run on 2,000 parcels, with a hold, with a correction and with neither, and killed partway.
