@@ -100,51 +100,57 @@ The worker can't ask the carrier, and an unconfirmed box may have been booked. S
 If you cancel while the worker runs, an offer may be under way. If it's booked first and has no dispute, `cancel` is rejected and the box is listed. If it's booked afterward, nothing changes, but the log has the tracking number. Have the carrier void that booking, since the parcels will be booked again.
 
 ## How sure it is
-The proofs are about calls that return. They don't show that the worker never stops.
+Three gaps apply to all that's proved below.
+- A message counts here once the worker has read it. Reading messages, oldest file first, and passing each to the worker's records are only tested. So are reading terms.json and the gateway's answers, and writing bookings, notices and packing lists.
+- That the records come back the same after a crash or a restart is only tested. Nothing covers restoring an older journal, which can book a parcel twice and use a box's number again.
+- Nothing is proved about when things happen, or that the worker keeps running. That it packs, books and lists a box when it should is only tested. Planning for a client with a thousand parcels or more can take minutes, and other clients wait meanwhile.
 
 ### Proved, and where each proof stops
 **Boxes**
-- A box holds only one client's parcels, each as it was last weighed. "Last" is the order in which the worker took the messages. That it takes the oldest file first is only tested.
-- Every box that the worker packs goes by a service in the tables that it read at the start. It's within that service's limits on country, weight, length and each kind of restricted goods, and any limit that a refusal left on a parcel. Reading terms.json, and setting those limits after a refusal, are only tested.
+- A box holds only one client's parcels, each as it was last weighed.
+- Every box that the worker packs goes by a service in the tables that it read at the start. It's within that service's limits on country, weight, length and each kind of restricted goods, and any limit that a refusal left on a parcel. Setting those limits after a refusal is only tested.
 - A box's freight is its service's quote, worked out as "Terms and tables" says. It's no more than the sum of its parcels' cheapest quotes alone.
-- A proposed box of one client's parcels is always made if each could go alone, and a service takes them together for no more. The records always accept it if its client and parcels are unchanged, and those are all different, free to go and not on hold.
+- A box isn't turned down without cause. One that the worker proposes is accepted if its parcels are one client's, all different, free to go and not on hold, each could go alone, and a service takes them together for no more. Its client and parcels must not have changed since it was planned.
 
 **Objections**
-- A parcel is put in a box only if it's undisputed, and was approved or its deadline had come. Neither an approval nor a deadline carries over to a different weighing.
-- Each new weighing of a parcel takes the next number from 1, even after `remove`. Approval comes only from an `approve` that names the parcel and its latest weighing, and such a message is always taken. Showing the number in a notice, and supplying it for the approvals in an old journal, are only tested.
-- The inbox sets a deadline `objection_hours` from the clock's time, and records it only after saving a file. That this is the right notice is only tested.
-- An objection that's made in time disputes its parcel, unless its box is already booked with no dispute in it. Only `settle` or `remove` ends a dispute. Reading an objection, and dating it by its file, are only tested.
-- A booking task begins no attempt while the records have a dispute in its box, or before the inbox is marked as read. The printing task lists only a box that's booked and undisputed, and such a box is never disputed afterward. That both go on once a dispute is settled is only tested.
-- Packing goes by the time up to which the inbox is marked as read, and the inbox marks a time from before it listed its files. That it has dealt with every file by then is only tested.
+- A parcel is put in a box only if it's undisputed, and was approved or its deadline had come. No ship-by date or longest wait changes that. Neither an approval nor a deadline carries over to a different weighing.
+- Each new weighing of a parcel takes the next number from 1, even after `remove`. A parcel is approved only by an `approve` that names its latest weighing, and such a message is always taken. Numbering the approvals in an old journal is only tested.
+- A deadline is `objection_hours` from the clock's time, and is recorded only after a file has been saved. That this file is the parcel's notice is only tested.
+- An objection that's made in time disputes its parcel, unless its box is booked and undisputed **by the time the worker reads the objection**. So an approved parcel can still ship while an objection waits in the inbox, which takes about a second, or longer behind other files. Dating an objection by its file is only tested.
+- A deadline counts as passed only if it had come when the worker began a reading of the inbox. That the worker then reads every waiting objection before it packs is only tested.
+- Only `settle` or `remove` ends a dispute.
+- No offer of a box begins while one of its parcels is disputed, or before the worker has read the inbox since it started. Only a box that's booked and undisputed gets a packing list, and it can't be disputed afterward.
 
 **Holds and dates**
-- The records accept no box with a parcel that a hold covers at its packing time. A known client's hold is always taken, and stands until their next one.
+- No parcel is packed while a hold covers it, and no box waits for such a parcel. A known client's hold is always taken, and stands until their next one.
 - `ship_by` is taken exactly when it names some parcels, and all are announced or on the shelf. Otherwise it changes nothing. A parcel keeps its date until the next one, or `remove`. Which reason a rejection gives is only tested.
-- The planner is given no parcel that a hold covers, as approved or as expected. Each approved one comes with a limit that's no later than its date or the end of its longest wait, and no planned wait ends past a limit. That limits are no earlier than they should be, that expected parcels get theirs, and that the worker packs within a minute are only tested.
-- What's proved under "Objections" holds whatever the dates and limits.
-- Reading both messages, and keeping holds and dates through crashes, are only tested.
+- No box plans to wait past the ship-by date or the longest wait of any parcel in it. That a limit doesn't send a box off too early is only tested.
 
 **Corrections**
 - A `client` message is always taken. A correction leaves none of that client's parcels with a refusal, even those in a sealed box. Any other `client` message changes no parcel.
 - A parcel gets a refusal only from a box that holds it and has its client's present details, and keeps none once those change. That a refusal under the new details does count is only tested.
-- A `client` message changes nothing in the records but that client's details and their parcels' refusals. Every box, and everything of another client's, stays as it was.
+- A `client` message changes nothing in the records but that client's details and their parcels' refusals. Everything of another client's stays as it was. So does every box, and a sealed one keeps the old address.
 - That freed parcels then leave together, and that an old journal's corrections count while its boxes stand, are only tested.
 
 **Waiting**
-- Holds aside, a box waits only until an expected parcel is ready, and only if that saves more freight than it adds in storage. The storage is what the terms charge. The saving is the box's freight now, less what it adds to the search's grouping of the parcels that it counts on. That's a forecast. That the final bill is no higher is only tested, with one parcel that comes as announced. With several it can be higher, which a test allows for one shelf in 1,000.
-- A wait counts only on parcels that are ready by its end and haven't been sent by their limits, or that wait until then too. If no limit comes before an expected parcel is ready, it counts on all of those expected by then. That boxes which wait until different times don't claim the same parcel is only tested.
-- If any box would gain by waiting, within its limit, for the next expected parcel, the last of some day in UTC, or the last that's ready by its limit, then at least one box waits. That one box's limit doesn't send off another is only tested.
-- Each approved parcel that the planner is given, and that some service takes, is in a box that goes or waits. Apart from holds, choosing which parcels it's given, as approved or as expected, is only tested.
+
+These are about each plan, which is made afresh as things change. A plan starts from a client's parcels that are free to go, and those that are expected. Which parcels those are (holds aside), and each expected one's ready time and limit, are only tested.
+- Each parcel that's free to go, and that some service takes, is in a box that goes or waits.
+- A box waits only until an expected parcel is ready, and only if the freight that it's forecast to save is more than the storage that the terms would add. The forecast is the box's freight now, less what it would add to the freight of the parcels that it counts on joining.
+- That the final bill is no higher for waiting is only tested, with one parcel that comes as announced. With several it can be higher, which a test allows in one case of 1,000.
+- A wait counts only on parcels that will be there when it ends: expected ones that are ready by then and haven't been sent by their limits, and ones that wait as long. If no limit gets in the way, it counts on all of them. That two boxes which wait until different times don't count on joining the same parcel is only tested.
+- If any of a client's boxes would gain by waiting within its limit, at least one of them waits. This covers waiting for the next expected parcel, the last of each day in UTC, and the last that's ready by the box's limit. That one box's limit doesn't send off another is only tested.
 
 **Records and bookings**
 - In the worker's records, no parcel is in two boxes, or twice in one. Each stays on the shelf or in a box that's booked or waiting to be, unless a `remove` takes it out.
-- A box's record doesn't change until it's booked, refused or canceled, and never once it's booked and undisputed. A booking task offers the same box on every attempt, and records a booking or a refusal only as it was answered, with the same tracking number or blame. No booking with a blank tracking number is ever added to the journal. Writing the request and reading the answer are only tested.
+- A box's record doesn't change until it's booked, refused or canceled, and never once it's booked and undisputed.
+- Every attempt to book a box offers the same box. A booking or a refusal is recorded only as it was answered, with the same tracking number or blame. No booking with a blank tracking number is ever added to the journal.
 - `cancel` is taken for exactly the boxes that are unconfirmed or held back. It puts their parcels back on the shelf with nothing else about them changed, and a parcel on the shelf can always be removed.
-- A canceled box leaves the records, its number is never used again, and an answer for it changes nothing. So a booking task begins no more attempts for it, and the printing task never lists it. Logging a late booking is only tested. That the carrier holds no live booking is the agent's word.
-- The ledger appends to the journal before it applies an event, and appends nothing for one that it turns down. That the journal reads back is only tested.
+- No offer of a canceled box begins, it gets no packing list, and its number isn't used again. An answer for it changes nothing. Logging a late booking is only tested. That the carrier holds no live booking is the agent's word.
+- The worker writes to the journal before each change to its records, and writes nothing there for a change that the records turn down. That it writes the right thing is only tested.
 
 ### Checked at run time
-Every box that the search proposes goes through one proved check of its client, limits and price. The search isn't proved to pass that check, and the worker would stop if it didn't. A box that's read from the journal is checked again for its client, weight, goods and price against the separate prices, by the table and prices that were saved with it.
+The search that groups parcels into boxes isn't proved to keep the rules under "Boxes". Instead, a proved check tests each box that it proposes, and the worker would stop if one failed. A box that's read from the journal is checked again for its client, weight, goods and price against the separate prices, by the table and prices that were saved with it.
 
 ### Only tested
 - How cheap the grouping is. The search doesn't always find the cheapest: over 100 shelves of eight parcels, its total is within 2% of that. It finds the same boxes in whatever order it gets the parcels.
