@@ -1,8 +1,5 @@
 # Notes
 
-## Open question
-- Should a correction reopen a box that's sealed but unconfirmed? The ticket has all parcels that aren't booked yet start over, but the carrier may have booked that box already, and its parcels would then ship twice (rule 5). For now it's still offered under the old details, and goes to the old address if it's booked. Its parcels start over when it's refused or canceled, and the client's other parcels don't wait for that.
-
 ## Rules that must always hold
 1. My box holds only my goods.
 2. No box is over its carrier's weight limit, or holds goods that its carrier doesn't allow.
@@ -47,6 +44,7 @@
 - "Separately" means by each parcel's cheapest service, among those that haven't barred it.
 - A parcel that a refusal blames, or that's refused alone, is barred from that service. If a refusal blames none, those parcels are next offered there in boxes of at most half as many, rounded up.
 - A refusal counts only if its box has the client's details as they are when the answer comes. Changing them back is a correction too, and brings back no refusal that was forgotten.
+- A correction doesn't reopen a box that's sealed but unconfirmed, since the carrier may have booked it, and its parcels would then ship twice (rule 5). It's still offered under the old details, and goes to the old address if it's booked.
 - A box that an old journal packed after a correction stands, at its price, even if earlier refusals chose its service. If it's refused or canceled, those earlier refusals don't count against its parcels (rule 13).
 - A parcel that no service takes stays on the shelf, and `status` lists it as stuck. Storage runs on for stuck and disputed parcels.
 - A packing list shares the freight among parcels in proportion to what each would cost alone.
