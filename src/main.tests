@@ -1604,3 +1604,41 @@ test "whatever fails, a corrected client's parcels ship once, together, to the n
     expect_status(["0 parcels to ship, 1 box booked"])
   })
 }
+
+fn about(verb: Str, id: Str) -> Text { json.object().put("type", verb).put("parcel", id).finish() }
+
+// Files that are posted with no wait between them have exactly the same time.
+test "a cancel is taken before a remove with the same time, so the parcel doesn't ship"
+    with scenarios {
+  in_march(() => {
+    set_peer("carriers", :status(503))
+    worker = start_worker()
+    take_in("a")
+    stop(worker)
+    post("cancel-1", `{"type":"cancel","box":1}`)
+    post("a-remove", about("remove", "a"))
+    set_peer("carriers", :ok)
+    restarted = scenarios.checkpoint()
+    stop(start_worker())
+    expect read_file("w/rejected.log") is none and restarted.outgoing_calls("").is_empty()
+    expect_status(["0 parcels to ship, 0 boxes booked"])
+  })
+}
+
+test "an objection outlasts a settlement with the same time, and weighings go by name"
+    with scenarios {
+  (settlement, objection) = [("m2", "m1"), ("m1", "m2")][each(0, 1)]
+  in_march(() => {
+    weigh_cube("a", 1000)
+    say("object", "a")
+    stop(start_worker())
+    post(settlement, about("settle", "a"))
+    post(objection, about("object", "a"))
+    post("w2", weighing("b", batteries: 1))
+    post("w1", weighing("b"))
+    stop(start_worker())
+    expect_line("ana  a  disputed: no reason given")
+    expect file_has("notices/ana.b.txt", "Weighing: 2\n")
+    expect file_has("notices/ana.b.txt", "Restricted goods: 1 battery")
+  })
+}
