@@ -1,5 +1,7 @@
 // These tests run the real main on a simulated machine.
+import file_details
 import json
+import system { FileTime }
 import time
 import server/scenarios {
   FakeResponse, HostProcess, PeerRequest, Peers, peer_address, set_peer, read_file, run_command,
@@ -1640,5 +1642,37 @@ test "an objection outlasts a settlement with the same time, and weighings go by
     expect_line("ana  a  disputed: no reason given")
     expect file_has("notices/ana.b.txt", "Weighing: 2\n")
     expect file_has("notices/ana.b.txt", "Restricted goods: 1 battery")
+  })
+}
+
+type Verb = cancel | object | approve | settle | retry | remove | garbage
+
+// These messages name nothing that's known, so rejected.log shows the order of taking.
+test "files are taken by time, then cancels first and objections last, then by name" (
+  files: [(Verb, u8, u8); 6],
+) with scenarios {
+  with_warehouse(() => {
+    var posted = List<(Int, Int, Text)>()
+    for at, (verb, initial, tick) in files {
+      name = "{["B", "a", "b", "é"][Int(initial) % 4]}{at}"
+      post(name, match verb {
+        :cancel => `{"type":"cancel","box":1}`
+        :garbage => "cancel"
+        else => about(verb.name, "nothing")
+      })
+
+      nanos = [0, 1, 1_000_000_000][Int(tick) % 3]
+      written = FileTime.from_nanos(nanos)
+      scenarios.main_host().run_function(() => {
+        file_details.set_times("w/inbox/{name}", written, written) catch e { panic("{e}") }
+      })
+
+      posted.push((nanos, if verb is :cancel { -1 } else if verb is :object { 1 } else { 0 }, name))
+    }
+
+    stop(start_worker())
+    log = read_file("w/rejected.log") else panic("they're all rejected")
+    expect log.lines().map(line => line.words().list()[3].trim_suffix(":")).join(" ")
+      == posted.sorted().map(file => file.2).join(" ")
   })
 }
