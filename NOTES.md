@@ -17,7 +17,7 @@
 14. My correction changes nothing for any other client.
 
 ## Other rules
-- Messages that are waiting together are taken in the order of their files' modification times, so the benches' clocks decide which of two waiting weighings is the latest.
+- Since waiting files go by their times, the benches' clocks decide which of two waiting weighings is the latest.
 - A file that can't be read as a message holds up those behind it for about five seconds, in case it's still being written. Then it's rejected, and stops nothing. If it was an objection, its parcel ships at the deadline, unless someone sees `rejected.log` first.
 - An objection counts from its file's modification time. Every other message counts from when the worker takes it.
 - Silence is approval, once the time to object has run out.

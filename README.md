@@ -42,6 +42,8 @@ Packing lists go to standard output and the log to standard error. The exit code
 | `hold` | `client`, `until` (a date, or null) | Keeps that client's parcels on the shelf until that date |
 | `ship_by` | `parcels` (a list of ids), `date` (a date, or null) | These parcels wait for no others past that date |
 
+Waiting files are taken in the order of their modification times. Files that are written within a few milliseconds often get exactly the same time. Among those, every `cancel` is taken first, every `object` last, and otherwise they go by the bytes of their names. **So use names that sort in the order of writing,** such as a timestamp and a counter, both padded with zeros.
+
 ### Terms and tables
 Money is in yuan. A client has `objection_hours` from their notice. Each parcel pays `storage_fee` for each whole day after `free_storage_days`, until it's packed.
 
@@ -101,7 +103,7 @@ If you cancel while the worker runs, an offer may be under way. If it's booked f
 
 ## How sure it is
 Three gaps apply to all that's proved below.
-- A message counts here once the worker has read it. Reading messages, oldest file first, and passing each to the worker's records are only tested. So are reading terms.json and the gateway's answers, and writing bookings, notices and packing lists.
+- A message counts here once the worker has read it. Reading messages, the order that they're taken in, and passing each to the worker's records are only tested. So are reading terms.json and the gateway's answers, and writing bookings, notices and packing lists.
 - That the records come back the same after a crash or a restart is only tested. Nothing covers restoring an older journal, which can book a parcel twice and use a box's number again.
 - Nothing is proved about when things happen, or that the worker keeps running. That it packs, books and lists a box when it should is only tested. Planning for a client with a thousand parcels or more can take minutes, and other clients wait meanwhile.
 

@@ -3,7 +3,7 @@
 import io
 import json
 import printf { replace_control_chars }
-import system
+import system { FileTime }
 import tasks
 import ./documents
 import ./folders { Folders }
@@ -16,7 +16,9 @@ const poll_interval = 1s
 // A file that can't be parsed is given this long, in case it's still being written.
 const writing_time = 5s
 
-data Letter { name: Text, written: Moment }
+// A file as it was when the inbox was listed. `message` is none if it couldn't be read as one.
+data Letter { name: Text, written: FileTime, message: Message? }
+
 data Rejection { reason: Text }
 data StillBeingWritten {}
 
@@ -65,8 +67,34 @@ fn try_to_take(letter: Letter, listed_at: Moment, layout: Folders, agreed: Terms
 fn letters(layout: Folders) -> List<Letter> {
   io.list(layout.of(:inbox))
     .filter(entry => entry.stat.kind == :file and not is_temporary(entry.name))
-    .map(entry => Letter { name: entry.name, written: entry.stat.modified.moment() })
-    .sorted_by(letter => letter.written)
+    .map(entry => Letter {
+      name: entry.name,
+      written: entry.stat.modified,
+      message: peek(entry.name, layout),
+    })
+    .sorted_by(letter => letter.place())
+}
+
+// `deliver` reads the file again when its turn comes, and deals with whatever is wrong with it.
+fn peek(name: Str, layout: Folders) -> Message? {
+  contents = io.read(layout.file(:inbox, name)) catch e {
+    if e.reason is :missing | :denied { return none }
+    fail e
+  }
+
+  some(json.decode<Message>(contents)) catch _ { none }
+}
+
+// Files that are written in quick succession can have the same time. Then a `cancel` has to open
+// its box before its parcels are dealt with, and nothing may undo an objection.
+fn Letter.place(self) -> (FileTime, Int, Text) {
+  rank = match @message {
+    some(:cancel(_)) => 0
+    some(:object(_)) => 2
+    else => 1
+  }
+
+  (@written, rank, @name)
 }
 
 fn is_temporary(name: Str) -> Bool { name.starts_with(".") or name.ends_with("~") }
@@ -87,8 +115,9 @@ fn deliver(letter: Letter, listed_at: Moment, layout: Folders, agreed: Terms) {
   }
 
   now = Clock.now()
+  written = letter.written.moment()
   message = json.decode<Message>(contents) catch e {
-    if is_recent(letter.written, now) and is_recent(listed_at, now) { fail StillBeingWritten {} }
+    if is_recent(written, now) and is_recent(listed_at, now) { fail StillBeingWritten {} }
     fail Rejection { reason: "{e}" }
   }
 
@@ -98,7 +127,7 @@ fn deliver(letter: Letter, listed_at: Moment, layout: Folders, agreed: Terms) {
 
   // An objection counts from when it was written, so a stopped worker can't make it late. The rest
   // count from now, so a bench with a wrong clock can't run up a client's storage fees.
-  at = if message is :object(_) { min(letter.written, now) } else { now }
+  at = if message is :object(_) { min(written, now) } else { now }
   if Ledger.record(:received(at, message)) is some(problem) {
     fail Rejection { reason: problem.message }
   }

@@ -1609,7 +1609,17 @@ test "whatever fails, a corrected client's parcels ship once, together, to the n
 
 fn about(verb: Str, id: Str) -> Text { json.object().put("type", verb).put("parcel", id).finish() }
 
-// Files that are posted with no wait between them have exactly the same time.
+fn set_time(name: Str, written: FileTime) {
+  scenarios.main_host().run_function(() => {
+    file_details.set_times("w/inbox/{name}", written, written) catch e { panic("{e}") }
+  })
+}
+
+fn give_one_time(names: [Str]) {
+  now = FileTime.of(app_time())
+  for name in names { set_time(name, now) }
+}
+
 test "a cancel is taken before a remove with the same time, so the parcel doesn't ship"
     with scenarios {
   in_march(() => {
@@ -1619,6 +1629,7 @@ test "a cancel is taken before a remove with the same time, so the parcel doesn'
     stop(worker)
     post("cancel-1", `{"type":"cancel","box":1}`)
     post("a-remove", about("remove", "a"))
+    give_one_time(["cancel-1", "a-remove"])
     set_peer("carriers", :ok)
     restarted = scenarios.checkpoint()
     stop(start_worker())
@@ -1638,6 +1649,7 @@ test "an objection outlasts a settlement with the same time, and weighings go by
     post(objection, about("object", "a"))
     post("w2", weighing("b", batteries: 1))
     post("w1", weighing("b"))
+    give_one_time(["m1", "m2", "w1", "w2"])
     stop(start_worker())
     expect_line("ana  a  disputed: no reason given")
     expect file_has("notices/ana.b.txt", "Weighing: 2\n")
@@ -1662,11 +1674,7 @@ test "files are taken by time, then cancels first and objections last, then by n
       })
 
       nanos = [0, 1, 1_000_000_000][Int(tick) % 3]
-      written = FileTime.from_nanos(nanos)
-      scenarios.main_host().run_function(() => {
-        file_details.set_times("w/inbox/{name}", written, written) catch e { panic("{e}") }
-      })
-
+      set_time(name, FileTime.from_nanos(nanos))
       posted.push((nanos, if verb is :cancel { -1 } else if verb is :object { 1 } else { 0 }, name))
     }
 
