@@ -1,0 +1,63 @@
+"""Runs the built program in a folder of its own, with the demo's terms and gateway."""
+import json
+import os
+import subprocess
+import sys
+import threading
+import time
+from pathlib import Path
+
+DEMO = Path(__file__).resolve().parent.parent / "demo"
+sys.path.insert(0, str(DEMO))
+from gateway import Gateway
+
+
+class Warehouse:
+    def __init__(self, name, clients):
+        self.top = Path(name)
+        for folder in ["inbox", "photos"]:
+            os.makedirs(self.top / folder)
+        (self.top / "photos/p.jpg").write_text("a photo")
+        (self.top / "terms.json").write_text((DEMO / "terms.json").read_text())
+        self.gateway = Gateway()
+        threading.Thread(target=self.gateway.serve_until_idle, daemon=True).start()
+        self.worker = None
+        self.posted = 0
+        for client in clients:
+            self.post(type="client", id=client, name="N", country="DE", address="Weg 1")
+
+    def __enter__(self):
+        return self
+
+    def __exit__(self, *_):
+        if self.worker:
+            self.worker.kill()
+            self.worker.wait()
+
+    def start(self):
+        settings = dict(os.environ, BOOKING_URL=self.gateway.url, BOOKING_TOKEN="test")
+        with open(self.top / "log", "a") as log:
+            command = [os.environ["PROGRAM"], "run", self.top]
+            self.worker = subprocess.Popen(command, env=settings, stdout=log, stderr=log)
+
+    def post(self, **message):
+        self.posted += 1
+        draft = self.top / "inbox/.draft"
+        draft.write_text(json.dumps(message))
+        draft.rename(self.top / f"inbox/{self.posted:06}")
+
+    def weigh_and_approve(self, parcel, client, grams=1000, cm=(10, 10, 10)):
+        self.post(type="weigh", parcel=parcel, client=client, bench="1", photo="p.jpg",
+                  description="toys", grams=grams, cm=cm, goods={})
+        self.post(type="approve", parcel=parcel)
+
+    def wait_until(self, what, condition, seconds=100):
+        began = time.monotonic()
+        while not condition():
+            assert self.worker.poll() is None, (self.top / "log").read_text()[-2000:]
+            assert time.monotonic() < began + seconds, f"gave up waiting until {what}"
+            time.sleep(0.05)
+        print(f"{time.monotonic() - began:.1f} s until {what}")
+
+    def wait_for_empty_inbox(self):
+        self.wait_until("the inbox is empty", lambda: not os.listdir(self.top / "inbox"))
