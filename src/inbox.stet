@@ -41,7 +41,7 @@ fn take_all(layout: Folders, agreed: Terms) {
   claim before deliver(_, _, _, _) { not Ledger.mark_inbox_read called }
 
   listed_at = Clock.now()
-  for letter in letters(layout) {
+  for letter in next_batch(() => letters(layout)) {
     // Listing again here would let a stream of bad messages keep the batch from ever ending.
     while not try_to_take(letter, listed_at, layout, agreed) {
       if tasks.sleep(poll_interval) is not :woke { return }
@@ -64,6 +64,11 @@ fn try_to_take(letter: Letter, listed_at: Moment, layout: Folders, agreed: Terms
   true
 }
 
+// The letters to take next, in order.
+fn next_batch<E>(list: fn() -> List<Letter> fails E) -> List<Letter> {
+  list().sorted_by(letter => letter.place())
+}
+
 fn letters(layout: Folders) -> List<Letter> {
   io.list(layout.of(:inbox))
     .filter(entry => entry.stat.kind == :file and not is_temporary(entry.name))
@@ -72,7 +77,6 @@ fn letters(layout: Folders) -> List<Letter> {
       written: entry.stat.modified,
       message: peek(entry.name, layout),
     })
-    .sorted_by(letter => letter.place())
 }
 
 // `deliver` reads the file again when its turn comes, and deals with whatever is wrong with it.
