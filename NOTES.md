@@ -15,6 +15,7 @@
 12. No date or limit cuts short my time to object, or ships a disputed parcel.
 13. A refusal under my old details never counts against my parcels once I've corrected them.
 14. My correction changes nothing for any other client.
+15. My message is never taken before an older one that was already waiting.
 
 ## Other rules
 - Since waiting files go by their times, the benches' clocks decide which of two waiting weighings is the latest.

@@ -42,7 +42,7 @@ Packing lists go to standard output and the log to standard error. The exit code
 | `hold` | `client`, `until` (a date, or null) | Keeps that client's parcels on the shelf until that date |
 | `ship_by` | `parcels` (a list of ids), `date` (a date, or null) | These parcels wait for no others past that date |
 
-Waiting files are taken in the order of their modification times. Files that are written within a few milliseconds often get exactly the same time. Among those, every `cancel` is taken first, every `object` last, and otherwise they go by the bytes of their names. **So use names that sort in the order of writing,** such as a timestamp and a counter, both padded with zeros.
+Waiting files are taken in the order of their modification times, and none is taken before an older one that was in the inbox before it. A file that's dated in the future doesn't wait for its time. Files that are written within a few milliseconds often get exactly the same time. Among those, every `cancel` is taken first, every `object` last, and otherwise they go by the bytes of their names. **So use names that sort in the order of writing,** such as a timestamp and a counter, both padded with zeros.
 
 ### Terms and tables
 Money is in yuan. A client has `objection_hours` from their notice. Each parcel pays `storage_fee` for each whole day after `free_storage_days`, until it's packed.
@@ -158,6 +158,7 @@ The search that groups parcels into boxes isn't proved to keep the rules under "
 - How cheap the grouping is. The search doesn't always find the cheapest: over 100 shelves of eight parcels, its total is within 2% of that. It finds the same boxes in whatever order it gets the parcels.
 - Every field of a booking, and what's printed: notices, `status`, and each row's share and storage in a packing list.
 - Which other messages are rejected, and the regrouping of refused boxes. Drawn histories, with two clients and boxes of several parcels, are compared with a plain model and with their own replay at each step.
+- That no message overtakes an older one, on drawn folders whose listings miss new files, and with the built program on an inbox of thousands that's still being written to.
 - That bad messages don't stop other parcels, that each parcel in the journal gets its notice, and that a disk failure stops the worker.
 - That a held-back box delays no other, with twenty held back, and that old journals still open.
 - That each parcel ships once, even from a canceled box, despite kills, power cuts, disk failures and lost replies, on a simulated machine whose gateway honors idempotency keys. The built program is also run on 2,000 parcels, with a hold, with a correction and with neither, and killed partway.

@@ -64,9 +64,18 @@ fn try_to_take(letter: Letter, listed_at: Moment, layout: Folders, agreed: Terms
   true
 }
 
-// The letters to take next, in order.
+// The letters to take next, in order. A listing can show one file that came while it was being
+// made, and miss an earlier one. The next listing has that, so whatever it adds ahead of the last
+// letter is taken too, and is checked in the same way. Each round reaches less far, so a steady
+// stream of messages can't keep this going.
 fn next_batch<E>(list: fn() -> List<Letter> fails E) -> List<Letter> {
-  list().sorted_by(letter => letter.place())
+  var batch = Map<Text, Letter>(), added = list()
+  while added.map(letter => letter.place()).max() is some(last) {
+    for letter in added { batch[letter.name] = letter }
+    added = list().filter(letter => letter.place() < last and not batch.has(letter.name))
+  }
+
+  batch.values().sorted_by(letter => letter.place())
 }
 
 fn letters(layout: Folders) -> List<Letter> {
