@@ -1684,3 +1684,65 @@ test "files are taken by time, then cancels first and objections last, then by n
       == posted.sorted().map(file => file.2).join(" ")
   })
 }
+
+test "an objection that comes while an approval waits behind a bad file stops its parcel"
+    with scenarios {
+  in_march(() => {
+    began = scenarios.checkpoint()
+    weigh_cube("a", 1000)
+    _ = start_worker()
+    post("bad", `{oops`)
+    say("approve", "a")
+    wait(2s)
+    say("object", "a")
+    wait(1m)
+    expect read_file("w/rejected.log")?.lines().size == 1 and file_has("rejected/bad", "oops")
+    expect began.outgoing_calls("").is_empty()
+    expect_line("ana  a  disputed: no reason given")
+  })
+}
+
+test "an objection just before the gateway's answer holds its box back, wherever a kill falls"
+    with scenarios {
+  time_to_kill = each(none, some(0ms), some(200ms), some(600ms), some(1s), some(2s))
+  in_march(() => {
+    set_peer("carriers", :slow(1200ms))
+    weigh_cube("a", 1000)
+    say("approve", "a")
+    worker = start_command("run w")
+    wait(1100ms)  // The worker has just read the inbox, and the answer is about to come.
+    say("object", "a")
+    if time_to_kill is some(delay) {
+      wait(delay)
+      kill(worker)
+      _ = start_worker()
+    }
+
+    wait(1h)
+    expect read_file("w/packing-lists/box-1.txt") is none
+    expect_line("ana  a  disputed: no reason given, which holds back box 1")
+    say("settle", "a")
+    wait(5s)
+    expect is_listed(1, "165.00") and Peers.orders.size == 1 and booked() == "air:a"
+    say("object", "a")
+    wait(3s)
+    expect was_rejected("that parcel's box is already booked")
+  })
+}
+
+test "a settlement doesn't let a booked box go while a newer objection is waiting" with scenarios {
+  id = each("a", "b")
+  with_warehouse(() => {
+    weigh_and_approve(["a", "b"])
+    set_peer("carriers", :slow(8s))
+    _ = start_command("run w")
+    wait(2s)
+    say("object", "a")
+    wait(1m)
+    say("settle", "a")
+    say("object", id)
+    wait(1m)
+    expect booked() == "air:a+b" and read_file("w/packing-lists/box-1.txt") is none
+    expect_line("ana  {id}  disputed: no reason given, which holds back box 1")
+  })
+}
