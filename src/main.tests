@@ -1746,3 +1746,68 @@ test "a settlement doesn't let a booked box go while a newer objection is waitin
     expect_line("ana  {id}  disputed: no reason given, which holds back box 1")
   })
 }
+
+// In tenths of a second.
+type Pause = Int where 0 <= it <= 70
+
+data Race {
+  ahead: Traffic,   // what's in the inbox ahead of the approval
+  behind: Traffic,  // and between that and the objection
+  until_objection: Pause,
+  until_answer: Pause,
+  until_kill: Pause?,
+}
+
+test "whenever an objection comes, it stops the offer, or the list, or else the list is out" (
+  race: Race,
+) with scenarios {
+  with_warehouse(() => {
+    weigh("a")
+    worker = start_worker()
+    began = scenarios.checkpoint()
+    set_peer("carriers", :slow(100ms * race.until_answer), optional: true)
+    send(race.ahead, 1)
+    say("approve", "a")
+    wait(100ms * race.until_objection)
+    send(race.behind, 2)
+    say("object", "a")
+    is_approved = read_file("w/inbox/2-approve-a") is none
+    is_answered = worker.stderr().contains("box 1 is booked")
+    if race.until_kill is some(pause) {
+      wait(100ms * pause)
+      kill(worker)
+      _ = start_worker()
+    }
+
+    wait(30s)
+    has_list = read_file("w/packing-lists/box-1.txt") is not none
+    if not is_approved { expect began.outgoing_calls("").is_empty() }
+    if not is_answered { expect not has_list }
+    expect (read_file("w/rejected/2-object-a") is not none) == has_list
+    expect run_command("status w").stdout.contains("disputed: no reason given") != has_list
+
+    say("settle", "a")
+    say("approve", "a")
+    wait(10s)
+    expect booked() == "air:a" and file_has("packing-lists/box-1.txt", "tracking T1")
+  })
+}
+
+test "whatever fails, an objection that's written during the offer keeps its box unlisted"
+    with scenarios {
+  with_warehouse(() => {
+    set_peer("carriers", :slow(1200ms))
+    weigh_and_approve(["a"])
+    worker = start_command("run w")
+    wait(1100ms)
+    say("object", "a")
+    simulate(() => {
+      wait(2s)
+      kill(worker)
+    })
+
+    stop(start_worker())
+    expect read_file("w/packing-lists/box-1.txt") is none
+    expect_line("ana  a  disputed: no reason given, which holds back box 1")
+  })
+}
