@@ -3,7 +3,7 @@
 ## Rules that must always hold
 1. My box holds only my goods.
 2. No box is over its carrier's weight limit, or holds goods that its carrier doesn't allow.
-3. A parcel that I've disputed never ships, and an objection that I make in time counts, even if the worker was down, unless I approved the parcel and its box is already booked and undisputed.
+3. A parcel that I've disputed never ships, and an objection that I make in time counts, even if the worker was down, unless I approved the parcel and its box was booked and undisputed before I objected.
 4. A combined box never costs more than sending its parcels separately.
 5. No parcel is lost or shipped twice, and no box is booked twice, whatever crashes.
 6. My parcels wait for others only while the freight that's expected to be saved is more than the storage that it costs me. My own hold is the one exception.
@@ -16,14 +16,16 @@
 13. A refusal under my old details never counts against my parcels once I've corrected them.
 14. My correction changes nothing for any other client.
 15. My message is never taken before an older one that was already waiting.
+16. If my objection is in time, readable, and in the inbox before my box is booked, my parcel gets no packing list until that's settled.
 
 ## Other rules
 - Since waiting files go by their times, the benches' clocks decide which of two waiting weighings is the latest.
-- A file that can't be read as a message holds up those behind it for about five seconds, in case it's still being written. Then it's rejected, and stops nothing. If it was an objection, its parcel ships at the deadline, unless someone sees `rejected.log` first.
+- A file that can't be read as a message holds up those behind it, and new packing lists, for about five seconds, in case it's still being written. Then it's rejected, and stops nothing. If it was an objection, its parcel ships at the deadline, unless someone sees `rejected.log` first.
 - An objection counts from its file's modification time. Every other message counts from when the worker takes it.
 - Silence is approval, once the time to object has run out.
 - A late objection is rejected, even if the parcel is still on the shelf. The agent can take the parcel out with `remove`, or weigh it again with a new photo, which opens a new window.
-- A client who approved early can still object until the deadline, but gives that up once the parcel's box is booked and undisputed, which may be seconds later.
+- A client who approved early can still object until the deadline, but gives that up once the parcel's box is released for its packing list, which may be seconds later. Until then even an objection that comes after the booking counts, as does one that's waiting behind a `settle`.
+- An objection that turns out to be late can delay the packing of its parcel's box by up to a minute.
 - Every carrier is booked through the one gateway that README.md defines. It has to honor idempotency keys, and either book at the quoted price or refuse.
 - A box that's held back runs up no more storage, unless it's refused or canceled. Its parcels then pay from their arrival until they're packed again.
 - Once a parcel is in a box, it can't be weighed again or removed, and the box keeps its address and price, unless it's refused or canceled.

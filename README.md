@@ -78,6 +78,8 @@ The worker sends `POST $BOOKING_URL/bookings` with a bearer token, an `idempoten
 
 If a parcel in a sealed box is disputed, the box isn't offered again, and gets no packing list, until that's settled. Other boxes don't wait for it. If the parcel has to go back, cancel the box.
 
+A readable objection that's in time counts if it's in the inbox before the gateway's answer comes, whatever waits ahead of it. If it's there before the approval is taken, the parcel isn't offered at all. So a booked box is *released* for its packing list only once the worker has looked in the inbox again, and found no objection to it. That takes about a second, or until it has taken the messages that were waiting. From then on, an objection is rejected.
+
 ### Correcting a client's details
 A `client` message is a *correction* if it changes a known client's name, country or address in any way. One that changes nothing frees nothing.
 
@@ -118,10 +120,11 @@ Three gaps apply to all that's proved below.
 - A parcel is put in a box only if it's undisputed, and was approved or its deadline had come. No ship-by date or longest wait changes that. Neither an approval nor a deadline carries over to a different weighing.
 - Each new weighing of a parcel takes the next number from 1, even after `remove`. A parcel is approved only by an `approve` that names its latest weighing, and such a message is always taken. Numbering the approvals in an old journal is only tested.
 - A deadline is `objection_hours` from the clock's time, and is recorded only after a file has been saved. That this file is the parcel's notice is only tested.
-- An objection that's made in time disputes its parcel, unless its box is booked and undisputed **by the time the worker reads the objection**. So an approved parcel can still ship while an objection waits in the inbox, which takes about a second, or longer behind other files. Dating an objection by its file is only tested.
+- An objection that's made in time disputes its parcel, unless its box has been released. Neither a booking nor a `settle` releases a box by itself. Dating an objection by its file is only tested.
+- A box is packed, offered or released only if the worker has listed the inbox since it last took a message, and that listing showed no objection to any of its parcels. For a release, the listing began after the booking. That a listing shows every readable objection in the inbox is only tested.
 - A deadline counts as passed only if it had come when the worker began a reading of the inbox. That the worker then reads every waiting objection before it packs is only tested.
 - Only `settle` or `remove` ends a dispute.
-- No offer of a box begins while one of its parcels is disputed, or before the worker has read the inbox since it started. Only a box that's booked and undisputed gets a packing list, and it can't be disputed afterward.
+- No offer of a box begins while one of its parcels is disputed, or before the worker has read the inbox since it started. Only a box that's booked, undisputed and released gets a packing list, and it can't be disputed afterward.
 
 **Holds and dates**
 - No parcel is packed while a hold covers it, and no box waits for such a parcel. A known client's hold is always taken, and stands until their next one.
@@ -145,7 +148,7 @@ These are about each plan, which is made afresh as things change. A plan starts 
 
 **Records and bookings**
 - In the worker's records, no parcel is in two boxes, or twice in one. Each stays on the shelf or in a box that's booked or waiting to be, unless a `remove` takes it out.
-- A box's record doesn't change until it's booked, refused or canceled, and never once it's booked and undisputed.
+- A box's record doesn't change until it's booked, refused or canceled, and never once it's released.
 - Every attempt to book a box offers the same box. A booking or a refusal is recorded only as it was answered, with the same tracking number or blame. No booking with a blank tracking number is ever added to the journal.
 - `cancel` is taken for exactly the boxes that are unconfirmed or held back. It puts their parcels back on the shelf with nothing else about them changed, and a parcel on the shelf can always be removed.
 - No offer of a canceled box begins, it gets no packing list, and its number isn't used again. An answer for it changes nothing. Logging a late booking is only tested. That the carrier holds no live booking is the agent's word.
@@ -160,5 +163,6 @@ The search that groups parcels into boxes isn't proved to keep the rules under "
 - Which other messages are rejected, and the regrouping of refused boxes. Drawn histories, with two clients and boxes of several parcels, are compared with a plain model and with their own replay at each step.
 - That no message overtakes an older one, on drawn folders whose listings miss new files, and with the built program on an inbox of thousands that's still being written to.
 - That bad messages don't stop other parcels, that each parcel in the journal gets its notice, and that a disk failure stops the worker.
+- That an objection counts at drawn moments around the approval and the gateway's answer, behind bad files and across kills, and that a box with none is released.
 - That a held-back box delays no other, with twenty held back, and that old journals still open.
 - That each parcel ships once, even from a canceled box, despite kills, power cuts, disk failures and lost replies, on a simulated machine whose gateway honors idempotency keys. The built program is also run on 2,000 parcels, with a hold, with a correction and with neither, and killed partway.

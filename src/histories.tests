@@ -85,7 +85,7 @@ fn History.take_turn(edit self, turn: Int) {
       blamed = List.filled_by(1 + @rng.below(4), step => "p{number - step}")
       @offer(:refused(box, Refusal { reason: "no", parcels: blamed }))
     }
-    17 => @offer(:printed(box))
+    17 => @offer(if turn % 2 == 0 { :released(box) } else { :printed(box) })
     18..=19 => @offer(:received(@now, :cancel(Cancellation { box })))
     else => {
       event = Event.received(@now, @draw_message(number))
@@ -136,6 +136,10 @@ fn History.compare_records(self) {
   }
 
   expect @live.shipments == Map.of(@plain.cartons, carton => (carton.number, carton.shipment))
+  for carton in @plain.cartons {
+    expect @live.is_released(carton.number) == carton.is_released
+  }
+
   to_print = @plain.cartons.filter(one => one.shipment.tracking is not none and not one.is_listed)
   expect @live.unprinted.sorted() == to_print.map(carton => carton.number)
 }

@@ -34,7 +34,7 @@ pub fn watch(layout: Folders, agreed: Terms) {
 fn take_all(layout: Folders, agreed: Terms) {
   // The inbox counts as read only up to a time from before it was listed.
   claim before letters(_) { Clock.now called }
-  claim before Ledger.mark_inbox_read(until) {
+  claim before Ledger.mark_inbox_read(until, _) {
     letters returned _ and Clock.now.calls.first() is some(first) and first.result == until
   }
 
@@ -48,7 +48,37 @@ fn take_all(layout: Folders, agreed: Terms) {
     }
   }
 
-  Ledger.mark_inbox_read(listed_at)
+  finish_batch(listed_at, layout)
+}
+
+// Objections may have come while the batch was being taken. They wait their turn, but their parcels
+// go no further meanwhile. Waiting for an empty inbox instead would let any stream of messages stop
+// every box.
+fn finish_batch(listed_at: Moment, layout: Folders) {
+  claim before Ledger.mark_inbox_read(_, objected) {
+    last letters returned waiting and every letter in waiting {
+      if letter.message is some(:object(objection)) { objected.has(objection.parcel) }
+    }
+  }
+
+  // A box is released only on a listing that began after it was booked.
+  claim before Ledger.unreleased() { not letters called }
+  claim before Ledger.record(event) {
+    event is :released(number)
+      and (last Ledger.unreleased returned booked and booked.has(number))
+      and Ledger.mark_inbox_read called
+  }
+
+  booked = Ledger.unreleased()
+  var objected = Set<Text>()
+  for letter in letters(layout) {
+    if letter.message is some(:object(objection)) { objected.add(objection.parcel) }
+  }
+
+  Ledger.mark_inbox_read(listed_at, objected)
+
+  // The ledger turns down those that are held back or objected to.
+  for number in booked.sorted() { _ = Ledger.record(:released(number)) }
 }
 
 // Delivers or rejects a letter, or returns false if it may still be being written.

@@ -4,6 +4,7 @@ import error
 import json
 import tasks
 import server/wal
+import ./boxes { PackedBox }
 import ./messages { Approval }
 import ./terms { Terms }
 import ./timing { Shelf }
@@ -20,7 +21,9 @@ pub shared port Ledger = OpenLedger {
   stored,
   awaiting_notice,
   version,
+  unreleased,
   mark_inbox_read,
+  is_inbox_read,
   survey,
   pending_after,
   has_box,
@@ -33,6 +36,7 @@ pub type OpenLedger {
   journal: wal.BlockingLog,
   events_recorded: Int = 0,
   inbox_read_at: Moment? = none,  // none while a batch of messages is partly taken
+  objected: Set<Text> = Set(),    // the parcels named by objections that came during that batch
   failure: error.Error? = none,
 }
 
@@ -102,9 +106,19 @@ pub fn OpenLedger.record(edit self, event: Event) -> Problem? fails error.Error 
   // A message stops planning until the rest of its batch, which may hold an objection, is taken.
   claim if succeeds and result is none and event is :received(_, _) { @inbox_read_at is none }
 
+  // No box is packed or released while an objection to it may be waiting.
+  claim if succeeds and result is none {
+    (if event is :packed(shipment) { (old self).has_none_waiting(shipment.packed) })
+      and if event is :released(number) {
+        (old @state).shipments.get(number) is some(booked)
+          and (old self).has_none_waiting(booked.packed)
+      }
+  }
+
   claim if fails { @failure is not none }
 
   if @state.problem(event) is some(problem) { return problem }
+  if @might_overtake_objection(event) { return :maybe_disputed }
   @journal.append(json.encode(event)) catch e {
     @failure = e
     changed.wake_all()
@@ -116,6 +130,23 @@ pub fn OpenLedger.record(edit self, event: Event) -> Problem? fails error.Error 
   @events_recorded += 1
   changed.wake_all()
   none
+}
+
+fn OpenLedger.might_overtake_objection(self, event: Event) -> Bool {
+  match event {
+    :packed(shipment) => not @is_unopposed(shipment.packed)
+    :released(number) => not @is_unopposed(@state.shipments[number].packed)
+    else => false
+  }
+}
+
+fn OpenLedger.is_unopposed(self, packed: PackedBox) -> Bool {
+  @is_inbox_read() and not packed.contents.any(parcel => @objected.has(parcel.id))
+}
+
+// The inbox has been looked at since the last message was taken, and had no objection to this box.
+spec fn OpenLedger.has_none_waiting(self, packed: PackedBox) -> Bool {
+  @inbox_read_at is not none and every parcel in packed.contents { not @objected.has(parcel.id) }
 }
 
 // Records an event that no other task could have made impossible.
@@ -132,6 +163,8 @@ pub fn OpenLedger.disk_failure(self) -> error.Error? { @failure }
 pub fn OpenLedger.stored(self, id: Str) -> Stored? { @state.stored.get(id) }
 pub fn OpenLedger.has_box(self, number: Int) -> Bool { @state.shipments.has(number) }
 pub fn OpenLedger.version(self) -> Int { @events_recorded }
+pub fn OpenLedger.unreleased(self) -> List<Int> { @state.unreleased.keys() }
+pub fn OpenLedger.is_inbox_read(self) -> Bool { @inbox_read_at is not none }
 
 pub fn OpenLedger.awaiting_notice(self) -> List<Text> {
   @state.stored.filter_map((id, held) => {
@@ -139,8 +172,9 @@ pub fn OpenLedger.awaiting_notice(self) -> List<Text> {
   })
 }
 
-pub fn OpenLedger.mark_inbox_read(edit self, listed_at: Moment) {
+pub fn OpenLedger.mark_inbox_read(edit self, listed_at: Moment, take objected: Set<Text>) {
   @inbox_read_at = listed_at
+  @objected = objected
   inbox_read.wake_all()
 }
 
@@ -180,11 +214,12 @@ pub fn OpenLedger.pending_after(self, previous: Int) -> (Int, Shipment)? {
 // An unread inbox may hold an objection or a cancellation that was made while the worker was down.
 pub fn OpenLedger.may_offer(self, number: Int) -> Bool {
   claim result
-    == (@inbox_read_at is not none
-      and @state.shipments.get(number) is some(shipment)
+    == (@state.shipments.get(number) is some(shipment)
+      and @has_none_waiting(shipment.packed)
       and every parcel in shipment.packed.contents { @state.stored[parcel.id].dispute is none })
 
-  @inbox_read_at is not none and @has_box(number) and not @state.is_held_back(number)
+  sealed = @state.shipments.get(number) else return false
+  @is_unopposed(sealed.packed) and not @state.is_held_back(number)
 }
 
 pub fn OpenLedger.next_to_print(self) -> (Int, Shipment)? {

@@ -15,7 +15,12 @@ pub data Item {
   limits: Map<Text, Size> = Map(),
 }
 
-pub data Carton { number: Int, shipment: Shipment, is_listed: Bool = false }
+pub data Carton {
+  number: Int,
+  shipment: Shipment,
+  is_released: Bool = false,
+  is_listed: Bool = false,
+}
 
 pub data Model {
   clients: Map<Text, Client> = Map(),
@@ -55,12 +60,7 @@ pub fn Model.latest_weighing(self, id: Str) -> Int { @weighings.count(one => one
 pub fn Model.is_on_shelf(self, id: Str) -> Bool { @items.has(id) and @box_of(id) is none }
 
 fn Model.has_shipped(self, id: Str) -> Bool {
-  @cartons.any(carton => {
-    contents = carton.shipment.packed.contents
-    contents.any(one => one.id == id)
-      and carton.shipment.tracking is not none
-      and contents.all(one => @items[one.id].dispute is none)
-  })
+  @cartons.any(carton => carton.is_released and carton.number == @box_of(id))
 }
 
 pub fn Model.is_held(self, id: Str, client: Str, now: Moment) -> Bool {
@@ -121,10 +121,13 @@ pub fn Model.offer(edit self, event: Event) -> Bool {
         @restrict(refused.shipment.packed, refusal)
       }
     }
-    :printed(number) => for edit carton in @cartons {
-      if carton.number == number and carton.shipment.tracking is not none {
-        carton.is_listed = true
-      }
+    :released(number) | :printed(number) => {
+      at = @cartons.find_where(carton => carton.number == number) else return false
+      shipment = @cartons[at].shipment
+      if shipment.tracking is none { return false }
+      if shipment.packed.contents.any(one => @items[one.id].dispute is not none) { return false }
+      @cartons[at].is_released = true
+      if event is :printed(_) { @cartons[at].is_listed = true }
     }
   }
 

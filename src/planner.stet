@@ -39,8 +39,9 @@ pub fn run(agreed: Terms) {
   }
 }
 
-// A box that has gone out of date is dropped. The change that outdated it starts the next review.
+// A box that has gone out of date, or has an objection waiting, is dropped until the next review.
 fn seal(packed: PackedBox, agreed: Terms, now: Moment) {
+  if not ledger.inbox_read.wait_until(() => Ledger.is_inbox_read()) { return }
   storage = packed.contents.map(parcel => agreed.storage_until(parcel, now))
   key = "{uuid.v4(Random.bytes(16))}"
   if Ledger.record(:packed(Shipment { packed, packed_at: now, storage, key })) is none {

@@ -1,5 +1,4 @@
-// Saves and prints the packing list of each box that's booked, and not held back by a dispute. A
-// crash may print one twice.
+// Saves and prints the packing list of each box that's released. A crash may print one twice.
 import io
 import ./documents
 import ./folders { Folders }

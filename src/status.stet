@@ -17,7 +17,7 @@ pub fn report(state: Warehouse, agreed: Terms, now: Moment) -> Text {
   }
 
   for id, held in state.stored {
-    if held.box is some(number) and state.is_released(number) { continue }
+    if held.box is some(number) and state.is_good_to_go(number) { continue }
     standing =
       plans.get(id) else why_on_hold(held, state, agreed, now) else why_unplanned(held, state, now)
     rows.push([held.parcel.client, id, replace_control_chars(standing) + date_note(id, state, now)])

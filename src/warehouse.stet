@@ -41,6 +41,7 @@ pub type Warehouse {
   pub readonly times_weighed: Map<Text, Int> = Map(),  // This outlasts `remove`.
   pub readonly shipments: Map<Int, Shipment> = Map(),  // by number, unless refused or canceled
   pub readonly last_box: Int = 0,
+  pub readonly unreleased: Set<Int> = Set(),  // booked, but an objection may still be in the inbox
   pub readonly unprinted: List<Int> = [],
   pub readonly holds: Map<Text, time.Date> = Map(),    // by client, even once they've ended
   pub readonly ship_by: Map<Text, time.Date> = Map(),  // by parcel
@@ -94,6 +95,7 @@ pub type Event =
   | packed(Shipment)
   | booked(box: Int, tracking: Text)
   | refused(box: Int, refusal: Refusal)
+  | released(box: Int)  // no objection to it was waiting, and from now on it's too late for one
   | printed(box: Int)
 
 pub Event is Json { is_saved = true }
@@ -110,6 +112,8 @@ pub table Problem | message: Str {
   already_shipped | "that parcel's box is already booked"
   out_of_date     | "the box's parcels or client have changed"
   not_pending     | "that box isn't waiting to be booked"
+  not_releasable  | "that box isn't booked, or is held back"
+  maybe_disputed  | "the inbox may hold an objection to that box"
   not_cancelable  | "that box can't be canceled"
   has_deadline    | "that parcel's time to object has already begun"
 }
@@ -151,11 +155,17 @@ pub fn Warehouse.is_held_back(self, number: Int) -> Bool {
   @shipments[number].packed.contents.any(parcel => @stored[parcel.id].dispute is not none)
 }
 
+pub fn Warehouse.is_good_to_go(self, number: Int) -> Bool {
+  claim result == @is_booked_and_undisputed(number)
+
+  @shipments.get(number)?.tracking is not none and not @is_held_back(number)
+}
+
 // Whether the packers may have this box's list, after which nothing can stop it.
 pub fn Warehouse.is_released(self, number: Int) -> Bool {
   claim result == @has_shipped(number)
 
-  @shipments.get(number)?.tracking is not none and not @is_held_back(number)
+  @is_good_to_go(number) and not @unreleased.has(number)
 }
 
 // Why this event can't happen now, or none if it can. A message may come twice after a crash, so
@@ -176,7 +186,11 @@ pub fn Warehouse.problem(self, event: Event) -> Problem? {
       is_pending = @shipments.get(number) is some(shipment) and shipment.tracking is none
       if is_pending { none } else { :not_pending }
     }
-    :printed(_) => none
+    :released(number) | :printed(number) => if @is_good_to_go(number) {
+      none
+    } else {
+      :not_releasable
+    }
   }
 }
 
@@ -204,7 +218,7 @@ fn Warehouse.message_problem(self, message: Message, at: Moment) -> Problem? {
     :retry(about) => @boxed_parcel(about.parcel) else @missing_parcel(about.parcel)
     :remove(about) => @unknown_or_boxed(about.parcel)
     :cancel(Cancellation { box }) => {
-      if @shipments.has(box) and not @is_released(box) { none } else { :not_cancelable }
+      if @shipments.has(box) and not @is_good_to_go(box) { none } else { :not_cancelable }
     }
     :hold(hold) => if @clients.has(hold.client) { none } else { :unknown_client }
     :ship_by(dating) => {
@@ -257,6 +271,14 @@ pub fn Warehouse.apply(edit self, event: Event) {
     if (old self).has_shipped(number) { @has_shipped(number) }
   }
 
+  // A booking or a settlement alone doesn't ship a box, since an objection may be waiting.
+  claim if succeeds and event is :booked(number, _) { @unreleased.has(number) }
+  claim every number in old @unreleased {
+    @unreleased.has(number)
+      or not @shipments.has(number)
+      or (event is :released(box) | :printed(box) and box == number and @has_shipped(number))
+  }
+
   // A dispute stands until that parcel is settled or removed.
   claim every id, held in old @stored {
     if held.dispute is not none {
@@ -293,11 +315,12 @@ pub fn Warehouse.apply(edit self, event: Event) {
     @stored.has(id) or (event is :received(_, :remove(about)) and about.parcel == id)
   }
 
-  // No parcel is trapped. Any box that hasn't shipped can be canceled, which puts its parcels back
-  // on the shelf just as they are, and any parcel on the shelf can be removed.
+  // No parcel is trapped. Any box that's unconfirmed or held back can be canceled, which puts its
+  // parcels back on the shelf just as they are, and any parcel on the shelf can be removed.
   claim if event is :received(_, :cancel(cancellation)) {
     number = cancellation.box
-    if (old @shipments).get(number) is some(sealed) and not (old self).has_shipped(number) {
+    if (old @shipments).get(number) is some(sealed)
+        and not (old self).is_booked_and_undisputed(number) {
       succeeds
         and not @shipments.has(number)
         and are_moved(old @stored, @stored, sealed.packed.contents, none)
@@ -407,15 +430,26 @@ pub fn Warehouse.apply(edit self, event: Event) {
     :packed(shipment) => @pack(shipment)
     :booked(number, tracking) => {
       @shipments[number].tracking = tracking
+      @unreleased.add(number)
       @unprinted.push(number)
     }
     :refused(number, refusal) => @refuse(number, refusal)
-    :printed(number) => @unprinted.retain(other => other != number)
+    :released(number) => @unreleased.swap_remove(number)
+    :printed(number) => {
+      @unreleased.swap_remove(number)  // An old journal has no `released`.
+      @unprinted.retain(other => other != number)
+    }
   }
 }
 
 fn Warehouse.receive(edit self, message: Message, at: Moment) {
   proved require @message_problem(message, at) is none
+  claim every id, held in @stored {
+    if has_refusals(held) {
+      @clients.get(held.parcel.client) == (old @clients).get(held.parcel.client)
+        and had_same_refusals(held, (old @stored).get(id))
+    }
+  }
 
   match message {
     :client(client) => @set_client(client)
@@ -435,6 +469,7 @@ fn Warehouse.receive(edit self, message: Message, at: Moment) {
     }
     :cancel(Cancellation { box }) => {
       _ = @unpack(box)
+      @unreleased.swap_remove(box)
       @unprinted.retain(other => other != box)
     }
     :hold(hold) => set_dates(edit @holds, [hold.client], hold.until else none)
@@ -527,6 +562,18 @@ fn Warehouse.unpack(edit self, number: Int) -> PackedBox {
 
 // A refusal under details that have since been corrected counts against no parcel.
 fn Warehouse.refuse(edit self, number: Int, refusal: Refusal) {
+  claim every id, held in @stored {
+    if has_refusals(held) {
+      had_same_refusals(held, (old @stored).get(id))
+        or is_refusal_under(
+          @clients.get(held.parcel.client),
+          id,
+          :refused(number, refusal),
+          old @shipments,
+        )
+    }
+  }
+
   packed = @unpack(number)
   if @clients.get(packed.client.id) != packed.client { return }
   spec moved = @stored

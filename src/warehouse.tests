@@ -163,6 +163,9 @@ test "a parcel isn't packed early or twice, and can't change once it's in a box"
 
   state.apply(:booked(1, "T1"))
   expect state.apply(:refused(1, Refusal { reason: "no" })) fails :not_pending
+  expect state.tell(cancellation(1)) fails :not_cancelable
+  expect state.problem(:received(day(0), objection("a"))) is none
+  state.apply(each(Event.released(1), Event.printed(1)))
   expect state.tell(objection("a")) fails :already_shipped
 }
 
@@ -235,8 +238,10 @@ test "a booked box that one dispute holds back can still be held by another" {
   state.apply(:booked(1, "T1"))
   state.tell(objection("b"))
   state.tell(:settle(About { parcel: "a" }))
-  expect not state.is_released(1)
+  expect state.apply(:released(1)) fails :not_releasable
   state.tell(:settle(About { parcel: "b" }))
+  expect not state.is_released(1)
+  state.apply(:released(1))
   expect state.is_released(1)
 }
 
@@ -331,6 +336,7 @@ type Step =
   | remove
   | pack
   | book
+  | release
   | refuse
   | cancel
 
@@ -348,6 +354,7 @@ fn Warehouse.event_for(self, step: Step, take parcel: Id, now: Moment) -> Event?
     :remove => :received(now, :remove(about))
     :pack => if @stored.has(parcel) { @packing([parcel], now) } else { none }
     :book => :booked(@last_box, "T")
+    :release => :released(@last_box)
     :refuse => :refused(@last_box, Refusal { reason: "no" })
     :cancel => :received(now, cancellation(@last_box))
   }

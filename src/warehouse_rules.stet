@@ -107,8 +107,11 @@ spec fn are_dated(
   }
 }
 
-// The box is booked, and no dispute holds it back.
 pub spec fn Warehouse.has_shipped(self, number: Int) -> Bool {
+  @is_booked_and_undisputed(number) and not @unreleased.has(number)
+}
+
+spec fn Warehouse.is_booked_and_undisputed(self, number: Int) -> Bool {
   @shipments.get(number) is some(shipment)
     and shipment.tracking is not none
     and every parcel in shipment.packed.contents { @stored.get(parcel.id)?.dispute is none }
