@@ -7,7 +7,8 @@ import server/scenarios {
   FakeResponse, HostProcess, PeerRequest, Peers, peer_address, set_peer, read_file, run_command,
   start_command, wait, write_file,
 }
-import ./samples { bulk_terms, usual_terms }
+import ./samples { bulk, bulk_terms, packet, usual_terms }
+import ./tariffs { Service }
 
 // The carriers refuse a box with the parcel "magnet" and say so, and one with "mystery" without
 // saying why. The ids of Bo's parcels begin with "bo".
@@ -1809,5 +1810,84 @@ test "whatever fails, an objection that's written during the offer keeps its box
     stop(start_worker())
     expect read_file("w/packing-lists/box-1.txt") is none
     expect_line("ana  a  disputed: no reason given, which holds back box 1")
+  })
+}
+
+fn set_services(services: [Service]) {
+  agreed = Terms { objection_hours: 48, free_storage_days: 3, storage_fee: 1.5, services }
+  write_file("w/terms.json", json.encode(agreed))
+}
+
+// Ana's ids begin with p, and Bo's with q.
+fn approve_cubes(count: Int, grams: Int, client: Str = "ana") {
+  for number in 1..=count {
+    id = "{if client == "ana" { "p" } else { "q" }}{number.zero_pad(2)}"
+    weigh_cube(id, grams, client)
+    say("approve", id)
+  }
+}
+
+fn ready_lines(count: Int, service: Str, prefix: Str = "ana  p") -> List<Text> {
+  List.filled_by(count, at => "{prefix}{(at + 1).zero_pad(2)}  ready to go by {service}")
+}
+
+// The worker takes the messages with no service to pack by, and `status` then plans with these.
+fn expect_planned(services: [Service], lines: [Text]) {
+  set_services([])
+  stop(start_worker())
+  set_services(services)
+  expect run_command("status w").stdout
+    == "{lines.join("\n")}\n{lines.size} parcels to ship, 0 boxes booked\n"
+}
+
+test "parcels go by bulk once there are enough to be worth its minimum charge" with scenarios {
+  (count, grams) = [(20, 1500), (20, 1000), (7, 1500), (40, 1500)][each(0..4)]
+  in_march(() => {
+    approve_cubes(count, grams)
+    expect_planned([packet(), bulk()], ready_lines(count, "bulk"))
+  })
+}
+
+test "a disputed parcel doesn't count toward a bulk box" with scenarios {
+  in_march(() => {
+    approve_cubes(7, 1500)
+    post("3-object", `{"type":"object","parcel":"p07","reason":"dented"}`)
+    expect_planned([packet(), bulk()], ready_lines(6, "packet") + ["ana  p07  disputed: dented"])
+  })
+}
+
+test "two clients' parcels don't make up a bulk box" with scenarios {
+  in_march(() => {
+    add_german_client("bo")
+    for client in ["ana", "bo"] { approve_cubes(4, 1500, client) }
+    expect_planned(
+      [packet(), bulk()],
+      ready_lines(4, "packet") + ready_lines(4, "packet", "bo   q"),
+    )
+  })
+}
+
+test "a parcel that can't go by bulk doesn't keep the others out of it" with scenarios {
+  in_march(() => {
+    approve_cubes(20, 1500)
+    post("1-p21", weighing("p21", 1500, batteries: 1).replace("20,10,5", "10,10,10"))
+    say("approve", "p21")
+    expect_planned(
+      [Service { ..packet(), allows: Map.of_pairs([("battery", 1)]) }, bulk()],
+      ready_lines(20, "bulk") + ["ana  p21  ready to go by packet"],
+    )
+  })
+}
+
+test "each twenty parcels of 1,500 g are booked in one bulk box, for 1,350.00" with scenarios {
+  boxes = each(1, 10)
+  for _ in 0..boxes { Peers.script(201, `{"tracking":"T"}`) }
+  in_march(() => {
+    set_services([packet(), bulk()])
+    approve_cubes(20 * boxes, 1500)
+    worker = start_worker()
+    expect worker.stderr().count("packed 20 parcels for ana, by bulk at 1350.00") == boxes
+    for box in 1..=boxes { expect is_listed(box, "1350.00") }
+    expect_status(["0 parcels to ship, {boxes.with_noun("box", "boxes")} booked"])
   })
 }

@@ -76,3 +76,27 @@ pub fn stepped_terms() -> Terms {
 
   Terms { ..usual_terms(), storage_fee: 0.5, services: [by_air, by_post] }
 }
+
+// Small packets of up to 2 kg, at ¥25 and ¥80 a kilogram.
+pub fn packet() -> Service {
+  Service {
+    id: "packet",
+    countries: ["BR", "DE"],
+    max_grams: 2000,
+    bands: [Band { up_to_grams: 2000, base: 25, per_kg: 80 }],
+  }
+}
+
+// ¥45 a kilogram up to 30 kg, with a minimum charge for 21 kg.
+pub fn bulk() -> Service {
+  Service {
+    id: "bulk",
+    countries: ["BR", "DE"],
+    max_grams: 30_000,
+    step_grams: 1000,
+    bands: [
+      Band { up_to_grams: 21_000, base: 945, per_kg: 0 },
+      Band { up_to_grams: 30_000, base: 0, per_kg: 45 },
+    ],
+  }
+}
