@@ -42,6 +42,8 @@ pub fn pack(client: Client, waiting: [Parcel], all_services: [Service]) -> List<
 
 pub fn total_freight(packed: [PackedBox]) -> Yuan { packed.sum(each => each.freight) }
 
+pub fn contents_of(packed: [PackedBox]) -> List<Parcel> { packed.flat_map(each => each.contents) }
+
 fn Load.of(at: Size, parcel: Parcel, client: Client, services: [Service]) -> Load? {
   claim if result is some(load) {
     load.members.has(at)

@@ -1,5 +1,5 @@
 import random
-import ./samples { air, ana, parcel, special }
+import ./samples { air, ana, bulk, packet, parcel, special, stepped_terms }
 import ./tariffs { Band }
 
 fn grouping(waiting: [Parcel], services: [Service]) -> Text {
@@ -120,4 +120,97 @@ test "over many small shelves, the freight is within 2% of the cheapest possible
   }
 
   expect possible <= found and found * 100 <= possible * 102
+}
+
+type Light = Int where 1 <= it <= 2500
+type Misfit = battery | too_long | barred | too_heavy
+
+fn Misfit.to_parcel(self, take id: parcels.Id) -> Parcel {
+  match self {
+    :battery => parcel(id, 1500, batteries: 1)
+    :too_long => Parcel { ..parcel(id, 1500), cm: [90, 5, 5] }
+    :barred => Parcel { ..parcel(id, 1500), box_limits: Map.of_pairs([("bulk", 0)]) }
+    :too_heavy => parcel(id, 31_000)
+  }
+}
+
+// A small-packet service beside a bulk one with a minimum charge, in either order.
+fn drawn_services(rates: [Rate; 3], is_bulk_first: Bool) -> List<Service> {
+  small = Service { ..packet(), allows: special().allows, bands: [rates[0].band(2000)] }
+  minimum = Band { up_to_grams: 21_000, base: Yuan.units(Int(rates[1].base) * 500), per_kg: 0 }
+  large = Service { ..bulk(), max_side_cm: 60, bands: [minimum, rates[2].band(30_000)] }
+  if is_bulk_first { [large, small] } else { [small, large] }
+}
+
+test "whatever the rates, parcels cost no more than one box, beside any that can't go in it" (
+  weights: [Light; 12],
+  misfits: List<Misfit>,
+  rates: [Rate; 3],
+  is_bulk_first: Bool,
+) {
+  services = drawn_services(rates, is_bulk_first)
+  plain = List.filled_by(weights.size, at => parcel("p{at}", weights[at]))
+  others = List.filled_by(misfits.size, at => misfits[at].to_parcel("p{at}-other"))
+  apart = others.sum(one => boxes.best_offer(services, "BR", [one])?.freight else 0)
+  together = boxes.best_offer(services, "BR", plain) else panic("bulk takes them all")
+  expect total_freight(pack(ana(), plain + others, services)) <= together.freight + apart
+}
+
+test "whatever the rates, parcels that are alike cost the least possible, in however many boxes" (
+  count: u8,
+  grams: Light,
+  rates: [Rate; 3],
+) {
+  services = drawn_services(rates, false)
+  waiting = List.filled_by(Int(count) % 70, at => parcel("p{at}", grams))
+  var least: List<Yuan> = [0]  // for each number of parcels
+  for all in 1..=waiting.size {
+    var prices = List<Yuan>()
+    for boxed in 1..=all {
+      offer = boxes.best_offer(services, "BR", waiting[..boxed]) else continue
+      prices.push(offer.freight + least[all - boxed])
+    }
+
+    least.push(prices.min() else panic("each parcel can go alone"))
+  }
+
+  expect total_freight(pack(ana(), waiting, services)) == least[waiting.size]
+}
+
+test "with a minimum charge too, the freight is within 2% of the cheapest possible" {
+  services = [
+    Service {
+      ..packet(),
+      max_grams: 6000,
+      bands: [Band { up_to_grams: 6000, base: 25, per_kg: 80 }],
+    },
+    Service { ..bulk(), cubic_cm_per_kg: 5000, allows: Map.of_pairs([("battery", 1)]) },
+    special(),
+  ]
+  var rng = random.new(1), found: Yuan = 0, possible: Yuan = 0
+  for _ in 0..100 {
+    waiting = List.filled_by(8, at => Parcel {
+      ..parcel("p{at}", 1 + rng.below(6000), rng.below(5) / 4),
+      cm: [1 + rng.below(60), 20, 20],
+    })
+
+    found += total_freight(pack(ana(), waiting, services))
+    possible += cheapest_possible(waiting, services)
+  }
+
+  expect possible <= found and found * 100 <= possible * 102
+}
+
+test "on the demo's tables, shelves of up to 60 parcels get no dearer in total" {
+  var rng = random.new(1), found: Yuan = 0
+  for count in 1..=60 {
+    waiting = List.filled_by(count, at => Parcel {
+      ..parcel("p{at}", 1 + rng.below(3000), rng.below(10) / 9),
+      cm: [1 + rng.below(40), 20, 15],
+    })
+
+    found += total_freight(pack(ana(), waiting, stepped_terms().services))
+  }
+
+  expect found <= 208_829  // by merging pairs and sharing out alone
 }

@@ -54,6 +54,13 @@ pub fn plan(shelf: Shelf, agreed: Terms, now: Moment) -> Plan {
   claim result.divides(pack(shelf.client, shelf.approved, agreed.services))
   claim every packed in result.send { packed.is_priced_from(agreed.services) }
 
+  // The parcels that go never cost more than one box that takes them all.
+  claim every service in agreed.services {
+    if service.quote(shelf.client.country, packing.contents_of(result.send)) is some(quote) {
+      result.send.is_empty() or result.send.sum(packed => packed.freight) <= quote
+    }
+  }
+
   // No approved parcel is overlooked, if any service takes it.
   claim every parcel in shelf.approved {
     if any service in agreed.services {
