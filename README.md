@@ -49,6 +49,8 @@ Money is in yuan. A client has `objection_hours` from their notice. Each parcel 
 
 A box weighs its parcels plus `carton_grams`, and may not exceed `max_grams`. No parcel may be longer than `max_side_cm`. `allows` limits each kind of restricted goods in one box, and forbids any kind that it doesn't list. With `cubic_cm_per_kg`, the service charges for bulk (the parcels' volume plus `padding_percent`) if that comes to more than the weight. The result is rounded up to `step_grams`, and the first of the `bands` that covers it charges `base`, plus `per_kg` for all of it.
 
+A client's parcels that leave together never cost more than one box that could take them all. Otherwise the search for the cheapest boxes can miss. It merges boxes in pairs, and then, for each service, lines up the parcels that have the most to save by it and cuts that line in the cheapest places. So it finds bulk boxes that only pay when they're well filled, but can miss one that needs a particular selection from that line, such as where parcels differ much in bulk, restricted goods or refusals, or only an exact fit reaches a cheaper band. A box also waits only for its own saving, so parcels may leave before there are enough for a bulk box.
+
 ### When goods leave
 A box goes as soon as its parcels are free to go, unless waiting for an expected parcel saves more freight than it adds in storage. Three things change that. A date begins at midnight in Shenzhen, which is 16:00 UTC the day before, and the worker may notice a time up to a minute late.
 
@@ -114,6 +116,7 @@ Three gaps apply to all that's proved below.
 - A box holds only one client's parcels, each as it was last weighed.
 - Every box that the worker packs goes by a service in the tables that it read at the start. It's within that service's limits on country, weight, length and each kind of restricted goods, and any limit that a refusal left on a parcel. Setting those limits after a refusal is only tested.
 - A box's freight is its service's quote, worked out as "Terms and tables" says. It's no more than the sum of its parcels' cheapest quotes alone.
+- The boxes that one plan sends cost no more in all than any service's quote for one box of their parcels.
 - A box isn't turned down without cause. One that the worker proposes is accepted if its parcels are one client's, all different, free to go and not on hold, each could go alone, and a service takes them together for no more. Its client and parcels must not have changed since it was planned.
 
 **Objections**
@@ -158,7 +161,7 @@ These are about each plan, which is made afresh as things change. A plan starts 
 The search that groups parcels into boxes isn't proved to keep the rules under "Boxes". Instead, a proved check tests each box that it proposes, and the worker would stop if one failed. A box that's read from the journal is checked again for its client, weight, goods and price against the separate prices, by the table and prices that were saved with it.
 
 ### Only tested
-- How cheap the grouping is. The search doesn't always find the cheapest: over 100 shelves of eight parcels, its total is within 2% of that. It finds the same boxes in whatever order it gets the parcels.
+- How cheap the grouping is. The search doesn't always find the cheapest: over 100 shelves of eight parcels, with a minimum charge or without, its total is within 2% of that, though a single shelf can be further off. On drawn tables, it finds a bulk box beside parcels that can't go in it, and the cheapest boxes for parcels that are all alike. It finds the same boxes in whatever order it gets the parcels.
 - Every field of a booking, and what's printed: notices, `status`, and each row's share and storage in a packing list.
 - Which other messages are rejected, and the regrouping of refused boxes. Drawn histories, with two clients and boxes of several parcels, are compared with a plain model and with their own replay at each step.
 - That no message overtakes an older one, on drawn folders whose listings miss new files, and with the built program on an inbox of thousands that's still being written to.

@@ -37,12 +37,63 @@ pub fn pack(client: Client, waiting: [Parcel], all_services: [Service]) -> List<
     singles.filter_map(single => single).sorted_by(single => waiting[single.members[0]].id[..])
   var loads = merge_by_savings(by_id, services)
   dissolve_light_loads(edit loads, singles, services)
+  for at in 0..services.size {
+    invariant are_all_loaded(singles, loads)
+
+    regroup_for(at, edit loads, singles, services)
+  }
+
   loads.map(load => load.to_box(client, waiting, all_services))
 }
 
 pub fn total_freight(packed: [PackedBox]) -> Yuan { packed.sum(each => each.freight) }
 
-pub fn contents_of(packed: [PackedBox]) -> List<Parcel> { packed.flat_map(each => each.contents) }
+pub fn contents_of(packed: [PackedBox]) -> List<Parcel> {
+  claim identical(result, packed.flat_map(each => each.contents))
+  claim every each in packed {
+    every parcel in each.contents {
+      any listed in result { listed.id == parcel.id }
+    }
+  }
+
+  var contents = List<Parcel>()
+  for done, next in packed {
+    invariant identical(contents, packed[..done].flat_map(each => each.contents))
+    invariant every each in packed[..done] {
+      every parcel in each.contents {
+        any listed in contents { listed.id == parcel.id }
+      }
+    }
+
+    contents.extend(next.contents)
+  }
+
+  contents
+}
+
+// These boxes, or else one box of all their parcels if that's cheaper.
+pub fn combine(client: Client, packed: [PackedBox], services: [Service]) -> List<PackedBox> {
+  claim identical(result, packed)
+    or (result.size == 1
+      and identical(result[0].contents, contents_of(packed))
+      and result[0].is_priced_from(services))
+  claim every each in packed {
+    every parcel in each.contents {
+      any sent in result { sent.holds(parcel.id) }
+    }
+  }
+
+  claim every service in services {
+    if service.quote(client.country, contents_of(packed)) is some(quote) {
+      result.sum(each => each.freight) <= quote
+    }
+  }
+
+  contents = contents_of(packed)
+  offer = boxes.best_offer(services, client.country, contents) else return packed
+  if offer.freight >= total_freight(packed) { return packed }
+  [PackedBox.of(client, contents, services) else panic("it beats boxes that beat going alone")]
+}
 
 fn Load.of(at: Size, parcel: Parcel, client: Client, services: [Service]) -> Load? {
   claim if result is some(load) {
@@ -51,7 +102,8 @@ fn Load.of(at: Size, parcel: Parcel, client: Client, services: [Service]) -> Loa
     every service in services { service.quote(client.country, [parcel]) is none }
   }
 
-  offer = try boxes.best_offer(services, client.country, [parcel])
+  alone = [parcel]
+  offer = try boxes.best_offer(services, client.country, alone)
   var goods = Map<Text, Int>()
   for kind, units in parcel.goods { goods[kind] = units }
   Load {
@@ -59,7 +111,9 @@ fn Load.of(at: Size, parcel: Parcel, client: Client, services: [Service]) -> Loa
     grams: parcel.grams,
     cubic_cm: parcel.cubic_cm(),
     goods,
-    box_limits: services.map(service => service.box_limit(parcel)),
+    box_limits: services.map(service => {
+      if service.quote(client.country, alone) is none { 0 } else { service.box_limit(parcel) }
+    }),
     freight: offer.freight,
     freight_apart: offer.freight,
   }
@@ -89,22 +143,32 @@ fn Load.goods_fit_beside(self, other: Load, service: Service) -> Bool {
   @goods.all((kind, units) => units + (other.goods.get(kind) else 0) <= service.allowance(kind))
 }
 
-// The freight for both loads in one box, or none if they may not share one.
-fn Load.freight_with(self, other: Load, services: [Service]) -> Yuan? {
+// What one of the services charges for both loads in one box, or none if it doesn't take that.
+fn Load.quote_with(self, other: Load, services: [Service], at: Size) -> Yuan? {
+  service = services[at]
   grams = @grams + other.grams
-  size = @members.size + other.members.size
+  fits = grams + service.carton_grams <= service.max_grams
+    and @members.size + other.members.size <= min(@box_limits[at], other.box_limits[at])
+    and @goods_fit_beside(other, service)
+    and other.goods_fit_beside(self, service)
+  if not fits { return none }
+  service.price(service.charged_grams(grams, @cubic_cm + other.cubic_cm))
+}
+
+fn Load.best_quote_with(self, other: Load, services: [Service]) -> Yuan? {
   var best: Yuan? = none
-  for at, service in services {
-    fits = grams + service.carton_grams <= service.max_grams
-      and size <= min(@box_limits[at], other.box_limits[at])
-      and @goods_fit_beside(other, service)
-      and other.goods_fit_beside(self, service)
-    if not fits { continue }
-    freight = service.price(service.charged_grams(grams, @cubic_cm + other.cubic_cm)) else continue
-    if freight <= (best else (@freight_apart + other.freight_apart)) { best = freight }
+  for at in 0..services.size {
+    freight = @quote_with(other, services, at) else continue
+    best = min(freight, best else freight)
   }
 
   best
+}
+
+// The freight for both loads in one box, or none if they may not share one.
+fn Load.freight_with(self, other: Load, services: [Service]) -> Yuan? {
+  freight = try @best_quote_with(other, services)
+  if freight <= @freight_apart + other.freight_apart { freight } else { none }
 }
 
 fn Load.absorb(edit self, other: Load, freight: Yuan) {
@@ -279,4 +343,120 @@ spec fn are_shared_out(loads: [Load], from: Size, pieces: [Load], grown: Map<Siz
 
 spec fn have_only_grown(loads: [Load], from: Size, grown: Map<Size, Load>) -> Bool {
   every at, load in grown { at != from and at < loads.size and load.includes(loads[at]) }
+}
+
+// A service with a minimum charge may pay only for many parcels at once, which merging pairs never
+// finds. So the parcels that it takes are lined up to fill its boxes, and grouped afresh if that's
+// cheaper.
+fn regroup_for(at: Size, edit loads: List<Load>, singles: [Load?], services: [Service]) {
+  proved require are_all_loaded(singles, loads)
+  claim are_all_loaded(singles, loads)
+
+  regrouped = cut_cheapest(line_up(break_up(loads, singles, at), services, at), services)
+  if regrouped.sum(load => load.freight) >= loads.sum(load => load.freight) { return }
+  loads = merge_by_savings(regrouped, services)
+  dissolve_light_loads(edit loads, singles, services)
+}
+
+// A load stays whole if that service takes none of its parcels.
+fn break_up(loads: [Load], singles: [Load?], at: Size) -> List<Load> {
+  proved require are_all_loaded(singles, loads)
+  claim every member: Size {
+    if is_loaded(loads, member) { is_loaded(result, member) }
+  }
+
+  var broken = List<Load>()
+  for done, load in loads {
+    invariant every member: Size {
+      if is_loaded(loads[..done], member) { is_loaded(broken, member) }
+    }
+
+    pieces = load.pieces(singles)
+    if pieces.any(one => one.box_limits[at] > 0) {
+      broken.append(pieces)
+    } else {
+      broken.push(load)
+    }
+  }
+
+  broken
+}
+
+// Puts each piece in the first of one service's boxes that has room, and lists them box by box.
+// Those that it takes in the largest boxes go first, and then those that have the most to save.
+fn line_up(pieces: [Load], services: [Service], at: Size) -> List<Load> {
+  claim every member: Size {
+    if is_loaded(pieces, member) { is_loaded(result, member) }
+  }
+
+  unrounded = Service { ..services[at], carton_grams: 0, step_grams: 1 }
+  ranked = pieces.sorted_by(piece => {
+    grams = unrounded.charged_grams(piece.grams, piece.cubic_cm)
+    (-piece.box_limits[at], -F64(piece.freight.units) / F64(grams))
+  })
+
+  var filling = List<Load>(), box_of = Map<Size, Size>()  // by a piece's first member
+  for piece in ranked {
+    box_of[piece.members[0]] = first_fit(edit filling, piece, services, at)
+  }
+
+  ranked.sorted_by(piece => box_of[piece.members[0]])
+}
+
+// Returns the position of the load that the piece joined or began.
+fn first_fit(edit filling: List<Load>, piece: Load, services: [Service], at: Size) -> Size {
+  for position, edit load in filling {
+    freight = load.quote_with(piece, services, at) else continue
+    load.absorb(piece, freight)
+    return position
+  }
+
+  filling.push(piece)
+  filling.size - 1
+}
+
+// The cheapest way to cut a line into loads, by any services, without changing its order.
+fn cut_cheapest(line: [Load], services: [Service]) -> List<Load> {
+  claim every member: Size {
+    if is_loaded(line, member) { is_loaded(result, member) }
+  }
+
+  ends = cheapest_ends(line, services)
+  var loads = List<Load>(), end = 0
+  for at, piece in line {
+    invariant every member: Size {
+      if is_loaded(line[..at], member) { is_loaded(loads, member) }
+    }
+
+    if at == end {
+      loads.push(piece)
+      end = ends[at]
+    } else {
+      edit load = loads[loads.size - 1]
+      load.absorb(piece, load.best_quote_with(piece, services) else panic("it fitted before"))
+    }
+  }
+
+  loads
+}
+
+// For a load that begins at each position, where it ends if the rest is to cost the least. A load
+// that's dearer than its pieces is never chosen, though it may grow into one that's cheaper.
+fn cheapest_ends(line: [Load], services: [Service]) -> List<Int> {
+  var ends = List.filled_by(line.size, start => start + 1)
+  var least = List.filled(line.size + 1, Yuan.units(0))  // from each position on
+  for start in reverse 0..line.size {
+    var load = copy line[start]
+    least[start] = load.freight + least[start + 1]
+    for last in start + 1..line.size {
+      load.absorb(line[last], load.best_quote_with(line[last], services) else break)
+      total = load.freight + least[last + 1]
+      if total <= least[start] {
+        least[start] = total
+        ends[start] = last + 1
+      }
+    }
+  }
+
+  ends
 }

@@ -50,14 +50,18 @@ pub fn plan(shelf: Shelf, agreed: Terms, now: Moment) -> Plan {
     if has_reason_to_wait(packed, shelf, agreed, now) { not result.waits.is_empty() }
   }
 
-  // The boxes that go are the search's, and each of its other boxes waits.
-  claim result.divides(pack(shelf.client, shelf.approved, agreed.services))
+  // Exactly the parcels of the boxes that don't wait go, at the tables' prices.
+  spec chosen = choose_waits(shelf, agreed, now)
+  claim identical(result.waits, chosen.waits)
+  claim identical(result.send, chosen.send)
+    or (result.send.size == 1
+      and identical(result.send[0].contents, packing.contents_of(chosen.send)))
   claim every packed in result.send { packed.is_priced_from(agreed.services) }
 
   // The parcels that go never cost more than one box that takes them all.
   claim every service in agreed.services {
-    if service.quote(shelf.client.country, packing.contents_of(result.send)) is some(quote) {
-      result.send.is_empty() or result.send.sum(packed => packed.freight) <= quote
+    if service.quote(shelf.client.country, packing.contents_of(chosen.send)) is some(quote) {
+      result.send.sum(packed => packed.freight) <= quote
     }
   }
 
@@ -70,6 +74,15 @@ pub fn plan(shelf: Shelf, agreed: Terms, now: Moment) -> Plan {
         or any wait in result.waits { wait.held.holds(parcel.id) }
     }
   }
+
+  // The search saw all the parcels, so it may have missed a box that takes just those that go.
+  Plan { send, waits } = choose_waits(shelf, agreed, now)
+  Plan { send: packing.combine(shelf.client, send, agreed.services), waits }
+}
+
+fn choose_waits(shelf: Shelf, agreed: Terms, now: Moment) -> Plan {
+  // The boxes that go are the search's, and each of its other boxes waits.
+  claim result.divides(pack(shelf.client, shelf.approved, agreed.services))
 
   ready = pack(shelf.client, shelf.approved, agreed.services).sorted_by(each => each.grams())
   var decided = plan_for_one_time(ready, shelf, agreed, now)

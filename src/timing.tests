@@ -1,6 +1,7 @@
 import random
 import ./parcels { Centimeters, Count, Grams }
-import ./samples { ana, day, parcel, stepped_terms, usual_terms }
+import ./samples { ana, bulk, day, packet, parcel, stepped_terms, usual_terms }
+import ./tariffs { Service }
 
 fn due(grams: Grams, on_day: Int) -> Expected {
   Expected { parcel: parcel("due{on_day}", grams), ready_at: day(on_day) }
@@ -220,6 +221,26 @@ test "a wait delivers the saving that it promised, though the shelf is in anothe
 // One of these boxes is cheaper split in two, which at first looks like a reason to wait.
 test "a saving that comes only from regrouping is taken at the next review, with no storage" {
   approved = measured([
+    (4248, 33, 1),
+    (3116, 40, 1),
+    (1013, 29, 0),
+    (1920, 21, 1),
+    (5475, 36, 0),
+    (898, 35, 0),
+    (6797, 35, 0),
+    (2524, 29, 0),
+    (6069, 8, 1),
+    (1946, 20, 0),
+    (1310, 25, 0),
+    (1369, 15, 1),
+  ])
+  anvil = due(99_000, 1)
+  expect bill_for_following(approved, anvil, stepped_terms())
+    == bill_without_waiting(approved, anvil, stepped_terms()) - 9.5
+}
+
+test "a split that merging pairs misses is found with or without a parcel to wait for" {
+  approved = measured([
     (6176, 23, 0),
     (1823, 15, 1),
     (297, 24, 1),
@@ -232,8 +253,23 @@ test "a saving that comes only from regrouping is taken at the next review, with
     (2260, 1, 1),
   ])
   anvil = due(99_000, 1)
-  expect bill_for_following(approved, anvil, stepped_terms())
-    == bill_without_waiting(approved, anvil, stepped_terms()) - 2.5
+  expect bill_for_following(approved, anvil, stepped_terms()) == 2754
+  expect bill_without_waiting(approved, anvil, stepped_terms()) == 2754
+}
+
+// The search lines the pillow up between the parcels that bulk has refused and those that it
+// hasn't.
+test "the parcels that go share one box, though one that stays hid it from the search" {
+  services: List<Service> = [packet(), Service { ..bulk(), cubic_cm_per_kg: 5000 }]
+  var approved = List.filled_by(7, at => parcel("p{at}", 1500))
+  for edit one in approved[3..] { one.box_limits["bulk"] = 10 }
+  approved.push(Parcel { ..parcel("p2-pillow", 1500), cm: [60, 45, 50] })
+  expect pack(ana(), approved, services).size == 8
+  limits = Map.of(approved[..7], one => (Text(one.id), day(0)))
+  shelf = Shelf { client: ana(), approved, expected: [due(100, 1)], limits }
+  decided = plan(shelf, Terms { ..usual_terms(), services }, day(0))
+  expect decided.waits_by_parcel() == [("p2-pillow", day(1))]
+  expect decided.send.map(packed => packed.freight) == [945]
 }
 
 test "following the plan costs no more than never waiting, and often less" {
