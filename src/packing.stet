@@ -188,6 +188,11 @@ data Merge { first: Size, second: Size, freight: Yuan, saving: Yuan, grams: Int 
 // Among equal savings the heavier box goes first, so that one box fills before another is begun.
 fn is_better(a: Merge, b: Merge) -> Bool { (a.saving, a.grams) > (b.saving, b.grams) }
 
+fn Merge.is_stale(self, loads: [Load?]) -> Bool { loads[@first] is none or loads[@second] is none }
+
+// Nearly all merges go stale, and sweeping a large heap is far quicker than popping each of those.
+const min_pops_per_sweep = 1000
+
 // Keeps merging the two loads that save the most. A merge that saves nothing is made too, since it
 // may lead to a cheaper band.
 fn merge_by_savings(take singles: List<Load>, services: [Service]) -> List<Load> {
@@ -204,12 +209,22 @@ fn merge_by_savings(take singles: List<Load>, services: [Service]) -> List<Load>
     add_load(edit loads, edit merges, single, services)
   }
 
+  var wasted_pops = 0
   while merges.pop(is_better) is some(merge) {
     invariant every member: Size {
       if is_loaded(old singles, member) { is_in_a_slot(loads, member) }
     }
 
-    if loads[merge.first] is none or loads[merge.second] is none { continue }
+    if merge.is_stale(loads) {
+      wasted_pops += 1
+      if wasted_pops > max(merges.size / 16, min_pops_per_sweep) {
+        merges.retain(each => not each.is_stale(loads), is_better)
+        wasted_pops = 0
+      }
+
+      continue
+    }
+
     var merged = loads[merge.first].take() else panic("it's still there")
     merged.absorb(loads[merge.second].take() else panic("it's still there"), merge.freight)
     add_load(edit loads, edit merges, merged, services)
