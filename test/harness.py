@@ -1,4 +1,5 @@
 """Runs the built program in a folder of its own, with the demo's terms and gateway."""
+import datetime
 import json
 import os
 import subprocess
@@ -50,6 +51,22 @@ class Warehouse:
         self.post(type="weigh", parcel=parcel, client=client, bench="1", photo="p.jpg",
                   description="toys", grams=grams, cm=cm, goods={})
         self.post(type="approve", parcel=parcel)
+
+    def stock_large_client(self, client, count):
+        """Planning for this many approved parcels, and as many announced, is slow."""
+        for number in range(count):
+            due = datetime.date.today() + datetime.timedelta(days=1 + number % 30)
+            figures = {"grams": 200 + 37 * number % 2800, "cm": (20, 20, 10)}
+            self.post(type="announce", parcel=f"{client}-e{number}", client=client, due=str(due),
+                      goods={}, **figures)
+            self.weigh_and_approve(f"{client}-a{number}", client, **figures)
+
+    def offered(self):
+        orders = list(self.gateway.orders.values())
+        return [item["id"] for order in orders for item in order["parcels"]]
+
+    def expect_prompt_offer(self, parcel):
+        self.wait_until(f"{parcel} is offered", lambda: parcel in self.offered(), seconds=10)
 
     def wait_until(self, what, condition, seconds=100):
         began = time.monotonic()
