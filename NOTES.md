@@ -17,6 +17,7 @@
 14. My correction changes nothing for any other client.
 15. My message is never taken before an older one that was already waiting.
 16. If my objection is in time, readable, and in the inbox before my box is booked, my parcel gets no packing list until that's settled.
+17. Planning another client's parcels never holds up mine.
 
 ## Other rules
 - Since waiting files go by their times, the benches' clocks decide which of two waiting weighings is the latest.

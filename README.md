@@ -72,6 +72,9 @@ In both messages, a new date replaces the old one, null clears it, and leaving t
 
 A parcel's *limit* is the earlier of its ship-by date's beginning and the end of its longest wait. A box may wait until exactly the earliest limit among its parcels, and one that may not wait goes whole. The client's other boxes decide for themselves, but don't count on a parcel that its own limit will have sent. A limit approves nothing, so a parcel that's past it goes as soon as it's free to go and no hold covers it.
 
+### Large clients
+Each client is planned separately, so nobody waits for another's plan to end, though they share the machine's cores. A large client's own boxes wait for theirs. With the demo's terms, 2,000 approved parcels take a second or two to plan if none is expected. With 500 approved and 500 announced over a month it takes about 15 seconds, and with 1,000 of each about two minutes, or longer on a slower machine. What that client sends meanwhile goes into their next plan. `status` plans every shelf itself, one after another, so it takes as long as all of them.
+
 ### Bookings
 The worker sends `POST $BOOKING_URL/bookings` with a bearer token, an `idempotency-key` header, and JSON with `box`, `service`, `client`, `grams`, `charged_grams`, `freight` and `parcels`. The gateway must give a repeated key its first answer.
 - 200 or 201 with `{"tracking":"…"}` books the box at that freight, unless the number is empty or all white space.
@@ -109,7 +112,7 @@ If you cancel while the worker runs, an offer may be under way. If it's booked f
 Three gaps apply to all that's proved below.
 - A message counts here once the worker has read it. Reading messages, the order that they're taken in, and passing each to the worker's records are only tested. So are reading terms.json and the gateway's answers, and writing bookings, notices and packing lists.
 - That the records come back the same after a crash or a restart is only tested. Nothing covers restoring an older journal, which can book a parcel twice and use a box's number again.
-- Nothing is proved about when things happen, or that the worker keeps running. That it packs, books and lists a box when it should is only tested. Planning for a client with a thousand parcels or more can take minutes, and other clients wait meanwhile.
+- Nothing is proved about when things happen, or that the worker keeps running. That it packs, books and lists a box when it should is only tested.
 
 ### Proved, and where each proof stops
 **Boxes**
@@ -167,5 +170,6 @@ The search that groups parcels into boxes isn't proved to keep the rules under "
 - That no message overtakes an older one, on drawn folders whose listings miss new files, and with the built program on an inbox of thousands that's still being written to.
 - That bad messages don't stop other parcels, that each parcel in the journal gets its notice, and that a disk failure stops the worker.
 - That an objection counts at drawn moments around the approval and the gateway's answer, behind bad files and across kills, and that a box with none is released.
+- That another client's parcel is offered within ten seconds while large clients are being planned, with the built program, even on one core.
 - That a held-back box delays no other, with twenty held back, and that old journals still open.
 - That each parcel ships once, even from a canceled box, despite kills, power cuts, disk failures and lost replies, on a simulated machine whose gateway honors idempotency keys. The built program is also run on 2,000 parcels, with a hold, with a correction and with neither, and killed partway.

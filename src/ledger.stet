@@ -40,8 +40,11 @@ pub type OpenLedger {
   failure: error.Error? = none,
 }
 
-// The shelves as of a time before which every message in the inbox has been taken.
-pub data Survey { as_of: Moment, version: Int, shelves: List<Shelf> }
+// A shelf as of a time before which every message in the inbox has been taken. Only `survey` makes
+// one.
+pub type Snapshot { pub readonly shelf: Shelf, pub readonly as_of: Moment }
+
+pub data Survey { version: Int, snapshots: List<Snapshot> }
 
 // Fails with :busy if another worker has this journal.
 pub fn open(folder: Path) -> OpenLedger {
@@ -181,10 +184,15 @@ pub fn OpenLedger.mark_inbox_read(edit self, listed_at: Moment, take objected: S
 // Planning goes by the inbox's time and not the clock's. Otherwise a window could close while an
 // objection was still waiting to be read.
 pub fn OpenLedger.survey(self, agreed: Terms) -> Survey? {
-  claim result?.as_of == @inbox_read_at
+  claim (result is none) == (@inbox_read_at is none)
+  claim if result is some(found) {
+    every each in found.snapshots { each.as_of == @inbox_read_at }
+  }
 
   as_of = try @inbox_read_at
-  Survey { as_of, version: @events_recorded, shelves: @state.shelves(as_of, agreed) }
+  var snapshots = List<Snapshot>()
+  for shelf in @state.shelves(as_of, agreed) { snapshots.push(Snapshot { shelf, as_of }) }
+  Survey { version: @events_recorded, snapshots }
 }
 
 // The next box after this one that isn't booked yet.
