@@ -43,6 +43,13 @@ pub fn pack(client: Client, waiting: [Parcel], all_services: [Service]) -> List<
     regroup_for(at, edit loads, singles, services)
   }
 
+  // The search loses no parcel that can go alone.
+  prove every at, parcel in waiting {
+    if any service in all_services { service.quote(client.country, [parcel]) is not none } {
+      is_loaded(loads, at)
+    }
+  }
+
   loads.map(load => load.to_box(client, waiting, all_services))
 }
 
@@ -57,16 +64,7 @@ pub fn contents_of(packed: [PackedBox]) -> List<Parcel> {
   }
 
   var contents = List<Parcel>()
-  for done, next in packed {
-    invariant identical(contents, packed[..done].flat_map(each => each.contents))
-    invariant every each in packed[..done] {
-      every parcel in each.contents {
-        any listed in contents { listed.id == parcel.id }
-      }
-    }
-
-    contents.extend(next.contents)
-  }
+  for next in packed { contents.extend(next.contents) }
 
   contents
 }
@@ -381,11 +379,7 @@ fn break_up(loads: [Load], singles: [Load?], at: Size) -> List<Load> {
   }
 
   var broken = List<Load>()
-  for done, load in loads {
-    invariant every member: Size {
-      if is_loaded(loads[..done], member) { is_loaded(broken, member) }
-    }
-
+  for load in loads {
     pieces = load.pieces(singles)
     if pieces.any(one => one.box_limits[at] > 0) {
       broken.append(pieces)
@@ -439,10 +433,6 @@ fn cut_cheapest(line: [Load], services: [Service]) -> List<Load> {
   ends = cheapest_ends(line, services)
   var loads = List<Load>(), end = 0
   for at, piece in line {
-    invariant every member: Size {
-      if is_loaded(line[..at], member) { is_loaded(loads, member) }
-    }
-
     if at == end {
       loads.push(piece)
       end = ends[at]

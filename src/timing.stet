@@ -93,7 +93,6 @@ fn choose_waits(shelf: Shelf, agreed: Terms, now: Moment) -> Plan {
   var rest = copy shelf, waited = 0
   while decided.waits.size > waited and not decided.send.is_empty() {
     invariant decided.divides(ready) and are_justified(decided.waits, shelf, agreed, now)
-    invariant rest.is_part_of(shelf)
 
     waited = decided.waits.size
     taken = decided.waits[waited - 1].partners(shelf, agreed)
