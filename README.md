@@ -120,7 +120,7 @@ Three gaps apply to all that's proved below.
 - Every box that the worker packs goes by a service in the tables that it read at the start. It's within that service's limits on country, weight, length and each kind of restricted goods, and any limit that a refusal left on a parcel. Setting those limits after a refusal is only tested.
 - A box's freight is its service's quote, worked out as "Terms and tables" says. It's no more than the sum of its parcels' cheapest quotes alone.
 - The boxes that one plan sends cost no more in all than any service's quote for one box of their parcels.
-- A box isn't turned down without cause. One that the worker proposes is accepted if its parcels are one client's, all different, free to go and not on hold, each could go alone, and a service takes them together for no more. Its client and parcels must not have changed since it was planned.
+- A box isn't turned down without cause. One that the worker proposes is accepted if its parcels are one client's, all different, free to go and not on hold, each could go alone, and a service takes them together for no more. Its client and parcels must not have changed since it was planned, and no objection to them may be waiting in the inbox.
 
 **Objections**
 - A parcel is put in a box only if it's undisputed, and was approved or its deadline had come. No ship-by date or longest wait changes that. Neither an approval nor a deadline carries over to a different weighing.

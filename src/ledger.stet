@@ -118,6 +118,18 @@ pub fn OpenLedger.record(edit self, event: Event) -> Problem? fails error.Error 
       }
   }
 
+  // Nothing else is turned down, unless the records do so.
+  claim if succeeds and (old @state).problem(event) is none {
+    match event {
+      :packed(shipment) => if (old self).has_none_waiting(shipment.packed) { result is none }
+      :released(number) => if (old @state).shipments.get(number) is some(booked)
+          and (old self).has_none_waiting(booked.packed) {
+        result is none
+      }
+      else => result is none
+    }
+  }
+
   claim if fails { @failure is not none }
 
   if @state.problem(event) is some(problem) { return problem }
@@ -176,6 +188,8 @@ pub fn OpenLedger.awaiting_notice(self) -> List<Text> {
 }
 
 pub fn OpenLedger.mark_inbox_read(edit self, listed_at: Moment, take objected: Set<Text>) {
+  claim @inbox_read_at == listed_at and @objected == old objected
+
   @inbox_read_at = listed_at
   @objected = objected
   inbox_read.wake_all()
