@@ -8,6 +8,10 @@ import server/scenarios {
   start_command, wait, write_file,
 }
 import ./samples { bulk, bulk_terms, packet, usual_terms }
+import ./senders {
+  numbered, about, announcement, approval, cancellation, client_details, hold, next_name, objection,
+  pillow_weighing, post, post_as, ship_by, tell, weigh_and_approve, weighing,
+}
 import ./tariffs { Service }
 
 // The carriers refuse a box with the parcel "magnet" and say so, and one with "mystery" without
@@ -85,46 +89,36 @@ fn Carriers.decide(edit self, order: Order) -> FakeResponse {
   FakeResponse { status: 201, body: json.object().put("tracking", "T{@booked.size}").finish() }
 }
 
+with senders.Names = senders.Counter {}
 with Peers = Carriers {}
 
 fn booked() -> Text { Peers.booked.sorted().join(" ") }
 
-fn with_warehouse(story: fn()) {
+// Runs the story on a machine whose folder, w, has nothing in it but a photo.
+fn on_machine(story: fn()) {
   environment: [Str] = ["BOOKING_URL={peer_address("carriers")}", "BOOKING_TOKEN=test-token"]
   scenarios.run(
     main,
     autostart: false,
     settings: environment,
     files: [("w/photos/p.jpg", "jpeg")],
-    () => {
-      write_file("w/terms.json", json.encode(usual_terms()))
-      for id in ["ana", "bo"] {
-        post(
-          "0-{id}",
-          `{"type":"client","name":"N","country":"BR","address":"Rua 1","id":"` + id + `"}`,
-        )
-      }
-
-      story()
-    },
+    story,
   )
 }
 
-fn post(name: Str, message: Str) { write_file("w/inbox/{name}", message) }
-
-fn weighing(id: Str, grams: Int = 1000, client: Str = "ana", batteries: Int = 0) -> Text {
-  """
-    \{"type":"weigh","parcel":"{id}","client":"{client}","bench":"2","photo":"p.jpg",
-    "description":"toys","grams":{grams},"cm":[20,10,5],"goods":\{"battery":{batteries}}}
-    """
+// The story has the samples' usual terms, and Ana and Bo as its clients.
+fn with_warehouse(story: fn()) {
+  on_machine(() => {
+    write_file("w/terms.json", json.encode(usual_terms()))
+    for id in ["ana", "bo"] { post(client_details(id)) }
+    story()
+  })
 }
 
-fn weigh(id: Str, grams: Int = 1000, client: Str = "ana", batteries: Int = 0) {
-  post("1-{id}", weighing(id, grams, client, batteries))
-}
-
-fn say(verb: Str, id: Str) {
-  post("2-{verb}-{id}", json.object().put("type", verb).put("parcel", id).finish())
+// The reasons in rejected.log, in order.
+fn rejections() -> List<Text> {
+  log = read_file("w/rejected.log") else return []
+  log.lines().map(line => Text(line.cut_text(": ").1 else panic("a line has a reason")))
 }
 
 fn start_worker() -> HostProcess {
@@ -142,37 +136,37 @@ fn file_has(path: Str, text: Str) -> Bool { scenarios.holds(read_file("w/{path}"
 
 test "a weighed parcel's client gets a notice" with scenarios {
   with_warehouse(() => {
-    weigh("a", 1250, batteries: 2)
+    post_as("a", weighing("a", 1250, batteries: 2))
     stop(start_worker())
     expect file_has(
       "notices/ana.a.txt",
       "bench 2: 1.250 kg, 20x10x5 cm\nRestricted goods: 2 battery",
     )
-    expect read_file("w/inbox/1-a") is none and read_file("w/rejected.log") is none
+    expect read_file("w/inbox/a") is none and read_file("w/rejected.log") is none
   })
 }
 
 test "a bad message is set aside with its reason, and the rest go on" with scenarios {
   with_warehouse(() => {
-    post("1-garbage", "what?")
-    post("1-no-photo", weighing("a").replace("p.jpg", "../terms.json"))
-    weigh("weightless", 0)
-    weigh("stray", client: "nobody")
-    weigh("z")
+    post_as("garbage", "what?")
+    post_as("no-photo", weighing("a", photo: "../terms.json"))
+    post_as("stray", weighing("stray", client: "nobody"))
+    post_as("weightless", weighing("weightless", 0))
+    post_as("z", weighing("z"))
     stop(start_worker())
-    expect file_has("rejected/1-garbage", "what?") and file_has("notices/ana.z.txt", "toys")
-    expect file_has("rejected.log", "1-no-photo: its photo isn't in photos/")
-    expect file_has("rejected.log", "1-stray: no such client")
-    expect file_has("rejected.log", `1-weightless: "grams": must be 1 to 100000000`)
+    expect file_has("rejected/garbage", "what?") and file_has("notices/ana.z.txt", "toys")
+    expect file_has("rejected.log", "no-photo: its photo isn't in photos/")
+    expect file_has("rejected.log", "stray: no such client")
+    expect file_has("rejected.log", `weightless: "grams": must be 1 to 100000000`)
   })
 }
 
 test "a message that's half written is given time" with scenarios {
   with_warehouse(() => {
     _ = start_worker()
-    post("1-a", weighing("a").first_bytes(30))
+    post_as("a", weighing("a").first_bytes(30))
     wait(3s)
-    weigh("a")
+    post_as("a", weighing("a"))
     wait(3s)
     expect file_has("notices/ana.a.txt", "toys") and read_file("w/rejected.log") is none
   })
@@ -181,12 +175,13 @@ test "a message that's half written is given time" with scenarios {
 test "a bench that keeps sending bad messages doesn't stop other parcels from shipping"
     with scenarios {
   with_warehouse(() => {
-    weigh_and_approve(["a"])
-    weigh("weightless", 0)
+    post(weighing("a"))
+    post(weighing("weightless", 0))
+    post(about("approve", "a"))
     _ = start_command("run w")
     for turn in 0..20 {
       wait(3s)
-      weigh("weightless{turn}", 0)
+      post(weighing("weightless{turn}", 0))
     }
 
     expect booked() == "air:a"
@@ -198,12 +193,12 @@ type Traffic = good | unknown_parcel | out_of_range | garbage | empty | rewritte
 fn send(traffic: Traffic, turn: Int) {
   id = "bo{turn}"
   match traffic {
-    :good => weigh(id, client: "bo")
-    :unknown_parcel => say("approve", "nothing{turn}")
-    :out_of_range => weigh(id, 0, "bo")
-    :garbage => post(id, "what?")
-    :empty => post(id, "")
-    :rewritten => post("unfinished", weighing(id).first_bytes(turn))
+    :good => post(weighing(id, client: "bo"))
+    :unknown_parcel => post(about("approve", "nothing{turn}"))
+    :out_of_range => post(weighing(id, 0, "bo"))
+    :garbage => post("what?")
+    :empty => post("")
+    :rewritten => post_as("unfinished", weighing(id).first_bytes(turn))
   }
 }
 
@@ -211,17 +206,16 @@ test "whatever else keeps coming to the inbox, a parcel ships soon, and a disput
   pattern: [Traffic; 3],
 ) with scenarios {
   with_warehouse(() => {
-    send(pattern[0], 0)
     weigh_and_approve(["a", "disputed"])
-    say("object", "disputed")
+    send(pattern[0], 0)
+    post(about("object", "disputed"))
     _ = start_command("run w")
     for turn in 1..10 {
       wait(1500ms)
       send(pattern[turn % 3], turn)
     }
 
-    weigh("late", 9500)
-    say("approve", "late")
+    weigh_and_approve(["late"], 9500)
     for turn in 10..20 {
       wait(1500ms)
       send(pattern[turn % 3], turn)
@@ -245,8 +239,8 @@ fn boxes_packed(worker: HostProcess) -> Int { worker.stderr().count("packed ") }
 
 test "each client's parcels are packed together when the time to object runs out" with scenarios {
   with_warehouse(() => {
-    for id in ["a", "b"] { weigh(id) }
-    weigh("bo1", client: "bo")
+    for id in ["a", "b"] { post(weighing(id)) }
+    post(weighing("bo1", client: "bo"))
     worker = start_worker()
     wait(23h)
     expect boxes_packed(worker) == 0
@@ -258,18 +252,18 @@ test "each client's parcels are packed together when the time to object runs out
 
 test "an objection counts if it was written in time, though the worker was down" with scenarios {
   with_warehouse(() => {
-    weigh("a")
-    weigh("bo-late", client: "bo")
+    post(weighing("a"))
+    post(weighing("bo-late", client: "bo"))
     stop(start_worker())
     wait(23h)
-    say("object", "a")
+    post(about("object", "a"))
     wait(2h)
-    say("object", "bo-late")
+    post(about("object", "bo-late"))
     worker = start_worker()
     wait(72h)
     expect boxes_packed(worker) == 1 and worker.stderr().contains("packed 1 parcel for bo")
-    expect file_has("rejected.log", "2-object-bo-late: the time to object has run out")
-    say("settle", "a")
+    expect rejections() == ["the time to object has run out"]
+    post(about("settle", "a"))
     wait(5s)
     expect boxes_packed(worker) == 2
   })
@@ -277,8 +271,8 @@ test "an objection counts if it was written in time, though the worker was down"
 
 test "an objection counts though its reason is null" with scenarios {
   with_warehouse(() => {
-    weigh("a")
-    post("2-object", `{"type":"object","parcel":"a","reason":null}`)
+    post(weighing("a"))
+    post(objection("a", none))
     _ = start_worker()
     wait(48h)
     expect booked() == ""
@@ -289,12 +283,12 @@ test "an objection counts though its reason is null" with scenarios {
 test "messages are taken oldest first, so an old settlement can't end a new dispute"
     with scenarios {
   with_warehouse(() => {
-    weigh("disputed")
-    say("object", "disputed")
+    post(weighing("disputed"))
+    post(about("object", "disputed"))
     stop(start_worker())
-    say("settle", "disputed")
+    post_as("settlement", about("settle", "disputed"))
     wait(1m)
-    say("object", "disputed")  // By name, this would come first.
+    post_as("objection", about("object", "disputed"))  // By name, this would come first.
     wait(48h)
     expect boxes_packed(start_worker()) == 0 and read_file("w/rejected.log") is none
   })
@@ -303,32 +297,22 @@ test "messages are taken oldest first, so an old settlement can't end a new disp
 test "a parcel waits for an announced one, until that comes or is overdue" with scenarios {
   comes = each(true, false)
   with_warehouse(() => {
-    weigh("a")
-    say("approve", "a")
+    weigh_and_approve(["a"])
     due = time.date(Clock.now() + 72h)
-    post("3-b", weighing("b").replace(`"weigh"`, "\"announce\",\"due\":\"{due}\""))
+    post(announcement("b", "{due}"))
     worker = start_worker()
     wait(48h)
     expect boxes_packed(worker) == 0
-    if comes { weigh("b") }
+    if comes { post(weighing("b")) }
     wait(48h)
     expect boxes_packed(worker) == 1 and worker.stderr().contains("packed 2 parcels") == comes
   })
 }
 
-fn weigh_and_approve(ids: [Str]) {
-  for id in ids {
-    weigh(id, client: if id.starts_with("bo") { "bo" } else { "ana" })
-    say("approve", id)
-  }
-}
-
 test "announcements at the ends of the calendar hold nothing up" with scenarios {
   with_warehouse(() => {
     weigh_and_approve(["a"])
-    for due in ["0001-01-01", "9999-12-30", "9999-12-31"] {
-      post("3-{due}", weighing(due).replace(`"weigh"`, "\"announce\",\"due\":\"{due}\""))
-    }
+    for due in ["0001-01-01", "9999-12-30", "9999-12-31"] { post(announcement(due, due)) }
 
     stop(start_worker())
     expect booked() == "air:a"
@@ -345,22 +329,22 @@ test "announcements at the ends of the calendar hold nothing up" with scenarios 
 test "an objection made in time holds its parcel, though it's read after the deadline"
     with scenarios {
   with_warehouse(() => {
-    weigh("disputed")
+    post(weighing("disputed"))
     stop(start_worker())
     wait(24h - 12s)
-    post("1-half-written", weighing("b").first_bytes(30))  // This holds the inbox up for 5 s.
-    say("object", "disputed")
+    post(weighing("b").first_bytes(30))  // This holds the inbox up for 5 s.
+    post_as("objection", about("object", "disputed"))
     wait(3s)
-    expect boxes_packed(start_worker()) == 0 and read_file("w/rejected/2-object-disputed") is none
+    expect boxes_packed(start_worker()) == 0 and read_file("w/rejected/objection") is none
   })
 }
 
 test "a parcel that's weighed again gets a new notice, and all its time to object" with scenarios {
   with_warehouse(() => {
-    weigh("a")
+    post(weighing("a"))
     _ = start_worker()
     wait(23h)
-    weigh("a", 2000)
+    post(weighing("a", 2000))
     wait(24h - 1m)
     expect booked() == "" and file_has("notices/ana.a.txt", "2.000 kg")
     wait(3m)
@@ -370,11 +354,11 @@ test "a parcel that's weighed again gets a new notice, and all its time to objec
 
 test "a disputed parcel's new notice doesn't say that silence will send it" with scenarios {
   with_warehouse(() => {
-    weigh("disputed")
+    post(weighing("disputed"))
     _ = start_worker()
-    say("object", "disputed")
+    post(about("object", "disputed"))
     wait(1h)
-    weigh("disputed", 500)
+    post(weighing("disputed", 500))
     wait(48h)
     expect booked() == "" and file_has("notices/ana.disputed.txt", "0.500 kg")
     expect not file_has("notices/ana.disputed.txt", "counts as approved")
@@ -384,8 +368,9 @@ test "a disputed parcel's new notice doesn't say that silence will send it" with
 test "a parcel whose notice couldn't be saved gets one, though its photo is gone by the next start"
     with scenarios {
   with_warehouse(() => {
-    weigh_and_approve(["a"])
-    weigh("b")
+    post(weighing("a"))
+    post(weighing("b"))
+    post(about("approve", "a"))
     write_file("w/notices/ana.b.txt/in-the-way", "")
     expect start_worker().exit_code() == 1
     scenarios.main_host().edit_disk(disk => {
@@ -403,11 +388,11 @@ test "a parcel whose notice couldn't be saved gets one, though its photo is gone
 test "wherever the disk fails, the journal alone is enough to ship each parcel that's in it"
     with scenarios {
   good_syncs = each(0..8)
-  lost = each("w/photos/p.jpg", "w/inbox/1-b")
+  lost = each("w/photos/p.jpg", "w/inbox/b")
   with_warehouse(() => {
-    weigh("a")
+    post(weighing("a"))
     worker = start_worker()
-    weigh("b")
+    post_as("b", weighing("b"))
     scenarios.set_disk_fault(:error_after(good_syncs), optional: true)
     wait(5s)
     worker.signal(:kill)
@@ -463,7 +448,7 @@ test "an objection in time stops a sealed box from being booked, until it's sett
     weigh_and_approve(["a", "b"])
     worker = start_worker()
     if is_worker_down { stop(worker) }
-    say("object", "a")
+    post(about("object", "a"))
     wait(2s)
     set_peer("carriers", :ok)
     if is_worker_down { _ = start_worker() }
@@ -475,7 +460,7 @@ test "an objection in time stops a sealed box from being booked, until it's sett
       2 parcels to ship, 0 boxes booked
 
       """
-    say("settle", "a")
+    post(about("settle", "a"))
     wait(6m)
     expect booked() == "air:a+b" and file_has("packing-lists/box-1.txt", "Total")
   })
@@ -486,7 +471,7 @@ fn object_during_booking() {
   set_peer("carriers", :slow(8s))
   _ = start_command("run w")
   wait(2s)
-  say("object", "a")
+  post(about("object", "a"))
   wait(48h)
 }
 
@@ -503,12 +488,12 @@ test "a box that's disputed while it's being booked gets no packing list until t
   with_warehouse(() => {
     weigh_and_approve(["a", "b"])
     object_during_booking()
-    weigh_and_approve(["bo1"])
+    weigh_and_approve(["bo1"], client: "bo")
     wait(1m)
     expect booked() == "air:a+b air:bo1" and file_has("packing-lists/box-2.txt", "bo1")
     expect read_file("w/packing-lists/box-1.txt") is none
     expect run_command("status w").stdout.ends_with("2 parcels to ship, 2 boxes booked\n")
-    say("settle", "a")
+    post(about("settle", "a"))
     wait(5s)
     expect file_has("packing-lists/box-1.txt", "Total")
   })
@@ -524,26 +509,17 @@ test "an error that reads like a refusal doesn't reopen a box that was booked" w
   })
 }
 
-fn move_ana(address: Str) {
-  client = json.object().put("type", "client").put("id", "ana").put("name", "Ana Lima")
-  post("0-moved", client.put("country", "BR").put("address", address).finish())
-}
-
-fn weigh_pillow() {
-  post("1-pillow", weighing("pillow", 300).replace("20,10,5", "50,30,20").replace("toys", "foam"))
-}
-
 // With its carton the box weighs 1,100 g. Its 31,000 cm³ and padding count as 6,820 g.
 test "a booking has the latest weighings and address, the carton and the bulk" with scenarios {
   with_warehouse(() => {
     write_file("w/terms.json", json.encode(bulk_terms()))
-    weigh("a", 9000, batteries: 1)
-    weigh_pillow()
+    post(weighing("a", 9000, batteries: 1))
+    post(pillow_weighing())
     _ = start_worker()
-    weigh("a", 500)
-    move_ana("Rua Nova 2")
-    approve_weighing("a", "2")
-    say("approve", "pillow")
+    post(weighing("a", 500))
+    post(client_details("ana", "Rua Nova 2", "Ana Lima"))
+    post(approval("a", 2))
+    post(about("approve", "pillow"))
     wait(10s)
     expect Peers.orders.values().join("\n")
       == `{"box":1,"service":"air",`
@@ -560,7 +536,7 @@ test "a sealed box keeps its address and price, and the next gets the new ones" 
     weigh_and_approve(["a"])
     stop(start_worker())
     write_file("w/terms.json", json.encode(bulk_terms()))
-    move_ana("Rua Nova 2")
+    post(client_details("ana", "Rua Nova 2", "Ana Lima"))
     weigh_and_approve(["b"])
     _ = start_worker()
     set_peer("carriers", :ok)
@@ -574,7 +550,8 @@ test "a sealed box keeps its address and price, and the next gets the new ones" 
 test "slow bookings are made side by side" with scenarios {
   with_warehouse(() => {
     set_peer("carriers", :slow(8s))
-    weigh_and_approve(["a", "bo1"])
+    weigh_and_approve(["a"])
+    weigh_and_approve(["bo1"], client: "bo")
     expect start_worker().stderr().count("is booked") == 2
   })
 }
@@ -591,9 +568,9 @@ test "benches and clients write at the same time, while the carriers are unrelia
         bench => for turn in 0..3 {
           client = if (bench + turn) % 2 == 0 { "ana" } else { "bo" }
           id = "{client}{bench}-{if turn == 1 { "disputed" } else { "{turn}" }}"
-          weigh(id, 3000 * (bench + 1), client, batteries: turn)
+          post(weighing(id, 3000 * (bench + 1), client, batteries: turn))
           _ = tasks.sleep(700ms)
-          say(if turn == 1 { "object" } else { "approve" }, id)
+          post(about(if turn == 1 { "object" } else { "approve" }, id))
         },
       ),
     )
@@ -606,7 +583,7 @@ test "benches and clients write at the same time, while the carriers are unrelia
 test "whatever fails, each parcel ships once, and a disputed one never" with scenarios {
   with_warehouse(() => {
     weigh_and_approve(["a", "b", "magnet", "disputed"])
-    say("object", "disputed")
+    post(about("object", "disputed"))
     simulate(() => {
       worker = start_command("run w")
       wait(3s)
@@ -655,8 +632,8 @@ fn without_packing_time(list: Str) -> Text {
 
 test "a booked box's packing list is printed once and saved, with its costs" with scenarios {
   with_warehouse(() => {
-    weigh("a", 500)
-    weigh("b", 250, batteries: 1)
+    post(weighing("a", 500))
+    post(weighing("b", 250, batteries: 1))
     stop(start_worker())
     wait(72h)
     worker = start_worker()
@@ -684,16 +661,16 @@ test "a booked box's packing list is printed once and saved, with its costs" wit
 test "each row of a packing list has its own parcel's share and storage" with scenarios {
   with_warehouse(() => {
     write_file("w/terms.json", json.encode(Terms { ..bulk_terms(), objection_hours: 240 }))
-    weigh("z", 500)
+    post(weighing("z", 500))
     stop(start_worker())
     wait(24h)
-    weigh_pillow()
+    post(pillow_weighing())
     stop(start_worker())
     wait(48h)
-    weigh("a", 2000)
+    post(weighing("a", 2000))
     stop(start_worker())
     wait(24h)
-    for id in ["a", "pillow", "z"] { say("approve", id) }
+    for id in ["a", "pillow", "z"] { post(about("approve", id)) }
     expect without_packing_time(start_worker().stdout()) == """
       PACKING LIST, box 1
       To:       N (ana), Rua 1, BR
@@ -715,14 +692,15 @@ test "each row of a packing list has its own parcel's share and storage" with sc
 
 test "status says why each parcel is still here, while the worker runs" with scenarios {
   with_warehouse(() => {
-    weigh_and_approve(["bo1", "mystery"])
+    weigh_and_approve(["mystery"])
+    weigh_and_approve(["bo1"], client: "bo")
     _ = start_worker()
     set_peer("carriers", :down)
-    weigh_and_approve(["a", "bo2"])
-    for id in ["b", "disputed"] { weigh(id) }
-    weigh("anvil", 50_000)
-    say("approve", "anvil")
-    say("object", "disputed")
+    weigh_and_approve(["a"])
+    weigh_and_approve(["bo2"], client: "bo")
+    for id in ["b", "disputed"] { post(weighing(id)) }
+    weigh_and_approve(["anvil"], 50_000)
+    post(about("object", "disputed"))
     wait(10s)
     notice = read_file("w/notices/ana.b.txt") else panic("b has a notice")
     deadline = (notice.cut_text("before ").1 else panic("it has a deadline")).first_bytes(20)
@@ -799,50 +777,23 @@ test "an old journal's sealed box and disputes stand" with scenarios {
   ]))
 }
 
-fn add_german_client(id: Str) {
-  client = json.object().put("type", "client").put("id", id).put("name", "N")
-  post("0-{id}", client.put("country", "DE").put("address", "Weg 1").finish())
-}
-
-fn with_demo_terms(story: fn()) {
-  with_warehouse(() => {
-    write_file("w/terms.json", demo_terms)
-    add_german_client("ana")
-    story()
-  })
-}
-
-fn weigh_cube(id: Str, grams: Int, client: Str = "ana") {
-  post("1-{id}", weighing(id, grams, client).replace("20,10,5", "10,10,10"))
-}
-
-fn approve_weighing(id: Str, number: Str) {
-  post(
-    "2-approve-{id}-{number}",
-    "\{\"type\":\"approve\",\"parcel\":\"{id}\",\"weighing\":{number}}",
-  )
-}
-
 fn is_listed(box: Int, freight: Str) -> Bool {
   file_has("packing-lists/box-{box}.txt", "Freight:  CNY {freight} ")
 }
 
 test "an approval counts only for the weighing that it names" with scenarios {
-  with_demo_terms(() => {
-    weigh_cube("a", 500)
+  in_march(() => {
+    post(weighing("a", 500))
     worker = start_worker()
-    weigh_cube("a", 9000)
+    post(weighing("a", 9000))
     wait(5s)
     expect file_has("notices/ana.a.txt", "has arrived: toys\nWeighing: 2\n")
-    say("approve", "a")
-    for number in ["null", "0", "1", "3"] { approve_weighing("a", number) }
+    post(about("approve", "a"))
+    for number in [none, some(0), some(1), some(3)] { post(approval("a", number)) }
     wait(1h)
     expect boxes_packed(worker) == 0
-    for name in ["a", "a-null", "a-0", "a-1", "a-3"] {
-      expect file_has("rejected.log", "2-approve-{name}: that isn't the parcel's latest weighing\n")
-    }
-
-    approve_weighing("a", "2")
+    expect rejections() == List.filled(5, Text("that isn't the parcel's latest weighing"))
+    post(approval("a", 2))
     wait(5s)
     expect booked() == "air:a" and is_listed(1, "725.00")
     stop(worker)
@@ -851,53 +802,45 @@ test "an approval counts only for the weighing that it names" with scenarios {
 }
 
 test "an approval whose number is left out or null is for the first weighing" with scenarios {
-  with_demo_terms(() => {
-    for id in ["a", "b", "c"] { weigh_cube(id, 500) }
-    say("approve", "a")
-    approve_weighing("b", "null")
-    approve_weighing("c", "1")
+  in_march(() => {
+    for id in ["a", "b", "c"] { post(weighing(id, 500)) }
+    post(about("approve", "a"))
+    post(approval("b", none))
+    post(approval("c", 1))
     stop(start_worker())
     expect booked() == "air:a+b+c"
     expect_status(["0 parcels to ship, 1 box booked"])
   })
 }
 
-fn cancel(box: Int, name: Str = "cancel") {
-  post("3-{name}-{box}", json.object().put("type", "cancel").put("box", box).finish())
-}
-
 test "a canceled box lets its disputed parcel go back, and the other one ship" with scenarios {
-  with_demo_terms(() => {
+  in_march(() => {
     began = scenarios.checkpoint()
     set_peer("carriers", :status(503))
-    for id in ["a", "b"] {
-      weigh_cube(id, 900)
-      say("approve", id)
-    }
-
+    weigh_and_approve(["a", "b"], 900)
     worker = start_worker()
     expect worker.stderr().contains("packed 2 parcels for ana, by air at 235.00")
-    say("object", "a")
-    cancel(1)
+    post(about("object", "a"))
+    post(cancellation(1))
     wait(5s)
     expect_status([
       "ana  a  disputed: no reason given",
       "ana  b  in box 2, which its carrier hasn't confirmed",
       "2 parcels to ship, 0 boxes booked",
     ])
-    say("remove", "a")
+    post(about("remove", "a"))
     wait(5s)
     expect read_file("w/rejected.log") is none
-    cancel(1, "again")
+    post(cancellation(1))
     wait(5s)
-    expect file_has("rejected.log", "3-again-1: that box can't be canceled\n")
+    expect rejections() == ["that box can't be canceled"]
 
     set_peer("carriers", :ok)
     wait(6m)
     expect booked() == "air:b" and is_listed(2, "165.00")
-    cancel(2)
+    post(cancellation(2))
     wait(5s)
-    expect file_has("rejected.log", "3-cancel-2: that box can't be canceled\n")
+    expect rejections()[1..] == ["that box can't be canceled"]
     stop(worker)
     stop(start_worker())
     expect Peers.orders.size == 1 and read_file("w/packing-lists/box-1.txt") is none
@@ -914,7 +857,7 @@ test "whatever answer comes for a canceled box, it changes nothing" with scenari
     weigh_and_approve(["a"])
     worker = start_command("run w")
     wait(2s)
-    cancel(1)
+    post(cancellation(1))
     wait(1h)
     stop(worker)
     expect booked() == "air:a" and began.outgoing_calls("").size == 2
@@ -933,9 +876,9 @@ test "a booked box that's held back can be canceled, and its storage then runs o
     object_during_booking()
     expect booked() == "air:a+b"
     Peers.void_bookings()
-    cancel(1)
+    post(cancellation(1))
     wait(1m)
-    say("settle", "a")
+    post(about("settle", "a"))
     wait(1m)
     expect booked() == "air:a air:b" and read_file("w/packing-lists/box-1.txt") is none
     expect file_has("packing-lists/box-2.txt", "Storage:  CNY 10.00")
@@ -945,7 +888,7 @@ test "a booked box that's held back can be canceled, and its storage then runs o
 
 test "an old journal's box can be canceled, and its parcel's approval still stands" with scenarios {
   with_old_journal("held_back", () => {
-    cancel(1)
+    post(cancellation(1))
     stop(start_worker())
     expect booked() == "air:b" and is_listed(2, "165.00")
   })
@@ -958,8 +901,8 @@ test "whatever fails, a canceled box isn't offered or listed, and its parcels sh
     set_peer("carriers", :down)
     weigh_and_approve(["a", "b"])
     stop(start_worker())
-    if is_disputed { say("object", "a") }
-    cancel(1)
+    if is_disputed { post(about("object", "a")) }
+    post(cancellation(1))
     set_peer("carriers", :ok)
     simulate(() => {
       worker = start_command("run w")
@@ -980,9 +923,8 @@ test "a box with a blank tracking number isn't listed, and can be canceled durin
     with scenarios {
   Peers.script(201, `{"tracking":" "}`)
   Peers.script(201, `{"tracking":"LATE1"}`, delay_ms: 8000)
-  with_demo_terms(() => {
-    weigh_cube("a", 1000)
-    say("approve", "a")
+  in_march(() => {
+    weigh_and_approve(["a"])
     worker = start_command("run w")
     wait(4s)
     expect_status([
@@ -990,7 +932,7 @@ test "a box with a blank tracking number isn't listed, and can be canceled durin
       "1 parcel to ship, 0 boxes booked",
     ])
     expect Peers.scripted.is_empty() and worker.stdout() == ""
-    cancel(1)
+    post(cancellation(1))
     wait(1m)
     expect worker.stderr().contains("LATE1") and read_file("w/packing-lists/box-1.txt") is none
     expect booked() == "air:a" and is_listed(2, "165.00")
@@ -1013,12 +955,6 @@ test "after an answer with no tracking number, the box is offered again with the
   })
 }
 
-fn send_approved_parcel(client: Str) {
-  add_german_client(client)
-  weigh_cube(client, 900, client)
-  say("approve", client)
-}
-
 // With 503 the boxes are disputed between offers. With a stall, most are waiting their turn.
 test "twenty held-back boxes delay no other, even after a restart" with scenarios {
   troubles: [(scenarios.PeerResponse, Duration)] = [
@@ -1027,23 +963,25 @@ test "twenty held-back boxes delay no other, even after a restart" with scenario
     (:stall, 6m),
   ]
   (trouble, lull) = troubles[each(0..3)]
-  with_demo_terms(() => {
+  in_march(() => {
     set_peer("carriers", trouble)
-    for number in 1..=20 { send_approved_parcel("held{number}") }
+    disputed = numbered("held", 20)
+    for id in disputed + ["new", "next"] { post(client_details(id)) }
+    for id in disputed { weigh_and_approve([id], 900, id) }
     worker = start_command("run w")
     wait(3s)
     expect boxes_packed(worker) == 20
-    for number in 1..=20 { say("object", "held{number}") }
+    for id in disputed { post(about("object", id)) }
     wait(2s)
     set_peer("carriers", :ok)
     wait(lull)
 
-    send_approved_parcel("new")
+    weigh_and_approve(["new"], 900, "new")
     wait(5s)
     expect booked() == "air:new" and is_listed(21, "165.00")
     stop(worker)
     _ = start_worker()
-    send_approved_parcel("next")
+    weigh_and_approve(["next"], 900, "next")
     wait(5s)
     expect is_listed(22, "165.00")
     wait(1h)
@@ -1063,33 +1001,12 @@ fn in_march(story: fn()) { beginning_at("03-01 02:00", story) }
 
 // The story has the demo's terms, and Ana as its only client.
 fn beginning_at(utc: Str, story: fn()) {
-  with_demo_terms(() => {
-    for id in ["ana", "bo"] { scenarios.remove_file("w/inbox/0-{id}") }
+  on_machine(() => {
     scenarios.move_clock(moment(utc) - app_time())
-    add_german_client("ana")
+    write_file("w/terms.json", demo_terms)
+    post(client_details("ana"))
     story()
   })
-}
-
-// Gives a running worker time to act on the message.
-fn tell(message: Str) {
-  post("4-{scenarios.now()}", message)
-  wait(3s)
-}
-
-// A date is given as JSON, so that it can be null.
-fn hold(until: Str) {
-  tell("\{\"type\":\"hold\",\"client\":\"ana\",\"until\":{until}}")
-}
-
-fn take_in(id: Str, grams: Int = 1000) {
-  weigh_cube(id, grams)
-  say("approve", id)
-  wait(3s)
-}
-
-fn was_rejected(reason: Str) -> Bool {
-  read_file("w/rejected.log") is some(log) and log.ends_with(": {reason}\n")
 }
 
 fn kill(worker: HostProcess) {
@@ -1100,15 +1017,17 @@ fn kill(worker: HostProcess) {
 test "a hold gathers six parcels in one box, across a kill" with scenarios {
   in_march(() => {
     first = start_worker()
-    hold(`"2027-03-20"`)
-    take_in("a")
+    tell(hold("2027-03-20"))
+    weigh_and_approve(["a"])
+    wait(3s)
     expect_status([
       "ana  a  on hold until 2027-03-19 16:00 UTC, for 22.50 of storage",
       "1 parcel to ship, 0 boxes booked",
     ])
     for (id, date) in [("b", "03-04"), ("c", "03-07")] {
       wait_until("{date} 02:00")
-      take_in(id)
+      weigh_and_approve([id])
+      wait(3s)
     }
 
     wait_until("03-08 02:00")
@@ -1116,7 +1035,8 @@ test "a hold gathers six parcels in one box, across a kill" with scenarios {
     second = start_worker()
     for (id, date) in [("d", "03-10"), ("e", "03-13"), ("f", "03-16")] {
       wait_until("{date} 02:00")
-      take_in(id)
+      weigh_and_approve([id])
+      wait(3s)
     }
 
     wait_until("03-19 15:59")
@@ -1130,17 +1050,18 @@ test "a hold gathers six parcels in one box, across a kill" with scenarios {
 
 test "a hold ends with null or a date that has begun, and needs a date and a client"
     with scenarios {
-  ending = each("null", `"2027-03-01"`, `"0000-01-01"`)
+  ending = each(none, some("2027-03-01"), some("0000-01-01"))
   in_march(() => {
     _ = start_worker()
-    hold(`"9999-12-31"`)
-    take_in("a")
+    tell(hold("9999-12-31"))
+    weigh_and_approve(["a"])
+    wait(3s)
     tell(`{"type":"hold","client":"nobody","until":null}`)
-    expect was_rejected("no such client")
+    expect rejections().last() == "no such client"
     tell(`{"type":"hold","client":"ana"}`)
     wait(5s)
-    expect was_rejected("needs `until`, as a date or null") and booked() == ""
-    hold(ending)
+    expect rejections().last() == "needs `until`, as a date or null" and booked() == ""
+    tell(hold(ending))
     expect booked() == "air:a"
     expect_status(["0 parcels to ship, 1 box booked"])
   })
@@ -1149,12 +1070,13 @@ test "a hold ends with null or a date that has begun, and needs a date and a cli
 test "status shows a hold only where nothing else keeps the parcel here" with scenarios {
   in_march(() => {
     _ = start_worker()
-    hold(`"2027-03-20"`)
-    for id in ["a", "disputed"] { weigh_cube(id, 1000) }
-    say("object", "disputed")
-    take_in("anvil", 50_000)
+    tell(hold("2027-03-20"))
+    for id in ["a", "disputed"] { post(weighing(id)) }
+    post(about("object", "disputed"))
+    weigh_and_approve(["anvil"], 50_000)
+    wait(3s)
     wait_until("03-11 02:01")
-    weigh_cube("b", 1000)
+    post(weighing("b"))
     wait(3s)
     expect_status([
       "ana  a         on hold until 2027-03-19 16:00 UTC, for 12.00 of storage",
@@ -1169,9 +1091,10 @@ test "status shows a hold only where nothing else keeps the parcel here" with sc
 test "whatever fails, nothing that a hold covers is packed, and other clients' parcels are"
     with scenarios {
   in_march(() => {
-    add_german_client("bo")
-    weigh_and_approve(["a", "b", "bo1"])
-    hold(`"2027-03-05"`)
+    post(client_details("bo"))
+    weigh_and_approve(["a", "b"])
+    weigh_and_approve(["bo1"], client: "bo")
+    tell(hold("2027-03-05"))
     simulate(() => {
       worker = start_command("run w")
       wait(3s)
@@ -1193,11 +1116,6 @@ fn set_longest_wait(days: Str) {
   write_file("w/terms.json", "\{\"longest_wait_days\": {days},\n{rest}")
 }
 
-fn announce(id: Str, due: Str, grams: Int = 1000) {
-  cube = weighing(id, grams).replace("20,10,5", "10,10,10")
-  tell(cube.replace(`"weigh"`, "\"announce\",\"due\":\"{due}\""))
-}
-
 fn expect_line(line: Str) { expect run_command("status w").stdout.lines().has(line) }
 
 // Leaves a journal in which "a" came on 2027-01-08, and waits for these parcels.
@@ -1205,8 +1123,9 @@ fn with_distant_parcels(grams: Int, dues: [(Str, Str)], story: fn()) {
   beginning_at("01-08 08:45", () => {
     write_file("w/terms.json", demo_terms.replace("1.50", "0"))
     worker = start_worker()
-    for (id, due) in dues { announce(id, due, grams) }
-    take_in("a", grams)
+    for (id, due) in dues { tell(announcement(id, due, grams)) }
+    weigh_and_approve(["a"], grams)
+    wait(3s)
     stop(worker)
     story()
   })
@@ -1256,10 +1175,10 @@ test "a longest wait of 0 sends only what's free to go" with scenarios {
       demo_terms.replace(`_hours": 48`, `_hours": 600000`).replace("1.50", "0"),
     )
     worker = start_worker()
-    for id in ["a", "b", "c", "d"] { weigh_cube(id, 1000) }
-    weigh("e", batteries: 3)
-    for id in ["a", "d", "e"] { say("approve", id) }
-    post("2-object-c", `{"type":"object","parcel":"c","reason":"dented"}`)
+    for id in ["a", "b", "c", "d"] { post(weighing(id)) }
+    post(weighing("e", batteries: 3))
+    for id in ["a", "d", "e"] { post(about("approve", id)) }
+    post(objection("c", "dented"))
     wait(3s)
     stop(worker)
     set_longest_wait("0")
@@ -1283,13 +1202,14 @@ test "a hold leaves a sealed box alone, covers it once it's canceled, and outran
     set_longest_wait("2")
     set_peer("carriers", :status(503))
     worker = start_worker()
-    take_in("a")
-    hold(`"2027-03-10"`)
+    weigh_and_approve(["a"])
+    wait(3s)
+    tell(hold("2027-03-10"))
     since_hold = scenarios.checkpoint()
     wait(1m)
     expect since_hold.outgoing_calls("").size > 0
     expect_line("ana  a  in box 1, which its carrier hasn't confirmed")
-    cancel(1)
+    post(cancellation(1))
     wait(3s)
     expect_line("ana  a  on hold until 2027-03-09 16:00 UTC, for 7.50 of storage")
     set_peer("carriers", :ok)
@@ -1301,46 +1221,42 @@ test "a hold leaves a sealed box alone, covers it once it's canceled, and outran
   })
 }
 
-fn ship_by(ids: [Text], date: Str) {
-  tell(
-    "\{\"type\":\"ship_by\",\"parcels\":[{ids.map(id => json.quote(id)).join(",")}],\"date\":{date}}"
-  )
-}
-
 test "a dated parcel waits until its date begins, and no longer" with scenarios {
   in_march(() => {
     _ = start_worker()
-    announce("t", "2027-03-10")
-    take_in("a")
-    ship_by(["a"], `"2027-03-13"`)
+    tell(announcement("t", "2027-03-10"))
+    weigh_and_approve(["a"])
+    wait(3s)
+    tell(ship_by(["a"], "2027-03-13"))
     expect_line(
       "ana  a  waiting until 2027-03-12 16:00 UTC, to save 95.00 for 12.00 of storage (ship by 2027-03-13)"
     )
-    ship_by(["a"], `"2027-03-12"`)
+    tell(ship_by(["a"], "2027-03-12"))
     expect booked() == "air:a" and is_listed(1, "165.00")
-    ship_by(["a"], `"2027-03-12"`)
-    expect was_rejected("that parcel is already in a box")
+    tell(ship_by(["a"], "2027-03-12"))
+    expect rejections().last() == "that parcel is already in a box"
   })
 }
 
 test "parcels that are dated before a hold ends go without the rest" with scenarios {
   in_march(() => {
     _ = start_worker()
-    hold(`"2027-03-20"`)
-    for id in ["a", "b", "c"] { take_in(id) }
+    tell(hold("2027-03-20"))
+    weigh_and_approve(["a", "b", "c"])
+    wait(3s)
     before = run_command("status w")
-    ship_by(["a", "b", "zz"], `"2027-03-19"`)
-    expect was_rejected("no such parcel has arrived") and run_command("status w") == before
-    ship_by(["c"], `"2027-03-20"`)
+    tell(ship_by(["a", "b", "zz"], "2027-03-19"))
+    expect rejections().last() == "no such parcel has arrived" and run_command("status w") == before
+    tell(ship_by(["c"], "2027-03-20"))
     expect_line(
       "ana  c  on hold until 2027-03-19 16:00 UTC, for 22.50 of storage (ship by 2027-03-20)"
     )
-    ship_by(["a", "b"], `"2027-03-19"`)
+    tell(ship_by(["a", "b"], "2027-03-19"))
     expect booked() == "air:a+b" and is_listed(1, "235.00")
     tell(`{"type":"hold","client":"ana"}`)
     wait(5s)
-    expect was_rejected("needs `until`, as a date or null") and booked() == "air:a+b"
-    hold("null")
+    expect rejections().last() == "needs `until`, as a date or null" and booked() == "air:a+b"
+    tell(hold(none))
     expect booked() == "air:a+b air:c" and is_listed(2, "165.00")
   })
 }
@@ -1350,11 +1266,12 @@ test "an exempt parcel waits for another that's exempt, and not for one that's h
   is_exempt = each(false, true)
   in_march(() => {
     _ = start_worker()
-    hold(`"2027-03-20"`)
-    announce("t", "2027-03-02")
-    weigh_cube("b", 1000)
-    take_in("a")
-    ship_by(if is_exempt { ["a", "t"] } else { ["a"] }, `"2027-03-19"`)
+    tell(hold("2027-03-20"))
+    tell(announcement("t", "2027-03-02"))
+    post(weighing("b"))
+    weigh_and_approve(["a"])
+    wait(3s)
+    tell(ship_by(if is_exempt { ["a", "t"] } else { ["a"] }, "2027-03-19"))
     expect booked() == if is_exempt { "" } else { "air:a" }
   })
 }
@@ -1362,25 +1279,25 @@ test "an exempt parcel waits for another that's exempt, and not for one that's h
 test "a date cuts short no time to object, and ships no disputed parcel" with scenarios {
   in_march(() => {
     worker = start_worker()
-    weigh_cube("a", 1000)
+    post(weighing("a"))
     wait(3s)
-    ship_by(["a"], `"2027-03-01"`)
+    tell(ship_by(["a"], "2027-03-01"))
     expect_line("ana  a  open to objection until 2027-03-03 02:00 UTC (ship by 2027-03-01)")
-    tell(`{"type":"object","parcel":"a","reason":"dented"}`)
+    tell(objection("a", "dented"))
     wait_until("03-01 15:59")
     expect_line("ana  a  disputed: dented (ship by 2027-03-01)")
     wait_until("03-01 16:00")
     expect_line("ana  a  disputed: dented (late: ship by 2027-03-01)")
-    announce("t", "2027-03-10")
+    tell(announcement("t", "2027-03-10"))
     write_file("w/photos/new.jpg", "jpeg")
-    tell(weighing("a").replace("20,10,5", "10,10,10").replace("p.jpg", "new.jpg"))
-    say("settle", "a")
+    tell(weighing("a", photo: "new.jpg"))
+    post(about("settle", "a"))
     wait(2m)
     expect_line(
       "ana  a  open to objection until 2027-03-03 16:00 UTC (weighing 2) (late: ship by 2027-03-01)"
     )
     expect boxes_packed(worker) == 0
-    approve_weighing("a", "2")
+    post(approval("a", 2))
     wait(3s)
     expect booked() == "air:a" and is_listed(1, "165.00")
   })
@@ -1389,11 +1306,12 @@ test "a date cuts short no time to object, and ships no disputed parcel" with sc
 test "a wait doesn't count on a parcel that its date will have sent" with scenarios {
   in_march(() => {
     _ = start_worker()
-    announce("t", "2027-03-02", 7000)
-    announce("u", "2027-03-10", 7000)
-    take_in("a", 7000)
+    tell(announcement("t", "2027-03-02", 7000))
+    tell(announcement("u", "2027-03-10", 7000))
+    weigh_and_approve(["a"], 7000)
+    wait(3s)
     expect_line("ana  a  waiting until 2027-03-12 16:00 UTC, to save 327.00 for 12.00 of storage")
-    ship_by(["t"], `"2027-03-05"`)
+    tell(ship_by(["t"], "2027-03-05"))
     expect_line("ana  a  waiting until 2027-03-04 16:00 UTC, to save 95.00 for 0.00 of storage")
     expect_line("ana  t  due by 2027-03-02 16:00 UTC (ship by 2027-03-05)")
   })
@@ -1403,17 +1321,18 @@ test "a date survives a kill, shows in a sealed box, and is cleared only by null
   in_march(() => {
     set_peer("carriers", :down)
     worker = start_worker()
-    announce("t", "2027-03-10")
-    take_in("a")
-    ship_by(["a", "t"], `"0000-01-01"`)
+    tell(announcement("t", "2027-03-10"))
+    weigh_and_approve(["a"])
+    wait(3s)
+    tell(ship_by(["a", "t"], "0000-01-01"))
     kill(worker)
     _ = start_worker()
     tell(`{"type":"ship_by","parcels":["t"]}`)
     wait(5s)
-    expect was_rejected("needs `date`, as a date or null")
+    expect rejections().last() == "needs `date`, as a date or null"
     expect_line("ana  a  in box 1, which its carrier hasn't confirmed (late: ship by 0000-01-01)")
     expect_line("ana  t  due by 2027-03-10 16:00 UTC (late: ship by 0000-01-01)")
-    ship_by(["t"], "null")
+    tell(ship_by(["t"], none))
     expect_line("ana  t  due by 2027-03-10 16:00 UTC")
   })
 }
@@ -1482,11 +1401,6 @@ test "an old journal's box stands, though a refusal from before a correction cho
   ])
 }
 
-fn correct_address(address: Str) {
-  client = json.object().put("type", "client").put("id", "ana").put("name", "N")
-  tell(client.put("country", "DE").put("address", address).finish())
-}
-
 // Each box that the carriers have answered, in order.
 fn offers_made() -> List<Text> {
   Peers.orders.values().map(sent => {
@@ -1496,19 +1410,15 @@ fn offers_made() -> List<Text> {
 }
 
 test "a corrected address sends twelve stuck parcels in one box" with scenarios {
-  Peers.refuse_addresses(["Weg 1"])
+  Peers.refuse_addresses(["Rua 1"])
   in_march(() => {
-    for number in 1..=12 {
-      weigh_cube("p{number}", 500)
-      say("approve", "p{number}")
-    }
-
+    weigh_and_approve(numbered("p", 12), 500)
     worker = start_worker()
     expect run_command("status w").stdout.count("stuck: refused by") == 12
     refused = offers_made().size
-    correct_address("Weg 2")
-    expect offers_made()[refused..] == ["12 by air to Weg 2"] and is_listed(refused + 1, "515.00")
-    expect file_has("packing-lists/box-{refused + 1}.txt", "Weg 2")
+    tell(client_details("ana", "Rua 2"))
+    expect offers_made()[refused..] == ["12 by air to Rua 2"] and is_listed(refused + 1, "515.00")
+    expect file_has("packing-lists/box-{refused + 1}.txt", "Rua 2")
     stop(worker)
     _ = start_worker()
     expect_status(["0 parcels to ship, 1 box booked"])
@@ -1516,71 +1426,73 @@ test "a corrected address sends twelve stuck parcels in one box" with scenarios 
 }
 
 test "a refusal under the new details counts until the next correction" with scenarios {
-  Peers.refuse_addresses(["Weg 1", "Weg 2"])
+  Peers.refuse_addresses(["Rua 1", "Rua 2"])
   stuck = "ana  a  stuck: refused by special-post: bad postcode"
   in_march(() => {
     worker = start_worker()
-    take_in("a")
-    expect offers_made() == ["1 by air to Weg 1", "1 by special-post to Weg 1"]
+    weigh_and_approve(["a"])
+    wait(3s)
+    expect offers_made() == ["1 by air to Rua 1", "1 by special-post to Rua 1"]
     expect_line(stuck)
-    correct_address("Weg 2")
-    expect offers_made()[2..] == ["1 by air to Weg 2", "1 by special-post to Weg 2"]
+    tell(client_details("ana", "Rua 2"))
+    expect offers_made()[2..] == ["1 by air to Rua 2", "1 by special-post to Rua 2"]
     expect_line(stuck)
-    correct_address("Weg 2")
+    tell(client_details("ana", "Rua 2"))
     stop(worker)
     _ = start_worker()
     expect offers_made().size == 4
-    correct_address("Weg 3")
-    expect offers_made()[4..] == ["1 by air to Weg 3"] and is_listed(5, "165.00")
+    tell(client_details("ana", "Rua 3"))
+    expect offers_made()[4..] == ["1 by air to Rua 3"] and is_listed(5, "165.00")
   })
 }
 
 test "a correction changes no booked box, notice or deadline" with scenarios {
   in_march(() => {
     _ = start_worker()
-    take_in("a")
-    weigh_cube("b", 1000)
+    weigh_and_approve(["a"])
+    wait(3s)
+    post(weighing("b"))
     wait(1h)
     list = read_file("w/packing-lists/box-1.txt") else panic("box 1 is listed")
     notice = read_file("w/notices/ana.b.txt") else panic("b has a notice")
-    correct_address("Weg 2")
-    expect list.contains("Weg 1") and read_file("w/packing-lists/box-1.txt") == list
+    tell(client_details("ana", "Rua 2"))
+    expect list.contains("Rua 1") and read_file("w/packing-lists/box-1.txt") == list
     expect read_file("w/notices/ana.b.txt") == notice
     expect_line("ana  b  open to objection until 2027-03-03 02:00 UTC")
-    say("approve", "b")
+    post(about("approve", "b"))
     wait(3s)
-    expect offers_made() == ["1 by air to Weg 1", "1 by air to Weg 2"] and is_listed(2, "165.00")
+    expect offers_made() == ["1 by air to Rua 1", "1 by air to Rua 2"] and is_listed(2, "165.00")
   })
 }
 
 test "a box that's with its carrier during a correction is regrouped only if it's refused"
     with scenarios {
   is_refused = each(true, false)
-  if is_refused { Peers.refuse_addresses(["Weg 1"]) }
+  if is_refused { Peers.refuse_addresses(["Rua 1"]) }
   in_march(() => {
     set_peer("carriers", :slow(8s))
     weigh_and_approve(["a", "b"])
     _ = start_command("run w")
     wait(2s)
-    correct_address("Weg 2")
+    tell(client_details("ana", "Rua 2"))
     expect_line("ana  a  in box 1, which its carrier hasn't confirmed")
     wait(1m)
     expect booked() == "air:a+b"
     expect offers_made().join(", ")
-      == if is_refused { "2 by air to Weg 1, 2 by air to Weg 2" } else { "2 by air to Weg 1" }
+      == if is_refused { "2 by air to Rua 1, 2 by air to Rua 2" } else { "2 by air to Rua 1" }
   })
 }
 
 test "at whatever point in the refusals a correction comes, every parcel goes by air"
     with scenarios {
   delay = 2s * each(1..8)
-  Peers.refuse_addresses(["Weg 1"])
+  Peers.refuse_addresses(["Rua 1"])
   in_march(() => {
     set_peer("carriers", :slow(2s))
     weigh_and_approve(["a", "b", "c", "d"])
     _ = start_command("run w")
     wait(delay)
-    correct_address("Weg 2")
+    tell(client_details("ana", "Rua 2"))
     wait(1m)
     expect Peers.shipped.size == 4 and not booked().contains("special")
   })
@@ -1589,12 +1501,12 @@ test "at whatever point in the refusals a correction comes, every parcel goes by
 test "whatever fails, a corrected client's parcels ship once, together, to the new address"
     with scenarios {
   is_sealed = each(false, true)
-  Peers.refuse_addresses(["Weg 1"])
+  Peers.refuse_addresses(["Rua 1"])
   in_march(() => {
     if is_sealed { set_peer("carriers", :down) }
     weigh_and_approve(["a", "b"])
     stop(start_worker())
-    correct_address("Weg 2")
+    tell(client_details("ana", "Rua 2"))
     set_peer("carriers", :ok)
     simulate(() => {
       worker = start_command("run w")
@@ -1603,12 +1515,10 @@ test "whatever fails, a corrected client's parcels ship once, together, to the n
     })
 
     stop(start_worker())
-    expect booked() == "air:a+b" and offers_made().last() == "2 by air to Weg 2"
+    expect booked() == "air:a+b" and offers_made().last() == "2 by air to Rua 2"
     expect_status(["0 parcels to ship, 1 box booked"])
   })
 }
-
-fn about(verb: Str, id: Str) -> Text { json.object().put("type", verb).put("parcel", id).finish() }
 
 fn set_time(name: Str, written: FileTime) {
   scenarios.main_host().run_function(() => {
@@ -1626,10 +1536,11 @@ test "a cancel is taken before a remove with the same time, so the parcel doesn'
   in_march(() => {
     set_peer("carriers", :status(503))
     worker = start_worker()
-    take_in("a")
+    weigh_and_approve(["a"])
+    wait(3s)
     stop(worker)
-    post("cancel-1", `{"type":"cancel","box":1}`)
-    post("a-remove", about("remove", "a"))
+    post_as("cancel-1", cancellation(1))
+    post_as("a-remove", about("remove", "a"))
     give_one_time(["cancel-1", "a-remove"])
     set_peer("carriers", :ok)
     restarted = scenarios.checkpoint()
@@ -1641,15 +1552,15 @@ test "a cancel is taken before a remove with the same time, so the parcel doesn'
 
 test "an objection outlasts a settlement with the same time, and weighings go by name"
     with scenarios {
-  (settlement, objection) = [("m2", "m1"), ("m1", "m2")][each(0, 1)]
+  (settling, objecting) = [("m2", "m1"), ("m1", "m2")][each(0, 1)]
   in_march(() => {
-    weigh_cube("a", 1000)
-    say("object", "a")
+    post(weighing("a"))
+    post(about("object", "a"))
     stop(start_worker())
-    post(settlement, about("settle", "a"))
-    post(objection, about("object", "a"))
-    post("w2", weighing("b", batteries: 1))
-    post("w1", weighing("b"))
+    post_as(settling, about("settle", "a"))
+    post_as(objecting, about("object", "a"))
+    post_as("w2", weighing("b", batteries: 1))
+    post_as("w1", weighing("b"))
     give_one_time(["m1", "m2", "w1", "w2"])
     stop(start_worker())
     expect_line("ana  a  disputed: no reason given")
@@ -1668,8 +1579,8 @@ test "files are taken by time, then cancels first and objections last, then by n
     var posted = List<(Int, Int, Text)>()
     for at, (verb, initial, tick) in files {
       name = "{["B", "a", "b", "é"][Int(initial) % 4]}{at}"
-      post(name, match verb {
-        :cancel => `{"type":"cancel","box":1}`
+      post_as(name, match verb {
+        :cancel => cancellation(1)
         :garbage => "cancel"
         else => about(verb.name, "nothing")
       })
@@ -1686,18 +1597,19 @@ test "files are taken by time, then cancels first and objections last, then by n
   })
 }
 
-test "an objection that comes while an approval waits behind a bad file stops its parcel"
+test "an objection that comes while a bad file holds up an approval's batch stops its parcel"
     with scenarios {
+  (bad, approving) = [("m1", "m2"), ("m2", "m1")][each(0, 1)]
   in_march(() => {
     began = scenarios.checkpoint()
-    weigh_cube("a", 1000)
+    post(weighing("a"))
     _ = start_worker()
-    post("bad", `{oops`)
-    say("approve", "a")
+    post_as(bad, `{oops`)
+    post_as(approving, about("approve", "a"))
     wait(2s)
-    say("object", "a")
+    post(about("object", "a"))
     wait(1m)
-    expect read_file("w/rejected.log")?.lines().size == 1 and file_has("rejected/bad", "oops")
+    expect rejections().size == 1 and file_has("rejected/{bad}", "oops")
     expect began.outgoing_calls("").is_empty()
     expect_line("ana  a  disputed: no reason given")
   })
@@ -1708,11 +1620,10 @@ test "an objection just before the gateway's answer holds its box back, wherever
   time_to_kill = each(none, some(0ms), some(200ms), some(600ms), some(1s), some(2s))
   in_march(() => {
     set_peer("carriers", :slow(1200ms))
-    weigh_cube("a", 1000)
-    say("approve", "a")
+    weigh_and_approve(["a"])
     worker = start_command("run w")
     wait(1100ms)  // The worker has just read the inbox, and the answer is about to come.
-    say("object", "a")
+    post(about("object", "a"))
     if time_to_kill is some(delay) {
       wait(delay)
       kill(worker)
@@ -1722,12 +1633,12 @@ test "an objection just before the gateway's answer holds its box back, wherever
     wait(1h)
     expect read_file("w/packing-lists/box-1.txt") is none
     expect_line("ana  a  disputed: no reason given, which holds back box 1")
-    say("settle", "a")
+    post(about("settle", "a"))
     wait(5s)
     expect is_listed(1, "165.00") and Peers.orders.size == 1 and booked() == "air:a"
-    say("object", "a")
+    post(about("object", "a"))
     wait(3s)
-    expect was_rejected("that parcel's box is already booked")
+    expect rejections().last() == "that parcel's box is already booked"
   })
 }
 
@@ -1738,10 +1649,10 @@ test "a settlement doesn't let a booked box go while a newer objection is waitin
     set_peer("carriers", :slow(8s))
     _ = start_command("run w")
     wait(2s)
-    say("object", "a")
+    post(about("object", "a"))
     wait(1m)
-    say("settle", "a")
-    say("object", id)
+    post(about("settle", "a"))
+    post(about("object", id))
     wait(1m)
     expect booked() == "air:a+b" and read_file("w/packing-lists/box-1.txt") is none
     expect_line("ana  {id}  disputed: no reason given, which holds back box 1")
@@ -1752,8 +1663,9 @@ test "a settlement doesn't let a booked box go while a newer objection is waitin
 type Pause = Int where 0 <= it <= 70
 
 data Race {
-  ahead: Traffic,   // what's in the inbox ahead of the approval
-  behind: Traffic,  // and between that and the objection
+  beside: Traffic,  // what's written along with the approval
+  is_ahead: Bool,   // whether that's taken first
+  behind: Traffic,  // what's written between those and the objection
   until_objection: Pause,
   until_answer: Pause,
   until_kill: Pause?,
@@ -1763,16 +1675,18 @@ test "whenever an objection comes, it stops the offer, or the list, or else the 
   race: Race,
 ) with scenarios {
   with_warehouse(() => {
-    weigh("a")
+    post(weighing("a"))
     worker = start_worker()
     began = scenarios.checkpoint()
     set_peer("carriers", :slow(100ms * race.until_answer), optional: true)
-    send(race.ahead, 1)
-    say("approve", "a")
+    if race.is_ahead { send(race.beside, 1) }
+    approving = next_name()
+    post_as(approving, about("approve", "a"))
+    if not race.is_ahead { send(race.beside, 1) }
     wait(100ms * race.until_objection)
     send(race.behind, 2)
-    say("object", "a")
-    is_approved = read_file("w/inbox/2-approve-a") is none
+    post_as("objection", about("object", "a"))
+    is_approved = read_file("w/inbox/{approving}") is none
     is_answered = worker.stderr().contains("box 1 is booked")
     if race.until_kill is some(pause) {
       wait(100ms * pause)
@@ -1784,11 +1698,11 @@ test "whenever an objection comes, it stops the offer, or the list, or else the 
     has_list = read_file("w/packing-lists/box-1.txt") is not none
     if not is_approved { expect began.outgoing_calls("").is_empty() }
     if not is_answered { expect not has_list }
-    expect (read_file("w/rejected/2-object-a") is not none) == has_list
+    expect (read_file("w/rejected/objection") is not none) == has_list
     expect run_command("status w").stdout.contains("disputed: no reason given") != has_list
 
-    say("settle", "a")
-    say("approve", "a")
+    post(about("settle", "a"))
+    post(about("approve", "a"))
     wait(10s)
     expect booked() == "air:a" and file_has("packing-lists/box-1.txt", "tracking T1")
   })
@@ -1801,7 +1715,7 @@ test "whatever fails, an objection that's written during the offer keeps its box
     weigh_and_approve(["a"])
     worker = start_command("run w")
     wait(1100ms)
-    say("object", "a")
+    post(about("object", "a"))
     simulate(() => {
       wait(2s)
       kill(worker)
@@ -1816,15 +1730,6 @@ test "whatever fails, an objection that's written during the offer keeps its box
 fn set_services(services: [Service]) {
   agreed = Terms { objection_hours: 48, free_storage_days: 3, storage_fee: 1.5, services }
   write_file("w/terms.json", json.encode(agreed))
-}
-
-// Ana's ids begin with p, and Bo's with q.
-fn approve_cubes(count: Int, grams: Int, client: Str = "ana") {
-  for number in 1..=count {
-    id = "{if client == "ana" { "p" } else { "q" }}{number.zero_pad(2)}"
-    weigh_cube(id, grams, client)
-    say("approve", id)
-  }
 }
 
 fn ready_lines(count: Int, service: Str, prefix: Str = "ana  p") -> List<Text> {
@@ -1843,23 +1748,24 @@ fn expect_planned(services: [Service], lines: [Text]) {
 test "parcels go by bulk once there are enough to be worth its minimum charge" with scenarios {
   (count, grams) = [(20, 1500), (20, 1000), (7, 1500), (40, 1500)][each(0..4)]
   in_march(() => {
-    approve_cubes(count, grams)
+    weigh_and_approve(numbered("p", count), grams)
     expect_planned([packet(), bulk()], ready_lines(count, "bulk"))
   })
 }
 
 test "a disputed parcel doesn't count toward a bulk box" with scenarios {
   in_march(() => {
-    approve_cubes(7, 1500)
-    post("3-object", `{"type":"object","parcel":"p07","reason":"dented"}`)
+    weigh_and_approve(numbered("p", 7), 1500)
+    post(objection("p07", "dented"))
     expect_planned([packet(), bulk()], ready_lines(6, "packet") + ["ana  p07  disputed: dented"])
   })
 }
 
 test "two clients' parcels don't make up a bulk box" with scenarios {
   in_march(() => {
-    add_german_client("bo")
-    for client in ["ana", "bo"] { approve_cubes(4, 1500, client) }
+    post(client_details("bo"))
+    weigh_and_approve(numbered("p", 4), 1500)
+    weigh_and_approve(numbered("q", 4), 1500, "bo")
     expect_planned(
       [packet(), bulk()],
       ready_lines(4, "packet") + ready_lines(4, "packet", "bo   q"),
@@ -1869,9 +1775,9 @@ test "two clients' parcels don't make up a bulk box" with scenarios {
 
 test "a parcel that can't go by bulk doesn't keep the others out of it" with scenarios {
   in_march(() => {
-    approve_cubes(20, 1500)
-    post("1-p21", weighing("p21", 1500, batteries: 1).replace("20,10,5", "10,10,10"))
-    say("approve", "p21")
+    weigh_and_approve(numbered("p", 20), 1500)
+    post(weighing("p21", 1500, batteries: 1))
+    post(about("approve", "p21"))
     expect_planned(
       [Service { ..packet(), allows: Map.of_pairs([("battery", 1)]) }, bulk()],
       ready_lines(20, "bulk") + ["ana  p21  ready to go by packet"],
@@ -1884,7 +1790,7 @@ test "each twenty parcels of 1,500 g are booked in one bulk box, for 1,350.00" w
   for _ in 0..boxes { Peers.script(201, `{"tracking":"T"}`) }
   in_march(() => {
     set_services([packet(), bulk()])
-    approve_cubes(20 * boxes, 1500)
+    weigh_and_approve(numbered("p", 20 * boxes), 1500)
     worker = start_worker()
     expect worker.stderr().count("packed 20 parcels for ana, by bulk at 1350.00") == boxes
     for box in 1..=boxes { expect is_listed(box, "1350.00") }
