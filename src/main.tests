@@ -4,9 +4,10 @@ import json
 import system { FileTime }
 import time
 import server/scenarios {
-  FakeResponse, HostProcess, PeerRequest, Peers, peer_address, set_peer, read_file, run_command,
-  start_command, wait, write_file,
+  HostProcess, Peers, peer_address, set_peer, read_file, run_command, start_command, wait,
+  write_file,
 }
+import ./carriers { booked, offers_made }
 import ./samples { bulk, bulk_terms, packet, usual_terms }
 import ./senders {
   numbered, about, announcement, approval, cancellation, client_details, hold, next_name, objection,
@@ -14,88 +15,13 @@ import ./senders {
 }
 import ./tariffs { Service }
 
-// The carriers refuse a box with the parcel "magnet" and say so, and one with "mystery" without
-// saying why. The ids of Bo's parcels begin with "bo".
-shared type Carriers {
-  orders: Map<Text, Text> = Map(),  // by key, as they were sent
-  answers: Map<Text, FakeResponse> = Map(),
-  shipped: Set<Text> = Set(),
-  booked: List<Text> = [],
-  garbled: FakeResponse? = none,
-  scripted: Deque<FakeResponse> = Deque(),
-  bad_addresses: List<Text> = [],
-}
-
-fn Carriers.refuse_addresses(edit self, addresses: [Text]) { @bad_addresses = addresses }
-
-// An order gets this answer, and nothing is shipped for it.
-fn Carriers.script(edit self, status: Int, body: Str, delay_ms: Int = 0) {
-  @scripted.push_back(FakeResponse { status, body, delay_ms })
-}
-
-fn Carriers.void_bookings(edit self) {
-  @shipped.clear()
-  @booked.clear()
-}
-
-// The next order is dealt with as usual, but its answer is replaced by an error.
-fn Carriers.garble_next_answer(edit self, status: Int) {
-  @garbled = FakeResponse { status, body: `{"reason":"try later"}` }
-}
-
-Carriers is Peers {
-  fn respond(edit self, request: PeerRequest) -> FakeResponse {
-    expect request.route == ["POST", "bookings"]
-    expect request.header("authorization") == "Bearer test-token"
-    key = request.header("idempotency-key") else panic("every booking has a key")
-    if @scripted.pop_front() is some(answer) { return answer }
-    if not @answers.has(key) {
-      order = json.try_decode<Order>(request.body) else panic("the order is well formed")
-      @orders[key] = request.body
-      @answers[key] = @decide(order)
-    }
-
-    expect @orders[key] == request.body  // A key is never used for another order.
-    @garbled.take() else @answers[key]
-  }
-}
-
-data Order is json.Json { service: Text, client: Named, grams: Int, parcels: List<Item> }
-data Named { id: Text, address: Text }
-data Item { id: Text, grams: Int, goods: Map<Text, Int> }
-
-fn Carriers.decide(edit self, order: Order) -> FakeResponse {
-  ids = order.parcels.map(item => item.id).sorted()
-  batteries = order.parcels.sum(item => item.goods.get("battery") else 0)
-  expect ids.all(id => id.starts_with("bo") == (order.client.id == "bo"))
-  expect order.parcels.sum(item => item.grams) <= order.grams <= 10_000
-  expect batteries <= (if order.service == "special" { 2 } else { 0 })
-  expect not ids.any(id => id.contains("disputed"))
-
-  if @bad_addresses.has(order.client.address) {
-    return FakeResponse { status: 422, body: `{"reason":"bad postcode"}` }
-  }
-
-  if ids.has("mystery") {
-    return FakeResponse { status: 422, body: `{"reason":"failed the scan"}` }
-  }
-
-  if ids.has("magnet") and order.service == "air" {
-    return FakeResponse { status: 422, body: `{"reason":"magnetic","parcels":["magnet"]}` }
-  }
-
-  for id in ids { expect @shipped.add(id) }  // No parcel ships twice.
-  @booked.push("{order.service}:{ids.join("+")}")
-  FakeResponse { status: 201, body: json.object().put("tracking", "T{@booked.size}").finish() }
-}
-
 with senders.Names = senders.Counter {}
-with Peers = Carriers {}
+with Peers = carriers.Carriers {}
 
-fn booked() -> Text { Peers.booked.sorted().join(" ") }
+const demo_terms_file: [u8] = embed "../demo/terms.json"
 
 // Runs the story on a machine whose folder, w, has nothing in it but a photo.
-fn on_machine(story: fn()) {
+pub fn on_machine(story: fn()) {
   environment: [Str] = ["BOOKING_URL={peer_address("carriers")}", "BOOKING_TOKEN=test-token"]
   scenarios.run(
     main,
@@ -107,32 +33,88 @@ fn on_machine(story: fn()) {
 }
 
 // The story has the samples' usual terms, and Ana and Bo as its clients.
-fn with_warehouse(story: fn()) {
+pub fn with_warehouse(story: fn()) {
   on_machine(() => {
-    write_file("w/terms.json", json.encode(usual_terms()))
+    set_terms(usual_terms())
     for id in ["ana", "bo"] { post(client_details(id)) }
     story()
   })
 }
 
-// The reasons in rejected.log, in order.
-fn rejections() -> List<Text> {
-  log = read_file("w/rejected.log") else return []
-  log.lines().map(line => Text(line.cut_text(": ").1 else panic("a line has a reason")))
+// The story has the demo's terms, and Ana as its only client. It begins at this time in 2027.
+pub fn beginning_at(utc: Str, story: fn()) {
+  on_machine(() => {
+    scenarios.move_clock(moment(utc) - app_time())
+    write_file("w/terms.json", demo_terms_file)
+    post(client_details("ana"))
+    story()
+  })
 }
 
-fn start_worker() -> HostProcess {
+pub fn in_march(story: fn()) { beginning_at("03-01 02:00", story) }
+
+pub fn demo_terms() -> Terms {
+  json.decode<Terms>(demo_terms_file) catch e { panic("{e}") }
+}
+
+// With these, what `status` says doesn't depend on how long a parcel has been stored.
+pub fn free_storage_terms() -> Terms { Terms { ..demo_terms(), storage_fee: 0 } }
+
+pub fn set_terms(agreed: Terms) { write_file("w/terms.json", json.encode(agreed)) }
+
+// Reads a time in 2027, such as "03-01 02:00".
+fn moment(utc: Str) -> Moment {
+  time.parse("2027-{utc.replace(" ", "T")}:00Z") else panic("that's a time")
+}
+
+pub fn app_time() -> Moment { Moment.from_ms(scenarios.checkpoint().at) }
+
+pub fn wait_until(utc: Str) { wait(moment(utc) - app_time()) }
+
+// Gives it time to deal with what's in the inbox.
+pub fn start_worker() -> HostProcess {
   worker = start_command("run w")
   wait(10s)
   worker
 }
 
-fn stop(worker: HostProcess) {
+pub fn stop(worker: HostProcess) {
   worker.signal(:term)
   expect worker.wait_for_exit(4s) == 0
 }
 
-fn file_has(path: Str, text: Str) -> Bool { scenarios.holds(read_file("w/{path}"), text) }
+pub fn kill(worker: HostProcess) {
+  worker.signal(:kill)
+  _ = worker.wait_for_exit(1m)
+}
+
+// For `simulate`, which adds failures of its own.
+pub fn run_and_kill() {
+  worker = start_command("run w")
+  wait(3s)
+  kill(worker)
+}
+
+pub fn boxes_packed(worker: HostProcess) -> Int { worker.stderr().count("packed ") }
+
+pub fn file_has(path: Str, text: Str) -> Bool { scenarios.holds(read_file("w/{path}"), text) }
+
+pub fn is_listed(box: Int, freight: Str) -> Bool {
+  file_has("packing-lists/box-{box}.txt", "Freight:  CNY {freight} ")
+}
+
+// The reasons in rejected.log, in order.
+pub fn rejections() -> List<Text> {
+  log = read_file("w/rejected.log") else return []
+  log.lines().map(line => Text(line.cut_text(": ").1 else panic("a line has a reason")))
+}
+
+pub fn expect_status(lines: [Str]) {
+  expect run_command("status w") == scenarios.CommandResult { stdout: lines.join("\n") + "\n" }
+}
+
+// Expects this among the lines of `status`.
+pub fn expect_line(line: Str) { expect run_command("status w").stdout.lines().has(line) }
 
 test "a weighed parcel's client gets a notice" with scenarios {
   with_warehouse(() => {
@@ -234,8 +216,6 @@ test "the worker won't start beside another, or with bad terms" with scenarios {
     expect refused.exit_code == 2 and refused.stderr.contains("alows")
   })
 }
-
-fn boxes_packed(worker: HostProcess) -> Int { worker.stderr().count("packed ") }
 
 test "each client's parcels are packed together when the time to object runs out" with scenarios {
   with_warehouse(() => {
@@ -395,8 +375,7 @@ test "wherever the disk fails, the journal alone is enough to ship each parcel t
     post_as("b", weighing("b"))
     scenarios.set_disk_fault(:error_after(good_syncs), optional: true)
     wait(5s)
-    worker.signal(:kill)
-    _ = worker.wait_for_exit(1m)
+    kill(worker)
     scenarios.set_disk_fault(:ok)
     if read_file(lost) is not none { scenarios.remove_file(lost) }
     _ = start_worker()
@@ -512,7 +491,7 @@ test "an error that reads like a refusal doesn't reopen a box that was booked" w
 // With its carton the box weighs 1,100 g. Its 31,000 cm³ and padding count as 6,820 g.
 test "a booking has the latest weighings and address, the carton and the bulk" with scenarios {
   with_warehouse(() => {
-    write_file("w/terms.json", json.encode(bulk_terms()))
+    set_terms(bulk_terms())
     post(weighing("a", 9000, batteries: 1))
     post(pillow_weighing())
     _ = start_worker()
@@ -535,7 +514,7 @@ test "a sealed box keeps its address and price, and the next gets the new ones" 
     set_peer("carriers", :down)
     weigh_and_approve(["a"])
     stop(start_worker())
-    write_file("w/terms.json", json.encode(bulk_terms()))
+    set_terms(bulk_terms())
     post(client_details("ana", "Rua Nova 2", "Ana Lima"))
     weigh_and_approve(["b"])
     _ = start_worker()
@@ -584,12 +563,7 @@ test "whatever fails, each parcel ships once, and a disputed one never" with sce
   with_warehouse(() => {
     weigh_and_approve(["a", "b", "magnet", "disputed"])
     post(about("object", "disputed"))
-    simulate(() => {
-      worker = start_command("run w")
-      wait(3s)
-      worker.signal(:kill)
-      _ = worker.wait_for_exit(1m)
-    })
+    simulate(run_and_kill)
 
     wait(48h)
     stop(start_worker())
@@ -660,7 +634,7 @@ test "a booked box's packing list is printed once and saved, with its costs" wit
 
 test "each row of a packing list has its own parcel's share and storage" with scenarios {
   with_warehouse(() => {
-    write_file("w/terms.json", json.encode(Terms { ..bulk_terms(), objection_hours: 240 }))
+    set_terms(Terms { ..bulk_terms(), objection_hours: 240 })
     post(weighing("z", 500))
     stop(start_worker())
     wait(24h)
@@ -725,8 +699,6 @@ test "status doesn't pass a missing journal off as an empty warehouse" with scen
   })
 }
 
-const demo_terms: [u8] = embed "../demo/terms.json"
-
 // These were written before corrections forgot refusals. booked, held_back, removed and reweighed
 // are also from before weighings had numbers, and before a box could be canceled.
 const old_journals = embed "journals/"
@@ -734,15 +706,11 @@ const old_journals = embed "journals/"
 fn with_old_journal(name: Str, story: fn()) {
   (_, events) = old_journals.first_where(file => file.0 == "{name}.txt") else panic("it's there")
   with_warehouse(() => {
-    write_file("w/terms.json", demo_terms.replace(`_hours": 48`, `_hours": 600000`))
+    set_terms(Terms { ..demo_terms(), objection_hours: 600_000 })
     write_file("w/journal/events.0", events)
     write_file("w/journal/events.1", "\n{"-".repeat(62)}\n")
     story()
   })
-}
-
-fn expect_status(lines: [Str]) {
-  expect run_command("status w") == scenarios.CommandResult { stdout: lines.join("\n") + "\n" }
 }
 
 test "an old journal's weighings are numbered, and a repeat takes no number" with scenarios {
@@ -775,10 +743,6 @@ test "an old journal's sealed box and disputes stand" with scenarios {
     "ana  c  disputed: too light",
     "3 parcels to ship, 0 boxes booked",
   ]))
-}
-
-fn is_listed(box: Int, freight: Str) -> Bool {
-  file_has("packing-lists/box-{box}.txt", "Freight:  CNY {freight} ")
 }
 
 test "an approval counts only for the weighing that it names" with scenarios {
@@ -904,12 +868,7 @@ test "whatever fails, a canceled box isn't offered or listed, and its parcels sh
     if is_disputed { post(about("object", "a")) }
     post(cancellation(1))
     set_peer("carriers", :ok)
-    simulate(() => {
-      worker = start_command("run w")
-      wait(3s)
-      worker.signal(:kill)
-      _ = worker.wait_for_exit(1m)
-    })
+    simulate(run_and_kill)
 
     stop(start_worker())
     expect booked() == if is_disputed { "air:b" } else { "air:a+b" }
@@ -987,31 +946,6 @@ test "twenty held-back boxes delay no other, even after a restart" with scenario
     wait(1h)
     expect booked() == "air:new air:next"
   })
-}
-
-fn moment(utc: Str) -> Moment {
-  time.parse("2027-{utc.replace(" ", "T")}:00Z") else panic("that's a time")
-}
-
-fn app_time() -> Moment { Moment.from_ms(scenarios.checkpoint().at) }
-
-fn wait_until(utc: Str) { wait(moment(utc) - app_time()) }
-
-fn in_march(story: fn()) { beginning_at("03-01 02:00", story) }
-
-// The story has the demo's terms, and Ana as its only client.
-fn beginning_at(utc: Str, story: fn()) {
-  on_machine(() => {
-    scenarios.move_clock(moment(utc) - app_time())
-    write_file("w/terms.json", demo_terms)
-    post(client_details("ana"))
-    story()
-  })
-}
-
-fn kill(worker: HostProcess) {
-  worker.signal(:kill)
-  _ = worker.wait_for_exit(1m)
 }
 
 test "a hold gathers six parcels in one box, across a kill" with scenarios {
@@ -1095,11 +1029,7 @@ test "whatever fails, nothing that a hold covers is packed, and other clients' p
     weigh_and_approve(["a", "b"])
     weigh_and_approve(["bo1"], client: "bo")
     tell(hold("2027-03-05"))
-    simulate(() => {
-      worker = start_command("run w")
-      wait(3s)
-      kill(worker)
-    })
+    simulate(run_and_kill)
 
     _ = start_worker()
     wait_until("03-04 15:59")
@@ -1109,19 +1039,21 @@ test "whatever fails, nothing that a hold covers is packed, and other clients' p
   })
 }
 
-// It goes on the first line, in place of the opening brace and any earlier setting.
-fn set_longest_wait(days: Str) {
-  written = read_file("w/terms.json") else panic("the terms are there")
-  rest = written.cut('\n').1 else panic("they have several lines")
-  write_file("w/terms.json", "\{\"longest_wait_days\": {days},\n{rest}")
+// Unlike `set_terms`, this can write null, or a number that's out of range.
+fn set_longest_wait(days: Int?) {
+  agreed = free_storage_terms()
+  members = json.object()
+    .put("objection_hours", agreed.objection_hours)
+    .put("free_storage_days", agreed.free_storage_days)
+    .put("storage_fee", agreed.storage_fee)
+    .put("services", agreed.services)
+  write_file("w/terms.json", members.put("longest_wait_days", days).finish())
 }
-
-fn expect_line(line: Str) { expect run_command("status w").stdout.lines().has(line) }
 
 // Leaves a journal in which "a" came on 2027-01-08, and waits for these parcels.
 fn with_distant_parcels(grams: Int, dues: [(Str, Str)], story: fn()) {
   beginning_at("01-08 08:45", () => {
-    write_file("w/terms.json", demo_terms.replace("1.50", "0"))
+    set_terms(free_storage_terms())
     worker = start_worker()
     for (id, due) in dues { tell(announcement(id, due, grams)) }
     weigh_and_approve(["a"], grams)
@@ -1134,11 +1066,8 @@ fn with_distant_parcels(grams: Int, dues: [(Str, Str)], story: fn()) {
 test "a parcel waits only for one that's ready within the longest wait" with scenarios {
   with_distant_parcels(1000, [("t", "2090-01-10")], () => {
     waiting = "waiting until 2090-01-12 16:00 UTC, to save 95.00 for 0.00 of storage"
-    for (days, standing) in [
-      ("null", waiting),
-      ("23016", waiting),
-      ("23015", "ready to go by air"),
-    ] {
+    for days in [none, some(23_016), some(23_015)] {
+      standing = if days == 23_015 { "ready to go by air" } else { waiting }
       set_longest_wait(days)
       expect_status([
         "ana  a  {standing}",
@@ -1147,7 +1076,7 @@ test "a parcel waits only for one that's ready within the longest wait" with sce
       ])
     }
 
-    set_longest_wait("-1")
+    set_longest_wait(-1)
     refused = run_command("status w")
     expect refused.exit_code == 2 and refused.stdout == ""
     expect refused.stderr.contains("longest_wait_days")
@@ -1156,7 +1085,7 @@ test "a parcel waits only for one that's ready within the longest wait" with sce
 
 test "a longest wait that rules out the best parcel leaves an earlier one" with scenarios {
   with_distant_parcels(7000, [("t", "2080-01-10"), ("u", "2090-01-10")], () => {
-    for (days, year, saving) in [("1000000", 2090, "327.00"), ("19363", 2080, "95.00")] {
+    for (days, year, saving) in [(some(1_000_000), 2090, "327.00"), (some(19_363), 2080, "95.00")] {
       set_longest_wait(days)
       expect_status([
         "ana  a  waiting until {year}-01-12 16:00 UTC, to save {saving} for 0.00 of storage",
@@ -1170,10 +1099,8 @@ test "a longest wait that rules out the best parcel leaves an earlier one" with 
 
 test "a longest wait of 0 sends only what's free to go" with scenarios {
   beginning_at("01-08 08:45", () => {
-    write_file(
-      "w/terms.json",
-      demo_terms.replace(`_hours": 48`, `_hours": 600000`).replace("1.50", "0"),
-    )
+    agreed = Terms { ..free_storage_terms(), objection_hours: 600_000 }
+    set_terms(agreed)
     worker = start_worker()
     for id in ["a", "b", "c", "d"] { post(weighing(id)) }
     post(weighing("e", batteries: 3))
@@ -1181,7 +1108,7 @@ test "a longest wait of 0 sends only what's free to go" with scenarios {
     post(objection("c", "dented"))
     wait(3s)
     stop(worker)
-    set_longest_wait("0")
+    set_terms(Terms { ..agreed, longest_wait_days: 0 })
     expect_status([
       "ana  a  ready to go by air",
       "ana  b  open to objection until 2095-06-20 08:45 UTC",
@@ -1199,7 +1126,7 @@ test "a longest wait of 0 sends only what's free to go" with scenarios {
 test "a hold leaves a sealed box alone, covers it once it's canceled, and outranks the longest wait"
     with scenarios {
   in_march(() => {
-    set_longest_wait("2")
+    set_terms(Terms { ..demo_terms(), longest_wait_days: 2 })
     set_peer("carriers", :status(503))
     worker = start_worker()
     weigh_and_approve(["a"])
@@ -1339,7 +1266,7 @@ test "a date survives a kill, shows in a sealed box, and is cleared only by null
 
 fn expect_old_status(name: Str, lines: [Str]) {
   with_old_journal(name, () => {
-    write_file("w/terms.json", demo_terms.replace("1.50", "0"))
+    set_terms(free_storage_terms())
     expect_status(lines)
   })
 }
@@ -1399,14 +1326,6 @@ test "an old journal's box stands, though a refusal from before a correction cho
     "ana  a  ready to go by air",
     "1 parcel to ship, 1 box booked",
   ])
-}
-
-// Each box that the carriers have answered, in order.
-fn offers_made() -> List<Text> {
-  Peers.orders.values().map(sent => {
-    order = json.try_decode<Order>(sent) else panic("the order is well formed")
-    "{order.parcels.size} by {order.service} to {order.client.address}"
-  })
 }
 
 test "a corrected address sends twelve stuck parcels in one box" with scenarios {
@@ -1508,11 +1427,7 @@ test "whatever fails, a corrected client's parcels ship once, together, to the n
     stop(start_worker())
     tell(client_details("ana", "Rua 2"))
     set_peer("carriers", :ok)
-    simulate(() => {
-      worker = start_command("run w")
-      wait(3s)
-      kill(worker)
-    })
+    simulate(run_and_kill)
 
     stop(start_worker())
     expect booked() == "air:a+b" and offers_made().last() == "2 by air to Rua 2"
@@ -1727,20 +1642,15 @@ test "whatever fails, an objection that's written during the offer keeps its box
   })
 }
 
-fn set_services(services: [Service]) {
-  agreed = Terms { objection_hours: 48, free_storage_days: 3, storage_fee: 1.5, services }
-  write_file("w/terms.json", json.encode(agreed))
-}
-
 fn ready_lines(count: Int, service: Str, prefix: Str = "ana  p") -> List<Text> {
   List.filled_by(count, at => "{prefix}{(at + 1).zero_pad(2)}  ready to go by {service}")
 }
 
 // The worker takes the messages with no service to pack by, and `status` then plans with these.
 fn expect_planned(services: [Service], lines: [Text]) {
-  set_services([])
+  set_terms(Terms { ..demo_terms(), services: [] })
   stop(start_worker())
-  set_services(services)
+  set_terms(Terms { ..demo_terms(), services })
   expect run_command("status w").stdout
     == "{lines.join("\n")}\n{lines.size} parcels to ship, 0 boxes booked\n"
 }
@@ -1789,7 +1699,7 @@ test "each twenty parcels of 1,500 g are booked in one bulk box, for 1,350.00" w
   boxes = each(1, 10)
   for _ in 0..boxes { Peers.script(201, `{"tracking":"T"}`) }
   in_march(() => {
-    set_services([packet(), bulk()])
+    set_terms(Terms { ..demo_terms(), services: [packet(), bulk()] })
     weigh_and_approve(numbered("p", 20 * boxes), 1500)
     worker = start_worker()
     expect worker.stderr().count("packed 20 parcels for ana, by bulk at 1350.00") == boxes
