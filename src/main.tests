@@ -1,22 +1,21 @@
 // These tests run the real main on a simulated machine.
-import file_details
 import json
-import system { FileTime }
 import time
 import server/scenarios {
-  HostProcess, Peers, peer_address, set_peer, read_file, run_command, start_command, wait,
+  HostProcess, Peers, peer_address, read_file, run_command, set_peer, start_command, wait,
   write_file,
 }
-import ./carriers { booked, offers_made }
+import ./carriers { Carriers, booked, offers_made }
 import ./samples { bulk, bulk_terms, packet, usual_terms }
 import ./senders {
-  numbered, about, announcement, approval, cancellation, client_details, hold, next_name, objection,
-  pillow_weighing, post, post_as, ship_by, tell, weigh_and_approve, weighing,
+  Counter, Names, Traffic, about, announcement, approval, cancellation, client_details, hold,
+  next_name, numbered, objection, pillow_weighing, post, post_as, post_traffic, ship_by, tell,
+  weigh_and_approve, weighing,
 }
 import ./tariffs { Service }
 
-with senders.Names = senders.Counter {}
-with Peers = carriers.Carriers {}
+with Peers = Carriers {}
+with Names = Counter {}
 
 const demo_terms_file: [u8] = embed "../demo/terms.json"
 
@@ -116,97 +115,6 @@ pub fn expect_status(lines: [Str]) {
 // Expects this among the lines of `status`.
 pub fn expect_line(line: Str) { expect run_command("status w").stdout.lines().has(line) }
 
-test "a weighed parcel's client gets a notice" with scenarios {
-  with_warehouse(() => {
-    post_as("a", weighing("a", 1250, batteries: 2))
-    stop(start_worker())
-    expect file_has(
-      "notices/ana.a.txt",
-      "bench 2: 1.250 kg, 20x10x5 cm\nRestricted goods: 2 battery",
-    )
-    expect read_file("w/inbox/a") is none and read_file("w/rejected.log") is none
-  })
-}
-
-test "a bad message is set aside with its reason, and the rest go on" with scenarios {
-  with_warehouse(() => {
-    post_as("garbage", "what?")
-    post_as("no-photo", weighing("a", photo: "../terms.json"))
-    post_as("stray", weighing("stray", client: "nobody"))
-    post_as("weightless", weighing("weightless", 0))
-    post_as("z", weighing("z"))
-    stop(start_worker())
-    expect file_has("rejected/garbage", "what?") and file_has("notices/ana.z.txt", "toys")
-    expect file_has("rejected.log", "no-photo: its photo isn't in photos/")
-    expect file_has("rejected.log", "stray: no such client")
-    expect file_has("rejected.log", `weightless: "grams": must be 1 to 100000000`)
-  })
-}
-
-test "a message that's half written is given time" with scenarios {
-  with_warehouse(() => {
-    _ = start_worker()
-    post_as("a", weighing("a").first_bytes(30))
-    wait(3s)
-    post_as("a", weighing("a"))
-    wait(3s)
-    expect file_has("notices/ana.a.txt", "toys") and read_file("w/rejected.log") is none
-  })
-}
-
-test "a bench that keeps sending bad messages doesn't stop other parcels from shipping"
-    with scenarios {
-  with_warehouse(() => {
-    post(weighing("a"))
-    post(weighing("weightless", 0))
-    post(about("approve", "a"))
-    _ = start_command("run w")
-    for turn in 0..20 {
-      wait(3s)
-      post(weighing("weightless{turn}", 0))
-    }
-
-    expect booked() == "air:a"
-  })
-}
-
-type Traffic = good | unknown_parcel | out_of_range | garbage | empty | rewritten
-
-fn send(traffic: Traffic, turn: Int) {
-  id = "bo{turn}"
-  match traffic {
-    :good => post(weighing(id, client: "bo"))
-    :unknown_parcel => post(about("approve", "nothing{turn}"))
-    :out_of_range => post(weighing(id, 0, "bo"))
-    :garbage => post("what?")
-    :empty => post("")
-    :rewritten => post_as("unfinished", weighing(id).first_bytes(turn))
-  }
-}
-
-test "whatever else keeps coming to the inbox, a parcel ships soon, and a disputed one never" (
-  pattern: [Traffic; 3],
-) with scenarios {
-  with_warehouse(() => {
-    weigh_and_approve(["a", "disputed"])
-    send(pattern[0], 0)
-    post(about("object", "disputed"))
-    _ = start_command("run w")
-    for turn in 1..10 {
-      wait(1500ms)
-      send(pattern[turn % 3], turn)
-    }
-
-    weigh_and_approve(["late"], 9500)
-    for turn in 10..20 {
-      wait(1500ms)
-      send(pattern[turn % 3], turn)
-    }
-
-    expect booked() == "air:a air:late"
-  })
-}
-
 test "the worker won't start beside another, or with bad terms" with scenarios {
   with_warehouse(() => {
     _ = start_worker()
@@ -260,20 +168,6 @@ test "an objection counts though its reason is null" with scenarios {
   })
 }
 
-test "messages are taken oldest first, so an old settlement can't end a new dispute"
-    with scenarios {
-  with_warehouse(() => {
-    post(weighing("disputed"))
-    post(about("object", "disputed"))
-    stop(start_worker())
-    post_as("settlement", about("settle", "disputed"))
-    wait(1m)
-    post_as("objection", about("object", "disputed"))  // By name, this would come first.
-    wait(48h)
-    expect boxes_packed(start_worker()) == 0 and read_file("w/rejected.log") is none
-  })
-}
-
 test "a parcel waits for an announced one, until that comes or is overdue" with scenarios {
   comes = each(true, false)
   with_warehouse(() => {
@@ -316,52 +210,6 @@ test "an objection made in time holds its parcel, though it's read after the dea
     post_as("objection", about("object", "disputed"))
     wait(3s)
     expect boxes_packed(start_worker()) == 0 and read_file("w/rejected/objection") is none
-  })
-}
-
-test "a parcel that's weighed again gets a new notice, and all its time to object" with scenarios {
-  with_warehouse(() => {
-    post(weighing("a"))
-    _ = start_worker()
-    wait(23h)
-    post(weighing("a", 2000))
-    wait(24h - 1m)
-    expect booked() == "" and file_has("notices/ana.a.txt", "2.000 kg")
-    wait(3m)
-    expect booked() == "air:a"
-  })
-}
-
-test "a disputed parcel's new notice doesn't say that silence will send it" with scenarios {
-  with_warehouse(() => {
-    post(weighing("disputed"))
-    _ = start_worker()
-    post(about("object", "disputed"))
-    wait(1h)
-    post(weighing("disputed", 500))
-    wait(48h)
-    expect booked() == "" and file_has("notices/ana.disputed.txt", "0.500 kg")
-    expect not file_has("notices/ana.disputed.txt", "counts as approved")
-  })
-}
-
-test "a parcel whose notice couldn't be saved gets one, though its photo is gone by the next start"
-    with scenarios {
-  with_warehouse(() => {
-    post(weighing("a"))
-    post(weighing("b"))
-    post(about("approve", "a"))
-    write_file("w/notices/ana.b.txt/in-the-way", "")
-    expect start_worker().exit_code() == 1
-    scenarios.main_host().edit_disk(disk => {
-      disk.files.retain((path, _) => not path.contains("in-the-way"))
-      disk.folders.retain((path, _) => not path.contains("ana.b.txt"))
-    })
-
-    scenarios.remove_file("w/photos/p.jpg")
-    _ = start_worker()
-    wait(720h)
-    expect booked() == "air:a+b" and file_has("notices/ana.b.txt", "toys")
   })
 }
 
@@ -743,38 +591,6 @@ test "an old journal's sealed box and disputes stand" with scenarios {
     "ana  c  disputed: too light",
     "3 parcels to ship, 0 boxes booked",
   ]))
-}
-
-test "an approval counts only for the weighing that it names" with scenarios {
-  in_march(() => {
-    post(weighing("a", 500))
-    worker = start_worker()
-    post(weighing("a", 9000))
-    wait(5s)
-    expect file_has("notices/ana.a.txt", "has arrived: toys\nWeighing: 2\n")
-    post(about("approve", "a"))
-    for number in [none, some(0), some(1), some(3)] { post(approval("a", number)) }
-    wait(1h)
-    expect boxes_packed(worker) == 0
-    expect rejections() == List.filled(5, Text("that isn't the parcel's latest weighing"))
-    post(approval("a", 2))
-    wait(5s)
-    expect booked() == "air:a" and is_listed(1, "725.00")
-    stop(worker)
-    expect_status(["0 parcels to ship, 1 box booked"])
-  })
-}
-
-test "an approval whose number is left out or null is for the first weighing" with scenarios {
-  in_march(() => {
-    for id in ["a", "b", "c"] { post(weighing(id, 500)) }
-    post(about("approve", "a"))
-    post(approval("b", none))
-    post(approval("c", 1))
-    stop(start_worker())
-    expect booked() == "air:a+b+c"
-    expect_status(["0 parcels to ship, 1 box booked"])
-  })
 }
 
 test "a canceled box lets its disputed parcel go back, and the other one ship" with scenarios {
@@ -1435,83 +1251,6 @@ test "whatever fails, a corrected client's parcels ship once, together, to the n
   })
 }
 
-fn set_time(name: Str, written: FileTime) {
-  scenarios.main_host().run_function(() => {
-    file_details.set_times("w/inbox/{name}", written, written) catch e { panic("{e}") }
-  })
-}
-
-fn give_one_time(names: [Str]) {
-  now = FileTime.of(app_time())
-  for name in names { set_time(name, now) }
-}
-
-test "a cancel is taken before a remove with the same time, so the parcel doesn't ship"
-    with scenarios {
-  in_march(() => {
-    set_peer("carriers", :status(503))
-    worker = start_worker()
-    weigh_and_approve(["a"])
-    wait(3s)
-    stop(worker)
-    post_as("cancel-1", cancellation(1))
-    post_as("a-remove", about("remove", "a"))
-    give_one_time(["cancel-1", "a-remove"])
-    set_peer("carriers", :ok)
-    restarted = scenarios.checkpoint()
-    stop(start_worker())
-    expect read_file("w/rejected.log") is none and restarted.outgoing_calls("").is_empty()
-    expect_status(["0 parcels to ship, 0 boxes booked"])
-  })
-}
-
-test "an objection outlasts a settlement with the same time, and weighings go by name"
-    with scenarios {
-  (settling, objecting) = [("m2", "m1"), ("m1", "m2")][each(0, 1)]
-  in_march(() => {
-    post(weighing("a"))
-    post(about("object", "a"))
-    stop(start_worker())
-    post_as(settling, about("settle", "a"))
-    post_as(objecting, about("object", "a"))
-    post_as("w2", weighing("b", batteries: 1))
-    post_as("w1", weighing("b"))
-    give_one_time(["m1", "m2", "w1", "w2"])
-    stop(start_worker())
-    expect_line("ana  a  disputed: no reason given")
-    expect file_has("notices/ana.b.txt", "Weighing: 2\n")
-    expect file_has("notices/ana.b.txt", "Restricted goods: 1 battery")
-  })
-}
-
-type Verb = cancel | object | approve | settle | retry | remove | garbage
-
-// These messages name nothing that's known, so rejected.log shows the order of taking.
-test "files are taken by time, then cancels first and objections last, then by name" (
-  files: [(Verb, u8, u8); 6],
-) with scenarios {
-  with_warehouse(() => {
-    var posted = List<(Int, Int, Text)>()
-    for at, (verb, initial, tick) in files {
-      name = "{["B", "a", "b", "é"][Int(initial) % 4]}{at}"
-      post_as(name, match verb {
-        :cancel => cancellation(1)
-        :garbage => "cancel"
-        else => about(verb.name, "nothing")
-      })
-
-      nanos = [0, 1, 1_000_000_000][Int(tick) % 3]
-      set_time(name, FileTime.from_nanos(nanos))
-      posted.push((nanos, if verb is :cancel { -1 } else if verb is :object { 1 } else { 0 }, name))
-    }
-
-    stop(start_worker())
-    log = read_file("w/rejected.log") else panic("they're all rejected")
-    expect log.lines().map(line => line.words().list()[3].trim_suffix(":")).join(" ")
-      == posted.sorted().map(file => file.2).join(" ")
-  })
-}
-
 test "an objection that comes while a bad file holds up an approval's batch stops its parcel"
     with scenarios {
   (bad, approving) = [("m1", "m2"), ("m2", "m1")][each(0, 1)]
@@ -1594,12 +1333,12 @@ test "whenever an objection comes, it stops the offer, or the list, or else the 
     worker = start_worker()
     began = scenarios.checkpoint()
     set_peer("carriers", :slow(100ms * race.until_answer), optional: true)
-    if race.is_ahead { send(race.beside, 1) }
+    if race.is_ahead { post_traffic(race.beside, 1) }
     approving = next_name()
     post_as(approving, about("approve", "a"))
-    if not race.is_ahead { send(race.beside, 1) }
+    if not race.is_ahead { post_traffic(race.beside, 1) }
     wait(100ms * race.until_objection)
-    send(race.behind, 2)
+    post_traffic(race.behind, 2)
     post_as("objection", about("object", "a"))
     is_approved = read_file("w/inbox/{approving}") is none
     is_answered = worker.stderr().contains("box 1 is booked")

@@ -32,6 +32,21 @@ pub fn weigh_and_approve(ids: [Text], grams: Int = 1000, client: Str = "ana") {
   for id in ids { post(about("approve", id)) }
 }
 
+// What else may come to the inbox, beside the messages that a story is about.
+pub type Traffic = good | unknown_parcel | out_of_range | garbage | empty | rewritten
+
+pub fn post_traffic(traffic: Traffic, turn: Int) {
+  id = "bo{turn}"
+  match traffic {
+    :good => post(weighing(id, client: "bo"))
+    :unknown_parcel => post(about("approve", "nothing{turn}"))
+    :out_of_range => post(weighing(id, 0, "bo"))
+    :garbage => post("what?")
+    :empty => post("")
+    :rewritten => post_as("unfinished", weighing(id).first_bytes(turn))
+  }
+}
+
 // Ids from p01 on, if the prefix is "p".
 pub fn numbered(prefix: Str, count: Size) -> List<Text> {
   List.filled_by(count, at => "{prefix}{(at + 1).zero_pad(2)}")
