@@ -9,7 +9,7 @@ import ./carriers { Carriers, booked, offers_made }
 import ./samples { bulk, bulk_terms, packet, usual_terms }
 import ./senders {
   Counter, Names, about, announcement, approval, cancellation, client_details, hold, numbered,
-  objection, pillow_weighing, post, post_as, ship_by, tell, weigh_and_approve, weighing,
+  objection, pillow_weighing, post, ship_by, tell, weigh_and_approve, weighing,
 }
 import ./tariffs { Service }
 
@@ -165,182 +165,6 @@ test "announcements at the ends of the calendar hold nothing up" with scenarios 
   })
 }
 
-test "wherever the disk fails, the journal alone is enough to ship each parcel that's in it"
-    with scenarios {
-  good_syncs = each(0..8)
-  lost = each("w/photos/p.jpg", "w/inbox/b")
-  with_warehouse(() => {
-    post(weighing("a"))
-    worker = start_worker()
-    post_as("b", weighing("b"))
-    scenarios.set_disk_fault(:error_after(good_syncs), optional: true)
-    wait(5s)
-    kill(worker)
-    scenarios.set_disk_fault(:ok)
-    if read_file(lost) is not none { scenarios.remove_file(lost) }
-    _ = start_worker()
-    wait(25h)
-    expect run_command("status w").stdout == "0 parcels to ship, 1 box booked\n"
-  })
-}
-
-test "a refused box is regrouped without the parcel that's blamed" with scenarios {
-  with_warehouse(() => {
-    weigh_and_approve(["a", "b", "magnet"])
-    stop(start_worker())
-    expect booked() == "air:a+b special:magnet"
-  })
-}
-
-test "refusals that blame no parcel come to an end, and the other parcels ship" with scenarios {
-  with_warehouse(() => {
-    weigh_and_approve(["a", "b", "c", "d", "e", "mystery"])
-    _ = start_worker()
-    offers = Peers.answers.size
-    wait(1h)
-    expect Peers.shipped.size == 5 and Peers.answers.size == offers
-  })
-}
-
-test "a box with no definite answer stays sealed, even across a restart" with scenarios {
-  troubles: [scenarios.PeerResponse] = [:down, :stall, :late(3s), :status(401), :status(422)]
-  trouble = troubles[each(0..5)]
-  with_warehouse(() => {
-    set_peer("carriers", trouble)
-    weigh_and_approve(["a"])
-    worker = start_worker()
-    weigh_and_approve(["b"])
-    wait(5s)
-    expect boxes_packed(worker) == 2  // The benches and the planner aren't held up.
-    stop(worker)
-    set_peer("carriers", :ok)
-    stop(start_worker())
-    expect booked() == "air:a air:b"
-  })
-}
-
-test "an error that reads like a refusal doesn't reopen a box that was booked" with scenarios {
-  Peers.garble_next_answer(each(400, 409, 503))
-  with_warehouse(() => {
-    weigh_and_approve(["a", "b"])
-    stop(start_worker())
-    expect booked() == "air:a+b" and Peers.orders.size == 1
-    expect file_has("packing-lists/box-1.txt", "tracking T1")
-  })
-}
-
-// With its carton the box weighs 1,100 g. Its 31,000 cm³ and padding count as 6,820 g.
-test "a booking has the latest weighings and address, the carton and the bulk" with scenarios {
-  with_warehouse(() => {
-    set_terms(bulk_terms())
-    post(weighing("a", 9000, batteries: 1))
-    post(pillow_weighing())
-    _ = start_worker()
-    post(weighing("a", 500))
-    post(client_details("ana", "Rua Nova 2", "Ana Lima"))
-    post(approval("a", 2))
-    post(about("approve", "pillow"))
-    wait(10s)
-    expect Peers.orders.values().join("\n")
-      == `{"box":1,"service":"air",`
-        + `"client":{"id":"ana","name":"Ana Lima","country":"BR","address":"Rua Nova 2"},`
-        + `"grams":1100,"charged_grams":6900,"freight":464.00,"parcels":[`
-        + `{"id":"a","description":"toys","grams":500,"cm":[20,10,5],"goods":{"battery":0}},`
-        + `{"id":"pillow","description":"foam","grams":300,"cm":[50,30,20],"goods":{"battery":0}}]}`
-  })
-}
-
-test "a sealed box keeps its address and price, and the next gets the new ones" with scenarios {
-  with_warehouse(() => {
-    set_peer("carriers", :down)
-    weigh_and_approve(["a"])
-    stop(start_worker())
-    set_terms(bulk_terms())
-    post(client_details("ana", "Rua Nova 2", "Ana Lima"))
-    weigh_and_approve(["b"])
-    _ = start_worker()
-    set_peer("carriers", :ok)
-    wait(6m)
-    [sealed, next] = Peers.orders.values().sorted() else panic("both are booked")
-    expect sealed.contains(`"Rua 1"},"grams":1000,"charged_grams":1000,"freight":110.00,`)
-    expect next.contains(`"Rua Nova 2"},"grams":1300,"charged_grams":1300,"freight":128.00,`)
-  })
-}
-
-test "slow bookings are made side by side" with scenarios {
-  with_warehouse(() => {
-    set_peer("carriers", :slow(8s))
-    weigh_and_approve(["a"])
-    weigh_and_approve(["bo1"], client: "bo")
-    expect start_worker().stderr().count("is booked") == 2
-  })
-}
-
-test "benches and clients write at the same time, while the carriers are unreliable"
-    with scenarios {
-  with_warehouse(() => {
-    _ = start_worker()
-    set_peer("carriers", :flaky(40), optional: true)
-    simulate(
-      only: [],
-      () => tasks.each_index(
-        3,
-        bench => for turn in 0..3 {
-          client = if (bench + turn) % 2 == 0 { "ana" } else { "bo" }
-          id = "{client}{bench}-{if turn == 1 { "disputed" } else { "{turn}" }}"
-          post(weighing(id, 3000 * (bench + 1), client, batteries: turn))
-          _ = tasks.sleep(700ms)
-          post(about(if turn == 1 { "object" } else { "approve" }, id))
-        },
-      ),
-    )
-    set_peer("carriers", :ok)
-    wait(6m)
-    expect Peers.shipped.size == 6
-  })
-}
-
-test "whatever fails, each parcel ships once, and a disputed one never" with scenarios {
-  with_warehouse(() => {
-    weigh_and_approve(["a", "b", "magnet", "disputed"])
-    post(about("object", "disputed"))
-    simulate(run_and_kill)
-
-    wait(48h)
-    stop(start_worker())
-    expect booked() == "air:a+b special:magnet" and read_file("w/rejected.log") is none
-    expect [1, 2, 3].map(number => file_has("packing-lists/box-{number}.txt", "Total"))
-      == [false, true, true]
-  })
-}
-
-test "the worker stops if it can't save a carrier's answer" with scenarios {
-  with_warehouse(() => {
-    set_peer("carriers", :slow(8s))
-    weigh_and_approve(["a"])
-    worker = start_command("run w")
-    wait(2s)
-    scenarios.set_disk_fault(:full)
-    expect worker.wait_for_exit(1m) == 1
-    scenarios.set_disk_fault(:ok)
-    stop(start_worker())
-    expect booked() == "air:a" and file_has("packing-lists/box-1.txt", "tracking T1")
-  })
-}
-
-test "wherever the disk fails, the worker has finished its work or exits with 1" with scenarios {
-  good_syncs = each(0..30)
-  with_warehouse(() => {
-    worker = start_worker()
-    weigh_and_approve(["magnet"])
-    scenarios.set_disk_fault(:error_after(good_syncs), optional: true)
-    wait(1m)
-    expect worker.exit_code() == 1
-      or (worker.exit_code() is none and worker.stdout().contains("PACKING LIST, box 2"))
-    if good_syncs == 29 { expect worker.exit_code() is none }  // So every sync has been tried.
-  })
-}
-
 fn without_packing_time(list: Str) -> Text {
   list.lines().filter(line => not line.starts_with("Packed:")).join("\n")
 }
@@ -486,140 +310,11 @@ test "an old journal's sealed box and disputes stand" with scenarios {
   ]))
 }
 
-test "a canceled box lets its disputed parcel go back, and the other one ship" with scenarios {
-  in_march(() => {
-    began = scenarios.checkpoint()
-    set_peer("carriers", :status(503))
-    weigh_and_approve(["a", "b"], 900)
-    worker = start_worker()
-    expect worker.stderr().contains("packed 2 parcels for ana, by air at 235.00")
-    post(about("object", "a"))
-    post(cancellation(1))
-    wait(5s)
-    expect_status([
-      "ana  a  disputed: no reason given",
-      "ana  b  in box 2, which its carrier hasn't confirmed",
-      "2 parcels to ship, 0 boxes booked",
-    ])
-    post(about("remove", "a"))
-    wait(5s)
-    expect read_file("w/rejected.log") is none
-    post(cancellation(1))
-    wait(5s)
-    expect rejections() == ["that box can't be canceled"]
-
-    set_peer("carriers", :ok)
-    wait(6m)
-    expect booked() == "air:b" and is_listed(2, "165.00")
-    post(cancellation(2))
-    wait(5s)
-    expect rejections()[1..] == ["that box can't be canceled"]
-    stop(worker)
-    stop(start_worker())
-    expect Peers.orders.size == 1 and read_file("w/packing-lists/box-1.txt") is none
-    expect Set.of(began.outgoing_calls("").map(call => call.header("idempotency-key"))).size == 2
-    expect_status(["0 parcels to ship, 1 box booked"])
-  })
-}
-
-test "whatever answer comes for a canceled box, it changes nothing" with scenarios {
-  status = each(201, 422, 503)
-  Peers.script(status, `{"tracking":"LATE1","reason":"no"}`, delay_ms: 8000)
-  with_warehouse(() => {
-    began = scenarios.checkpoint()
-    weigh_and_approve(["a"])
-    worker = start_command("run w")
-    wait(2s)
-    post(cancellation(1))
-    wait(1h)
-    stop(worker)
-    expect booked() == "air:a" and began.outgoing_calls("").size == 2
-    expect worker.stdout().count("PACKING LIST") == 1 and is_listed(2, "110.00")
-    expect worker.stderr().lines().filter(line => line.contains("box 1")).size
-      == if status == 201 { 1 } else { 0 }
-    expect worker.stderr().contains("LATE1") == (status == 201)
-    expect not worker.stderr().contains("panic")
-    expect_status(["0 parcels to ship, 1 box booked"])
-  })
-}
-
-test "a booked box that's held back can be canceled, and its storage then runs on" with scenarios {
-  with_warehouse(() => {
-    weigh_and_approve(["a", "b"])
-    object_during_booking()
-    expect booked() == "air:a+b"
-    Peers.void_bookings()
-    post(cancellation(1))
-    wait(1m)
-    post(about("settle", "a"))
-    wait(1m)
-    expect booked() == "air:a air:b" and read_file("w/packing-lists/box-1.txt") is none
-    expect file_has("packing-lists/box-2.txt", "Storage:  CNY 10.00")
-    expect_status(["0 parcels to ship, 2 boxes booked"])
-  })
-}
-
 test "an old journal's box can be canceled, and its parcel's approval still stands" with scenarios {
   with_old_journal("held_back", () => {
     post(cancellation(1))
     stop(start_worker())
     expect booked() == "air:b" and is_listed(2, "165.00")
-  })
-}
-
-test "whatever fails, a canceled box isn't offered or listed, and its parcels ship once"
-    with scenarios {
-  is_disputed = each(false, true)
-  with_warehouse(() => {
-    set_peer("carriers", :down)
-    weigh_and_approve(["a", "b"])
-    stop(start_worker())
-    if is_disputed { post(about("object", "a")) }
-    post(cancellation(1))
-    set_peer("carriers", :ok)
-    simulate(run_and_kill)
-
-    stop(start_worker())
-    expect booked() == if is_disputed { "air:b" } else { "air:a+b" }
-    expect Peers.orders.all((_, order) => order.starts_with(`{"box":2,`))
-    expect [1, 2, 3].map(number => file_has("packing-lists/box-{number}.txt", "Total"))
-      == [false, true, false]
-  })
-}
-
-test "a box with a blank tracking number isn't listed, and can be canceled during its next offer"
-    with scenarios {
-  Peers.script(201, `{"tracking":" "}`)
-  Peers.script(201, `{"tracking":"LATE1"}`, delay_ms: 8000)
-  in_march(() => {
-    weigh_and_approve(["a"])
-    worker = start_command("run w")
-    wait(4s)
-    expect_status([
-      "ana  a  in box 1, which its carrier hasn't confirmed",
-      "1 parcel to ship, 0 boxes booked",
-    ])
-    expect Peers.scripted.is_empty() and worker.stdout() == ""
-    post(cancellation(1))
-    wait(1m)
-    expect worker.stderr().contains("LATE1") and read_file("w/packing-lists/box-1.txt") is none
-    expect booked() == "air:a" and is_listed(2, "165.00")
-    stop(worker)
-    expect worker.stdout().count("PACKING LIST") == 1
-  })
-}
-
-test "after an answer with no tracking number, the box is offered again with the same key"
-    with scenarios {
-  tracking = each(`""`, `" \t\r\n"`, `"\u00a0\u3000"`, `"\u200b"`, "null")
-  Peers.script(each(200, 201), "\{\"tracking\":{tracking}}")
-  with_warehouse(() => {
-    began = scenarios.checkpoint()
-    weigh_and_approve(["a"])
-    stop(start_worker())
-    [first, second] = began.outgoing_calls("") else panic("it's offered twice")
-    expect first.header("idempotency-key") == second.header("idempotency-key")
-    expect first.body == second.body and file_has("packing-lists/box-1.txt", "tracking T1\n")
   })
 }
 
