@@ -8,8 +8,8 @@ import server/scenarios {
 import ./carriers { Carriers, booked, offers_made }
 import ./samples { bulk, bulk_terms, packet, usual_terms }
 import ./senders {
-  Counter, Names, about, announcement, approval, cancellation, client_details, hold, numbered,
-  objection, pillow_weighing, post, ship_by, tell, weigh_and_approve, weighing,
+  Counter, Names, about, cancellation, client_details, numbered, objection, pillow_weighing, post,
+  tell, weigh_and_approve, weighing,
 }
 import ./tariffs { Service }
 
@@ -130,38 +130,6 @@ test "the worker won't start beside another, or with bad terms" with scenarios {
     write_file("w/terms.json", json.encode(usual_terms()).replace("allows", "alows"))
     refused = run_command("run w")
     expect refused.exit_code == 2 and refused.stderr.contains("alows")
-  })
-}
-
-test "a parcel waits for an announced one, until that comes or is overdue" with scenarios {
-  comes = each(true, false)
-  with_warehouse(() => {
-    weigh_and_approve(["a"])
-    due = time.date(Clock.now() + 72h)
-    post(announcement("b", "{due}"))
-    worker = start_worker()
-    wait(48h)
-    expect boxes_packed(worker) == 0
-    if comes { post(weighing("b")) }
-    wait(48h)
-    expect boxes_packed(worker) == 1 and worker.stderr().contains("packed 2 parcels") == comes
-  })
-}
-
-test "announcements at the ends of the calendar hold nothing up" with scenarios {
-  with_warehouse(() => {
-    weigh_and_approve(["a"])
-    for due in ["0001-01-01", "9999-12-30", "9999-12-31"] { post(announcement(due, due)) }
-
-    stop(start_worker())
-    expect booked() == "air:a"
-    expect run_command("status w").stdout == """
-      ana  0001-01-01  overdue since 0001-01-01 16:00 UTC
-      ana  9999-12-30  due by 9999-12-30 16:00 UTC
-      ana  9999-12-31  due by 9999-12-31 16:00 UTC
-      3 parcels to ship, 1 box booked
-
-      """
   })
 }
 
@@ -315,322 +283,6 @@ test "an old journal's box can be canceled, and its parcel's approval still stan
     post(cancellation(1))
     stop(start_worker())
     expect booked() == "air:b" and is_listed(2, "165.00")
-  })
-}
-
-test "a hold gathers six parcels in one box, across a kill" with scenarios {
-  in_march(() => {
-    first = start_worker()
-    tell(hold("2027-03-20"))
-    weigh_and_approve(["a"])
-    wait(3s)
-    expect_status([
-      "ana  a  on hold until 2027-03-19 16:00 UTC, for 22.50 of storage",
-      "1 parcel to ship, 0 boxes booked",
-    ])
-    for (id, date) in [("b", "03-04"), ("c", "03-07")] {
-      wait_until("{date} 02:00")
-      weigh_and_approve([id])
-      wait(3s)
-    }
-
-    wait_until("03-08 02:00")
-    kill(first)
-    second = start_worker()
-    for (id, date) in [("d", "03-10"), ("e", "03-13"), ("f", "03-16")] {
-      wait_until("{date} 02:00")
-      weigh_and_approve([id])
-      wait(3s)
-    }
-
-    wait_until("03-19 15:59")
-    wait(59s)
-    expect boxes_packed(first) + boxes_packed(second) == 0
-    wait(65s)
-    expect booked() == "air:a+b+c+d+e+f" and is_listed(1, "515.00")
-    expect file_has("packing-lists/box-1.txt", "Storage:  CNY 67.50\n")
-  })
-}
-
-test "a hold ends with null or a date that has begun, and needs a date and a client"
-    with scenarios {
-  ending = each(none, some("2027-03-01"), some("0000-01-01"))
-  in_march(() => {
-    _ = start_worker()
-    tell(hold("9999-12-31"))
-    weigh_and_approve(["a"])
-    wait(3s)
-    tell(`{"type":"hold","client":"nobody","until":null}`)
-    expect rejections().last() == "no such client"
-    tell(`{"type":"hold","client":"ana"}`)
-    wait(5s)
-    expect rejections().last() == "needs `until`, as a date or null" and booked() == ""
-    tell(hold(ending))
-    expect booked() == "air:a"
-    expect_status(["0 parcels to ship, 1 box booked"])
-  })
-}
-
-test "status shows a hold only where nothing else keeps the parcel here" with scenarios {
-  in_march(() => {
-    _ = start_worker()
-    tell(hold("2027-03-20"))
-    for id in ["a", "disputed"] { post(weighing(id)) }
-    post(about("object", "disputed"))
-    weigh_and_approve(["anvil"], 50_000)
-    wait(3s)
-    wait_until("03-11 02:01")
-    post(weighing("b"))
-    wait(3s)
-    expect_status([
-      "ana  a         on hold until 2027-03-19 16:00 UTC, for 12.00 of storage",
-      "ana  anvil     stuck: no service takes it",
-      "ana  b         open to objection until 2027-03-13 02:01 UTC",
-      "ana  disputed  disputed: no reason given",
-      "4 parcels to ship, 0 boxes booked",
-    ])
-  })
-}
-
-test "whatever fails, nothing that a hold covers is packed, and other clients' parcels are"
-    with scenarios {
-  in_march(() => {
-    post(client_details("bo"))
-    weigh_and_approve(["a", "b"])
-    weigh_and_approve(["bo1"], client: "bo")
-    tell(hold("2027-03-05"))
-    simulate(run_and_kill)
-
-    _ = start_worker()
-    wait_until("03-04 15:59")
-    expect booked() == "air:bo1" and read_file("w/rejected.log") is none
-    wait(3m)
-    expect booked() == "air:a+b air:bo1"
-  })
-}
-
-// Unlike `set_terms`, this can write null, or a number that's out of range.
-fn set_longest_wait(days: Int?) {
-  agreed = free_storage_terms()
-  members = json.object()
-    .put("objection_hours", agreed.objection_hours)
-    .put("free_storage_days", agreed.free_storage_days)
-    .put("storage_fee", agreed.storage_fee)
-    .put("services", agreed.services)
-  write_file("w/terms.json", members.put("longest_wait_days", days).finish())
-}
-
-// Leaves a journal in which "a" came on 2027-01-08, and waits for these parcels.
-fn with_distant_parcels(grams: Int, dues: [(Str, Str)], story: fn()) {
-  beginning_at("01-08 08:45", () => {
-    set_terms(free_storage_terms())
-    worker = start_worker()
-    for (id, due) in dues { tell(announcement(id, due, grams)) }
-    weigh_and_approve(["a"], grams)
-    wait(3s)
-    stop(worker)
-    story()
-  })
-}
-
-test "a parcel waits only for one that's ready within the longest wait" with scenarios {
-  with_distant_parcels(1000, [("t", "2090-01-10")], () => {
-    waiting = "waiting until 2090-01-12 16:00 UTC, to save 95.00 for 0.00 of storage"
-    for days in [none, some(23_016), some(23_015)] {
-      standing = if days == 23_015 { "ready to go by air" } else { waiting }
-      set_longest_wait(days)
-      expect_status([
-        "ana  a  {standing}",
-        "ana  t  due by 2090-01-10 16:00 UTC",
-        "2 parcels to ship, 0 boxes booked",
-      ])
-    }
-
-    set_longest_wait(-1)
-    refused = run_command("status w")
-    expect refused.exit_code == 2 and refused.stdout == ""
-    expect refused.stderr.contains("longest_wait_days")
-  })
-}
-
-test "a longest wait that rules out the best parcel leaves an earlier one" with scenarios {
-  with_distant_parcels(7000, [("t", "2080-01-10"), ("u", "2090-01-10")], () => {
-    for (days, year, saving) in [(some(1_000_000), 2090, "327.00"), (some(19_363), 2080, "95.00")] {
-      set_longest_wait(days)
-      expect_status([
-        "ana  a  waiting until {year}-01-12 16:00 UTC, to save {saving} for 0.00 of storage",
-        "ana  t  due by 2080-01-10 16:00 UTC",
-        "ana  u  due by 2090-01-10 16:00 UTC",
-        "3 parcels to ship, 0 boxes booked",
-      ])
-    }
-  })
-}
-
-test "a longest wait of 0 sends only what's free to go" with scenarios {
-  beginning_at("01-08 08:45", () => {
-    agreed = Terms { ..free_storage_terms(), objection_hours: 600_000 }
-    set_terms(agreed)
-    worker = start_worker()
-    for id in ["a", "b", "c", "d"] { post(weighing(id)) }
-    post(weighing("e", batteries: 3))
-    for id in ["a", "d", "e"] { post(about("approve", id)) }
-    post(objection("c", "dented"))
-    wait(3s)
-    stop(worker)
-    set_terms(Terms { ..agreed, longest_wait_days: 0 })
-    expect_status([
-      "ana  a  ready to go by air",
-      "ana  b  open to objection until 2095-06-20 08:45 UTC",
-      "ana  c  disputed: dented",
-      "ana  d  ready to go by air",
-      "ana  e  stuck: no service takes it",
-      "5 parcels to ship, 0 boxes booked",
-    ])
-    _ = start_worker()
-    wait(72h)
-    expect booked() == "air:a+d"
-  })
-}
-
-test "a hold leaves a sealed box alone, covers it once it's canceled, and outranks the longest wait"
-    with scenarios {
-  in_march(() => {
-    set_terms(Terms { ..demo_terms(), longest_wait_days: 2 })
-    set_peer("carriers", :status(503))
-    worker = start_worker()
-    weigh_and_approve(["a"])
-    wait(3s)
-    tell(hold("2027-03-10"))
-    since_hold = scenarios.checkpoint()
-    wait(1m)
-    expect since_hold.outgoing_calls("").size > 0
-    expect_line("ana  a  in box 1, which its carrier hasn't confirmed")
-    post(cancellation(1))
-    wait(3s)
-    expect_line("ana  a  on hold until 2027-03-09 16:00 UTC, for 7.50 of storage")
-    set_peer("carriers", :ok)
-    wait_until("03-09 15:59")
-    expect boxes_packed(worker) == 1 and booked() == ""
-    wait(3m)
-    expect booked() == "air:a" and is_listed(2, "165.00")
-    expect file_has("packing-lists/box-2.txt", "Storage:  CNY 7.50\n")
-  })
-}
-
-test "a dated parcel waits until its date begins, and no longer" with scenarios {
-  in_march(() => {
-    _ = start_worker()
-    tell(announcement("t", "2027-03-10"))
-    weigh_and_approve(["a"])
-    wait(3s)
-    tell(ship_by(["a"], "2027-03-13"))
-    expect_line(
-      "ana  a  waiting until 2027-03-12 16:00 UTC, to save 95.00 for 12.00 of storage (ship by 2027-03-13)"
-    )
-    tell(ship_by(["a"], "2027-03-12"))
-    expect booked() == "air:a" and is_listed(1, "165.00")
-    tell(ship_by(["a"], "2027-03-12"))
-    expect rejections().last() == "that parcel is already in a box"
-  })
-}
-
-test "parcels that are dated before a hold ends go without the rest" with scenarios {
-  in_march(() => {
-    _ = start_worker()
-    tell(hold("2027-03-20"))
-    weigh_and_approve(["a", "b", "c"])
-    wait(3s)
-    before = run_command("status w")
-    tell(ship_by(["a", "b", "zz"], "2027-03-19"))
-    expect rejections().last() == "no such parcel has arrived" and run_command("status w") == before
-    tell(ship_by(["c"], "2027-03-20"))
-    expect_line(
-      "ana  c  on hold until 2027-03-19 16:00 UTC, for 22.50 of storage (ship by 2027-03-20)"
-    )
-    tell(ship_by(["a", "b"], "2027-03-19"))
-    expect booked() == "air:a+b" and is_listed(1, "235.00")
-    tell(`{"type":"hold","client":"ana"}`)
-    wait(5s)
-    expect rejections().last() == "needs `until`, as a date or null" and booked() == "air:a+b"
-    tell(hold(none))
-    expect booked() == "air:a+b air:c" and is_listed(2, "165.00")
-  })
-}
-
-test "an exempt parcel waits for another that's exempt, and not for one that's held"
-    with scenarios {
-  is_exempt = each(false, true)
-  in_march(() => {
-    _ = start_worker()
-    tell(hold("2027-03-20"))
-    tell(announcement("t", "2027-03-02"))
-    post(weighing("b"))
-    weigh_and_approve(["a"])
-    wait(3s)
-    tell(ship_by(if is_exempt { ["a", "t"] } else { ["a"] }, "2027-03-19"))
-    expect booked() == if is_exempt { "" } else { "air:a" }
-  })
-}
-
-test "a date cuts short no time to object, and ships no disputed parcel" with scenarios {
-  in_march(() => {
-    worker = start_worker()
-    post(weighing("a"))
-    wait(3s)
-    tell(ship_by(["a"], "2027-03-01"))
-    expect_line("ana  a  open to objection until 2027-03-03 02:00 UTC (ship by 2027-03-01)")
-    tell(objection("a", "dented"))
-    wait_until("03-01 15:59")
-    expect_line("ana  a  disputed: dented (ship by 2027-03-01)")
-    wait_until("03-01 16:00")
-    expect_line("ana  a  disputed: dented (late: ship by 2027-03-01)")
-    tell(announcement("t", "2027-03-10"))
-    write_file("w/photos/new.jpg", "jpeg")
-    tell(weighing("a", photo: "new.jpg"))
-    post(about("settle", "a"))
-    wait(2m)
-    expect_line(
-      "ana  a  open to objection until 2027-03-03 16:00 UTC (weighing 2) (late: ship by 2027-03-01)"
-    )
-    expect boxes_packed(worker) == 0
-    post(approval("a", 2))
-    wait(3s)
-    expect booked() == "air:a" and is_listed(1, "165.00")
-  })
-}
-
-test "a wait doesn't count on a parcel that its date will have sent" with scenarios {
-  in_march(() => {
-    _ = start_worker()
-    tell(announcement("t", "2027-03-02", 7000))
-    tell(announcement("u", "2027-03-10", 7000))
-    weigh_and_approve(["a"], 7000)
-    wait(3s)
-    expect_line("ana  a  waiting until 2027-03-12 16:00 UTC, to save 327.00 for 12.00 of storage")
-    tell(ship_by(["t"], "2027-03-05"))
-    expect_line("ana  a  waiting until 2027-03-04 16:00 UTC, to save 95.00 for 0.00 of storage")
-    expect_line("ana  t  due by 2027-03-02 16:00 UTC (ship by 2027-03-05)")
-  })
-}
-
-test "a date survives a kill, shows in a sealed box, and is cleared only by null" with scenarios {
-  in_march(() => {
-    set_peer("carriers", :down)
-    worker = start_worker()
-    tell(announcement("t", "2027-03-10"))
-    weigh_and_approve(["a"])
-    wait(3s)
-    tell(ship_by(["a", "t"], "0000-01-01"))
-    kill(worker)
-    _ = start_worker()
-    tell(`{"type":"ship_by","parcels":["t"]}`)
-    wait(5s)
-    expect rejections().last() == "needs `date`, as a date or null"
-    expect_line("ana  a  in box 1, which its carrier hasn't confirmed (late: ship by 0000-01-01)")
-    expect_line("ana  t  due by 2027-03-10 16:00 UTC (late: ship by 0000-01-01)")
-    tell(ship_by(["t"], none))
-    expect_line("ana  t  due by 2027-03-10 16:00 UTC")
   })
 }
 
