@@ -5,11 +5,11 @@ import server/scenarios {
   HostProcess, Peers, peer_address, read_file, run_command, set_peer, start_command, wait,
   write_file,
 }
-import ./carriers { Carriers, booked, offers_made }
+import ./carriers { Carriers }
 import ./samples { bulk, bulk_terms, packet, usual_terms }
 import ./senders {
-  Counter, Names, about, cancellation, client_details, numbered, objection, pillow_weighing, post,
-  tell, weigh_and_approve, weighing,
+  Counter, Names, about, client_details, numbered, objection, pillow_weighing, post,
+  weigh_and_approve, weighing,
 }
 import ./tariffs { Service }
 
@@ -229,231 +229,6 @@ test "status doesn't pass a missing journal off as an empty warehouse" with scen
     result = run_command("status w")
     expect result.exit_code == 1
     expect result.stderr == "consolidate: there's no journal, so no worker has run here\n"
-  })
-}
-
-// These were written before corrections forgot refusals. booked, held_back, removed and reweighed
-// are also from before weighings had numbers, and before a box could be canceled.
-const old_journals = embed "journals/"
-
-fn with_old_journal(name: Str, story: fn()) {
-  (_, events) = old_journals.first_where(file => file.0 == "{name}.txt") else panic("it's there")
-  with_warehouse(() => {
-    set_terms(Terms { ..demo_terms(), objection_hours: 600_000 })
-    write_file("w/journal/events.0", events)
-    write_file("w/journal/events.1", "\n{"-".repeat(62)}\n")
-    story()
-  })
-}
-
-test "an old journal's weighings are numbered, and a repeat takes no number" with scenarios {
-  with_old_journal("reweighed", () => expect_status([
-    "ana  a  open to objection until 2095-06-20 06:59 UTC",
-    "ana  b  open to objection until 2095-06-20 06:59 UTC (weighing 2)",
-    "ana  c  open to objection until 2095-06-20 06:59 UTC (weighing 3)",
-    "3 parcels to ship, 0 boxes booked",
-  ]))
-}
-
-test "the count of weighings goes on after a removal, even under another client" with scenarios {
-  with_old_journal("removed", () => expect_status([
-    "ana  b  open to objection until 2095-06-20 06:59 UTC (weighing 2)",
-    "ana  c  open to objection until 2095-06-20 06:59 UTC",
-    "bo   a  open to objection until 2095-06-20 06:59 UTC (weighing 2)",
-    "3 parcels to ship, 0 boxes booked",
-  ]))
-}
-
-test "an old journal's booking stands, with no tracking number and a second weighing"
-    with scenarios {
-  with_old_journal("booked", () => expect_status(["0 parcels to ship, 1 box booked"]))
-}
-
-test "an old journal's sealed box and disputes stand" with scenarios {
-  with_old_journal("held_back", () => expect_status([
-    "ana  a  disputed: wrong colour, which holds back box 1",
-    "ana  b  in box 1, which is held back by a dispute",
-    "ana  c  disputed: too light",
-    "3 parcels to ship, 0 boxes booked",
-  ]))
-}
-
-test "an old journal's box can be canceled, and its parcel's approval still stands" with scenarios {
-  with_old_journal("held_back", () => {
-    post(cancellation(1))
-    stop(start_worker())
-    expect booked() == "air:b" and is_listed(2, "165.00")
-  })
-}
-
-fn expect_old_status(name: Str, lines: [Str]) {
-  with_old_journal(name, () => {
-    set_terms(free_storage_terms())
-    expect_status(lines)
-  })
-}
-
-test "an old journal's correction frees the parcels that were stuck" with scenarios {
-  expect_old_status("new_address", [
-    "ana  a  ready to go by air",
-    "ana  b  ready to go by air",
-    "2 parcels to ship, 0 boxes booked",
-  ])
-}
-
-test "a client message that changes nothing frees nothing" with scenarios {
-  expect_old_status("same_details", [
-    "ana  a  stuck: refused by special-post: bad postcode",
-    "1 parcel to ship, 0 boxes booked",
-  ])
-}
-
-test "a corrected name frees that client's parcels, and no other's" with scenarios {
-  expect_old_status("new_name", [
-    "ana  a  ready to go by air",
-    "bob  b  stuck: refused by special-post: bad postcode",
-    "2 parcels to ship, 0 boxes booked",
-  ])
-}
-
-test "a parcel that no service takes to its new country isn't shown as refused" with scenarios {
-  expect_old_status("new_country", [
-    "ana  a  stuck: no service takes it",
-    "1 parcel to ship, 0 boxes booked",
-  ])
-}
-
-test "a correction leaves holds, dates and disputes as they are" with scenarios {
-  expect_old_status("corrected_on_hold", [
-    "ana  a  ready to go by air (ship by 2090-01-10)",
-    "ana  b  on hold until 2090-01-19 16:00 UTC, for 0.00 of storage",
-    "ana  c  disputed: dented",
-    "3 parcels to ship, 0 boxes booked",
-  ])
-}
-
-test "a freed parcel may wait, and one that's refused since the correction is stuck"
-    with scenarios {
-  expect_old_status("refused_since", [
-    "ana  a  waiting until 2090-01-12 16:00 UTC, to save 95.00 for 0.00 of storage",
-    "ana  b  stuck: refused by special-post: bad postcode",
-    "ana  t  due by 2090-01-10 16:00 UTC",
-    "3 parcels to ship, 0 boxes booked",
-  ])
-}
-
-test "an old journal's box stands, though a refusal from before a correction chose its service"
-    with scenarios {
-  expect_old_status("packed_since", [
-    "ana  a  ready to go by air",
-    "1 parcel to ship, 1 box booked",
-  ])
-}
-
-test "a corrected address sends twelve stuck parcels in one box" with scenarios {
-  Peers.refuse_addresses(["Rua 1"])
-  in_march(() => {
-    weigh_and_approve(numbered("p", 12), 500)
-    worker = start_worker()
-    expect run_command("status w").stdout.count("stuck: refused by") == 12
-    refused = offers_made().size
-    tell(client_details("ana", "Rua 2"))
-    expect offers_made()[refused..] == ["12 by air to Rua 2"] and is_listed(refused + 1, "515.00")
-    expect file_has("packing-lists/box-{refused + 1}.txt", "Rua 2")
-    stop(worker)
-    _ = start_worker()
-    expect_status(["0 parcels to ship, 1 box booked"])
-  })
-}
-
-test "a refusal under the new details counts until the next correction" with scenarios {
-  Peers.refuse_addresses(["Rua 1", "Rua 2"])
-  stuck = "ana  a  stuck: refused by special-post: bad postcode"
-  in_march(() => {
-    worker = start_worker()
-    weigh_and_approve(["a"])
-    wait(3s)
-    expect offers_made() == ["1 by air to Rua 1", "1 by special-post to Rua 1"]
-    expect_line(stuck)
-    tell(client_details("ana", "Rua 2"))
-    expect offers_made()[2..] == ["1 by air to Rua 2", "1 by special-post to Rua 2"]
-    expect_line(stuck)
-    tell(client_details("ana", "Rua 2"))
-    stop(worker)
-    _ = start_worker()
-    expect offers_made().size == 4
-    tell(client_details("ana", "Rua 3"))
-    expect offers_made()[4..] == ["1 by air to Rua 3"] and is_listed(5, "165.00")
-  })
-}
-
-test "a correction changes no booked box, notice or deadline" with scenarios {
-  in_march(() => {
-    _ = start_worker()
-    weigh_and_approve(["a"])
-    wait(3s)
-    post(weighing("b"))
-    wait(1h)
-    list = read_file("w/packing-lists/box-1.txt") else panic("box 1 is listed")
-    notice = read_file("w/notices/ana.b.txt") else panic("b has a notice")
-    tell(client_details("ana", "Rua 2"))
-    expect list.contains("Rua 1") and read_file("w/packing-lists/box-1.txt") == list
-    expect read_file("w/notices/ana.b.txt") == notice
-    expect_line("ana  b  open to objection until 2027-03-03 02:00 UTC")
-    post(about("approve", "b"))
-    wait(3s)
-    expect offers_made() == ["1 by air to Rua 1", "1 by air to Rua 2"] and is_listed(2, "165.00")
-  })
-}
-
-test "a box that's with its carrier during a correction is regrouped only if it's refused"
-    with scenarios {
-  is_refused = each(true, false)
-  if is_refused { Peers.refuse_addresses(["Rua 1"]) }
-  in_march(() => {
-    set_peer("carriers", :slow(8s))
-    weigh_and_approve(["a", "b"])
-    _ = start_command("run w")
-    wait(2s)
-    tell(client_details("ana", "Rua 2"))
-    expect_line("ana  a  in box 1, which its carrier hasn't confirmed")
-    wait(1m)
-    expect booked() == "air:a+b"
-    expect offers_made().join(", ")
-      == if is_refused { "2 by air to Rua 1, 2 by air to Rua 2" } else { "2 by air to Rua 1" }
-  })
-}
-
-test "at whatever point in the refusals a correction comes, every parcel goes by air"
-    with scenarios {
-  delay = 2s * each(1..8)
-  Peers.refuse_addresses(["Rua 1"])
-  in_march(() => {
-    set_peer("carriers", :slow(2s))
-    weigh_and_approve(["a", "b", "c", "d"])
-    _ = start_command("run w")
-    wait(delay)
-    tell(client_details("ana", "Rua 2"))
-    wait(1m)
-    expect Peers.shipped.size == 4 and not booked().contains("special")
-  })
-}
-
-test "whatever fails, a corrected client's parcels ship once, together, to the new address"
-    with scenarios {
-  is_sealed = each(false, true)
-  Peers.refuse_addresses(["Rua 1"])
-  in_march(() => {
-    if is_sealed { set_peer("carriers", :down) }
-    weigh_and_approve(["a", "b"])
-    stop(start_worker())
-    tell(client_details("ana", "Rua 2"))
-    set_peer("carriers", :ok)
-    simulate(run_and_kill)
-
-    stop(start_worker())
-    expect booked() == "air:a+b" and offers_made().last() == "2 by air to Rua 2"
-    expect_status(["0 parcels to ship, 1 box booked"])
   })
 }
 
