@@ -39,7 +39,7 @@ test "status says why each parcel is still here, while the worker runs" with sce
 test "status doesn't pass a missing journal off as an empty warehouse" with scenarios {
   with_warehouse(() => {
     result = run_command("status w")
-    expect result.exit_code == 1
+    expect result.exit_code == 1 and result.stdout == ""
     expect result.stderr == "consolidate: there's no journal, so no worker has run here\n"
   })
 }
@@ -50,6 +50,6 @@ test "the worker won't start beside another, or with bad terms" with scenarios {
     expect run_command("run w").exit_code == 1
     write_file("w/terms.json", json.encode(usual_terms()).replace("allows", "alows"))
     refused = run_command("run w")
-    expect refused.exit_code == 2 and refused.stderr.contains("alows")
+    expect refused.exit_code == 2 and refused.stdout == "" and refused.stderr.contains("alows")
   })
 }
