@@ -6,12 +6,16 @@ import json
 class Carrier(http.server.BaseHTTPRequestHandler):
     def do_POST(self):
         order = json.loads(self.rfile.read(int(self.headers["content-length"])))
-        order = self.server.orders.setdefault(self.headers["idempotency-key"], order)
-        body = json.dumps({"tracking": f"DEMO{order['box']:06}"}).encode()
-        self.send_response(201)
+        status, answer = self.decide(order)
+        body = json.dumps(answer).encode()
+        self.send_response(status)
         self.send_header("content-length", str(len(body)))
         self.end_headers()
         self.wfile.write(body)
+
+    def decide(self, order):
+        order = self.server.orders.setdefault(self.headers["idempotency-key"], order)
+        return 201, {"tracking": f"DEMO{order['box']:06}"}
 
     def log_message(self, *_):
         pass
@@ -21,8 +25,8 @@ class Gateway(http.server.HTTPServer):
     request_queue_size = 64
     timeout = 120
 
-    def __init__(self):
-        super().__init__(("127.0.0.1", 0), Carrier)
+    def __init__(self, carrier=Carrier):
+        super().__init__(("127.0.0.1", 0), carrier)
         self.url = f"http://127.0.0.1:{self.server_port}"
         self.orders = {}
         self.is_idle = False

@@ -4,24 +4,21 @@ while it books them, and then every booking is checked against the tables, worke
 import datetime
 import json
 import math
-import os
 import random
-import subprocess
 import sys
-import threading
-import time
 from concurrent.futures import ThreadPoolExecutor
 from fractions import Fraction
-from pathlib import Path
 
-DEMO = Path(__file__).resolve().parent.parent / "demo"
 sys.dont_write_bytecode = True
-sys.path.insert(0, str(DEMO))
-from gateway import Gateway
+from harness import DEMO, Warehouse
 
 TERMS = json.loads((DEMO / "terms.json").read_text())
 SERVICES = {service["id"]: service for service in TERMS["services"]}
 CLIENTS = [f"c{number}" for number in range(40)]
+
+# The senders' clocks are decades slow, which mustn't count as storage.
+LONG_AGO = 0
+
 rng = random.Random(1)
 
 
@@ -65,80 +62,37 @@ def new_parcel(number):
     }
 
 
-def post(name, /, written=None, **message):
-    draft = Path(f"w/inbox/.{name}")
-    draft.write_text(json.dumps(message))
-    if written is not None:
-        os.utime(draft, (written, written))
-    draft.rename(f"w/inbox/{name}")
-
-
-def weigh(parcel):
-    name = f"2-{parcel['parcel']}"
-    # The benches' clocks are decades slow, which mustn't count as storage.
-    post(name, 0, type="weigh", bench="1", photo="p.jpg", description="toys", **parcel)
-
-
-def wait_until(what, condition):
-    began = time.monotonic()
-    while not condition():
-        assert worker.poll() is None, Path("log").read_text()[-2000:]
-        assert time.monotonic() < began + 100, f"gave up waiting until {what}"
-        time.sleep(0.05)
-    print(f"{time.monotonic() - began:.1f} s until {what}")
-
-
-def start_worker():
-    settings = dict(os.environ, BOOKING_URL=gateway.url, BOOKING_TOKEN="test")
-    with open("log", "a") as log:
-        command = [os.environ["PROGRAM"], "run", "w"]
-        return subprocess.Popen(command, env=settings, stdout=log, stderr=log)
-
-
-def shipped():
-    return [item["id"] for order in list(gateway.orders.values()) for item in order["parcels"]]
-
-
 def packing_list(order):
-    return Path(f"w/packing-lists/box-{order['box']}.txt")
+    return warehouse.top / f"packing-lists/box-{order['box']}.txt"
 
 
 parcels = {f"p{number}": new_parcel(number) for number in range(2000)}
 approved = set(rng.sample(sorted(parcels), 1900))
-for folder in ["w/inbox", "w/photos"]:
-    os.makedirs(folder)
-Path("w/photos/p.jpg").write_text("a photo")
-Path("w/terms.json").write_text(json.dumps(TERMS))
-for client in CLIENTS:
-    post(f"0-{client}", 0, type="client", **addressee(client))
 
-# These are too far off to be worth a wait, but the planner has to weigh each day's.
-for number in range(2000, 2200):
-    due = datetime.date.today() + datetime.timedelta(days=rng.randint(1000, 1014))
-    post(f"1-{number}", type="announce", due=str(due), **new_parcel(number))
+with Warehouse("w", clients=[]) as warehouse:
+    for client in CLIENTS:
+        warehouse.post(written=LONG_AGO, type="client", **addressee(client))
 
-gateway = Gateway()
-threading.Thread(target=gateway.serve_until_idle, daemon=True).start()
-worker = start_worker()
-try:
+    # These are too far off to be worth a wait, but the planner has to weigh each day's.
+    for number in range(2000, 2200):
+        due = datetime.date.today() + datetime.timedelta(days=rng.randint(1000, 1014))
+        warehouse.post(type="announce", due=str(due), **new_parcel(number))
+
+    warehouse.start()
     with ThreadPoolExecutor(4) as benches:
-        list(benches.map(weigh, parcels.values()))
-    wait_until("all are weighed", lambda: not os.listdir("w/inbox"))
+        list(benches.map(lambda one: warehouse.weigh(written=LONG_AGO, **one), parcels.values()))
+    warehouse.wait_for_empty_inbox()
     for name in parcels:
-        post(f"3-{name}", type="approve" if name in approved else "object", parcel=name)
-    wait_until("some are booked", lambda: gateway.orders)
-    worker.kill()
-    worker.wait()
-    worker = start_worker()
-    wait_until("all are booked", lambda: len(shipped()) >= len(approved))
-    wait_until("all are printed", lambda: all(packing_list(o).exists() for o in gateway.orders.values()))
-    worker.terminate()
-    assert worker.wait(10) == 0
-finally:
-    worker.kill()
+        warehouse.post(type="approve" if name in approved else "object", parcel=name)
+    warehouse.kill_while_booking_and_restart()
+    warehouse.wait_until("all are booked", lambda: len(warehouse.offered()) >= len(approved))
+    warehouse.wait_until(
+        "all are printed", lambda: all(packing_list(order).exists() for order in warehouse.orders())
+    )
+    warehouse.stop()
 
-assert sorted(shipped()) == sorted(approved)
-for order in gateway.orders.values():
+assert sorted(warehouse.offered()) == sorted(approved)
+for order in warehouse.orders():
     contents = [parcels[item["id"]] for item in order["parcels"]]
     apart = sum(min(quote(service, [one]) for service in SERVICES.values()) for one in contents)
     assert {parcel["client"] for parcel in contents} == {order["client"]["id"]}, order

@@ -22,8 +22,7 @@ def keep_back(client):
     if client == "client":
         warehouse.post(type="client", id=client, name="N", country="FR", address="Rue 1")
     if client == "remove":
-        warehouse.post(type="weigh", parcel="other", client=client, bench="1", photo="p.jpg",
-                       description="toys", grams=1000, cm=[10, 10, 10], goods={})
+        warehouse.weigh("other", client)
     warehouse.weigh_and_approve(client, client)
     if client == "settle":
         warehouse.post(type="object", parcel=client)

@@ -1,5 +1,6 @@
 """Runs the built program in a folder of its own, with the demo's terms and gateway."""
 import datetime
+import itertools
 import json
 import os
 import subprocess
@@ -10,20 +11,20 @@ from pathlib import Path
 
 DEMO = Path(__file__).resolve().parent.parent / "demo"
 sys.path.insert(0, str(DEMO))
-from gateway import Gateway
+from gateway import Carrier, Gateway
 
 
 class Warehouse:
-    def __init__(self, name, clients):
+    def __init__(self, name, clients, carrier=Carrier):
         self.top = Path(name)
         for folder in ["inbox", "photos"]:
             os.makedirs(self.top / folder)
         (self.top / "photos/p.jpg").write_text("a photo")
         (self.top / "terms.json").write_text((DEMO / "terms.json").read_text())
-        self.gateway = Gateway()
+        self.gateway = Gateway(carrier)
         threading.Thread(target=self.gateway.serve_until_idle, daemon=True).start()
         self.worker = None
-        self.posted = 0
+        self.numbers = itertools.count(1)
         for client in clients:
             self.post(type="client", id=client, name="N", country="DE", address="Weg 1")
 
@@ -32,8 +33,7 @@ class Warehouse:
 
     def __exit__(self, *_):
         if self.worker:
-            self.worker.kill()
-            self.worker.wait()
+            self.kill()
 
     def start(self):
         settings = dict(os.environ, BOOKING_URL=self.gateway.url, BOOKING_TOKEN="test")
@@ -41,15 +41,37 @@ class Warehouse:
             command = [os.environ["PROGRAM"], "run", self.top]
             self.worker = subprocess.Popen(command, env=settings, stdout=log, stderr=log)
 
-    def post(self, **message):
-        self.posted += 1
-        draft = self.top / "inbox/.draft"
-        draft.write_text(json.dumps(message))
-        draft.rename(self.top / f"inbox/{self.posted:06}")
+    def kill(self):
+        self.worker.kill()
+        self.worker.wait()
 
-    def weigh_and_approve(self, parcel, client, grams=1000, cm=(10, 10, 10)):
-        self.post(type="weigh", parcel=parcel, client=client, bench="1", photo="p.jpg",
-                  description="toys", grams=grams, cm=cm, goods={})
+    def stop(self):
+        self.worker.terminate()
+        assert self.worker.wait(10) == 0
+
+    def kill_while_booking_and_restart(self):
+        self.wait_until("some are booked", self.orders)
+        self.kill()
+        self.start()
+
+    def status(self):
+        return subprocess.check_output([os.environ["PROGRAM"], "status", self.top], text=True)
+
+    def post(self, written=None, **message):
+        """Several threads may post at once. `written` sets the file's time."""
+        name = f"{next(self.numbers):06}"
+        draft = self.top / f"inbox/.{name}"
+        draft.write_text(json.dumps(message))
+        if written is not None:
+            os.utime(draft, (written, written))
+        draft.rename(self.top / f"inbox/{name}")
+
+    def weigh(self, parcel, client, grams=1000, cm=(10, 10, 10), goods=(), written=None):
+        self.post(written, type="weigh", parcel=parcel, client=client, bench="1", photo="p.jpg",
+                  description="toys", grams=grams, cm=cm, goods=dict(goods))
+
+    def weigh_and_approve(self, parcel, client, **figures):
+        self.weigh(parcel, client, **figures)
         self.post(type="approve", parcel=parcel)
 
     def stock_large_client(self, client, count):
@@ -61,9 +83,11 @@ class Warehouse:
                       goods={}, **figures)
             self.weigh_and_approve(f"{client}-a{number}", client, **figures)
 
+    def orders(self):
+        return list(self.gateway.orders.values())
+
     def offered(self):
-        orders = list(self.gateway.orders.values())
-        return [item["id"] for order in orders for item in order["parcels"]]
+        return [item["id"] for order in self.orders() for item in order["parcels"]]
 
     def expect_prompt_offer(self, parcel):
         self.wait_until(f"{parcel} is offered", lambda: parcel in self.offered(), seconds=10)

@@ -16,5 +16,4 @@ with Warehouse("w", ["ana", "bo"]) as warehouse:
     time.sleep(30)
     warehouse.weigh_and_approve("c", "bo")
     warehouse.expect_prompt_offer("c")
-    warehouse.worker.terminate()
-    assert warehouse.worker.wait(10) == 0
+    warehouse.stop()
