@@ -114,6 +114,7 @@ fn History.plan_boxes(edit self, turn: Int) {
   @rng.shuffle(edit @planned)
 }
 
+// An event that passed the check and then panicked would do so again at every start.
 fn History.offer(edit self, event: Event) {
   is_taken = @plain.offer(event)
   expect (@live.problem(event) is none) == is_taken
@@ -121,6 +122,9 @@ fn History.offer(edit self, event: Event) {
   if not is_taken { return }
   @live.apply(event)
   @replayed.apply(json.decode_saved<Event>(json.encode(event)))
+
+  // A crash can deliver a message twice, which must change nothing. Only `live` gets this repeat.
+  if event is :received(_, _) and @live.problem(event) is none { @live.apply(event) }
 }
 
 fn History.compare_records(self) {
@@ -145,8 +149,10 @@ fn History.compare_records(self) {
 }
 
 fn History.compare_shelves(self) {
+  shelves = @live.shelves(@now, @agreed)
+  expect @replayed.shelves(@now, @agreed) == shelves
   var shown = List<Text>()
-  for shelf in @live.shelves(@now, @agreed) {
+  for shelf in shelves {
     client = shelf.client.id
     expect shelf.client == @plain.clients[client]
     for one in shelf.approved + shelf.expected.map(each => each.parcel) {

@@ -323,55 +323,3 @@ test "a refusal counts if the details were changed back to its box's before it c
   state.apply(:refused(1, Refusal { reason: "no" }))
   expect state.packing(["a"]) is none
 }
-
-type Step =
-  | weigh
-  | reweigh
-  | announce
-  | notify
-  | approve
-  | object
-  | settle
-  | retry
-  | remove
-  | pack
-  | book
-  | release
-  | refuse
-  | cancel
-
-fn Warehouse.event_for(self, step: Step, take parcel: Id, now: Moment) -> Event? {
-  about = About { parcel }
-  match step {
-    :weigh => :received(now, weighing(parcel))
-    :reweigh => :received(now, weighing(parcel, 200))
-    :announce => :received(now, announcement(parcel, 2))
-    :notify => :notified(parcel, now + 24h)
-    :approve => :received(now, :approve(Approval { parcel, weighing: @times_weighed.get(parcel) }))
-    :object => :received(now, objection(parcel))
-    :settle => :received(now, :settle(about))
-    :retry => :received(now, :retry(about))
-    :remove => :received(now, :remove(about))
-    :pack => if @stored.has(parcel) { @packing([parcel], now) } else { none }
-    :book => :booked(@last_box, "T")
-    :release => :released(@last_box)
-    :refuse => :refused(@last_box, Refusal { reason: "no" })
-    :cancel => :received(now, cancellation(@last_box))
-  }
-}
-
-// An event that passed the check and then panicked would do so again at every start.
-test "any history can be replayed, and a repeated message changes nothing" (
-  steps: List<(Step, u8)>,
-) {
-  var live = stocked(), replayed = stocked()
-  for turn, (step, which) in steps {
-    now = day(0) + 5h * turn
-    event = live.event_for(step, ["a", "b", "d"][Int(which) % 3], now) else continue
-    if live.problem(event) is not none { continue }
-    live.apply(event)
-    if event is :received(_, _) and live.problem(event) is none { live.apply(event) }
-    replayed.apply(json.decode_saved<Event>(json.encode(event)))
-    expect replayed == live and replayed.free_at(now) == live.free_at(now)
-  }
-}
