@@ -4,3 +4,4 @@ stet 55 sha384:26ddffcae810c9e652173bd82c143449b901fbec22662ef3d37be99e9c436ea6b
 limits src/main.stet
   may edit args
   may connect to $BOOKING_URL with BOOKING_TOKEN
+  only src/replay may use src/boxes.PackedBox.set_box_limits_for_replay

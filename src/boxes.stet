@@ -127,8 +127,9 @@ pub fn PackedBox.of(client: Client, contents: [Parcel], services: [Service]) -> 
   PackedBox { client, service, contents, alone, freight: together.freight }
 }
 
-// Changes what's noted of one parcel's refusals. The box keeps its service and its prices.
-pub fn PackedBox.set_box_limits(edit self, at: Size, take limits: Map<Text, Size>) {
+// Changes what's noted of one parcel's refusals. The box keeps its service and its prices. Only an
+// old journal needs this, so package.stet keeps it to replay.stet.
+pub fn PackedBox.set_box_limits_for_replay(edit self, at: Size, take limits: Map<Text, Size>) {
   @contents[at].box_limits = limits
 }
 

@@ -85,7 +85,11 @@ fn History.take_turn(edit self, turn: Int) {
       blamed = List.filled_by(1 + @rng.below(4), step => "p{number - step}")
       @offer(:refused(box, Refusal { reason: "no", parcels: blamed }))
     }
-    17 => @offer(if turn % 2 == 0 { :released(box) } else { :printed(box) })
+    17 => {
+      if turn % 2 == 1 { @offer(:printed(box)) }  // This is usually too early.
+      @offer(:released(box))
+      if turn % 2 == 1 { @offer(:printed(box)) }
+    }
     18..=19 => @offer(:received(@now, :cancel(Cancellation { box })))
     else => {
       event = Event.received(@now, @draw_message(number))

@@ -5,7 +5,7 @@ import json
 import tasks
 import server/wal
 import ./boxes { PackedBox }
-import ./messages { Approval }
+import ./replay
 import ./terms { Terms }
 import ./timing { Shelf }
 import ./warehouse { Event, Problem, Shipment, Stored, Warehouse }
@@ -49,7 +49,7 @@ pub data Survey { version: Int, snapshots: List<Snapshot> }
 // Fails with :busy if another worker has this journal.
 pub fn open(folder: Path) -> OpenLedger {
   var state = Warehouse.new()
-  journal = wal.open_blocking(folder, journal_name, saved => replay(edit state, saved))
+  journal = wal.open_blocking(folder, journal_name, saved => replay.apply_saved(edit state, saved))
   if not journal.is_ok() {
     fail error.other("the disk has no room to recover the journal")
   }
@@ -60,7 +60,7 @@ pub fn open(folder: Path) -> OpenLedger {
 // This takes no lock, so it can run beside the worker.
 pub fn read_saved(folder: Path) -> Warehouse {
   var state = Warehouse.new()
-  wal.read(folder, journal_name, saved => replay(edit state, saved)) catch e {
+  wal.read(folder, journal_name, saved => replay.apply_saved(edit state, saved)) catch e {
     if e.cause is :missing {
       fail error.other("there's no journal, so no worker has run here")
     }
@@ -69,35 +69,6 @@ pub fn read_saved(folder: Path) -> Warehouse {
   }
 
   state
-}
-
-fn replay(edit state: Warehouse, saved: [u8]) -> Bool {
-  event = json.decode_saved<Event>(saved) catch _ { return false }
-  state.apply(with_refusals_on_record(with_weighing_named(event, state), state)) catch _ {
-    return false
-  }
-
-  true
-}
-
-// A journaled approval with no number was taken for the weighing that was then the latest. That's
-// the first, unless the journal is from before weighings had numbers.
-fn with_weighing_named(take event: Event, state: Warehouse) -> Event {
-  :received(at, :approve(Approval { parcel, weighing: none })) = event else return event
-  :received(at, :approve(Approval { parcel, weighing: state.stored.get(parcel)?.weighing_number }))
-}
-
-// In a journal from before corrections forgot refusals, a box's parcels may carry some that the
-// records no longer have. That box was sealed all the same, and may have been booked.
-fn with_refusals_on_record(take event: Event, state: Warehouse) -> Event {
-  if edit event is :packed(shipment) {
-    for at in 0..shipment.packed.contents.size {
-      held = state.stored.get(shipment.packed.contents[at].id) else continue
-      shipment.packed.set_box_limits(at, held.parcel.box_limits)
-    }
-  }
-
-  event
 }
 
 // Returns why the event was turned down, or none once it's saved. Fails if the disk does.

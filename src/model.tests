@@ -121,13 +121,17 @@ pub fn Model.offer(edit self, event: Event) -> Bool {
         @restrict(refused.shipment.packed, refusal)
       }
     }
-    :released(number) | :printed(number) => {
+    :released(number) => {
       at = @cartons.find_where(carton => carton.number == number) else return false
       shipment = @cartons[at].shipment
       if shipment.tracking is none { return false }
       if shipment.packed.contents.any(one => @items[one.id].dispute is not none) { return false }
       @cartons[at].is_released = true
-      if event is :printed(_) { @cartons[at].is_listed = true }
+    }
+    :printed(number) => {
+      at = @cartons.find_where(carton => carton.number == number) else return false
+      if not @cartons[at].is_released { return false }
+      @cartons[at].is_listed = true
     }
   }
 

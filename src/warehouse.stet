@@ -113,6 +113,7 @@ pub table Problem | message: Str {
   out_of_date     | "the box's parcels or client have changed"
   not_pending     | "that box isn't waiting to be booked"
   not_releasable  | "that box isn't booked, or is held back"
+  not_released    | "that box isn't released"
   maybe_disputed  | "the inbox may hold an objection to that box"
   not_cancelable  | "that box can't be canceled"
   has_deadline    | "that parcel's time to object has already begun"
@@ -186,11 +187,8 @@ pub fn Warehouse.problem(self, event: Event) -> Problem? {
       is_pending = @shipments.get(number) is some(shipment) and shipment.tracking is none
       if is_pending { none } else { :not_pending }
     }
-    :released(number) | :printed(number) => if @is_good_to_go(number) {
-      none
-    } else {
-      :not_releasable
-    }
+    :released(number) => if @is_good_to_go(number) { none } else { :not_releasable }
+    :printed(number) => if @is_released(number) { none } else { :not_released }
   }
 }
 
@@ -276,7 +274,7 @@ pub fn Warehouse.apply(edit self, event: Event) {
   claim every number in old @unreleased {
     @unreleased.has(number)
       or not @shipments.has(number)
-      or (event is :released(box) | :printed(box) and box == number and @has_shipped(number))
+      or (event is :released(box) and box == number and @has_shipped(number))
   }
 
   // A dispute stands until that parcel is settled or removed.
@@ -435,10 +433,7 @@ pub fn Warehouse.apply(edit self, event: Event) {
     }
     :refused(number, refusal) => @refuse(number, refusal)
     :released(number) => @unreleased.swap_remove(number)
-    :printed(number) => {
-      @unreleased.swap_remove(number)  // An old journal has no `released`.
-      @unprinted.retain(other => other != number)
-    }
+    :printed(number) => @unprinted.retain(other => other != number)
   }
 }
 

@@ -165,7 +165,9 @@ test "a parcel isn't packed early or twice, and can't change once it's in a box"
   expect state.apply(:refused(1, Refusal { reason: "no" })) fails :not_pending
   expect state.tell(cancellation(1)) fails :not_cancelable
   expect state.problem(:received(day(0), objection("a"))) is none
-  state.apply(each(Event.released(1), Event.printed(1)))
+  expect state.apply(:printed(1)) fails :not_released
+  state.apply(:released(1))
+  if each(false, true) { state.apply(:printed(1)) }
   expect state.tell(objection("a")) fails :already_shipped
 }
 
