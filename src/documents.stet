@@ -67,8 +67,7 @@ fn contents_table(shipment: Shipment) -> Text {
   unicode.format_table(rows, [:left, :left, :left, :left, :right, :right, :right, :right])
 }
 
-pub fn packing_list(number: Int, shipment: Shipment) -> Text {
-  tracking = shipment.tracking else panic("only a booked box has a packing list")
+pub fn packing_list(number: Int, shipment: Shipment, tracking: Str) -> Text {
   packed = shipment.packed
   client = packed.client
   storage = shipment.storage.sum()

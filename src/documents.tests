@@ -6,7 +6,7 @@ import ./tariffs { Band, Service }
 fn list_for(contents: [Parcel], service: Service = air()) -> Text {
   packed = PackedBox.of(ana(), contents, [service]) else panic("they fit in a box")
   storage = List.filled_by(contents.size, at => Yuan.units(100 * (at + 1)))
-  packing_list(7, Shipment { packed, packed_at: day(2) + 119s, storage, key: "k", tracking: "T" })
+  packing_list(7, Shipment { packed, packed_at: day(2) + 119s, storage, key: "k" }, "T")
 }
 
 // The last three columns of a parcel's row, in fen.

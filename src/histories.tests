@@ -5,12 +5,12 @@ import time
 import ./messages {
   About, Announcement, Approval, Cancellation, Hold, Message, Objection, ShipBy, Weighing,
 }
-import ./model { Model, midnight }
+import ./model { Carton, Model, midnight }
 import ./packing { pack }
 import ./parcels { Client, Id, Yuan }
 import ./samples { ana, day, usual_terms }
 import ./terms { Terms }
-import ./warehouse { Event, Refusal, Shipment, Warehouse }
+import ./warehouse { Event, Refusal, SealedBox, Shipment, Stage, Warehouse }
 
 const client_ids: List<Id> = ["ana", "bo"]
 const objection_time = 24h
@@ -131,6 +131,17 @@ fn History.offer(edit self, event: Event) {
   if event is :received(_, _) and @live.problem(event) is none { @live.apply(event) }
 }
 
+fn as_sealed_box(carton: Carton) -> SealedBox {
+  stage: Stage = match carton.tracking {
+    none => :unconfirmed
+    some(tracking) if carton.is_listed => :listed(tracking)
+    some(tracking) if carton.is_released => :released(tracking)
+    some(tracking) => :booked(tracking)
+  }
+
+  SealedBox { shipment: carton.shipment, stage }
+}
+
 fn History.compare_records(self) {
   expect @replayed == @live
   expect @live.clients == @plain.clients and @live.stored.size == @plain.items.size
@@ -143,13 +154,13 @@ fn History.compare_records(self) {
       == (item.deadline, item.is_approved, item.dispute)
   }
 
-  expect @live.shipments == Map.of(@plain.cartons, carton => (carton.number, carton.shipment))
+  expect @live.boxes == Map.of(@plain.cartons, carton => (carton.number, as_sealed_box(carton)))
   for carton in @plain.cartons {
     expect @live.is_released(carton.number) == carton.is_released
   }
 
-  to_print = @plain.cartons.filter(one => one.shipment.tracking is not none and not one.is_listed)
-  expect @live.unprinted.sorted() == to_print.map(carton => carton.number)
+  to_print = @plain.cartons.filter(one => one.tracking is not none and not one.is_listed)
+  expect @live.unlisted.sorted() == to_print.map(carton => carton.number)
 }
 
 fn History.compare_shelves(self) {
@@ -201,13 +212,13 @@ fn History.note(edit self, event: Event, is_taken: Bool) {
   }
 
   if is_taken and event is :received(_, :cancel(Cancellation { box })) {
-    shipment = @live.shipments[box]
+    shipment = @live.boxes[box].shipment
     if shipment.packed.contents.size < 2 { return }
     @seen.add(if @live.is_held_back(box) { "canceled in dispute" } else { "canceled" })
   }
 
   if is_taken and event is :booked(box, _) | :refused(box, _) {
-    packed = @live.shipments[box].packed
+    packed = @live.boxes[box].shipment.packed
     contents = packed.contents
     if contents.size < 3 { return }
     @seen.add(match event {

@@ -84,8 +84,8 @@ pub fn OpenLedger.record(edit self, event: Event) -> Problem? fails error.Error 
   claim if succeeds and result is none {
     (if event is :packed(shipment) { (old self).has_none_waiting(shipment.packed) })
       and if event is :released(number) {
-        (old @state).shipments.get(number) is some(booked)
-          and (old self).has_none_waiting(booked.packed)
+        (old @state).boxes.get(number) is some(booked)
+          and (old self).has_none_waiting(booked.shipment.packed)
       }
   }
 
@@ -93,8 +93,8 @@ pub fn OpenLedger.record(edit self, event: Event) -> Problem? fails error.Error 
   claim if succeeds and (old @state).problem(event) is none {
     match event {
       :packed(shipment) => if (old self).has_none_waiting(shipment.packed) { result is none }
-      :released(number) => if (old @state).shipments.get(number) is some(booked)
-          and (old self).has_none_waiting(booked.packed) {
+      :released(number) => if (old @state).boxes.get(number) is some(booked)
+          and (old self).has_none_waiting(booked.shipment.packed) {
         result is none
       }
       else => result is none
@@ -121,7 +121,7 @@ pub fn OpenLedger.record(edit self, event: Event) -> Problem? fails error.Error 
 fn OpenLedger.might_overtake_objection(self, event: Event) -> Bool {
   match event {
     :packed(shipment) => not @is_unopposed(shipment.packed)
-    :released(number) => not @is_unopposed(@state.shipments[number].packed)
+    :released(number) => not @is_unopposed(@state.boxes[number].shipment.packed)
     else => false
   }
 }
@@ -147,10 +147,13 @@ pub fn watch_disk() {
 
 pub fn OpenLedger.disk_failure(self) -> error.Error? { @failure }
 pub fn OpenLedger.stored(self, id: Str) -> Stored? { @state.stored.get(id) }
-pub fn OpenLedger.has_box(self, number: Int) -> Bool { @state.shipments.has(number) }
+pub fn OpenLedger.has_box(self, number: Int) -> Bool { @state.boxes.has(number) }
 pub fn OpenLedger.version(self) -> Int { @events_recorded }
-pub fn OpenLedger.unreleased(self) -> List<Int> { @state.unreleased.keys() }
 pub fn OpenLedger.is_inbox_read(self) -> Bool { @inbox_read_at is not none }
+
+pub fn OpenLedger.unreleased(self) -> List<Int> {
+  @state.unlisted.filter(number => @state.boxes[number].stage is :booked(_))
+}
 
 pub fn OpenLedger.awaiting_notice(self) -> List<Text> {
   @state.stored.filter_map((id, held) => {
@@ -184,21 +187,21 @@ pub fn OpenLedger.survey(self, agreed: Terms) -> Survey? {
 pub fn OpenLedger.pending_after(self, previous: Int) -> (Int, Shipment)? {
   claim if result is some((number, shipment)) {
     number > previous
-      and shipment.tracking is none
-      and @state.shipments.get(number) is some(recorded)
-      and identical(recorded, shipment)
+      and @state.boxes.get(number) is some(sealed)
+      and sealed.stage is :unconfirmed
+      and identical(sealed.shipment, shipment)
   }
 
   // It skips none.
-  claim every number, shipment in @state.shipments {
-    if number > previous and shipment.tracking is none {
+  claim every number, sealed in @state.boxes {
+    if number > previous and sealed.stage is :unconfirmed {
       result is some((next, _)) and next <= number
     }
   }
 
   for number in previous + 1..=@state.last_box {
-    shipment = @state.shipments.get(number) else continue
-    if shipment.tracking is none { return (number, shipment) }
+    sealed = @state.boxes.get(number) else continue
+    if sealed.stage is :unconfirmed { return (number, sealed.shipment) }
   }
 
   none
@@ -207,19 +210,28 @@ pub fn OpenLedger.pending_after(self, previous: Int) -> (Int, Shipment)? {
 // An unread inbox may hold an objection or a cancellation that was made while the worker was down.
 pub fn OpenLedger.may_offer(self, number: Int) -> Bool {
   claim result
-    == (@state.shipments.get(number) is some(shipment)
-      and @has_none_waiting(shipment.packed)
-      and every parcel in shipment.packed.contents { @state.stored[parcel.id].dispute is none })
+    == (@state.boxes.get(number) is some(sealed)
+      and @has_none_waiting(sealed.shipment.packed)
+      and every parcel in sealed.shipment.packed.contents {
+        @state.stored[parcel.id].dispute is none
+      })
 
-  sealed = @state.shipments.get(number) else return false
-  @is_unopposed(sealed.packed) and not @state.is_held_back(number)
+  sealed = @state.boxes.get(number) else return false
+  @is_unopposed(sealed.shipment.packed) and not @state.is_held_back(number)
 }
 
-pub fn OpenLedger.next_to_print(self) -> (Int, Shipment)? {
-  claim if result is some((number, shipment)) {
-    @state.has_shipped(number) and identical(shipment, @state.shipments[number])
+// The first box whose packing list is due, with its tracking number.
+pub fn OpenLedger.next_to_print(self) -> (Int, Shipment, Text)? {
+  claim if result is some((number, shipment, tracking)) {
+    @state.has_shipped(number)
+      and identical(shipment, @state.boxes[number].shipment)
+      and @state.boxes[number].stage == :released(tracking)
   }
 
-  number = try @state.unprinted.first_where(number => @state.is_released(number))
-  (number, @state.shipments[number])
+  for number in @state.unlisted {
+    sealed = @state.boxes[number]
+    if sealed.stage is :released(tracking) { return (number, sealed.shipment, tracking) }
+  }
+
+  none
 }

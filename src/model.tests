@@ -18,6 +18,7 @@ pub data Item {
 pub data Carton {
   number: Int,
   shipment: Shipment,
+  tracking: Text? = none,
   is_released: Bool = false,
   is_listed: Bool = false,
 }
@@ -112,7 +113,7 @@ pub fn Model.offer(edit self, event: Event) -> Bool {
     }
     :booked(number, tracking) => {
       at = @find_unanswered(number) else return false
-      @cartons[at].shipment.tracking = tracking
+      @cartons[at].tracking = tracking
     }
     :refused(number, refusal) => {
       at = @find_unanswered(number) else return false
@@ -124,7 +125,7 @@ pub fn Model.offer(edit self, event: Event) -> Bool {
     :released(number) => {
       at = @cartons.find_where(carton => carton.number == number) else return false
       shipment = @cartons[at].shipment
-      if shipment.tracking is none { return false }
+      if @cartons[at].tracking is none { return false }
       if shipment.packed.contents.any(one => @items[one.id].dispute is not none) { return false }
       @cartons[at].is_released = true
     }
@@ -139,7 +140,7 @@ pub fn Model.offer(edit self, event: Event) -> Bool {
 }
 
 fn Model.find_unanswered(self, number: Int) -> Size? {
-  @cartons.find_where(carton => carton.number == number and carton.shipment.tracking is none)
+  @cartons.find_where(carton => carton.number == number and carton.tracking is none)
 }
 
 fn Model.restrict(edit self, refused: PackedBox, refusal: Refusal) {
@@ -212,7 +213,7 @@ fn Model.read(edit self, message: Message, at: Moment) -> Bool {
       place = @cartons.find_where(carton => carton.number == cancellation.box) else return false
       shipment = @cartons[place].shipment
       is_held_back = shipment.packed.contents.any(one => @items[one.id].dispute is not none)
-      if shipment.tracking is not none and not is_held_back { return false }
+      if @cartons[place].tracking is not none and not is_held_back { return false }
       @cartons.remove(place)
     }
     :hold(hold) => {

@@ -12,9 +12,8 @@ pub fn apply_saved(edit state: Warehouse, saved: [u8]) -> Bool {
 }
 
 fn apply_in_todays_form(edit state: Warehouse, take event: Event) {
-  // Before boxes were released, a list was printed straight after the booking. Releasing a box a
-  // second time changes nothing.
-  if event is :printed(number) { state.apply(:released(number)) }
+  // Before boxes were released, a list was printed straight after the booking.
+  if event is :printed(number) and not state.is_released(number) { state.apply(:released(number)) }
 
   state.apply(with_refusals_on_record(with_weighing_named(event, state), state))
 }

@@ -60,7 +60,7 @@ test "a journaled box may differ from the records in its parcels' refusals, but 
   saved = json.encode(Event.packed(Shipment { packed, packed_at: day(1), storage: [5], key: "k" }))
   expect apply_saved(edit state, saved) == (grams == 1000)
   if grams == 1000 {
-    sealed = state.shipments[1]
+    sealed = state.boxes[1].shipment
     expect sealed.packed.service.id == "special" and sealed.key == "k"
     expect sealed.packed.freight == 170 and sealed.packed.alone == packed.alone
   }
@@ -81,5 +81,5 @@ test "a list that was printed with no release counts as one, unless its box coul
   expect apply_saved(edit state, json.encode(Event.printed(1))) == has_gone
   expect state.is_released(1) == has_gone
     and (state.problem(objection) is :already_shipped) == has_gone
-  if has_gone { expect state.unprinted.is_empty() }
+  if has_gone { expect state.boxes[1].stage == :listed("T1") }
 }

@@ -17,13 +17,13 @@ pub fn report(state: Warehouse, agreed: Terms, now: Moment) -> Text {
   }
 
   for id, held in state.stored {
-    if held.box is some(number) and state.is_good_to_go(number) { continue }
+    if held.box is some(number) and state.is_booked_and_undisputed(number) { continue }
     standing =
       plans.get(id) else why_on_hold(held, state, agreed, now) else why_unplanned(held, state, now)
     rows.push([held.parcel.client, id, replace_control_chars(standing) + date_note(id, state, now)])
   }
 
-  booked = state.shipments.count((_, shipment) => shipment.tracking is not none)
+  booked = state.boxes.count((_, sealed) => sealed.stage is not :unconfirmed)
   unicode.format_table(rows.sorted(), [:left, :left, :left])
     + "{rows.size.with_noun("parcel", "parcels")} to ship, {booked.with_noun("box", "boxes")} booked\n"
 }

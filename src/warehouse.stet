@@ -22,13 +22,25 @@ pub data Stored {
   last_refusal: Text? = none,
 }
 
+// What a box is offered to its carrier with. None of it changes once the box is sealed.
 pub data Shipment {
   packed: PackedBox,
   packed_at: Moment,
-  storage: List<Yuan>,     // each parcel's fee, up to packed_at
-  key: Text,               // the same for every attempt to book it
-  tracking: Text? = none,  // none until it's booked
+  storage: List<Yuan>,  // each parcel's fee, up to packed_at
+  key: Text,            // the same for every attempt to book it
 }
+
+// No journal has a value for this field, since a shipment is saved only before it's booked.
+pub Shipment is Json { removed = ["tracking"] }
+
+// A box goes through these in order. Until it's released, a dispute can hold it back at its stage.
+pub type Stage =
+  | unconfirmed               // its carrier hasn't said yes or no
+  | booked(tracking: Text)    // an objection to it may still be waiting in the inbox
+  | released(tracking: Text)  // it's too late to object, and its packing list is due
+  | listed(tracking: Text)
+
+pub data SealedBox { shipment: Shipment, stage: Stage = :unconfirmed }
 
 // `parcels` are the ones that the carrier blames, if it says.
 pub data Refusal { reason: Text, parcels: List<Text> = [] }
@@ -39,27 +51,26 @@ pub type Warehouse {
   pub readonly announced: Map<Text, Parcel> = Map(),
   pub readonly stored: Map<Text, Stored> = Map(),
   pub readonly times_weighed: Map<Text, Int> = Map(),  // This outlasts `remove`.
-  pub readonly shipments: Map<Int, Shipment> = Map(),  // by number, unless refused or canceled
+  pub readonly boxes: Map<Int, SealedBox> = Map(),     // by number, unless refused or canceled
   pub readonly last_box: Int = 0,
-  pub readonly unreleased: Set<Int> = Set(),  // booked, but an objection may still be in the inbox
-  pub readonly unprinted: List<Int> = [],
-  pub readonly holds: Map<Text, time.Date> = Map(),    // by client, even once they've ended
+  pub readonly unlisted: List<Int> = [],  // the booked and released ones, in the order of booking
+  pub readonly holds: Map<Text, time.Date> = Map(),  // by client, even once they've ended
   pub readonly ship_by: Map<Text, time.Date> = Map(),  // by parcel
 }
   // No parcel is in two boxes.
-  claim every number, shipment in @shipments {
-    every parcel in shipment.packed.contents {
+  claim every number, sealed in @boxes {
+    every parcel in sealed.shipment.packed.contents {
       @stored.get(parcel.id) is some(held) and held.box == number
     }
   }
 
-  claim every _, shipment in @shipments {
-    shipment.packed.contents.all_distinct(parcel => parcel.id)
+  claim every _, sealed in @boxes {
+    sealed.shipment.packed.contents.all_distinct(parcel => parcel.id)
   }
 
   // A box's copy of a parcel is the one on record, less any refusals that a correction forgot.
-  claim every _, shipment in @shipments {
-    every parcel in shipment.packed.contents {
+  claim every _, sealed in @boxes {
+    every parcel in sealed.shipment.packed.contents {
       @stored.get(parcel.id) is some(held) and is_record_of(held, parcel)
     }
   }
@@ -79,7 +90,7 @@ pub type Warehouse {
   // A parcel that's off the shelf is in a box that's booked, or waiting to be.
   claim every id, held in @stored {
     if held.box is some(number) {
-      @shipments.get(number) is some(shipment) and shipment.packed.holds(id)
+      @boxes.get(number) is some(sealed) and sealed.shipment.packed.holds(id)
     }
   }
 
@@ -87,7 +98,19 @@ pub type Warehouse {
   claim every id, coming in @announced { coming.id == id and not @stored.has(id) }
 
   // A box's number is never used again.
-  claim every number, _ in @shipments { number <= @last_box }
+  claim every number, _ in @boxes { number <= @last_box }
+
+  // `unlisted` only saves looking through every box, and agrees with their stages.
+  claim every number: Int {
+    @unlisted.has(number) == (@boxes.get(number)?.stage is some(:booked(_) | :released(_)))
+  }
+
+  // A released box has no disputed parcel.
+  claim every _, sealed in @boxes {
+    if sealed.stage is :released(_) | :listed(_) {
+      every parcel in sealed.shipment.packed.contents { @stored.get(parcel.id)?.dispute is none }
+    }
+  }
 
 pub type Event =
   | received(at: Moment, message: Message)
@@ -153,20 +176,23 @@ fn Warehouse.limit(self, parcel: Parcel, agreed: Terms) -> Moment? {
 // A client who approved early can still object once the box is sealed. It can't be reopened, since
 // it may have been booked, so the whole box waits until the dispute is settled or it's canceled.
 pub fn Warehouse.is_held_back(self, number: Int) -> Bool {
-  @shipments[number].packed.contents.any(parcel => @stored[parcel.id].dispute is not none)
+  @boxes[number].shipment.packed.contents.any(parcel => @stored[parcel.id].dispute is not none)
 }
 
-pub fn Warehouse.is_good_to_go(self, number: Int) -> Bool {
-  claim result == @is_booked_and_undisputed(number)
+// Such a box can't be canceled, but may still have to be released.
+pub fn Warehouse.is_booked_and_undisputed(self, number: Int) -> Bool {
+  claim result == @has_undisputed_booking(number)
 
-  @shipments.get(number)?.tracking is not none and not @is_held_back(number)
+  @boxes.get(number)?.stage is some(stage)
+    and stage is not :unconfirmed
+    and not @is_held_back(number)
 }
 
 // Whether the packers may have this box's list, after which nothing can stop it.
 pub fn Warehouse.is_released(self, number: Int) -> Bool {
   claim result == @has_shipped(number)
 
-  @is_good_to_go(number) and not @unreleased.has(number)
+  @boxes.get(number)?.stage is some(:released(_) | :listed(_))
 }
 
 // Why this event can't happen now, or none if it can. A message may come twice after a crash, so
@@ -184,10 +210,9 @@ pub fn Warehouse.problem(self, event: Event) -> Problem? {
       :out_of_date
     }
     :booked(number, _) | :refused(number, _) => {
-      is_pending = @shipments.get(number) is some(shipment) and shipment.tracking is none
-      if is_pending { none } else { :not_pending }
+      if @boxes.get(number)?.stage is some(:unconfirmed) { none } else { :not_pending }
     }
-    :released(number) => if @is_good_to_go(number) { none } else { :not_releasable }
+    :released(number) => if @is_booked_and_undisputed(number) { none } else { :not_releasable }
     :printed(number) => if @is_released(number) { none } else { :not_released }
   }
 }
@@ -216,7 +241,7 @@ fn Warehouse.message_problem(self, message: Message, at: Moment) -> Problem? {
     :retry(about) => @boxed_parcel(about.parcel) else @missing_parcel(about.parcel)
     :remove(about) => @unknown_or_boxed(about.parcel)
     :cancel(Cancellation { box }) => {
-      if @shipments.has(box) and not @is_good_to_go(box) { none } else { :not_cancelable }
+      if @boxes.has(box) and not @is_booked_and_undisputed(box) { none } else { :not_cancelable }
     }
     :hold(hold) => if @clients.has(hold.client) { none } else { :unknown_client }
     :ship_by(dating) => {
@@ -265,16 +290,18 @@ pub fn Warehouse.apply(edit self, event: Event) {
   }
 
   // No parcel of a box that has shipped is ever disputed.
-  claim every number, _ in old @shipments {
+  claim every number, _ in old @boxes {
     if (old self).has_shipped(number) { @has_shipped(number) }
   }
 
   // A booking or a settlement alone doesn't ship a box, since an objection may be waiting.
-  claim if succeeds and event is :booked(number, _) { @unreleased.has(number) }
-  claim every number in old @unreleased {
-    @unreleased.has(number)
-      or not @shipments.has(number)
-      or (event is :released(box) and box == number and @has_shipped(number))
+  claim if succeeds and event is :booked(number, _) { @awaits_release(number) }
+  claim every number, _ in old @boxes {
+    if (old self).awaits_release(number) {
+      @awaits_release(number)
+        or not @boxes.has(number)
+        or (event is :released(box) and box == number and @has_shipped(number))
+    }
   }
 
   // A dispute stands until that parcel is settled or removed.
@@ -317,11 +344,10 @@ pub fn Warehouse.apply(edit self, event: Event) {
   // parcels back on the shelf just as they are, and any parcel on the shelf can be removed.
   claim if event is :received(_, :cancel(cancellation)) {
     number = cancellation.box
-    if (old @shipments).get(number) is some(sealed)
-        and not (old self).is_booked_and_undisputed(number) {
+    if (old @boxes).get(number) is some(sealed) and not (old self).has_undisputed_booking(number) {
       succeeds
-        and not @shipments.has(number)
-        and are_moved(old @stored, @stored, sealed.packed.contents, none)
+        and not @boxes.has(number)
+        and are_moved(old @stored, @stored, sealed.shipment.packed.contents, none)
     } else {
       fails
     }
@@ -334,18 +360,21 @@ pub fn Warehouse.apply(edit self, event: Event) {
   }
 
   // An answer for a box that's gone is turned down.
-  claim if event is :booked(number, _) | :refused(number, _) and not (old @shipments).has(number) {
+  claim if event is :booked(number, _) | :refused(number, _) and not (old @boxes).has(number) {
     fails
   }
 
   // A box stays as it was packed until it's answered or canceled, and for good once it has shipped.
-  claim every number, sealed in old @shipments { is_kept(sealed, number, @shipments, event) }
+  claim every number, sealed in old @boxes { is_kept(sealed, number, @boxes, event) }
 
   // A new box is the one in the event, under a new number.
   claim @last_box >= old @last_box
-  claim every number, shipment in @shipments {
-    (old @shipments).has(number)
-      or (number > old @last_box and event is :packed(added) and identical(added, shipment))
+  claim every number, sealed in @boxes {
+    (old @boxes).has(number)
+      or (number > old @last_box
+        and event is :packed(added)
+        and identical(added, sealed.shipment)
+        and sealed.stage is :unconfirmed)
   }
 
   // A parcel is packed only if it's undisputed, and was approved or its time to object had run out.
@@ -406,7 +435,7 @@ pub fn Warehouse.apply(edit self, event: Event) {
       details = @clients.get(held.parcel.client)
       details == (old @clients).get(held.parcel.client)
         and (had_same_refusals(held, (old @stored).get(id))
-          or is_refusal_under(details, id, event, old @shipments))
+          or is_refusal_under(details, id, event, old @boxes))
     }
   }
 
@@ -415,7 +444,7 @@ pub fn Warehouse.apply(edit self, event: Event) {
       and (old @clients).get(shipment.packed.client.id) == shipment.packed.client
       and are_free_to_pack(shipment.packed.contents, old @stored, shipment.packed_at)
       and (old self).covers_none_of(shipment) {
-    succeeds and @shipments.has(old @last_box + 1)
+    succeeds and @boxes.has(old @last_box + 1)
   }
 
   claim fails == ((old self).problem(event) is not none)
@@ -426,15 +455,27 @@ pub fn Warehouse.apply(edit self, event: Event) {
     :received(at, message) => @receive(message, at)
     :notified(id, object_by) => @stored[id].object_by = object_by
     :packed(shipment) => @pack(shipment)
-    :booked(number, tracking) => {
-      @shipments[number].tracking = tracking
-      @unreleased.add(number)
-      @unprinted.push(number)
-    }
+    :booked(number, tracking) => @set_stage(number, :booked(tracking))
     :refused(number, refusal) => @refuse(number, refusal)
-    :released(number) => @unreleased.swap_remove(number)
-    :printed(number) => @unprinted.retain(other => other != number)
+    :released(number) => if @boxes[number].stage is :booked(tracking) {
+      @set_stage(number, :released(tracking))
+    }
+    :printed(number) => if @boxes[number].stage is :released(tracking) {
+      @set_stage(number, :listed(tracking))
+    }
   }
+}
+
+fn Warehouse.set_stage(edit self, number: Int, take stage: Stage) {
+  proved require match stage {
+    :unconfirmed => false
+    :booked(_) => true
+    :released(_) | :listed(_) => @has_undisputed_booking(number) and @unlisted.has(number)
+  }
+
+  if stage is :booked(_) { @unlisted.push(number) }
+  if stage is :listed(_) { @unlisted.retain(other => other != number) }
+  @boxes[number].stage = stage
 }
 
 fn Warehouse.receive(edit self, message: Message, at: Moment) {
@@ -462,11 +503,7 @@ fn Warehouse.receive(edit self, message: Message, at: Moment) {
       @stored.swap_remove(about.parcel)
       @ship_by.swap_remove(about.parcel)
     }
-    :cancel(Cancellation { box }) => {
-      _ = @unpack(box)
-      @unreleased.swap_remove(box)
-      @unprinted.retain(other => other != box)
-    }
+    :cancel(Cancellation { box }) => _ = @unpack(box)
     :hold(hold) => set_dates(edit @holds, [hold.client], hold.until else none)
     :ship_by(dating) => set_dates(edit @ship_by, dating.parcels, dating.date else none)
   }
@@ -535,19 +572,20 @@ fn Warehouse.pack(edit self, shipment: Shipment) {
 
   @last_box += 1
   move_parcels(edit @stored, shipment.packed.contents, @last_box)
-  @shipments[@last_box] = shipment
+  @boxes[@last_box] = SealedBox { shipment }
 }
 
 // Puts a box's parcels back on the shelf, where they're grouped afresh.
 fn Warehouse.unpack(edit self, number: Int) -> PackedBox {
-  packed = (@shipments.swap_remove(number) else panic("the box is on record")).packed
-  prove every _, other in @shipments {
-    every parcel in other.packed.contents { not packed.holds(parcel.id) }
+  packed = (@boxes.swap_remove(number) else panic("the box is on record")).shipment.packed
+  @unlisted.retain(other => other != number)
+  prove every _, other in @boxes {
+    every parcel in other.shipment.packed.contents { not packed.holds(parcel.id) }
   }
 
   move_parcels(edit @stored, packed.contents, none)
-  prove every _, other in @shipments {
-    every parcel in other.packed.contents {
+  prove every _, other in @boxes {
+    every parcel in other.shipment.packed.contents {
       @stored.get(parcel.id) is some(held) and is_record_of(held, parcel)
     }
   }
@@ -564,7 +602,7 @@ fn Warehouse.refuse(edit self, number: Int, refusal: Refusal) {
           @clients.get(held.parcel.client),
           id,
           :refused(number, refusal),
-          old @shipments,
+          old @boxes,
         )
     }
   }
@@ -573,8 +611,8 @@ fn Warehouse.refuse(edit self, number: Int, refusal: Refusal) {
   if @clients.get(packed.client.id) != packed.client { return }
   spec moved = @stored
   note_refusal(edit @stored, packed, refusal)
-  prove every _, other in @shipments {
-    every parcel in other.packed.contents {
+  prove every _, other in @boxes {
+    every parcel in other.shipment.packed.contents {
       identical(@stored.get(parcel.id), moved.get(parcel.id))
     }
   }

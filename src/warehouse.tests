@@ -255,7 +255,7 @@ test "a blamed parcel is barred from that service until it's retried" {
   state.box_up(["a", "c"])
   state.tell(:retry(About { parcel: "b" }))
   state.box_up(["b"])
-  expect state.shipments.keys() == [2, 3]
+  expect state.boxes.keys() == [2, 3]
 }
 
 test "a refusal that blames nothing in the box halves it" {
@@ -304,9 +304,9 @@ test "a box that was sealed before a correction comes back with no refusals" {
     state.apply(:booked(2, "T2"))
   }
 
-  sealed = state.shipments[2]
+  sealed = state.boxes[2]
   state.tell(moved_to("Rua 2"))
-  expect state.shipments[2] == sealed and state.free_at(day(1)) == "c"
+  expect state.boxes[2] == sealed and state.free_at(day(1)) == "c"
   match ending {
     "refused" => state.apply(:refused(2, Refusal { reason: "no" }))
     "blamed" => state.apply(:refused(2, Refusal { reason: "no", parcels: ["a"] }))

@@ -108,25 +108,37 @@ spec fn are_dated(
 }
 
 pub spec fn Warehouse.has_shipped(self, number: Int) -> Bool {
-  @is_booked_and_undisputed(number) and not @unreleased.has(number)
+  @has_undisputed_booking(number) and not @awaits_release(number)
 }
 
-spec fn Warehouse.is_booked_and_undisputed(self, number: Int) -> Bool {
-  @shipments.get(number) is some(shipment)
-    and shipment.tracking is not none
-    and every parcel in shipment.packed.contents { @stored.get(parcel.id)?.dispute is none }
+spec fn Warehouse.awaits_release(self, number: Int) -> Bool {
+  @boxes.get(number)?.stage is some(:booked(_))
 }
 
-spec fn is_kept(sealed: Shipment, number: Int, now: Map<Int, Shipment>, event: Event) -> Bool {
-  is_pending = sealed.tracking is none
+spec fn Warehouse.has_undisputed_booking(self, number: Int) -> Bool {
+  @boxes.get(number) is some(sealed)
+    and sealed.stage is not :unconfirmed
+    and every parcel in sealed.shipment.packed.contents { @stored.get(parcel.id)?.dispute is none }
+}
+
+spec fn has_tracking(stage: Stage, expected: Text) -> Bool {
+  stage is :booked(tracking) | :released(tracking) | :listed(tracking) and tracking == expected
+}
+
+spec fn is_kept(sealed: SealedBox, number: Int, now: Map<Int, SealedBox>, event: Event) -> Bool {
+  is_pending = sealed.stage is :unconfirmed
   if is_pending and event is :refused(box, _) and box == number { return not now.has(number) }
   kept = now.get(number)
     else return event is :received(_, :cancel(cancellation)) and cancellation.box == number
 
-  if is_pending and event is :booked(box, tracking) and box == number {
-    identical(kept, Shipment { ..sealed, tracking })
-  } else {
-    identical(kept, sealed)
+  identical(kept.shipment, sealed.shipment) and match sealed.stage {
+    :unconfirmed => if event is :booked(box, tracking) and box == number {
+      has_tracking(kept.stage, tracking)
+    } else {
+      kept.stage is :unconfirmed
+    }
+    :booked(tracking) | :released(tracking) | :listed(tracking) =>
+      has_tracking(kept.stage, tracking)
   }
 }
 
@@ -185,12 +197,12 @@ spec fn is_refusal_under(
   details: Client?,
   id: Str,
   event: Event,
-  shipments: Map<Int, Shipment>,
+  sealed_boxes: Map<Int, SealedBox>,
 ) -> Bool {
   event is :refused(number, _)
-    and shipments.get(number) is some(sealed)
-    and sealed.packed.holds(id)
-    and details == sealed.packed.client
+    and sealed_boxes.get(number) is some(sealed)
+    and sealed.shipment.packed.holds(id)
+    and details == sealed.shipment.packed.client
 }
 
 // This client's parcels have no refusals, and nothing else has changed.
