@@ -280,175 +280,44 @@ fn Warehouse.owner_problem(self, id: Str, client: Str) -> Problem? {
   none
 }
 
+// warehouse_rules.stet states each of the rules that are named here, under the same headings.
 pub fn Warehouse.apply(edit self, event: Event) {
-  // An objection that's made in time takes effect, unless the parcel has already shipped.
-  claim if event is :received(at, :object(objection))
-      and (old @stored).get(objection.parcel) is some(held)
-      and not (held.box is some(number) and (old self).has_shipped(number))
-      and not (held.object_by is some(end) and end <= at) {
-    succeeds and @stored.get(objection.parcel)?.dispute is not none
-  }
-
-  // No parcel of a box that has shipped is ever disputed.
-  claim every number, _ in old @boxes {
-    if (old self).has_shipped(number) { @has_shipped(number) }
-  }
-
-  // A booking or a settlement alone doesn't ship a box, since an objection may be waiting.
-  claim if succeeds and event is :booked(number, _) { @awaits_release(number) }
-  claim every number, _ in old @boxes {
-    if (old self).awaits_release(number) {
-      @awaits_release(number)
-        or not @boxes.has(number)
-        or (event is :released(box) and box == number and @has_shipped(number))
-    }
-  }
-
-  // A dispute stands until that parcel is settled or removed.
-  claim every id, held in old @stored {
-    if held.dispute is not none {
-      @stored.get(id)?.dispute is not none
-        or (event is :received(_, :settle(about) | :remove(about)) and about.parcel == id)
-    }
-  }
-
-  // The weighing on record is the latest that was accepted.
-  claim if succeeds and event is :received(_, :weigh(weighing)) {
-    @stored.get(weighing.parcel)?.weighing == weighing
-  }
-
-  // Each new weighing of an id takes the next number, from 1, and nothing else changes the count.
-  claim every id: Text {
-    count = (old @times_weighed).get(id) else 0
-    is_weighed = succeeds and is_new_weighing(event, id, old @stored)
-    (@times_weighed.get(id) else 0) == if is_weighed { count + 1 } else { count }
-  }
-
-  // An approval is taken exactly when it names its parcel's latest weighing.
-  claim if event is :received(_, :approve(approval)) {
-    if (old @stored).get(approval.parcel) is some(held) and is_approval_of(approval, held) {
-      succeeds and @stored.get(approval.parcel)?.is_approved == true
-    } else {
-      fails
-    }
-  }
-
-  claim every id, held in @stored { is_explained(held, id, old @stored, event) }
-
-  // A parcel leaves the records only by `remove`.
-  claim every id, _ in old @stored {
-    @stored.has(id) or (event is :received(_, :remove(about)) and about.parcel == id)
-  }
-
-  // No parcel is trapped. Any box that's unconfirmed or held back can be canceled, which puts its
-  // parcels back on the shelf just as they are, and any parcel on the shelf can be removed.
-  claim if event is :received(_, :cancel(cancellation)) {
-    number = cancellation.box
-    if (old @boxes).get(number) is some(sealed) and not (old self).has_undisputed_booking(number) {
-      succeeds
-        and not @boxes.has(number)
-        and are_moved(old @stored, @stored, sealed.shipment.packed.contents, none)
-    } else {
-      fails
-    }
-  }
-
-  claim if event is :received(_, :remove(about))
-      and (old @stored).get(about.parcel) is some(held)
-      and held.box is none {
-    succeeds and not @stored.has(about.parcel)
-  }
-
-  // An answer for a box that's gone is turned down.
-  claim if event is :booked(number, _) | :refused(number, _) and not (old @boxes).has(number) {
-    fails
-  }
-
-  // A box stays as it was packed until it's answered or canceled, and for good once it has shipped.
-  claim every number, sealed in old @boxes { is_kept(sealed, number, @boxes, event) }
-
-  // A new box is the one in the event, under a new number.
-  claim @last_box >= old @last_box
-  claim every number, sealed in @boxes {
-    (old @boxes).has(number)
-      or (number > old @last_box
-        and event is :packed(added)
-        and identical(added, sealed.shipment)
-        and sealed.stage is :unconfirmed)
-  }
-
-  // A parcel is packed only if it's undisputed, and was approved or its time to object had run out.
-  claim if succeeds and event is :packed(shipment) {
-    are_free_to_pack(shipment.packed.contents, old @stored, shipment.packed_at)
-  }
-
-  // Nothing that a hold covers is packed.
-  claim if succeeds and event is :packed(shipment) { (old self).covers_none_of(shipment) }
-
-  // A known client's hold is always taken, and it stands until that client's next one.
-  claim if event is :received(_, :hold(hold)) { succeeds == (old @clients).has(hold.client) }
-  claim every client: Text {
-    if succeeds and event is :received(_, :hold(hold)) and hold.client == client {
-      hold.until == some(@holds.get(client))
-    } else {
-      @holds.get(client) == (old @holds).get(client)
-    }
-  }
-
-  // A date is taken exactly when it names some parcels, and each is announced or on the shelf.
-  claim if event is :received(_, :ship_by(dating)) {
-    succeeds
-      == (dating.parcels.size > 0 and every id in dating.parcels { (old self).is_datable(id) })
-  }
-
-  // A parcel keeps its date until it's given another, or is removed.
-  claim every id: Text {
-    if succeeds
-        and event is :received(_, :ship_by(dating))
-        and any named in dating.parcels { named == id } {
-      dating.date == some(@ship_by.get(id))
-    } else if succeeds and event is :received(_, :remove(about)) and about.parcel == id {
-      not @ship_by.has(id)
-    } else {
-      @ship_by.get(id) == (old @ship_by).get(id)
-    }
-  }
-
-  // A `client` message is always taken. It sets that client's details, and forgets their refusals
-  // if it's a correction. It changes nothing else, for them or for anyone.
-  claim if event is :received(_, :client(client)) {
-    succeeds
-      and identical(self, Warehouse { ..old self, clients: @clients, stored: @stored })
-      and (every id: Text {
-        @clients.get(id) == if id == client.id { some(client) } else { (old @clients).get(id) }
-      })
-      and if is_correction(client, old @clients) {
-        are_forgotten(old @stored, @stored, client.id)
-      } else {
-        identical(@stored, old @stored)
-      }
-  }
-
-  // No refusal outlasts the details that it was made under, or is noted once they've changed.
-  claim every id, held in @stored {
-    if has_refusals(held) {
-      details = @clients.get(held.parcel.client)
-      details == (old @clients).get(held.parcel.client)
-        and (had_same_refusals(held, (old @stored).get(id))
-          or is_refusal_under(details, id, event, old @boxes))
-    }
-  }
-
-  // A box is packed if it's up to date, and its parcels are all different, free to go and not held.
-  claim if event is :packed(shipment)
-      and (old @clients).get(shipment.packed.client.id) == shipment.packed.client
-      and are_free_to_pack(shipment.packed.contents, old @stored, shipment.packed_at)
-      and (old self).covers_none_of(shipment) {
-    succeeds and @boxes.has(old @last_box + 1)
-  }
-
+  // An event is turned down exactly when it has a problem, and then nothing changes.
   claim fails == ((old self).problem(event) is not none)
   claim if fails { identical(self, old self) }
+
+  // Weighings and approvals
+  claim keeps_latest_weighing(self, event, succeeds)
+  claim numbers_each_weighing(old self, self, event, succeeds)
+  claim takes_only_approval_of_latest(old self, self, event, succeeds)
+  claim every id, held in @stored { is_explained(held, id, old @stored, event) }
+
+  // Objections and releases
+  claim takes_objection_in_time(old self, self, event, succeeds)
+  claim keeps_disputes_until_settled(old self, self, event)
+  claim ships_only_by_release(old self, self, event, succeeds)
+  claim keeps_shipped_boxes_shipped(old self, self)
+
+  // Packing and booking
+  claim packs_only_what_may_go(old self, event, succeeds)
+  claim packs_whatever_may_go(old self, self, event, succeeds)
+  claim adds_only_the_packed_box(old self, self, event)
+  claim every number, sealed in old @boxes { is_kept(sealed, number, @boxes, event) }
+  claim takes_no_answer_without_a_box(old self, event, succeeds)
+
+  // Canceling and removing
+  claim cancels_if_unconfirmed_or_held_back(old self, self, event, succeeds)
+  claim removes_any_shelved_parcel(old self, self, event, succeeds)
+  claim loses_no_parcel(old self, self, event)
+
+  // Holds and dates
+  claim keeps_latest_hold(old self, self, event, succeeds)
+  claim takes_date_for_unboxed_parcels(old self, event, succeeds)
+  claim keeps_latest_date(old self, self, event, succeeds)
+
+  // Corrections and refusals
+  claim changes_only_that_client(old self, self, event, succeeds)
+  claim keeps_only_current_refusals(old self, self, event)
 
   if @problem(event) is some(problem) { fail problem }
   match event {
