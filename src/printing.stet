@@ -1,4 +1,5 @@
 // Saves and prints the packing list of each box that's released. A crash may print one twice.
+// release.stet decides when a box is released.
 import io
 import ./documents
 import ./folders { Folders }
