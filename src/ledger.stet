@@ -35,9 +35,14 @@ pub type OpenLedger {
   state: Warehouse,
   journal: wal.BlockingLog,
   events_recorded: Int = 0,
-  inbox_read_at: Moment? = none,  // none while a batch of messages is partly taken
-  objected: Set<Text> = Set(),    // the parcels named by objections that came during that batch
+  last_look: InboxLook? = none,  // none at the start, and while a batch is partly taken
   failure: error.Error? = none,
+}
+
+// What was known of the inbox when its last batch of messages ended.
+data InboxLook {
+  taken_up_to: Moment,  // every message from before this has been taken
+  objected: Set<Text>,  // the parcels named by objections that are still waiting
 }
 
 // A shelf as of a time before which every message in the inbox has been taken. Only `survey` makes
@@ -78,7 +83,7 @@ pub fn OpenLedger.record(edit self, event: Event) -> Problem? fails error.Error 
   claim if (old @state).problem(event) is not none { wal.BlockingLog.append never called }
 
   // A message stops planning until the rest of its batch, which may hold an objection, is taken.
-  claim if succeeds and result is none and event is :received(_, _) { @inbox_read_at is none }
+  claim if succeeds and result is none and event is :received(_, _) { @last_look is none }
 
   // No box is packed or released while an objection to it may be waiting.
   claim if succeeds and result is none {
@@ -112,7 +117,7 @@ pub fn OpenLedger.record(edit self, event: Event) -> Problem? fails error.Error 
   }
 
   @state.apply(event) catch _ { panic("the event was just checked") }
-  if event is :received(_, _) { @inbox_read_at = none }
+  if event is :received(_, _) { @last_look = none }
   @events_recorded += 1
   changed.wake_all()
   none
@@ -127,12 +132,12 @@ fn OpenLedger.might_overtake_objection(self, event: Event) -> Bool {
 }
 
 fn OpenLedger.is_unopposed(self, packed: PackedBox) -> Bool {
-  @is_inbox_read() and not packed.contents.any(parcel => @objected.has(parcel.id))
+  @last_look is some(look) and not packed.contents.any(parcel => look.objected.has(parcel.id))
 }
 
 // The inbox has been looked at since the last message was taken, and had no objection to this box.
 spec fn OpenLedger.has_none_waiting(self, packed: PackedBox) -> Bool {
-  @inbox_read_at is not none and every parcel in packed.contents { not @objected.has(parcel.id) }
+  @last_look is some(look) and every parcel in packed.contents { not look.objected.has(parcel.id) }
 }
 
 // Records an event that no other task could have made impossible.
@@ -149,7 +154,7 @@ pub fn OpenLedger.disk_failure(self) -> error.Error? { @failure }
 pub fn OpenLedger.stored(self, id: Str) -> Stored? { @state.stored.get(id) }
 pub fn OpenLedger.has_box(self, number: Int) -> Bool { @state.boxes.has(number) }
 pub fn OpenLedger.version(self) -> Int { @events_recorded }
-pub fn OpenLedger.is_inbox_read(self) -> Bool { @inbox_read_at is not none }
+pub fn OpenLedger.is_inbox_read(self) -> Bool { @last_look is not none }
 
 pub fn OpenLedger.unreleased(self) -> List<Int> {
   @state.unlisted.filter(number => @state.boxes[number].stage is :booked(_))
@@ -162,22 +167,21 @@ pub fn OpenLedger.awaiting_notice(self) -> List<Text> {
 }
 
 pub fn OpenLedger.mark_inbox_read(edit self, listed_at: Moment, take objected: Set<Text>) {
-  claim @inbox_read_at == listed_at and @objected == old objected
+  claim @last_look is some(look) and look.taken_up_to == listed_at and look.objected == old objected
 
-  @inbox_read_at = listed_at
-  @objected = objected
+  @last_look = InboxLook { taken_up_to: listed_at, objected }
   inbox_read.wake_all()
 }
 
 // Planning goes by the inbox's time and not the clock's. Otherwise a window could close while an
 // objection was still waiting to be read.
 pub fn OpenLedger.survey(self, agreed: Terms) -> Survey? {
-  claim (result is none) == (@inbox_read_at is none)
+  claim (result is none) == (@last_look is none)
   claim if result is some(found) {
-    every each in found.snapshots { each.as_of == @inbox_read_at }
+    every each in found.snapshots { each.as_of == @last_look?.taken_up_to }
   }
 
-  as_of = try @inbox_read_at
+  as_of = try @last_look?.taken_up_to
   var snapshots = List<Snapshot>()
   for shelf in @state.shelves(as_of, agreed) { snapshots.push(Snapshot { shelf, as_of }) }
   Survey { version: @events_recorded, snapshots }
