@@ -44,7 +44,7 @@ fn plans_by_parcel(state: Warehouse, agreed: Terms, now: Moment) -> Map<Text, Te
     for wait in plan.waits {
       reason =
         "waiting until {minute(wait.until)}, to save {wait.saving} for {wait.storage} of storage"
-      for parcel in wait.held.contents { plans[parcel.id] = copy reason }
+      for parcel in wait.packed.contents { plans[parcel.id] = copy reason }
     }
   }
 

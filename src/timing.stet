@@ -19,31 +19,23 @@ pub data Shelf {
 
 // A box that could go now, with the freight that waiting saves and the storage that it adds.
 // `beside` is what it counts on being grouped with by then.
-pub data Wait { held: PackedBox, until: Moment, beside: List<Parcel>, saving: Yuan, storage: Yuan }
+pub data Wait {
+  packed: PackedBox,
+  until: Moment,
+  beside: List<Parcel>,
+  saving: Yuan,
+  storage: Yuan,
+}
 
 pub data Plan { send: List<PackedBox> = [], waits: List<Wait> = [] }
 
 pub fn plan(shelf: Shelf, agreed: Terms, now: Moment) -> Plan {
-  // A box waits only if that saves more freight than it adds in storage.
-  claim every wait in result.waits { wait.saving > wait.storage }
+  // A box waits only within its limits, if that saves more freight than it adds in storage, and
+  // until an expected parcel is ready.
+  claim are_justified(result.waits, shelf, agreed, now) and end_at_ready_times(result.waits, shelf)
 
-  // No parcel waits past its limit.
-  claim every wait in result.waits { is_within_limits(wait.held, shelf, wait.until) }
-
-  // Nothing is held back when nothing is coming.
-  claim if shelf.expected.is_empty() { result.waits.is_empty() }
-
-  // The storage is what the terms charge, and the saving is the difference between the search's
-  // groupings, for a wait that ends when an expected parcel is ready.
-  claim every wait in result.waits { is_costed(wait, shelf, agreed, now) }
-  claim every wait in result.waits {
-    any each in shelf.expected { each.ready_at == wait.until }
-  }
-
-  // A wait counts only on parcels that will be there, and on all of them if no limit gets in the
-  // way.
-  claim every wait in result.waits { counts_on_no_more(wait, result.waits, shelf) }
-  claim if has_no_early_limit(shelf) { are_costed(result.waits, shelf, agreed, now) }
+  // If no limit gets in the way, a wait counts on every parcel that will be there.
+  claim if has_no_early_limit(shelf) { count_on_every_parcel(result.waits, shelf, agreed) }
 
   // If a box may wait until one of its horizons, and would gain by it, then some box waits.
   claim every packed in pack(shelf.client, shelf.approved, agreed.services) {
@@ -71,7 +63,7 @@ pub fn plan(shelf: Shelf, agreed: Terms, now: Moment) -> Plan {
       service.quote(shelf.client.country, [parcel]) is not none
     } {
       (any packed in result.send { packed.holds(parcel.id) })
-        or any wait in result.waits { wait.held.holds(parcel.id) }
+        or any wait in result.waits { wait.packed.holds(parcel.id) }
     }
   }
 
@@ -92,7 +84,8 @@ fn choose_waits(shelf: Shelf, agreed: Terms, now: Moment) -> Plan {
   // expected parcels that no waiting box will take.
   var rest = copy shelf, waited = 0
   while decided.waits.size > waited and not decided.send.is_empty() {
-    invariant decided.divides(ready) and are_justified(decided.waits, shelf, agreed, now)
+    invariant decided.divides(ready) and end_at_ready_times(decided.waits, shelf)
+    invariant are_justified(decided.waits, shelf, agreed, now)
 
     waited = decided.waits.size
     taken = decided.waits[waited - 1].partners(shelf, agreed)
@@ -119,7 +112,7 @@ fn Shelf.is_split_by_limits(self, ready: [PackedBox]) -> Bool {
 fn Wait.partners(self, shelf: Shelf, agreed: Terms) -> Set<Text> {
   waiting = Set.of(shelf.approved.map(parcel => Text(parcel.id)))
   Set.of(
-    pack(shelf.client, @beside + @held.contents, agreed.services)
+    pack(shelf.client, @beside + @packed.contents, agreed.services)
       .filter(packed => packed.contents.any(parcel => waiting.has(parcel.id)))
       .flat_map(packed => packed.contents.map(parcel => Text(parcel.id)))
   )
@@ -127,8 +120,8 @@ fn Wait.partners(self, shelf: Shelf, agreed: Terms) -> Set<Text> {
 
 // All the boxes that wait do so until the one time that gains the most.
 fn plan_for_one_time(ready: [PackedBox], shelf: Shelf, agreed: Terms, now: Moment) -> Plan {
-  claim result.divides(ready) and are_costed(result.waits, shelf, agreed, now)
-  claim are_justified(result.waits, shelf, agreed, now)
+  claim result.divides(ready) and count_on_every_parcel(result.waits, shelf, agreed)
+  claim are_justified(result.waits, shelf, agreed, now) and end_at_ready_times(result.waits, shelf)
   claim every packed in ready {
     if has_reason_to_wait(packed, shelf, agreed, now) { not result.waits.is_empty() }
   }
@@ -137,8 +130,9 @@ fn plan_for_one_time(ready: [PackedBox], shelf: Shelf, agreed: Terms, now: Momen
   if ready.is_empty() or shelf.expected.is_empty() { return best }
   times = shelf.times_to_try(ready)
   for at, until in times {
-    invariant best.divides(ready) and are_costed(best.waits, shelf, agreed, now)
+    invariant best.divides(ready) and count_on_every_parcel(best.waits, shelf, agreed)
     invariant are_justified(best.waits, shelf, agreed, now)
+      and end_at_ready_times(best.waits, shelf)
     invariant if best.waits.is_empty() {
       every tried in times[..at] {
         every packed in ready { not gains_by_waiting(packed, shelf, agreed, now, tried) }
@@ -241,17 +235,12 @@ fn horizons(expected: [Expected]) -> List<Moment> {
   chosen
 }
 
-// Each box has to earn its own wait, beside those already held. So two boxes can't both count on
+// Each box has to earn its own wait, beside those already waiting. So two boxes can't both count on
 // the same saving, and a full one isn't kept back by one that has room.
 fn plan_until(ready: [PackedBox], shelf: Shelf, agreed: Terms, now: Moment, until: Moment) -> Plan {
-  claim every wait in result.waits { wait.saving > wait.storage }
-  claim every wait in result.waits {
-    wait.until == until and is_within_limits(wait.held, shelf, until)
-  }
-
-  claim every wait in result.waits { is_costed(wait, shelf, agreed, now) }
-  claim every wait in result.waits { counts_on_no_more(wait, result.waits, shelf) }
-  claim result.divides(ready) and are_costed(result.waits, shelf, agreed, now)
+  claim result.divides(ready) and count_on_every_parcel(result.waits, shelf, agreed)
+  claim are_justified(result.waits, shelf, agreed, now)
+  claim every wait in result.waits { wait.until == until }
   claim if result.waits.is_empty() {
     every packed in ready { not gains_by_waiting(packed, shelf, agreed, now, until) }
   }
@@ -266,12 +255,9 @@ fn plan_until(ready: [PackedBox], shelf: Shelf, agreed: Terms, now: Moment, unti
     invariant later_freight.units == fen_to_ship(later, shelf, agreed)
 
     // Each box so far goes or waits, and those that wait have their real amounts.
-    invariant decided.divides(ready[..at]) and are_costed(decided.waits, shelf, agreed, now)
-    invariant every wait in decided.waits {
-      wait.until == until and is_costed(wait, shelf, agreed, now)
-    }
-
-    invariant every wait in decided.waits { counts_on_no_more(wait, decided.waits, shelf) }
+    invariant decided.divides(ready[..at]) and count_on_every_parcel(decided.waits, shelf, agreed)
+    invariant are_justified(decided.waits, shelf, agreed, now)
+    invariant every wait in decided.waits { wait.until == until }
     invariant every parcel in later { will_be_there(parcel, until, decided.waits, shelf) }
     invariant if decided.waits.is_empty() {
       every sent in ready[..at] { not gains_by_waiting(sent, shelf, agreed, now, until) }
@@ -291,7 +277,7 @@ fn plan_until(ready: [PackedBox], shelf: Shelf, agreed: Terms, now: Moment, unti
 
     if saving > storage {
       beside = later[..later.size - packed.contents.size]
-      decided.waits.push(Wait { held: packed, until, beside, saving, storage })
+      decided.waits.push(Wait { packed, until, beside, saving, storage })
       later_freight = joint_freight
     } else {
       decided.send.push(packed)

@@ -34,7 +34,7 @@ test "nothing waits for a parcel that can't share its box, even if storage is fr
 test "a full box goes while one with room waits" {
   decided = plan_for([9900, 2000], [due(1000, 1)])
   expect decided.send.map(each => each.grams()) == [9900]
-  expect decided.waits.map(wait => wait.held.grams()) == [2000]
+  expect decided.waits.map(wait => wait.packed.grams()) == [2000]
 }
 
 test "two boxes don't both wait for the same parcel" {
@@ -56,7 +56,7 @@ fn plan_within(limits: [(Text, Moment)], approved: [Parcel], expected: [Expected
 }
 
 fn Plan.waits_by_parcel(self) -> List<(Text, Moment)> {
-  @waits.flat_map(wait => wait.held.contents.map(one => (Text(one.id), wait.until))).sorted()
+  @waits.flat_map(wait => wait.packed.contents.map(one => (Text(one.id), wait.until))).sorted()
 }
 
 test "a box may wait until exactly its earliest limit, and otherwise goes whole" {
@@ -156,15 +156,15 @@ test "each approved parcel goes or waits, and waiting never raises the client's 
   services = usual_terms().services
   expected = coming.map(((grams, days)) => due(grams, 1 + Int(days) % 12))
   decided = plan_for(weights.map(grams => Grams(grams)), expected)
-  held = decided.waits.flat_map(wait => wait.held.contents)
-  all = held + decided.send.flat_map(each => each.contents)
+  waiting = decided.waits.flat_map(wait => wait.packed.contents)
+  all = waiting + decided.send.flat_map(each => each.contents)
   expect all.map(each => each.id).sorted().join("") == "p0p1p2p3p4p5"
 
   until = decided.waits.first()?.until else return
   awaited = expected.filter(each => each.ready_at <= until).map(each => each.parcel)
-  storage = Yuan.units(500 * held.size * ((until - day(0)).seconds() / 86_400))
-  sent_now = decided.waits.sum(wait => wait.held.freight)
-  expect total_freight(pack(ana(), awaited + held, services)) + storage
+  storage = Yuan.units(500 * waiting.size * ((until - day(0)).seconds() / 86_400))
+  sent_now = decided.waits.sum(wait => wait.packed.freight)
+  expect total_freight(pack(ana(), awaited + waiting, services)) + storage
     < total_freight(pack(ana(), awaited, services)) + sent_now
 }
 
@@ -310,7 +310,7 @@ fn ready_on(moment: Moment, expected: [Expected]) -> List<Parcel> {
   expected.filter(each => each.ready_at == moment).map(each => each.parcel)
 }
 
-// A wait may count on another parcel that then doesn't wait. NOTES.md asks the owner about it.
+// A wait may count on another parcel that then doesn't wait. So it can cost more than it saves.
 test "with several parcels coming, waiting often costs less, and very seldom more" {
   agreed = Terms { ..stepped_terms(), storage_fee: 1.5, free_storage_days: 3 }
   var rng = random.new(1), times_cheaper = 0, times_dearer = 0

@@ -9,25 +9,45 @@ spec fn Plan.divides(self, ready: [PackedBox]) -> Bool {
     })
     and every packed in ready {
       (any sent in @send { identical(sent, packed) })
-        or any wait in @waits { identical(wait.held, packed) }
+        or any wait in @waits { identical(wait.packed, packed) }
     }
 }
 
-spec fn are_costed(waits: [Wait], shelf: Shelf, agreed: Terms, now: Moment) -> Bool {
-  every at, wait in waits {
-    wait.storage.units == fen_added(wait.held, agreed, now, wait.until)
-      and wait.saving.units == fen_saved(wait.held, waits[..at], shelf, agreed, wait.until)
+// Each wait saves more than it costs, by the real amounts, and takes no parcel past its limit.
+spec fn are_justified(waits: [Wait], shelf: Shelf, agreed: Terms, now: Moment) -> Bool {
+  every wait in waits {
+    wait.saving > wait.storage
+      and is_costed(wait, shelf, agreed, now)
+      and counts_on_no_more(wait, waits, shelf)
+      and is_within_limits(wait.packed, shelf, wait.until)
   }
 }
 
-spec fn is_costed(wait: Wait, shelf: Shelf, agreed: Terms, now: Moment) -> Bool {
-  wait.storage.units == fen_added(wait.held, agreed, now, wait.until)
-    and wait.saving.units
-      == wait.held.freight.units
-        + fen_to_ship(wait.beside, shelf, agreed)
-        - fen_to_ship(wait.beside + wait.held.contents, shelf, agreed)
+// So nothing waits when nothing is coming.
+spec fn end_at_ready_times(waits: [Wait], shelf: Shelf) -> Bool {
+  every wait in waits {
+    any each in shelf.expected { each.ready_at == wait.until }
+  }
 }
 
+// The storage is what the terms add, and the saving is the difference between the search's
+// groupings of the parcels that the wait counts on.
+spec fn is_costed(wait: Wait, shelf: Shelf, agreed: Terms, now: Moment) -> Bool {
+  wait.storage.units == fen_added(wait.packed, agreed, now, wait.until)
+    and wait.saving.units
+      == wait.packed.freight.units
+        + fen_to_ship(wait.beside, shelf, agreed)
+        - fen_to_ship(wait.beside + wait.packed.contents, shelf, agreed)
+}
+
+// Each saving is worked out beside all that will be there, and the boxes of the waits before it.
+spec fn count_on_every_parcel(waits: [Wait], shelf: Shelf, agreed: Terms) -> Bool {
+  every at, wait in waits {
+    wait.saving.units == fen_saved(wait.packed, waits[..at], shelf, agreed, wait.until)
+  }
+}
+
+// It counts only on parcels that will be there.
 spec fn counts_on_no_more(wait: Wait, waits: [Wait], shelf: Shelf) -> Bool {
   every parcel in wait.beside { will_be_there(parcel, wait.until, waits, shelf) }
 }
@@ -38,18 +58,7 @@ spec fn will_be_there(parcel: Parcel, until: Moment, waits: [Wait], shelf: Shelf
     each.parcel.id == parcel.id
       and each.ready_at <= until
       and not will_have_gone(each, shelf, until)
-  }) or any other in waits { other.until == until and other.held.holds(parcel.id) }
-}
-
-// All that `plan` claims of each wait.
-spec fn are_justified(waits: [Wait], shelf: Shelf, agreed: Terms, now: Moment) -> Bool {
-  every wait in waits {
-    wait.saving > wait.storage
-      and is_within_limits(wait.held, shelf, wait.until)
-      and is_costed(wait, shelf, agreed, now)
-      and (any each in shelf.expected { each.ready_at == wait.until })
-      and counts_on_no_more(wait, waits, shelf)
-  }
+  }) or any other in waits { other.until == until and other.packed.holds(parcel.id) }
 }
 
 spec fn Shelf.is_part_of(self, whole: Shelf) -> Bool {
@@ -108,8 +117,8 @@ spec fn will_have_gone(each: Expected, shelf: Shelf, until: Moment) -> Bool {
   shelf.limits.get(each.parcel.id) is some(limit) and limit < until and each.ready_at < until
 }
 
-spec fn fen_added(held: PackedBox, agreed: Terms, now: Moment, until: Moment) -> Int {
-  held.contents.sum(
+spec fn fen_added(packed: PackedBox, agreed: Terms, now: Moment, until: Moment) -> Int {
+  packed.contents.sum(
     parcel => agreed.fen_for_storing(parcel, until) - agreed.fen_for_storing(parcel, now)
   )
 }
@@ -117,23 +126,23 @@ spec fn fen_added(held: PackedBox, agreed: Terms, now: Moment, until: Moment) ->
 // The box's freight now, less what its parcels would add to the freight of those that go later:
 // the ones that are ready by then and haven't gone, and the ones that are already waiting.
 spec fn fen_saved(
-  held: PackedBox,
+  packed: PackedBox,
   others: [Wait],
   shelf: Shelf,
   agreed: Terms,
   until: Moment,
 ) -> Int {
   later = going_later(others, shelf, until)
-  held.freight.units
+  packed.freight.units
     + fen_to_ship(later, shelf, agreed)
-    - fen_to_ship(later + held.contents, shelf, agreed)
+    - fen_to_ship(later + packed.contents, shelf, agreed)
 }
 
 spec fn going_later(waits: [Wait], shelf: Shelf, until: Moment) -> [Parcel] {
   shelf.expected
       .filter(each => each.ready_at <= until and not will_have_gone(each, shelf, until))
       .map(each => each.parcel)
-    + waits.flat_map(wait => wait.held.contents)
+    + waits.flat_map(wait => wait.packed.contents)
 }
 
 // No real list is too long to pack, but a proof's may be.
