@@ -1,16 +1,27 @@
 // Groups one client's parcels into boxes. Finding the cheapest grouping is bin packing, so this
 // only looks for a good one, and `PackedBox.of` has the last word on each box.
+//
+// `pack` begins with a load for each parcel, and runs three searches. None makes the total dearer.
+// 1. Merging (`merge_by_savings`) joins the pair of loads that saves the most, again and again.
+// 2. Sharing out (`dissolve_light_loads`) empties a load into the others, a parcel at a time.
+// 3. Regrouping (`regroup_for`) starts afresh for each service, to find bulk boxes that only pay
+//    when they're well filled. If that's cheaper, merging and sharing out run again on the result.
+// `combine` comes later, once timing.stet has chosen the boxes that go, and tries them all as one.
+//
+// A `member` is a parcel's position in the list that's being packed, and a `service_index` is a
+// position among the services to the client's country. `singles` has each member as a load of its
+// own, or none if no service takes it.
 import ./boxes { PackedBox }
 import ./parcels { Client, Parcel, Yuan }
 import ./tariffs { Service }
 
 // A box that's being filled. It keeps totals, so that pricing a merge needn't visit its parcels.
 type Load {
-  members: List<Size>,  // positions in the list of parcels
+  members: List<Size>,
   grams: Int,
   cubic_cm: Int,
   goods: Map<Text, Int>,
-  box_limits: List<Int>,  // for each service, the most parcels that this load may grow to
+  max_members: List<Int>,  // by service index, and 0 if that service won't take one of its parcels
   freight: Yuan,
   freight_apart: Yuan,
 }
@@ -29,7 +40,8 @@ pub fn pack(client: Client, waiting: [Parcel], all_services: [Service]) -> List<
   }
 
   services = all_services.filter(service => service.serves(client.country))
-  singles = List.filled_by(waiting.size, at => Load.of(at, waiting[at], client, services))
+  singles =
+    List.filled_by(waiting.size, member => Load.of(member, waiting[member], client, services))
 
   // Ties are broken by id and not by position. A wait is planned from the same parcels in another
   // order, and the grouping that it counted on has to be found again.
@@ -37,16 +49,16 @@ pub fn pack(client: Client, waiting: [Parcel], all_services: [Service]) -> List<
     singles.filter_map(single => single).sorted_by(single => waiting[single.members[0]].id[..])
   var loads = merge_by_savings(by_id, services)
   dissolve_light_loads(edit loads, singles, services)
-  for at in 0..services.size {
+  for service_index in 0..services.size {
     invariant are_all_loaded(singles, loads)
 
-    regroup_for(at, edit loads, singles, services)
+    regroup_for(service_index, edit loads, singles, services)
   }
 
   // The search loses no parcel that can go alone.
-  prove every at, parcel in waiting {
+  prove every member, parcel in waiting {
     if any service in all_services { service.quote(client.country, [parcel]) is not none } {
-      is_loaded(loads, at)
+      is_loaded(loads, member)
     }
   }
 
@@ -93,9 +105,11 @@ pub fn combine(client: Client, packed: [PackedBox], services: [Service]) -> List
   [PackedBox.of(client, contents, services) else panic("it beats boxes that beat going alone")]
 }
 
-fn Load.of(at: Size, parcel: Parcel, client: Client, services: [Service]) -> Load? {
+// --- Loads ---
+
+fn Load.of(member: Size, parcel: Parcel, client: Client, services: [Service]) -> Load? {
   claim if result is some(load) {
-    load.members.has(at)
+    load.members.has(member)
   } else {
     every service in services { service.quote(client.country, [parcel]) is none }
   }
@@ -105,11 +119,11 @@ fn Load.of(at: Size, parcel: Parcel, client: Client, services: [Service]) -> Loa
   var goods = Map<Text, Int>()
   for kind, units in parcel.goods { goods[kind] = units }
   Load {
-    members: [at],
+    members: [member],
     grams: parcel.grams,
     cubic_cm: parcel.cubic_cm(),
     goods,
-    box_limits: services.map(service => {
+    max_members: services.map(service => {
       if service.quote(client.country, alone) is none { 0 } else { service.box_limit(parcel) }
     }),
     freight: offer.freight,
@@ -121,7 +135,7 @@ fn Load.to_box(self, client: Client, waiting: [Parcel], services: [Service]) -> 
   claim result.client == client and result.is_priced_from(services)
   claim every member in @members { member < waiting.size and result.holds(waiting[member].id) }
 
-  contents = @members.sorted().map(at => waiting[at])
+  contents = @members.sorted().map(member => waiting[member])
   PackedBox.of(client, contents, services) else panic("a load keeps the rules of a box")
 }
 
@@ -133,39 +147,59 @@ spec fn is_loaded(loads: [Load], member: Int) -> Bool {
   any load in loads { load.members.has(member) }
 }
 
-spec fn is_in_a_slot(slots: [Load?], member: Int) -> Bool {
-  any slot in slots { slot is some(load) and load.members.has(member) }
+spec fn are_all_loaded(singles: [Load?], loads: [Load]) -> Bool {
+  every member, single in singles {
+    if single is some(load) { load.members.has(member) and is_loaded(loads, member) }
+  }
 }
+
+// Its parcels as loads of their own, heaviest first.
+fn Load.pieces(self, singles: [Load?]) -> List<Load> {
+  proved require every member, single in singles {
+    if single is some(load) { load.members.has(member) }
+  }
+
+  claim every member in @members { is_loaded(result, member) }
+
+  @members
+    .map(member => singles[member] else panic("only a parcel that can go alone is loaded"))
+    .sorted_by(one => -one.grams)
+}
+
+// Whether that service would take each of its parcels alone.
+fn Load.is_taken_by(self, service_index: Size) -> Bool { @max_members[service_index] > 0 }
 
 fn Load.goods_fit_beside(self, other: Load, service: Service) -> Bool {
   @goods.all((kind, units) => units + (other.goods.get(kind) else 0) <= service.allowance(kind))
 }
 
 // What one of the services charges for both loads in one box, or none if it doesn't take that.
-fn Load.quote_with(self, other: Load, services: [Service], at: Size) -> Yuan? {
-  service = services[at]
+fn Load.joint_quote_by(self, other: Load, services: [Service], service_index: Size) -> Yuan? {
+  service = services[service_index]
   grams = @grams + other.grams
   fits = grams + service.carton_grams <= service.max_grams
-    and @members.size + other.members.size <= min(@box_limits[at], other.box_limits[at])
+    and @members.size + other.members.size
+      <= min(@max_members[service_index], other.max_members[service_index])
     and @goods_fit_beside(other, service)
     and other.goods_fit_beside(self, service)
   if not fits { return none }
   service.price(service.charged_grams(grams, @cubic_cm + other.cubic_cm))
 }
 
-fn Load.best_quote_with(self, other: Load, services: [Service]) -> Yuan? {
+// The least that any service charges for both, even if they'd cost less apart.
+fn Load.cheapest_joint_quote(self, other: Load, services: [Service]) -> Yuan? {
   var best: Yuan? = none
-  for at in 0..services.size {
-    freight = @quote_with(other, services, at) else continue
+  for service_index in 0..services.size {
+    freight = @joint_quote_by(other, services, service_index) else continue
     best = min(freight, best else freight)
   }
 
   best
 }
 
-// The freight for both loads in one box, or none if they may not share one.
-fn Load.freight_with(self, other: Load, services: [Service]) -> Yuan? {
-  freight = try @best_quote_with(other, services)
+// The same, but none if it's more than their parcels would cost separately.
+fn Load.joint_quote_if_no_dearer(self, other: Load, services: [Service]) -> Yuan? {
+  freight = try @cheapest_joint_quote(other, services)
   if freight <= @freight_apart + other.freight_apart { freight } else { none }
 }
 
@@ -176,10 +210,15 @@ fn Load.absorb(edit self, other: Load, freight: Yuan) {
   @grams += other.grams
   @cubic_cm += other.cubic_cm
   for kind, units in other.goods { @goods.get_or_insert(kind, 0) += units }
-  for at, limit in other.box_limits { @box_limits[at] = min(@box_limits[at], limit) }
+  for service_index, limit in other.max_members {
+    @max_members[service_index] = min(@max_members[service_index], limit)
+  }
+
   @freight = freight
   @freight_apart += other.freight_apart
 }
+
+// --- 1. Merging ---
 
 data Merge { first: Size, second: Size, freight: Yuan, saving: Yuan, grams: Int }
 
@@ -231,6 +270,10 @@ fn merge_by_savings(take singles: List<Load>, services: [Service]) -> List<Load>
   loads.filter_map(load => load)
 }
 
+spec fn is_in_a_slot(slots: [Load?], member: Int) -> Bool {
+  any slot in slots { slot is some(load) and load.members.has(member) }
+}
+
 fn add_load(
   edit loads: List<Load?>,
   edit merges: Heap<Merge>,
@@ -245,7 +288,7 @@ fn add_load(
 
   for first, slot in loads {
     load = slot else continue
-    freight = load.freight_with(added, services) else continue
+    freight = load.joint_quote_if_no_dearer(added, services) else continue
     saving = load.freight + added.freight - freight
     if saving < 0 { continue }
     grams = load.grams + added.grams
@@ -254,6 +297,8 @@ fn add_load(
 
   loads.push(added)
 }
+
+// --- 2. Sharing out ---
 
 // Merging leaves boxes that are too full to pair up, but that have room for single parcels. So each
 // is shared out among the others, if that's cheaper.
@@ -266,25 +311,6 @@ fn dissolve_light_loads(edit loads: List<Load>, singles: [Load?], services: [Ser
     pieces = loads[at].pieces(singles)
     grown = share_out(loads, at, pieces, services) else continue
     hand_over(edit loads, at, grown)
-  }
-}
-
-// Its parcels as loads of their own, heaviest first.
-fn Load.pieces(self, singles: [Load?]) -> List<Load> {
-  proved require every member, single in singles {
-    if single is some(load) { load.members.has(member) }
-  }
-
-  claim every member in @members { is_loaded(result, member) }
-
-  @members
-    .map(member => singles[member] else panic("only a parcel that can go alone is loaded"))
-    .sorted_by(one => -one.grams)
-}
-
-spec fn are_all_loaded(singles: [Load?], loads: [Load]) -> Bool {
-  every member, single in singles {
-    if single is some(load) { load.members.has(member) and is_loaded(loads, member) }
   }
 }
 
@@ -334,7 +360,7 @@ fn share_out(loads: [Load], from: Size, pieces: [Load], services: [Service]) -> 
 
       if at == from { continue }
       load = grown.get(at) else original
-      extra = (load.freight_with(piece, services) else continue) - load.freight
+      extra = (load.joint_quote_if_no_dearer(piece, services) else continue) - load.freight
       if best is some((_, least)) and least <= extra { continue }
       best = (at, extra)
     }
@@ -358,21 +384,26 @@ spec fn have_only_grown(loads: [Load], from: Size, grown: Map<Size, Load>) -> Bo
   every at, load in grown { at != from and at < loads.size and load.includes(loads[at]) }
 }
 
+// --- 3. Regrouping ---
+
 // A service with a minimum charge may pay only for many parcels at once, which merging pairs never
 // finds. So the parcels that it takes are lined up to fill its boxes, and grouped afresh if that's
 // cheaper.
-fn regroup_for(at: Size, edit loads: List<Load>, singles: [Load?], services: [Service]) {
+fn regroup_for(service_index: Size, edit loads: List<Load>, singles: [Load?], services: [Service]) {
   proved require are_all_loaded(singles, loads)
   claim are_all_loaded(singles, loads)
 
-  regrouped = cut_cheapest(line_up(break_up(loads, singles, at), services, at), services)
+  regrouped = cut_cheapest(
+    line_up(break_up(loads, singles, service_index), services, service_index),
+    services,
+  )
   if regrouped.sum(load => load.freight) >= loads.sum(load => load.freight) { return }
   loads = merge_by_savings(regrouped, services)
   dissolve_light_loads(edit loads, singles, services)
 }
 
 // A load stays whole if that service takes none of its parcels.
-fn break_up(loads: [Load], singles: [Load?], at: Size) -> List<Load> {
+fn break_up(loads: [Load], singles: [Load?], service_index: Size) -> List<Load> {
   proved require are_all_loaded(singles, loads)
   claim every member: Size {
     if is_loaded(loads, member) { is_loaded(result, member) }
@@ -381,7 +412,7 @@ fn break_up(loads: [Load], singles: [Load?], at: Size) -> List<Load> {
   var broken = List<Load>()
   for load in loads {
     pieces = load.pieces(singles)
-    if pieces.any(one => one.box_limits[at] > 0) {
+    if pieces.any(one => one.is_taken_by(service_index)) {
       broken.append(pieces)
     } else {
       broken.push(load)
@@ -393,29 +424,34 @@ fn break_up(loads: [Load], singles: [Load?], at: Size) -> List<Load> {
 
 // Puts each piece in the first of one service's boxes that has room, and lists them box by box.
 // Those that it takes in the largest boxes go first, and then those that have the most to save.
-fn line_up(pieces: [Load], services: [Service], at: Size) -> List<Load> {
+fn line_up(pieces: [Load], services: [Service], service_index: Size) -> List<Load> {
   claim every member: Size {
     if is_loaded(pieces, member) { is_loaded(result, member) }
   }
 
-  unrounded = Service { ..services[at], carton_grams: 0, step_grams: 1 }
+  unrounded = Service { ..services[service_index], carton_grams: 0, step_grams: 1 }
   ranked = pieces.sorted_by(piece => {
     grams = unrounded.charged_grams(piece.grams, piece.cubic_cm)
-    (-piece.box_limits[at], -F64(piece.freight.units) / F64(grams))
+    (-piece.max_members[service_index], -F64(piece.freight.units) / F64(grams))
   })
 
   var filling = List<Load>(), box_of = Map<Size, Size>()  // by a piece's first member
   for piece in ranked {
-    box_of[piece.members[0]] = first_fit(edit filling, piece, services, at)
+    box_of[piece.members[0]] = first_fit(edit filling, piece, services, service_index)
   }
 
   ranked.sorted_by(piece => box_of[piece.members[0]])
 }
 
 // Returns the position of the load that the piece joined or began.
-fn first_fit(edit filling: List<Load>, piece: Load, services: [Service], at: Size) -> Size {
+fn first_fit(
+  edit filling: List<Load>,
+  piece: Load,
+  services: [Service],
+  service_index: Size,
+) -> Size {
   for position, edit load in filling {
-    freight = load.quote_with(piece, services, at) else continue
+    freight = load.joint_quote_by(piece, services, service_index) else continue
     load.absorb(piece, freight)
     return position
   }
@@ -438,7 +474,7 @@ fn cut_cheapest(line: [Load], services: [Service]) -> List<Load> {
       end = ends[at]
     } else {
       edit load = loads[loads.size - 1]
-      load.absorb(piece, load.best_quote_with(piece, services) else panic("it fitted before"))
+      load.absorb(piece, load.cheapest_joint_quote(piece, services) else panic("it fitted before"))
     }
   }
 
@@ -454,7 +490,7 @@ fn cheapest_ends(line: [Load], services: [Service]) -> List<Int> {
     var load = copy line[start]
     least[start] = load.freight + least[start + 1]
     for last in start + 1..line.size {
-      load.absorb(line[last], load.best_quote_with(line[last], services) else break)
+      load.absorb(line[last], load.cheapest_joint_quote(line[last], services) else break)
       total = load.freight + least[last + 1]
       if total <= least[start] {
         least[start] = total
