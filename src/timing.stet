@@ -256,8 +256,11 @@ fn plan_until(ready: [PackedBox], shelf: Shelf, agreed: Terms, now: Moment, unti
 
     // Each box so far goes or waits, and those that wait have their real amounts.
     invariant decided.divides(ready[..at]) and count_on_every_parcel(decided.waits, shelf, agreed)
-    invariant are_justified(decided.waits, shelf, agreed, now)
-    invariant every wait in decided.waits { wait.until == until }
+    invariant every wait in decided.waits {
+      wait.until == until and is_costed(wait, shelf, agreed, now)
+    }
+
+    invariant every wait in decided.waits { counts_on_no_more(wait, decided.waits, shelf) }
     invariant every parcel in later { will_be_there(parcel, until, decided.waits, shelf) }
     invariant if decided.waits.is_empty() {
       every sent in ready[..at] { not gains_by_waiting(sent, shelf, agreed, now, until) }
