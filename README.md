@@ -1,23 +1,114 @@
 # consolidate
 
-A worker for a sourcing agent's warehouse. It holds suppliers' parcels for each overseas client, and combines them into boxes once waiting would cost more in storage than it saves in freight. Clients can also say when their goods leave. It takes messages from the benches, plans boxes, books them and prints packing lists all at once, and picks up where it left off after a crash.
+This program runs the warehouse of a sourcing agent, who receives many small parcels from suppliers for clients abroad. It tells each client what has arrived, and gives them time to object. It then combines their parcels into boxes to save freight, and sends a box once waiting for more would cost more in storage than it saves. It books each box with a carrier, and prints its packing list.
 
-    stet build
-    demo/run.sh tmp/main
+You run it as a worker that watches a folder. The weighing benches, the clients and the agent talk to it by putting small JSON files there, and it picks up where it left off after a crash.
 
-The demo takes in four parcels, ships three in one box through a stand-in carrier (which needs Python), and holds a disputed one.
+## A first run
+This example takes two parcels from the scale to one packing list. It needs Python 3 for a stand-in carrier. Run `stet build` at the top of the project, which writes the program to `tmp/main`, and then paste each step into the same shell.
+
+**1. Set up an empty folder** with the agent's terms and the carriers' prices. Then start the stand-in carrier and the worker.
+
+```sh
+w=$(mktemp -d)
+mkdir "$w/inbox" "$w/photos"
+cp demo/terms.json "$w"
+
+python3 demo/gateway.py > "$w/url" & gateway=$!
+until [ -s "$w/url" ]; do sleep 1; done
+BOOKING_URL=$(cat "$w/url") BOOKING_TOKEN=demo tmp/main run "$w" > "$w/log" 2>&1 & worker=$!
+```
+
+**2. Add a client, and weigh two parcels for her.** `send` puts a message in the inbox, and waits until the worker has taken it.
+
+```sh
+send() {
+  echo "$2" > "$w/inbox/.$1"
+  mv "$w/inbox/.$1" "$w/inbox/$1"
+  while [ -e "$w/inbox/$1" ]; do sleep 1; done
+}
+
+send 001 '{"type":"client","id":"ana","name":"Ana Lima","country":"BR","address":"Rua Augusta 10"}'
+echo "a photo" | tee "$w/photos/SF1.jpg" > "$w/photos/SF2.jpg"
+send 002 '{"type":"weigh","parcel":"SF1","client":"ana","bench":"1","photo":"SF1.jpg",
+  "description":"phone cases","grams":1400,"cm":[30,20,10],"goods":{}}'
+send 003 '{"type":"weigh","parcel":"SF2","client":"ana","bench":"2","photo":"SF2.jpg",
+  "description":"teapot","grams":900,"cm":[20,20,15],"goods":{}}'
+cat "$w/notices/ana.SF1.txt"
+```
+
+Each weighing gets a notice, which the agent passes on to the client. Your dates will differ from the ones here.
+
+```text
+Parcel SF1 has arrived: phone cases
+Weighing: 1
+Weighed at bench 1: 1.400 kg, 30x20x10 cm
+Restricted goods: none
+Photo: photos/SF1.jpg
+Unless you object before 2027-01-10 18:00 UTC, it counts as approved.
+```
+
+**3. Approve the first parcel.** It's now free to go, but it waits for the second, since they cost less in one box.
+
+```sh
+send 004 '{"type":"approve","parcel":"SF1"}'
+tmp/main status "$w"
+```
+
+```text
+ana  SF1  waiting until 2027-01-10 18:00 UTC, to save 95.00 for 0.00 of storage
+ana  SF2  open to objection until 2027-01-10 18:00 UTC
+2 parcels to ship, 0 boxes booked
+```
+
+**4. Approve the second.** The worker packs the box, books it and saves its packing list.
+
+```sh
+send 005 '{"type":"approve","parcel":"SF2"}'
+until [ -e "$w/packing-lists/box-1.txt" ]; do sleep 1; done
+cat "$w/packing-lists/box-1.txt"
+```
+
+```text
+PACKING LIST, box 1
+To:       Ana Lima (ana), Rua Augusta 10, BR
+Service:  air, tracking DEMO000001
+Packed:   2027-01-08 18:00 UTC
+Weight:   2.600 kg, charged as 3.000 kg
+
+Parcel  Contents     Restricted  cm           kg   Alone  Freight  Storage
+SF1     phone cases  none        30x20x10  1.400  200.00   147.95     0.00
+SF2     teapot       none        20x20x15  0.900  165.00   122.05     0.00
+
+Freight:  CNY 270.00 (365.00 if sent separately)
+Storage:  CNY 0.00
+Total:    CNY 270.00
+```
+
+**5. Stop the worker and the carrier.**
+
+```sh
+kill $worker $gateway
+```
+
+`demo/run.sh tmp/main` plays a longer story by itself, in which three parcels ship and a fourth is disputed.
 
 ## Running it
-Make a folder with a `terms.json` like [demo/terms.json](demo/terms.json), and set `BOOKING_URL` and `BOOKING_TOKEN`.
+Make a folder with a `terms.json` like [demo/terms.json](demo/terms.json). Set `BOOKING_URL` and `BOOKING_TOKEN` to the address and token of the gateway that books your boxes (see "Bookings").
 
     tmp/main run FOLDER       # works until Ctrl-C or SIGTERM
     tmp/main status FOLDER    # says why each parcel is still here, even while the worker runs
 
 Packing lists go to standard output and the log to standard error. The exit code is 2 for bad settings, and 1 for any other failure, such as a full disk. Starting again is always safe.
 
+- The worker reads `terms.json` only when it starts, so restart it after a change. `status` reads the file afresh each time, and until the restart it may show plans that the worker won't follow.
+- The worker trusts its machine's clock for deadlines and storage. A wrong clock can cut short a client's time to object, or charge for days that never passed.
+- Don't delete `rejected/` while the worker runs, or it will stop at the next bad message. You can delete the files in it.
+- Earlier versions of the program, which had no step of releasing a box (see "Bookings"), can't open a journal once this one has released a box.
+
 | In FOLDER | |
 |-|-|
-| `terms.json` | The agent's terms and the carriers' tables, read at the start |
+| `terms.json` | The agent's terms and the carriers' tables |
 | `photos/` | A bench saves a parcel's photo here before it sends `weigh` |
 | `inbox/` | One JSON message in each file. Write it under a name that begins with a dot, and rename it to one that no other message uses. Links, folders and names that end in `~` are ignored |
 | `rejected/`, `rejected.log` | Messages that weren't taken, and why. Someone should watch these |
@@ -42,10 +133,14 @@ Packing lists go to standard output and the log to standard error. The exit code
 | `hold` | `client`, `until` (a date, or null) | Keeps that client's parcels on the shelf until that date |
 | `ship_by` | `parcels` (a list of ids), `date` (a date, or null) | These parcels wait for no others past that date |
 
+A parcel is *free to go* once it isn't disputed, and its client has approved it or let the time to object run out. The weighing's number, which an approval names, is on the second line of the notice.
+
+A new photo needs a new name. The worker compares only the names, so a `weigh` that's otherwise the same is dropped as a repeat, and gives no new time to object. A shipped parcel's id can't be used again. A `weigh` for it is dropped if it repeats the last one, and rejected if it differs.
+
 Waiting files are taken in the order of their modification times, and none is taken before an older one that was in the inbox before it. A file that's dated in the future doesn't wait for its time. Files that are written within a few milliseconds often get exactly the same time. Among those, every `cancel` is taken first, every `object` last, and otherwise they go by the bytes of their names. **So use names that sort in the order of writing,** such as a timestamp and a counter, both padded with zeros.
 
 ### Terms and tables
-Money is in yuan. A client has `objection_hours` from their notice. Each parcel pays `storage_fee` for each whole day after `free_storage_days`, until it's packed.
+Money is in yuan. A client has `objection_hours` from their notice. Each parcel pays `storage_fee` for each whole day after `free_storage_days`, until it's packed. The fee is worked out when the parcel is packed, so a new storage fee applies to its past days too.
 
 A box weighs its parcels plus `carton_grams`, and may not exceed `max_grams`. No parcel may be longer than `max_side_cm`. `allows` limits each kind of restricted goods in one box, and forbids any kind that it doesn't list. With `cubic_cm_per_kg`, the service charges for bulk (the parcels' volume plus `padding_percent`) if that comes to more than the weight. The result is rounded up to `step_grams`, and the first of the `bands` that covers it charges `base`, plus `per_kg` for all of it.
 
@@ -76,10 +171,10 @@ A parcel's *limit* is the earlier of its ship-by date's beginning and the end of
 Each client is planned separately, so nobody waits for another's plan to end, though they share the machine's cores. A large client's own boxes wait for theirs. With the demo's terms, 2,000 approved parcels take a second or two to plan if none is expected. With 500 approved and 500 announced over a month it takes about 15 seconds, and with 1,000 of each about two minutes, or longer on a slower machine. What that client sends meanwhile goes into their next plan. `status` plans every shelf itself, one after another, so it takes as long as all of them.
 
 ### Bookings
-The worker sends `POST $BOOKING_URL/bookings` with a bearer token, an `idempotency-key` header, and JSON with `box`, `service`, `client`, `grams`, `charged_grams`, `freight` and `parcels`. The gateway must give a repeated key its first answer.
+Every carrier is booked through one gateway. The worker sends `POST $BOOKING_URL/bookings` with a bearer token, an `idempotency-key` header, and JSON with `box`, `service`, `client`, `grams`, `charged_grams`, `freight` and `parcels`. The gateway has ten seconds to answer. It must give a repeated key its first answer, and either book at the quoted freight or refuse.
 - 200 or 201 with `{"tracking":"…"}` books the box at that freight, unless the number is empty or all white space.
 - 422 with `{"reason":"…","parcels":["…"]}` refuses it, and it's regrouped. `parcels`, which is optional, names those at fault.
-- After anything else the box stays sealed, and is offered again with the same key.
+- After anything else, or no answer in time, the box stays sealed, and is offered again with the same key.
 
 If a parcel in a sealed box is disputed, the box isn't offered again, and gets no packing list, until that's settled. Other boxes don't wait for it. If the parcel has to go back, cancel the box.
 

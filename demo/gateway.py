@@ -41,5 +41,6 @@ class Gateway(http.server.HTTPServer):
 
 if __name__ == "__main__":
     gateway = Gateway()
+    gateway.timeout = 3600  # Someone who follows README.md may stop to read.
     print(gateway.url, flush=True)
     gateway.serve_until_idle()

@@ -1,5 +1,5 @@
 #!/bin/sh
-# Runs README.md's demo with the built program.
+# Runs demo/run.sh with the built program.
 set -eu
 
 sh "$(dirname "$0")/../demo/run.sh" "$PROGRAM" > out
