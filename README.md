@@ -204,67 +204,108 @@ The worker can't ask the carrier, and an unconfirmed box may have been booked. S
 If you cancel while the worker runs, an offer may be under way. If it's booked first and has no dispute, `cancel` is rejected and the box is listed. If it's booked afterward, nothing changes, but the log has the tracking number. Have the carrier void that booking, since the parcels will be booked again.
 
 ## How sure it is
-Three gaps apply to all that's proved below.
-- A message counts here once the worker has read it. Reading messages, the order that they're taken in, and passing each to the worker's records are only tested. So are reading terms.json and the gateway's answers, and writing bookings, notices and packing lists.
-- That the records come back the same after a crash or a restart is only tested. Nothing covers restoring an older journal, which can book a parcel twice and use a box's number again.
-- Nothing is proved about when things happen, or that the worker keeps running. That it packs, books and lists a box when it should is only tested.
+A rule that's *proved* is shown by the compiler to hold for every input. One that's *only tested* has held in the cases that were tried. In short:
 
-### Proved, and where each proof stops
-**Boxes**
+| Subject | What's proved | What's only tested |
+|-|-|-|
+| Boxes | A box is one client's, keeps its carrier's limits, and costs no more than its parcels apart. | The grouping is close to the cheapest. |
+| Objections | A disputed parcel isn't packed, offered or listed. | Every waiting objection is found in the inbox. |
+| Holds and dates | Nothing on hold is packed, and no box plans to wait past a limit. | A limit doesn't send a box too early. |
+| Corrections | Old refusals are forgotten, and no other client is affected. | The freed parcels leave together. |
+| Waiting | A box waits only if it's forecast to save more than it costs. | The final bill is seldom higher for it. |
+| Records and bookings | In the records, no parcel is lost or in two boxes. | Each parcel ships once, whatever crashes. |
+
+Three gaps apply to every proof.
+- **The proofs begin once a message has been read.** Reading messages, ordering them and passing each to the worker's records are only tested. So are reading terms.json and the gateway's answers, and writing bookings, notices, packing lists and `status`.
+- **They don't reach across a restart.** That the records come back the same is only tested. Nothing covers restoring an older journal, which can book a parcel twice and use a box's number again.
+- **They don't say when things happen,** or that the worker keeps running. That it packs, books and lists a box when it should is only tested.
+
+The sections below say exactly where each proof stops.
+
+### Boxes
+The search that groups parcels isn't proved to keep the rules for a box. Instead, a proved check tests each box that it proposes, and the worker would stop if one failed. A box that's read from the journal is checked again for its client, weight, goods and price against the separate prices, by the table and prices that were saved with it.
+
+Proved:
 - A box holds only one client's parcels, each as it was last weighed.
-- Every box that the worker packs goes by a service in the tables that it read at the start. It's within that service's limits on country, weight, length and each kind of restricted goods, and any limit that a refusal left on a parcel. Setting those limits after a refusal is only tested.
-- A box's freight is its service's quote, worked out as "Terms and tables" says. It's no more than the sum of its parcels' cheapest quotes alone.
+- A box goes by a service in the tables that the worker read at the start. It's within that service's limits on country, weight, length and restricted goods, and any limit that a refusal left on a parcel.
+- Its freight is that service's quote, and is no more than the sum of its parcels' cheapest quotes alone.
 - The boxes that one plan sends cost no more in all than any service's quote for one box of their parcels.
-- A box isn't turned down without cause. One that the worker proposes is accepted if its parcels are one client's, all different, free to go and not on hold, each could go alone, and a service takes them together for no more. Its client and parcels must not have changed since it was planned, and no objection to them may be waiting in the inbox.
+- A proposed box is accepted if its parcels are one client's, all different, free to go and not on hold, each could go alone, and a service takes them together for no more. Its client and parcels must not have changed since it was planned, and no objection to them may be waiting.
 
-**Objections**
-- A parcel is put in a box only if it's undisputed, and was approved or its deadline had come. No ship-by date or longest wait changes that. Neither an approval nor a deadline carries over to a different weighing.
-- Each new weighing of a parcel takes the next number from 1, even after `remove`. A parcel is approved only by an `approve` that names its latest weighing, and such a message is always taken. Numbering the approvals in an old journal is only tested.
-- A deadline is `objection_hours` from the clock's time, and is recorded only after a file has been saved. That this file is the parcel's notice is only tested.
-- An objection that's made in time disputes its parcel, unless its box has been released. Neither a booking nor a `settle` releases a box by itself. Dating an objection by its file is only tested.
-- A box is packed, offered or released only if the worker has listed the inbox since it last took a message, and that listing showed no objection to any of its parcels. For a release, the listing began after the booking. That a listing shows every readable objection in the inbox is only tested.
-- A deadline counts as passed only if it had come when the worker began a reading of the inbox. That the worker then reads every waiting objection before it packs is only tested.
-- Only `settle` or `remove` ends a dispute.
-- No offer of a box begins while one of its parcels is disputed, or before the worker has read the inbox since it started. Only a box that's booked, undisputed and released gets a packing list, and it can't be disputed afterward.
+Only tested:
+- A refusal leaves the right limits on its parcels, and they're then regrouped.
+- Over 100 shelves of eight parcels, with a minimum charge or without, the total freight is within 2% of the cheapest. A single shelf can be further off.
+- On random tables, the search finds a bulk box beside parcels that can't go in it, and the cheapest boxes for parcels that are all alike. The parcels' order makes no difference.
 
-**Holds and dates**
-- No parcel is packed while a hold covers it, and no box waits for such a parcel. A known client's hold is always taken, and stands until their next one.
-- `ship_by` is taken exactly when it names some parcels, and all are announced or on the shelf. Otherwise it changes nothing. A parcel keeps its date until the next one, or `remove`. Which reason a rejection gives is only tested.
-- No box plans to wait past the ship-by date or the longest wait of any parcel in it. That a limit doesn't send a box off too early is only tested.
+### Objections
+Proved:
+- A parcel is packed only if it's undisputed, and was approved or its deadline had come. No ship-by date or longest wait changes that.
+- Each new weighing takes the next number from 1, even after `remove`, and no approval or deadline carries over to it. A parcel is approved only by an `approve` that names its latest weighing, and such a message is always taken.
+- A deadline is `objection_hours` from the clock's time, and is recorded only after a file has been saved. It counts as passed only if it had come when the worker began a reading of the inbox.
+- An objection that's made in time disputes its parcel, unless its box has been released. Only `settle` or `remove` ends a dispute.
+- No offer of a box begins while one of its parcels is disputed, or before the worker has read the inbox since it started.
+- A box is packed, offered or released only if the worker has listed the inbox since it last took a message, and that listing showed no objection to it. For a release, the listing began after the booking. Neither a booking nor a `settle` releases a box by itself.
+- Only a box that's booked, undisputed and released gets a packing list, and it can't be disputed afterward.
 
-**Corrections**
-- A `client` message is always taken. A correction leaves none of that client's parcels with a refusal, even those in a sealed box. Any other `client` message changes no parcel.
-- A parcel gets a refusal only from a box that holds it and has its client's present details, and keeps none once those change. That a refusal under the new details does count is only tested.
-- A `client` message changes nothing in the records but that client's details and their parcels' refusals. Everything of another client's stays as it was. So does every box, and a sealed one keeps the old address.
-- That freed parcels then leave together, and that an old journal's corrections count while its boxes stand, are only tested.
+Only tested:
+- The file that's saved before a deadline is the parcel's notice, and each parcel in the journal gets one.
+- An objection is dated by its file, a listing shows every readable one, and the worker reads those that came before a deadline before it packs.
+- An objection counts at random moments around the approval and the gateway's answer, behind bad files and across kills. A box with none is released.
+- A held-back box delays no other, even with twenty held back.
 
-**Waiting**
+### Holds and dates
+Proved:
+- No parcel is packed while a hold covers it, and no box waits for such a parcel.
+- A known client's hold is always taken, and stands until their next one.
+- `ship_by` is taken exactly when it names some parcels, and all are announced or on the shelf. Otherwise it changes nothing. A parcel keeps its date until the next one, or `remove`.
+- No box plans to wait past the ship-by date or the longest wait of any parcel in it.
 
-These are about each plan, which is made afresh as things change. A plan starts from a client's parcels that are free to go, and those that are expected. Which parcels those are (holds aside), and each expected one's ready time and limit, are only tested.
+Only tested:
+- A limit doesn't send a box off too early, and one box's limit doesn't send off another.
+- A rejected `ship_by` is given the right reason.
+
+### Corrections
+Proved:
+- A `client` message is always taken, and changes nothing but that client's details and their parcels' refusals. Every box stays as it was, so a sealed one keeps the old address.
+- A correction leaves none of that client's parcels with a refusal, even those in a sealed box. Any other `client` message changes no parcel.
+- A parcel gets a refusal only from a box that holds it and has its client's present details, and keeps none once those change.
+
+Only tested:
+- The freed parcels leave together, and a refusal under the new details does count.
+
+### Waiting
+These are about each plan, which is made afresh as things change. A plan starts from a client's parcels that are free to go, and those that are expected.
+
+Proved:
 - Each parcel that's free to go, and that some service takes, is in a box that goes or waits.
-- A box waits only until an expected parcel is ready, and only if the freight that it's forecast to save is more than the storage that the terms would add. The forecast is the box's freight now, less what it would add to the freight of the parcels that it counts on joining.
-- That the final bill is no higher for waiting is only tested, with one parcel that comes as announced. With several it can be higher, which a test allows in one case of 1,000.
-- A wait counts only on parcels that will be there when it ends: expected ones that are ready by then and haven't been sent by their limits, and ones that wait as long. If no limit gets in the way, it counts on all of them. That two boxes which wait until different times don't count on joining the same parcel is only tested.
-- If any of a client's boxes would gain by waiting within its limit, at least one of them waits. This covers waiting for the next expected parcel, the last of each day in UTC, and the last that's ready by the box's limit. That one box's limit doesn't send off another is only tested.
+- A box waits only until an expected parcel is ready, and only if it's forecast to save more freight than the terms would add in storage. The forecast is its freight now, less what it would add to the freight of the parcels that it counts on joining.
+- A wait counts only on parcels that will be there when it ends: expected ones that are ready by then and haven't been sent by their limits, and ones that wait as long. If no limit gets in the way, it counts on all of them.
+- If any of a client's boxes would gain by waiting within its limit, at least one of them waits. This covers waiting for the next expected parcel, the last of each day in UTC, and the last that's ready by the box's limit.
 
-**Records and bookings**
+Only tested:
+- A plan starts from the right parcels (holds aside), with the right ready time and limit for each expected one.
+- With one parcel that comes as announced, the final bill is no higher for waiting. With several it can be higher, which a test allows in one case of 1,000.
+- Two boxes that wait until different times don't count on joining the same parcel.
+- Another client's parcel is offered within ten seconds while large clients are being planned, even on one core.
+
+### Records and bookings
+Proved:
 - In the worker's records, no parcel is in two boxes, or twice in one. Each stays on the shelf or in a box that's booked or waiting to be, unless a `remove` takes it out.
-- A box's record doesn't change until it's booked, refused or canceled, and never once it's released.
-- Every attempt to book a box offers the same box. A booking or a refusal is recorded only as it was answered, with the same tracking number or blame. No booking with a blank tracking number is ever added to the journal.
+- Every attempt to book a box offers the same box. Its parcels, address and price never change, and only a refusal or a `cancel` opens it, which can't happen once it's released.
+- A booking or a refusal is recorded only as it was answered, with the same tracking number or blame. No booking with a blank tracking number is ever added to the journal.
 - `cancel` is taken for exactly the boxes that are unconfirmed or held back. It puts their parcels back on the shelf with nothing else about them changed, and a parcel on the shelf can always be removed.
-- No offer of a canceled box begins, it gets no packing list, and its number isn't used again. An answer for it changes nothing. Logging a late booking is only tested. That the carrier holds no live booking is the agent's word.
-- The worker writes to the journal before each change to its records, and writes nothing there for a change that the records turn down. That it writes the right thing is only tested.
+- No offer of a canceled box begins, it gets no packing list, and its number isn't used again. An answer for it changes nothing. That the carrier holds no live booking is the agent's word.
+- The worker writes to the journal before each change to its records, and writes nothing there for a change that the records turn down.
 
-### Checked at run time
-The search that groups parcels into boxes isn't proved to keep the rules under "Boxes". Instead, a proved check tests each box that it proposes, and the worker would stop if one failed. A box that's read from the journal is checked again for its client, weight, goods and price against the separate prices, by the table and prices that were saved with it.
+Only tested:
+- Each parcel ships once, even from a canceled box, despite kills, power cuts, disk failures and lost replies, on a simulated machine whose gateway honors idempotency keys. The built program is also run on 2,000 parcels and killed partway, with a hold, with a correction and with neither.
+- The right things are written to the journal, and the right messages are rejected. Random histories are compared with a plain model, and with their own replay, at each step.
+- Journals from earlier versions still open. Their approvals are numbered, their corrections count and their boxes stand.
+- No message overtakes an older one, even in an inbox of thousands that's still being written to.
+- Bad messages don't stop other parcels, a disk failure stops the worker, and a canceled box's late booking is logged.
+- Every field of a booking is right, and so is each row's share and storage in a packing list.
 
-### Only tested
-- How cheap the grouping is. The search doesn't always find the cheapest: over 100 shelves of eight parcels, with a minimum charge or without, its total is within 2% of that, though a single shelf can be further off. On drawn tables, it finds a bulk box beside parcels that can't go in it, and the cheapest boxes for parcels that are all alike. It finds the same boxes in whatever order it gets the parcels.
-- Every field of a booking, and what's printed: notices, `status`, and each row's share and storage in a packing list.
-- Which other messages are rejected, and the regrouping of refused boxes. Drawn histories, with two clients and boxes of several parcels, are compared with a plain model and with their own replay at each step.
-- That no message overtakes an older one, on drawn folders whose listings miss new files, and with the built program on an inbox of thousands that's still being written to.
-- That bad messages don't stop other parcels, that each parcel in the journal gets its notice, and that a disk failure stops the worker.
-- That an objection counts at drawn moments around the approval and the gateway's answer, behind bad files and across kills, and that a box with none is released.
-- That another client's parcel is offered within ten seconds while large clients are being planned, with the built program, even on one core.
-- That a held-back box delays no other, with twenty held back, and that old journals still open.
-- That each parcel ships once, even from a canceled box, despite kills, power cuts, disk failures and lost replies, on a simulated machine whose gateway honors idempotency keys. The built program is also run on 2,000 parcels, with a hold, with a correction and with neither, and killed partway.
+## Finding your way in the code
+`src/main.stet` starts four tasks, which share the records through `ledger.stet`: `inbox.stet` takes messages, `planner.stet` packs boxes, `booking.stet` books them and `printing.stet` prints their lists. The rules for the records are in `warehouse.stet`, the grouping in `packing.stet` and the waiting in `timing.stet`. [NOTES.md](NOTES.md) has the rules that must always hold, and finer points that this page leaves out.
+
+`src/scenes/` tests the whole program on a simulated machine, with a file for each subject, and `test/` runs the built one. A change has to pass `stet prove --thorough` and `stet test --thorough --scripts`.
