@@ -208,7 +208,7 @@ A rule that's *proved* is shown by the compiler to hold for every input. One tha
 
 | Subject | What's proved | What's only tested |
 |-|-|-|
-| Boxes | A box is one client's, keeps its carrier's limits, and costs no more than its parcels apart. | The grouping is close to the cheapest. |
+| Boxes | A box is one client's, keeps its carrier's limits, and costs no more than its parcels apart. A proved check sees to this for each box. | The grouping is close to the cheapest. |
 | Objections | A disputed parcel isn't packed, offered or listed. | Every waiting objection is found in the inbox. |
 | Holds and dates | Nothing on hold is packed, and no box plans to wait past a limit. | A limit doesn't send a box too early. |
 | Corrections | Old refusals are forgotten, and no other client is affected. | The freed parcels leave together. |
@@ -227,7 +227,7 @@ The search that groups parcels isn't proved to keep the rules for a box. Instead
 
 Proved:
 - A box holds only one client's parcels, each as it was last weighed.
-- A box goes by a service in the tables that the worker read at the start. It's within that service's limits on country, weight, length and restricted goods, and any limit that a refusal left on a parcel.
+- Every box that the worker packs goes by a service in the tables that it read at the start. It's within that service's limits on country, weight, length and restricted goods, and any limit that a refusal left on a parcel.
 - Its freight is that service's quote, and is no more than the sum of its parcels' cheapest quotes alone.
 - The boxes that one plan sends cost no more in all than any service's quote for one box of their parcels.
 - A proposed box is accepted if its parcels are one client's, all different, free to go and not on hold, each could go alone, and a service takes them together for no more. Its client and parcels must not have changed since it was planned, and no objection to them may be waiting.
